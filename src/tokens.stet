@@ -1,0 +1,95 @@
+// Splits a rule file into tokens. A statement ends with its line, unless a `[` is still open.
+import scan
+
+pub type Kind =
+  | word    // a keyword, a name, a number or a code point
+  | class   // @name
+  | quoted  // "a"
+  | symbol  // [ ] : = or ->
+  | end     // the end of a statement
+
+pub data Token { kind: Kind, text: Text, offset: Size }
+
+// A mistake in a rule file, at a byte offset.
+pub data Mistake { offset: Size, message: Text }
+
+const blanks = ascii_set(" \t\r")
+const word_bytes = ascii_set_where(byte => byte.is_letter() or byte.is_digit() or "_.+-".has(byte))
+
+// Returns the file's tokens. Every statement is followed by one `:end`, and none is empty.
+pub fn split(source: Str) -> List<Token> {
+  var scanner = scan.new(source), tokens = List<Token>()
+  var open_bracket: Size? = none
+  loop {
+    scanner.skip_while(blanks)
+    offset = scanner.offset()
+    if scanner.eat("#") { _ = scanner.eat_until('\n') }
+
+    if scanner.is_at_end() {
+      if open_bracket is some(opened) { fail unclosed_bracket(opened) }
+      end_statement(edit tokens, offset)
+      return tokens
+    }
+
+    if scanner.eat("\n") {
+      if open_bracket is none { end_statement(edit tokens, offset) }
+      continue
+    }
+
+    kind = read_token(edit scanner)
+    text = scanner.text_since(offset)
+    if text == "[" {
+      if open_bracket is some(opened) { fail unclosed_bracket(opened) }
+      open_bracket = offset
+    }
+
+    if text == "]" { open_bracket = none }
+    tokens.push(Token { kind, text, offset })
+  }
+}
+
+fn unclosed_bracket(offset: Size) -> Mistake {
+  Mistake { offset, message: "this [ is never closed" }
+}
+
+fn end_statement(edit tokens: List<Token>, offset: Size) {
+  if tokens.last() is some(last) and last.kind != :end {
+    tokens.push(Token { kind: :end, text: "", offset })
+  }
+}
+
+fn read_token(edit scanner: scan.Scanner) -> Kind {
+  offset = scanner.offset()
+  for symbol in ["->", "[", "]", ":", "="] {
+    if scanner.eat(symbol) { return :symbol }
+  }
+
+  if scanner.eat("\"") {
+    _ = scanner.eat_chars_while(character => character is not '"' | '\n')
+    if not scanner.eat("\"") {
+      fail Mistake { offset, message: "this quote is never closed" }
+    }
+
+    return :quoted
+  }
+
+  is_class = scanner.eat("@")
+  if eat_word(edit scanner) {
+    return if is_class { :class } else { :word }
+  }
+
+  if is_class {
+    fail Mistake { offset, message: "expected a class's name after @" }
+  }
+
+  fail Mistake { offset, message: "this character can only be used in quotes or in a comment" }
+}
+
+// Names may have hyphens, as in beh-ar, so a word has to stop short of an arrow.
+fn eat_word(edit scanner: scan.Scanner) -> Bool {
+  rest = scanner.rest
+  size = rest.skip(0, word_bytes)
+  run = rest.first_bytes(size)
+  word = if rest.get(size) == '>' { run.trim_suffix("-") } else { run }
+  not word.is_empty() and scanner.eat(word)
+}

@@ -1,0 +1,32 @@
+// Shows the tokens with a space between them, and `;` for the end of a statement.
+fn spelled(source: Str) -> Text {
+  split(source).map(token => if token.kind == :end { ";" } else { token.text }).join(" ")
+}
+
+test "a statement ends with its line" {
+  expect spelled("") == ""
+  expect spelled("a b\r\n\n  c") == "a b ; c ;"
+  expect spelled("# note\na # \"[\nb \"#\"") == "a ; b \"#\" ;"
+}
+
+test "brackets can span lines" {
+  expect spelled("x = [a # one\n b]\ny") == "x = [ a b ] ; y ;"
+}
+
+test "a hyphen is part of a name, unless it begins an arrow" {
+  expect spelled("fina:beh-ar->beh-ar.fina -80") == "fina : beh-ar -> beh-ar.fina -80 ;"
+}
+
+test "each token has its kind and its offset" {
+  expect split("@a \"é\" U+41 =").map(token => (token.kind, Int(token.offset)))
+    == [(:class, 0), (:quoted, 3), (:word, 8), (:symbol, 13), (:end, 14)]
+}
+
+test "a mistake points at where it begins" {
+  expect split("a [b\nc") fails Mistake { offset: 2, message: "this [ is never closed" }
+  expect split("a [b\nc [d]") fails Mistake { offset: 2, message: "this [ is never closed" }
+  expect split("a \"b\n\"") fails Mistake { offset: 2, message: "this quote is never closed" }
+  expect split("a @ b") fails Mistake { offset: 2, message: "expected a class's name after @" }
+  expect split("a é") fails Mistake { offset: 2, .. }
+  expect split("a > b") fails Mistake { offset: 2, .. }
+}
