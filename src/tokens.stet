@@ -13,6 +13,8 @@ pub data Token { kind: Kind, text: Text, offset: Size }
 // A mistake in a rule file, at a byte offset.
 pub data Mistake { offset: Size, message: Text }
 
+pub fn Token.mistake(self, message: Str) -> Mistake { Mistake { offset: @offset, message } }
+
 const blanks = ascii_set(" \t\r")
 const word_bytes = ascii_set_where(byte => byte.is_letter() or byte.is_digit() or "_.+-".has(byte))
 

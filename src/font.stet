@@ -1,0 +1,33 @@
+// What a rule file declares.
+
+// A position in `Font.glyphs`.
+pub type GlyphId = Size
+
+// The largest distance that a rule file may give, in font units.
+pub const max_units = 1_000_000_000
+pub const max_components = 255
+
+pub type Width = Int where 0 <= it <= max_units
+
+// How many letters a glyph stands for: none for a mark, and several for a ligature.
+pub type ComponentCount = Int where 0 <= it <= max_components
+
+pub data Glyph { name: Text, width: Width, component_count: ComponentCount }
+
+pub fn Glyph.is_mark(self) -> Bool { @component_count == 0 }
+
+// The glyphs that one place in a rule accepts, in the order in which they were written. The label
+// is how the rule spells them.
+pub data GlyphSet { label: Text, members: Frozen<Set<GlyphId>> }
+
+pub data Font {
+  glyphs: List<Glyph> = [],
+  by_character: Map<Char, GlyphId> = Map(),
+  notdef: GlyphId = 0,  // stands in for a character that has no glyph
+}
+
+pub fn Font.glyph_for(self, character: Char) -> GlyphId {
+  @by_character.get(character) else @notdef
+}
+
+pub fn code_point(character: Char) -> Text { "U+{Int(character).hex(4).upper_ascii()}" }

@@ -1,0 +1,131 @@
+// Reads a rule file into a Font, and stops at the first mistake. README.md has the language.
+import ./font { Font, Glyph, GlyphId, GlyphSet, code_point, max_components, max_units }
+import ./statement { Reader }
+import ./tokens { Token }
+
+type Parser {
+  reader: Reader,
+  font: Font = Font {},
+  glyph_ids: Map<Text, GlyphId> = Map(),
+  classes: Map<Text, GlyphSet> = Map(),
+}
+
+// These words can stand where a glyph can, so no glyph may be named after one.
+const reserved_words: List<Text> = ["after", "before", "not", "skip", "marks", "nothing"]
+
+pub fn parse(source: Str) -> Font {
+  var parser = Parser { reader: Reader(source) }
+  while parser.reader.has_statement() {
+    parser.statement()
+    parser.reader.finish()
+  }
+
+  parser.font.notdef = parser.glyph_ids.get(".notdef")
+    else parser.add_glyph(Glyph { name: ".notdef", width: 0, component_count: 1 })
+  parser.font
+}
+
+fn Parser.statement(edit self) {
+  keyword = @reader.next(:word, "a declaration")
+  match keyword.text {
+    "glyph" => @glyph_declaration(is_mark: false)
+    "mark" => @glyph_declaration(is_mark: true)
+    "class" => @class_declaration()
+    else => fail keyword.mistake("`{keyword.text}` doesn't begin a declaration")
+  }
+}
+
+// glyph NAME CHARACTER... width N [components N]
+// mark NAME CHARACTER...
+fn Parser.glyph_declaration(edit self, is_mark: Bool) {
+  name = @reader.next(:word, "a name")
+  if not is_glyph_name(name.text) { fail name.mistake("`{name.text}` can't be a glyph's name") }
+  if @glyph_ids.has(name.text) { fail name.mistake("{name.text} is already declared") }
+
+  id = @add_glyph(Glyph { name: name.text, width: 0, component_count: 0 })
+  while @reader.peek().kind == :quoted or @reader.peek().text.starts_with("U+") {
+    @map_character(id)
+  }
+
+  if is_mark { return }
+  @reader.demand("width")
+  @font.glyphs[id].width = @reader.number("a width", 0, max_units)
+  @font.glyphs[id].component_count = if @reader.eat("components") {
+    @reader.number("a count", 1, max_components)
+  } else {
+    1
+  }
+}
+
+fn is_glyph_name(word: Str) -> Bool {
+  word.get(0) is some('a'..='z' | 'A'..='Z' | '_' | '.') and not reserved_words.has(word)
+}
+
+fn Parser.add_glyph(edit self, take glyph: Glyph) -> GlyphId {
+  id = @font.glyphs.size
+  @glyph_ids[glyph.name] = id
+  @font.glyphs.push(glyph)
+  id
+}
+
+fn Parser.map_character(edit self, id: GlyphId) {
+  token = @reader.next(@reader.peek().kind, "a character")
+  character =
+    character_of(token) else fail token.mistake("expected one character, such as \"a\" or U+0301")
+  if @font.by_character.get(character) is some(other) {
+    fail token.mistake("{code_point(character)} already has the glyph {@font.glyphs[other].name}")
+  }
+
+  @font.by_character[character] = id
+}
+
+fn character_of(token: Token) -> Char? {
+  if token.text.strip_prefix("U+") is some(digits) {
+    return Char.of(try u32.of(try digits.parse_digits(16)))
+  }
+
+  ['"', character, '"'] = token.text.char_list() else return none
+  character
+}
+
+// class @NAME = GLYPHS
+fn Parser.class_declaration(edit self) {
+  name = @reader.next(:class, "a name that begins with @")
+  if @classes.has(name.text) { fail name.mistake("{name.text} is already declared") }
+  @reader.demand("=")
+  members = @glyph_set().members
+  @classes[name.text] = GlyphSet { label: name.text, members }
+}
+
+// Reads a glyph, a class, or any number of them in brackets.
+fn Parser.glyph_set(edit self) -> GlyphSet {
+  if not @reader.eat("[") { return @glyph_or_class() }
+
+  var labels = List<Text>(), members = Set<GlyphId>()
+  loop {
+    start = copy @reader.peek()
+    part = @glyph_or_class()
+    for id in part.members.value {
+      // Classes are paired up by position, so dropping a repeat would shift every later pair.
+      if not members.add(id) {
+        fail start.mistake("{@font.glyphs[id].name} is listed twice")
+      }
+    }
+
+    labels.push(part.label)
+    if @reader.eat("]") {
+      return GlyphSet { label: "[{labels.join(" ")}]", members: Frozen.of(members) }
+    }
+  }
+}
+
+fn Parser.glyph_or_class(edit self) -> GlyphSet {
+  if @reader.peek().kind == :class {
+    name = @reader.next(:class, "a class")
+    return @classes.get(name.text) else fail name.mistake("no class {name.text} is declared above")
+  }
+
+  name = @reader.next(:word, "a glyph or a class")
+  id = @glyph_ids.get(name.text) else fail name.mistake("no glyph {name.text} is declared above")
+  GlyphSet { label: name.text, members: Frozen.of(Set.of([id])) }
+}

@@ -1,0 +1,59 @@
+const declarations = """
+  glyph a "a" width 500
+  glyph b "b" U+42 width 600
+  glyph a_b width 900 components 2
+  mark acute U+0301
+  class @letter = [a b]
+
+  """
+
+// Returns the mistake in `source`, which follows the declarations above, and the rest of its line.
+fn mistake_in(source: Str) -> Text {
+  file = declarations + source
+  _ = parse(file) catch mistake {
+    return "{mistake.message} <{file[mistake.offset..].cut('\n').0}>"
+  }
+
+  "no mistake"
+}
+
+test "glyphs have characters, a width and components" {
+  font = parse(declarations)
+  expect font.glyphs.map(glyph => (glyph.name, Int(glyph.width), Int(glyph.component_count)))
+    == [("a", 500, 1), ("b", 600, 1), ("a_b", 900, 2), ("acute", 0, 0), (".notdef", 0, 1)]
+  expect "abB\u{301}?".char_list().map(character => Int(font.glyph_for(character)))
+    == [0, 1, 1, 3, 4]
+}
+
+test "a font may declare its own .notdef" {
+  font = parse("glyph a width 1\nglyph .notdef width 700")
+  expect font.glyphs.size == 2 and font.glyphs[font.glyph_for('?')].width == 700
+}
+
+test "mistakes in a glyph" {
+  expect mistake_in("glif c") == "`glif` doesn't begin a declaration <glif c>"
+  expect mistake_in("glyph a width 1") == "a is already declared <a width 1>"
+  expect mistake_in("mark after") == "`after` can't be a glyph's name <after>"
+  expect mistake_in("mark 1") == "`1` can't be a glyph's name <1>"
+  expect mistake_in("glyph c") == "expected `width`, but the line ends <>"
+  expect mistake_in("mark c width 1") == "expected the end of the line, but found `width` <width 1>"
+  expect mistake_in("glyph c width -1")
+    == "expected a width from 0 to 1,000,000,000, but found `-1` <-1>"
+  expect mistake_in("glyph c width 1 components 0")
+    == "expected a count from 1 to 255, but found `0` <0>"
+  expect mistake_in("mark c U+61") == "U+0061 already has the glyph a <U+61>"
+}
+
+test "a glyph's character is exactly one code point" {
+  bad = each("\"\"", "\"e\u{301}\"", "U+D800", "U+110000", "U+FFFFFFFFFFFFFFFFFF", "U+", "U+x")
+  expect mistake_in("mark c {bad}") == "expected one character, such as \"a\" or U+0301 <{bad}>"
+}
+
+test "mistakes in a class" {
+  expect mistake_in("class @all = [@letter\n  a_b]") == "no mistake"
+  expect mistake_in("class @letter = a") == "@letter is already declared <@letter = a>"
+  expect mistake_in("class @x = [a c]") == "no glyph c is declared above <c]>"
+  expect mistake_in("class @x = @x") == "no class @x is declared above <@x>"
+  expect mistake_in("class @x = [@letter b]") == "b is listed twice <b]>"
+  expect mistake_in("class @x = []") == "expected a glyph or a class, but found `]` <]>"
+}
