@@ -12,6 +12,10 @@ pub type Width = Int where 0 <= it <= max_units
 // How many letters a glyph stands for: none for a mark, and several for a ligature.
 pub type ComponentCount = Int where 0 <= it <= max_components
 
+pub data Point { x: Int, y: Int }
+
+pub fn Point.plus(self, other: Point) -> Point { Point { x: @x + other.x, y: @y + other.y } }
+
 pub data Glyph { name: Text, width: Width, component_count: ComponentCount }
 
 pub fn Glyph.is_mark(self) -> Bool { @component_count == 0 }

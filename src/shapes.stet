@@ -1,0 +1,42 @@
+// The glyphs of one sample text, as they stand between two passes.
+import ./font { Font, GlyphId }
+
+// Names one component of one letter. It stays the same when the letter is replaced, joined or
+// moved, which is how a mark finds its letter again.
+pub type ComponentId = Size
+
+// One glyph in a text. Every shape that isn't a mark is called a letter.
+pub data Shape {
+  glyph: GlyphId,
+  characters: List<Size>,              // the positions of the typed characters that it came from
+  components: List<ComponentId> = [],  // empty for a mark
+  seat: ComponentId? = none,           // the component that a mark is on
+}
+
+pub fn Shape.is_mark(self) -> Bool { @components.is_empty() }
+
+// Hands out ids that no other component of the text has.
+pub type ComponentIds { next: ComponentId = 0 }
+
+pub fn ComponentIds.new() -> ComponentIds { ComponentIds {} }
+
+pub fn ComponentIds.make(edit self, count: Size) -> List<ComponentId> {
+  first = @next
+  @next += count
+  List.filled_by(count, index => first + index)
+}
+
+// Gives each character its glyph, and seats each mark on the last component typed before it.
+pub fn from_text(font: Font, text: [Char], edit ids: ComponentIds) -> List<Shape> {
+  var shapes = List<Shape>()
+  var last_component: ComponentId? = none
+  for at, character in text {
+    glyph = font.glyph_for(character)
+    components = ids.make(font.glyphs[glyph].component_count)
+    seat = if components.is_empty() { last_component } else { none }
+    last_component = components.last() else last_component
+    shapes.push(Shape { glyph, characters: [at], components, seat })
+  }
+
+  shapes
+}
