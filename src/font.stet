@@ -24,11 +24,30 @@ pub fn Glyph.is_mark(self) -> Bool { @component_count == 0 }
 // is how the rule spells them.
 pub data GlyphSet { label: Text, members: Frozen<Set<GlyphId>> }
 
+pub fn GlyphSet.has(self, glyph: GlyphId) -> Bool { @members.has(glyph) }
+
+pub type Action =
+  | keep
+  | substitute(Map<GlyphId, List<GlyphId>>)  // the new glyphs, by the first glyph that was matched
+
+pub data Rule { name: Text?, line: Int, input: List<GlyphSet>, action: Action }
+  where not input.is_empty()
+
+pub data Pass { name: Text, rules: List<Rule> }
+
+// Ids are ordered as their rules are in the file.
+pub data RuleId { pass: Size, index: Size }
+
+RuleId is Ordered
+
 pub data Font {
   glyphs: List<Glyph> = [],
   by_character: Map<Char, GlyphId> = Map(),
   notdef: GlyphId = 0,  // stands in for a character that has no glyph
+  passes: List<Pass> = [],
 }
+
+pub fn Font.rule(self, id: RuleId) -> read Rule { @passes[id.pass].rules[id.index] }
 
 pub fn Font.glyph_for(self, character: Char) -> GlyphId {
   @by_character.get(character) else @notdef

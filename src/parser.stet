@@ -1,20 +1,27 @@
 // Reads a rule file into a Font, and stops at the first mistake. README.md has the language.
-import ./font { Font, Glyph, GlyphId, GlyphSet, code_point, max_components, max_units }
+part parser_rules
+
+import scan
+import ./font {
+  Action, Font, Glyph, GlyphId, GlyphSet, Pass, Rule, code_point, max_components, max_units,
+}
 import ./statement { Reader }
 import ./tokens { Token }
 
 type Parser {
   reader: Reader,
+  lines: scan.LineIndex,
   font: Font = Font {},
   glyph_ids: Map<Text, GlyphId> = Map(),
   classes: Map<Text, GlyphSet> = Map(),
+  rule_names: Set<Text> = Set(),
 }
 
 // These words can stand where a glyph can, so no glyph may be named after one.
 const reserved_words: List<Text> = ["after", "before", "not", "skip", "marks", "nothing"]
 
 pub fn parse(source: Str) -> Font {
-  var parser = Parser { reader: Reader(source) }
+  var parser = Parser { reader: Reader(source), lines: scan.LineIndex(source) }
   while parser.reader.has_statement() {
     parser.statement()
     parser.reader.finish()
@@ -26,12 +33,14 @@ pub fn parse(source: Str) -> Font {
 }
 
 fn Parser.statement(edit self) {
-  keyword = @reader.next(:word, "a declaration")
+  keyword = @reader.next(:word, "a declaration or a rule")
+  if @reader.eat(":") { return @named_rule(keyword) }
   match keyword.text {
     "glyph" => @glyph_declaration(is_mark: false)
     "mark" => @glyph_declaration(is_mark: true)
     "class" => @class_declaration()
-    else => fail keyword.mistake("`{keyword.text}` doesn't begin a declaration")
+    "pass" => @pass_declaration()
+    else => @rule(none, keyword)
   }
 }
 

@@ -31,7 +31,7 @@ test "a font may declare its own .notdef" {
 }
 
 test "mistakes in a glyph" {
-  expect mistake_in("glif c") == "`glif` doesn't begin a declaration <glif c>"
+  expect mistake_in("glif c") == "`glif` doesn't begin a declaration or a rule <glif c>"
   expect mistake_in("glyph a width 1") == "a is already declared <a width 1>"
   expect mistake_in("mark after") == "`after` can't be a glyph's name <after>"
   expect mistake_in("mark 1") == "`1` can't be a glyph's name <1>"
@@ -56,4 +56,14 @@ test "mistakes in a class" {
   expect mistake_in("class @x = @x") == "no class @x is declared above <@x>"
   expect mistake_in("class @x = [@letter b]") == "b is listed twice <b]>"
   expect mistake_in("class @x = []") == "expected a glyph or a class, but found `]` <]>"
+}
+
+test "mistakes in a pass or a rule" {
+  expect mistake_in("keep a") == "a rule needs a `pass` line above it <keep a>"
+  expect mistake_in("pass p\npass p") == "there's already a pass named p <p>"
+  expect mistake_in("pass p\nr: keep a\nr: keep b") == "there's already a rule named r <r: keep b>"
+  expect mistake_in("pass p\nkeep") == "expected a glyph or a class, but the line ends <>"
+  expect mistake_in("pass p\nreplace a b -> a") == "expected `->`, but found `b` <b -> a>"
+  expect mistake_in("pass p\nreplace a -> @letter")
+    == "a has 1 glyph, but @letter has 2 <replace a -> @letter>"
 }

@@ -1,14 +1,23 @@
 // Shapes a sample text, and writes out what happened. Glyphs and characters are numbered from 1.
 import unicode
-import ./font { Font, code_point }
+import ./font { Font, Rule, RuleId, code_point }
 import ./layout { Host, Placement }
+import ./matching { Match }
+import ./passes { Outcome }
 import ./shapes { ComponentIds, Shape }
 
 pub fn trace(font: Font, text: Str) -> Text {
   characters = text.char_list()
   var ids = ComponentIds()
-  typed = shapes.from_text(font, characters, edit ids)
-  "text: {printable(characters)}\n\ntyped\n" + typed_table(font, characters, typed)
+  var run = shapes.from_text(font, characters, edit ids)
+  var report = "text: {printable(characters)}\n\ntyped\n" + typed_table(font, characters, run)
+  for pass in 0..font.passes.size {
+    outcome = passes.run_pass(font, pass, run)
+    report.add("\npass {font.passes[pass].name}\n" + pass_report(font, pass, run, outcome))
+    run = outcome.shapes
+  }
+
+  report
 }
 
 fn printable(characters: [Char]) -> Text {
@@ -23,6 +32,40 @@ fn typed_table(font: Font, characters: [Char], typed: [Shape]) -> Text {
     missing = if font.by_character.has(character) { "" } else { " has no glyph" }
     code_point(character) + missing
   })
+}
+
+fn pass_report(font: Font, pass: Size, before: [Shape], outcome: Outcome) -> Text {
+  var report = if outcome.matches.is_empty() { "  no rule applied\n" } else { "" }
+  for found in outcome.matches {
+    rule = font.rule(RuleId { pass, index: found.rule })
+    report.add("  {rule_title(rule)}: {change(font, rule, found, before)}\n")
+  }
+
+  after = outcome.shapes
+  report + glyph_table(font, after, "rule", at => rule_in_pass(font, pass, after[at]) else "")
+}
+
+// Says what a rule did. The shapes are numbered as they were before the pass.
+fn change(font: Font, rule: Rule, found: Match, run: [Shape]) -> Text {
+  named = found.named.map(at => glyph_at(font, run, at)).join(" ")
+  match rule.action {
+    :keep => "{named} kept"
+    :substitute(results) => {
+      glyphs = results.get(run[found.start()].glyph) else panic("the rule has just applied")
+      "{named} -> {glyphs.map(glyph => font.glyphs[glyph].name).join(" ")}"
+    }
+  }
+}
+
+fn rule_in_pass(font: Font, pass: Size, shape: Shape) -> Text? {
+  latest = try shape.rules.last()
+  if latest.pass == pass { rule_name(font.rule(latest)) } else { none }
+}
+
+fn rule_name(rule: Rule) -> Text { rule.name else "line {rule.line}" }
+
+fn rule_title(rule: Rule) -> Text {
+  if rule.name is some(name) { "{name} (line {rule.line})" } else { rule_name(rule) }
 }
 
 // Lists the shapes with their positions, and a last column of the caller's choice.

@@ -1,5 +1,5 @@
 // The glyphs of one sample text, as they stand between two passes.
-import ./font { Font, GlyphId }
+import ./font { Font, GlyphId, RuleId }
 
 // Names one component of one letter. It stays the same when the letter is replaced, joined or
 // moved, which is how a mark finds its letter again.
@@ -11,6 +11,7 @@ pub data Shape {
   characters: List<Size>,              // the positions of the typed characters that it came from
   components: List<ComponentId> = [],  // empty for a mark
   seat: ComponentId? = none,           // the component that a mark is on
+  rules: List<RuleId> = [],            // the rules that made it what it is, in order
 }
 
 pub fn Shape.is_mark(self) -> Bool { @components.is_empty() }

@@ -1,0 +1,79 @@
+// Reads passes and their rules.
+part of parser
+
+// pass NAME
+fn Parser.pass_declaration(edit self) {
+  name = @reader.next(:word, "a name")
+  if @font.passes.any(pass => pass.name == name.text) {
+    fail name.mistake("there's already a pass named {name.text}")
+  }
+
+  @font.passes.push(Pass { name: name.text, rules: [] })
+}
+
+// NAME: RULE
+fn Parser.named_rule(edit self, name: Token) {
+  if not @rule_names.add(name.text) {
+    fail name.mistake("there's already a rule named {name.text}")
+  }
+
+  @rule(name.text, @reader.next(:word, "a rule"))
+}
+
+fn Parser.rule(edit self, name: Str?, verb: Token) {
+  (input, action) = match verb.text {
+    "keep" => (@sequence(), Action.keep)
+    "replace" => @replacement(verb)
+    else => fail verb.mistake("`{verb.text}` doesn't begin a declaration or a rule")
+  }
+
+  edit pass = @font.passes.last() else fail verb.mistake("a rule needs a `pass` line above it")
+  pass.rules.push(Rule { name, line: @lines.line_at(verb.offset), input, action })
+}
+
+// Reads one or more sets of glyphs.
+fn Parser.sequence(edit self) -> List<GlyphSet> {
+  var sets: List<GlyphSet> = [@glyph_set()]
+  while begins_glyph_set(@reader.peek()) { sets.push(@glyph_set()) }
+  sets
+}
+
+fn begins_glyph_set(token: Token) -> Bool {
+  token.kind == :class or token.text == "[" or is_glyph_name(token.text)
+}
+
+// replace GLYPHS -> GLYPHS
+fn Parser.replacement(edit self, verb: Token) -> (List<GlyphSet>, Action) {
+  input = @glyph_set()
+  @reader.demand("->")
+  output = @glyph_set()
+  results = pair_up(verb, input, [output])
+  for glyph, becomes in results {
+    from = @font.glyphs[glyph]
+    to = @font.glyphs[becomes[0]]
+    if from.component_count != to.component_count {
+      fail verb.mistake("{from.name} and {to.name} have different numbers of components")
+    }
+  }
+
+  ([input], :substitute(results))
+}
+
+// Returns what each glyph of `first` turns into. An output of one glyph serves them all, and a
+// larger one is paired with `first` by position.
+fn pair_up(verb: Token, first: GlyphSet, outputs: [GlyphSet]) -> Map<GlyphId, List<GlyphId>> {
+  size = first.members.size
+  if outputs.first_where(set => set.members.size != 1 and set.members.size != size) is some(odd) {
+    fail verb.mistake(
+      "{first.label} has {size.with_noun("glyph", "glyphs")}, but {odd.label} has {odd.members.size}"
+    )
+  }
+
+  var results = Map<GlyphId, List<GlyphId>>()
+  for index, glyph in first.members.keys() {
+    results[glyph] =
+      outputs.map(set => set.members.key_at(if set.members.size == 1 { 0 } else { index }))
+  }
+
+  results
+}
