@@ -30,8 +30,26 @@ pub type Action =
   | keep
   | substitute(Map<GlyphId, List<GlyphId>>)  // the new glyphs, by the first glyph that was matched
 
-pub data Rule { name: Text?, line: Int, input: List<GlyphSet>, action: Action }
-  where not input.is_empty()
+// Where a rule's input has to stand, relative to a context. `step` leads from the input to it.
+pub table Side | step: Int {
+  after        | -1
+  before       | 1
+}
+
+// The sets are listed from the input outward, so those of an `after` are in reverse.
+pub data Context { side: Side, is_negated: Bool, sets: List<GlyphSet> }
+
+// The marks that a rule may look past.
+pub type Skip = nothing | marks | only(GlyphSet)
+
+pub data Rule {
+  name: Text?,
+  line: Int,
+  input: List<GlyphSet>,
+  action: Action,
+  contexts: List<Context>,
+  skip: Skip,
+} where not input.is_empty()
 
 pub data Pass { name: Text, rules: List<Rule> }
 

@@ -3,7 +3,8 @@ part parser_rules
 
 import scan
 import ./font {
-  Action, Font, Glyph, GlyphId, GlyphSet, Pass, Rule, code_point, max_components, max_units,
+  Action, Context, Font, Glyph, GlyphId, GlyphSet, Pass, Rule, Side, Skip, code_point,
+  max_components, max_units,
 }
 import ./statement { Reader }
 import ./tokens { Token }
@@ -15,6 +16,7 @@ type Parser {
   glyph_ids: Map<Text, GlyphId> = Map(),
   classes: Map<Text, GlyphSet> = Map(),
   rule_names: Set<Text> = Set(),
+  pass_skip: Skip = :nothing,  // for the rules of this pass that have none of their own
 }
 
 // These words can stand where a glyph can, so no glyph may be named after one.

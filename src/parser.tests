@@ -67,3 +67,9 @@ test "mistakes in a pass or a rule" {
   expect mistake_in("pass p\nreplace a -> @letter")
     == "a has 1 glyph, but @letter has 2 <replace a -> @letter>"
 }
+
+test "mistakes in a context or a skip" {
+  expect mistake_in("pass p\nkeep a not b") == "expected `after` or `before`, but found `b` <b>"
+  expect mistake_in("pass p\nkeep a after") == "expected a glyph or a class, but the line ends <>"
+  expect mistake_in("pass p skip [acute a]") == "a isn't a mark, so it can't be skipped <[acute a]>"
+}

@@ -1,13 +1,14 @@
 // Reads passes and their rules.
 part of parser
 
-// pass NAME
+// pass NAME [skip MARKS]
 fn Parser.pass_declaration(edit self) {
   name = @reader.next(:word, "a name")
   if @font.passes.any(pass => pass.name == name.text) {
     fail name.mistake("there's already a pass named {name.text}")
   }
 
+  @pass_skip = if @reader.eat("skip") { @skip() } else { :nothing }
   @font.passes.push(Pass { name: name.text, rules: [] })
 }
 
@@ -20,6 +21,7 @@ fn Parser.named_rule(edit self, name: Token) {
   @rule(name.text, @reader.next(:word, "a rule"))
 }
 
+// VERB ... CONTEXT... [skip MARKS]
 fn Parser.rule(edit self, name: Str?, verb: Token) {
   (input, action) = match verb.text {
     "keep" => (@sequence(), Action.keep)
@@ -27,8 +29,49 @@ fn Parser.rule(edit self, name: Str?, verb: Token) {
     else => fail verb.mistake("`{verb.text}` doesn't begin a declaration or a rule")
   }
 
+  var contexts = List<Context>()
+  while @context() is some(context) { contexts.push(context) }
+  skip = if @reader.eat("skip") { @skip() } else { @pass_skip }
+
   edit pass = @font.passes.last() else fail verb.mistake("a rule needs a `pass` line above it")
-  pass.rules.push(Rule { name, line: @lines.line_at(verb.offset), input, action })
+  pass.rules.push(Rule { name, line: @lines.line_at(verb.offset), input, action, contexts, skip })
+}
+
+// [not] after GLYPHS..., or [not] before GLYPHS...
+fn Parser.context(edit self) -> Context? {
+  is_negated = @reader.eat("not")
+  side = @side() else {
+    if is_negated { fail @reader.expected("`after` or `before`") }
+    return none
+  }
+
+  var sets = @sequence()
+  if side == :after { sets.reverse() }
+  Context { side, is_negated, sets }
+}
+
+fn Parser.side(edit self) -> Side? {
+  if @reader.eat("after") { :after } else if @reader.eat("before") { :before } else { none }
+}
+
+fn Parser.skip(edit self) -> Skip {
+  if @reader.eat("marks") { return :marks }
+  if @reader.eat("nothing") { return :nothing }
+  :only(@mark_set("skipped"))
+}
+
+// Reads a set of glyphs that all have to be marks, in order to be `treated` so.
+fn Parser.mark_set(edit self, treated: Str) -> GlyphSet {
+  start = copy @reader.peek()
+  set = @glyph_set()
+  for id in set.members.value {
+    glyph = @font.glyphs[id]
+    if not glyph.is_mark() {
+      fail start.mistake("{glyph.name} isn't a mark, so it can't be {treated}")
+    }
+  }
+
+  set
 }
 
 // Reads one or more sets of glyphs.

@@ -21,13 +21,13 @@ pub fn run_pass(font: Font, pass: Size, run: [Shape]) -> Outcome {
 
 // Returns the shapes that take the place of the match.
 fn apply(font: Font, rule: RuleId, found: Match, run: [Shape]) -> List<Shape> {
-  var named = found.named.map(at => run[at])
-  for edit shape in named { shape.rules.push(rule) }
+  var span = copy run[found.start()..found.end()]
+  for at in found.named { span[at - found.start()].rules.push(rule) }
   match font.rule(rule).action {
-    :keep => named
+    :keep => span
     :substitute(results) => {
-      glyphs = results.get(named[0].glyph) else panic("each glyph that a rule takes has a result")
-      [Shape { ..named[0], glyph: glyphs[0] }]
+      glyphs = results.get(span[0].glyph) else panic("each glyph that a rule takes has a result")
+      [Shape { ..span[0], glyph: glyphs[0] }]
     }
   }
 }

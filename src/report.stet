@@ -38,7 +38,9 @@ fn pass_report(font: Font, pass: Size, before: [Shape], outcome: Outcome) -> Tex
   var report = if outcome.matches.is_empty() { "  no rule applied\n" } else { "" }
   for found in outcome.matches {
     rule = font.rule(RuleId { pass, index: found.rule })
-    report.add("  {rule_title(rule)}: {change(font, rule, found, before)}\n")
+    skipped = found.skipped()
+    past = if skipped.is_empty() { "" } else { ", past {glyphs_at(font, before, skipped)}" }
+    report.add("  {rule_title(rule)}: {change(font, rule, found, before)}{past}\n")
   }
 
   after = outcome.shapes
@@ -47,7 +49,7 @@ fn pass_report(font: Font, pass: Size, before: [Shape], outcome: Outcome) -> Tex
 
 // Says what a rule did. The shapes are numbered as they were before the pass.
 fn change(font: Font, rule: Rule, found: Match, run: [Shape]) -> Text {
-  named = found.named.map(at => glyph_at(font, run, at)).join(" ")
+  named = glyphs_at(font, run, found.named)
   match rule.action {
     :keep => "{named} kept"
     :substitute(results) => {
@@ -94,6 +96,10 @@ fn host_name(font: Font, run: [Shape], host: Host) -> Text {
 
 fn glyph_at(font: Font, run: [Shape], at: Size) -> Text {
   "{font.glyphs[run[at].glyph].name}#{at + 1}"
+}
+
+fn glyphs_at(font: Font, run: [Shape], positions: [Size]) -> Text {
+  positions.map(at => glyph_at(font, run, at)).join(" ")
 }
 
 fn indented(lines: Str) -> Text { lines.lines().map(line => "  {line.trim_end()}\n").join("") }
