@@ -67,6 +67,12 @@ pub data Font {
 
 pub fn Font.rule(self, id: RuleId) -> read Rule { @passes[id.pass].rules[id.index] }
 
+pub fn Font.component_count(self, glyphs: [GlyphId]) -> Int {
+  glyphs.sum(id => Int(@glyphs[id].component_count))
+}
+
+pub fn Font.names(self, glyphs: [GlyphId]) -> Text { glyphs.map(id => @glyphs[id].name).join(" ") }
+
 pub fn Font.glyph_for(self, character: Char) -> GlyphId {
   @by_character.get(character) else @notdef
 }

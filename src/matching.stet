@@ -53,7 +53,14 @@ fn attempt(rule: Rule, run: [Shape], start: Size) -> List<Size>? {
     if is_there == context.is_negated { return none }
   }
 
+  if rule.action is :substitute(_) and are_marks_apart(named, run) { return none }
   named
+}
+
+// Marks on different components of a ligature can stand side by side, but joining them would move
+// one to the other's letter.
+fn are_marks_apart(named: [Size], run: [Shape]) -> Bool {
+  named.all(at => run[at].is_mark()) and named.any(at => run[at].seat != run[named[0]].seat)
 }
 
 // Finds a shape for each set in turn, going from `origin` in the direction of `step`.

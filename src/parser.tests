@@ -73,3 +73,13 @@ test "mistakes in a context or a skip" {
   expect mistake_in("pass p\nkeep a after") == "expected a glyph or a class, but the line ends <>"
   expect mistake_in("pass p skip [acute a]") == "a isn't a mark, so it can't be skipped <[acute a]>"
 }
+
+test "a substitution has to say where each component goes" {
+  expect mistake_in("pass p\njoin a b -> a")
+    == "a has 1 component, but takes the place of 2 <join a b -> a>"
+  expect mistake_in("pass p\njoin a [b a_b] -> a_b").starts_with("a_b has 2 components, but takes")
+  expect mistake_in("pass p\nsplit a_b -> a a b").starts_with("a a b has 3 components, but takes")
+  expect mistake_in("pass p\nreplace a_b -> a").starts_with("a has 1 component, but takes")
+  expect mistake_in("pass p\njoin a -> b") == "expected a glyph or a class, but found `->` <-> b>"
+  expect mistake_in("pass p\nsplit a -> b") == "expected a glyph or a class, but the line ends <>"
+}

@@ -25,7 +25,7 @@ fn Parser.named_rule(edit self, name: Token) {
 fn Parser.rule(edit self, name: Str?, verb: Token) {
   (input, action) = match verb.text {
     "keep" => (@sequence(), Action.keep)
-    "replace" => @replacement(verb)
+    "replace" | "join" | "split" => @substitution(verb)
     else => fail verb.mistake("`{verb.text}` doesn't begin a declaration or a rule")
   }
 
@@ -86,20 +86,44 @@ fn begins_glyph_set(token: Token) -> Bool {
 }
 
 // replace GLYPHS -> GLYPHS
-fn Parser.replacement(edit self, verb: Token) -> (List<GlyphSet>, Action) {
-  input = @glyph_set()
+// join GLYPHS GLYPHS... -> GLYPHS
+// split GLYPHS -> GLYPHS GLYPHS...
+fn Parser.substitution(edit self, verb: Token) -> (List<GlyphSet>, Action) {
+  input = @operands(are_several: verb.text == "join")
   @reader.demand("->")
-  output = @glyph_set()
-  results = pair_up(verb, input, [output])
-  for glyph, becomes in results {
-    from = @font.glyphs[glyph]
-    to = @font.glyphs[becomes[0]]
-    if from.component_count != to.component_count {
-      fail verb.mistake("{from.name} and {to.name} have different numbers of components")
+  outputs = @operands(are_several: verb.text == "split")
+  results = pair_up(verb, input[0], outputs)
+  check_components(@font, verb, input[1..], results)
+  (input, :substitute(results))
+}
+
+fn Parser.operands(edit self, are_several: Bool) -> List<GlyphSet> {
+  var sets: List<GlyphSet> = [@glyph_set()]
+  if are_several { sets.append(@sequence()) }
+  sets
+}
+
+// Refuses a substitution that would leave it unclear which component a mark ends up on. If several
+// components go in, then just as many have to come out, unless they all turn into marks.
+fn check_components(
+  font: Font,
+  verb: Token,
+  later_input: [GlyphSet],
+  results: Map<GlyphId, List<GlyphId>>,
+) {
+  counts = later_input.map(set => set.members.map(id => Int(font.glyphs[id].component_count)))
+  fewest = counts.sum(each => each.min() else panic("no set is empty"))
+  most = counts.sum(each => each.max() else panic("no set is empty"))
+  for first, glyphs in results {
+    given = font.component_count(glyphs)
+    for later in [fewest, most] {
+      taken = font.glyphs[first].component_count + later
+      if taken == given or given == 0 or font.glyphs[first].component_count + most <= 1 { continue }
+      fail verb.mistake(
+        "{font.names(glyphs)} has {given.with_noun("component", "components")}, but takes the place of {taken}"
+      )
     }
   }
-
-  ([input], :substitute(results))
 }
 
 // Returns what each glyph of `first` turns into. An output of one glyph serves them all, and a

@@ -1,9 +1,25 @@
+import ./layout
 import ./samples
 
 // Runs the rules as a pass, which they may follow with others, and returns the glyphs' names.
 fn glyphs(rules: Str, text: Str) -> Text {
   font = samples.font_with("pass first\n{rules}")
   samples.shaped(font, text).map(shape => font.glyphs[shape.glyph].name).join(" ")
+}
+
+// Like `glyphs`, but a mark also says which glyph and component it's on, as in acute/1.2, and each
+// shape gives its characters, as in f_i(1,3).
+fn details(rules: Str, text: Str) -> Text {
+  font = samples.font_with("pass first\n{rules}")
+  run = samples.shaped(font, text)
+  var words = List<Text>()
+  for at, placement in layout.place(font, run) {
+    host = if placement.host is some(on) { "/{on.letter + 1}.{on.component}" } else { "" }
+    characters = run[at].characters.map(position => "{position + 1}").join(",")
+    words.push("{font.glyphs[run[at].glyph].name}({characters}){host}")
+  }
+
+  words.join(" ")
 }
 
 test "classes are paired by position, or all become one glyph" {
@@ -63,4 +79,53 @@ test "a mark that a rule names is matched, though it could be skipped" {
 test "a skipped mark waits for the next pass" {
   rules = "keep a b skip marks\nreplace acute -> hat"
   expect glyphs(rules, "a'b'") == "a acute b hat"
+}
+
+const ligate = "join f i -> f_i skip marks"
+
+test "marks stay on their own components when letters join" {
+  expect details(ligate, "fi") == "f_i(1,2)"
+  expect details(ligate, "f',i^a") == "f_i(1,4) acute(2)/1.1 dot(3)/1.1 hat(5)/1.2 a(6)"
+  expect details("join f i -> f_i", "f'i") == "f(1) acute(2)/1.1 i(3)"
+}
+
+test "and when a ligature joins again, or is replaced" {
+  rules = "{ligate}\npass second\njoin f f_i -> f_f_i skip marks"
+  expect details(rules, "f,f'i^") == "f_f_i(1,3,5) dot(2)/1.1 acute(4)/1.2 hat(6)/1.3"
+  expect details(rules, "f,F^") == "f_f_i(1,3) dot(2)/1.1 hat(4)/1.3"
+  expect details("{ligate}\npass second\nreplace f_i -> f_i.alt\nreplace acute -> hat", "f'i")
+    == "f_i.alt(1,3) hat(2)/1.1"
+}
+
+test "splitting a ligature gives each mark back to its letter" {
+  expect details("{ligate}\npass second\nsplit f_i -> f i", "f'i^")
+    == "f(1,3) acute(2)/1.1 i(1,3) hat(4)/3.1"
+}
+
+test "the marks of a plain letter go to its last piece" {
+  expect details("split ab -> a b", "B'") == "a(1) b(1) acute(2)/2.1"
+  expect details("split aacute -> a acute", "A^") == "a(1) acute(1)/1.1 hat(2)/1.1"
+}
+
+test "a letter can absorb a mark" {
+  expect details("join a acute -> aacute skip marks", "a,'") == "aacute(1,3) dot(2)/1.1"
+}
+
+test "marks join only if they're on the same component" {
+  rules = "{ligate}\npass second\njoin hat acute -> hat_acute"
+  expect details(rules, "f^'i") == "f_i(1,4) hat_acute(2,3)/1.1"
+  expect details(rules, "f^i'") == "f_i(1,3) hat(2)/1.1 acute(4)/1.2"
+}
+
+test "if a letter turns into a mark, its marks go to the letter before it" {
+  expect details("replace i -> hat", "Fi'") == "f_i(1) hat(2)/1.2 acute(3)/1.2"
+  expect details("replace i -> hat", "i'a") == "hat(1) acute(2) a(3)"
+}
+
+test "if a mark turns into a letter, the other marks stay where they were" {
+  expect details("replace acute -> i", "a'^") == "a(1) hat(3)/1.1 i(2)"
+}
+
+test "a join's result is paired with its first class" {
+  expect glyphs("join @plain dot -> @alt", "b,a,") == "b.alt a.alt"
 }

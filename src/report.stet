@@ -12,7 +12,7 @@ pub fn trace(font: Font, text: Str) -> Text {
   var run = shapes.from_text(font, characters, edit ids)
   var report = "text: {printable(characters)}\n\ntyped\n" + typed_table(font, characters, run)
   for pass in 0..font.passes.size {
-    outcome = passes.run_pass(font, pass, run)
+    outcome = passes.run_pass(font, pass, run, edit ids)
     report.add("\npass {font.passes[pass].name}\n" + pass_report(font, pass, run, outcome))
     run = outcome.shapes
   }
@@ -27,7 +27,7 @@ fn printable(characters: [Char]) -> Text {
 }
 
 fn typed_table(font: Font, characters: [Char], typed: [Shape]) -> Text {
-  glyph_table(font, typed, "character", at => {
+  glyph_table(font, typed, "character", (at, _) => {
     character = characters[at]
     missing = if font.by_character.has(character) { "" } else { " has no glyph" }
     code_point(character) + missing
@@ -44,7 +44,11 @@ fn pass_report(font: Font, pass: Size, before: [Shape], outcome: Outcome) -> Tex
   }
 
   after = outcome.shapes
-  report + glyph_table(font, after, "rule", at => rule_in_pass(font, pass, after[at]) else "")
+  report + glyph_table(font, after, "rule", (at, placement) => {
+    if rule_in_pass(font, pass, after[at]) is some(name) { return name }
+    host = placement.host else return ""
+    if rule_in_pass(font, pass, after[host.letter]) is some(name) { "follows {name}" } else { "" }
+  })
 }
 
 // Says what a rule did. The shapes are numbered as they were before the pass.
@@ -54,7 +58,7 @@ fn change(font: Font, rule: Rule, found: Match, run: [Shape]) -> Text {
     :keep => "{named} kept"
     :substitute(results) => {
       glyphs = results.get(run[found.start()].glyph) else panic("the rule has just applied")
-      "{named} -> {glyphs.map(glyph => font.glyphs[glyph].name).join(" ")}"
+      "{named} -> {font.names(glyphs)}"
     }
   }
 }
@@ -71,7 +75,12 @@ fn rule_title(rule: Rule) -> Text {
 }
 
 // Lists the shapes with their positions, and a last column of the caller's choice.
-fn glyph_table(font: Font, run: [Shape], heading: Str, last_cell: fn(Size) -> Text) -> Text {
+fn glyph_table(
+  font: Font,
+  run: [Shape],
+  heading: Str,
+  last_cell: fn(Size, Placement) -> Text,
+) -> Text {
   var rows: List<List<Text>> = [["#", "glyph", "x", "y", "advance", "from", "on", heading]]
   for at, placement in layout.place(font, run) {
     rows.push([
@@ -82,7 +91,7 @@ fn glyph_table(font: Font, run: [Shape], heading: Str, last_cell: fn(Size) -> Te
       "{placement.advance}",
       run[at].characters.map(position => "{position + 1}").join(","),
       if placement.host is some(host) { host_name(font, run, host) } else { "" },
-      last_cell(at),
+      last_cell(at, placement),
     ])
   }
 

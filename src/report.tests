@@ -26,3 +26,16 @@ test "each pass lists its changes, and then the glyphs" {
 
     """)
 }
+
+test "a join names the marks that it looked past, and they name the join" {
+  font = samples.font_with("pass ligatures skip marks\nfi: join f i -> f_i")
+  expect trace(font, "f'i^").contains("""
+    pass ligatures
+      fi (line 22): f#1 i#3 -> f_i, past acute#2
+      #  glyph    x  y  advance  from  on                 rule
+      1  f_i      0  0      520  1,3                      fi
+      2  acute  260  0        0  2     f_i#1 component 1  follows fi
+      3  hat    520  0        0  4     f_i#1 component 2  follows fi
+
+    """)
+}

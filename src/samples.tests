@@ -34,6 +34,6 @@ pub fn font_with(rules: Str) -> Font { parser.parse(declarations + rules) }
 pub fn shaped(font: Font, text: Str) -> List<Shape> {
   var ids = ComponentIds()
   var run = shapes.from_text(font, text.char_list(), edit ids)
-  for pass in 0..font.passes.size { run = passes.run_pass(font, pass, run).shapes }
+  for pass in 0..font.passes.size { run = passes.run_pass(font, pass, run, edit ids).shapes }
   run
 }

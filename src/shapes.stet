@@ -41,3 +41,12 @@ pub fn from_text(font: Font, text: [Char], edit ids: ComponentIds) -> List<Shape
 
   shapes
 }
+
+// Sorts the shapes by their ranks. Those of one rank keep their order.
+pub fn arrange(shapes: [Shape], ranks: [Int]) -> List<Shape> {
+  require ranks.size == shapes.size
+
+  var ranked = List.filled_by(shapes.size, at => (ranks[at], shapes[at]))
+  ranked.sort_by_int(((rank, _)) => rank)
+  ranked.map(((_, shape)) => shape)
+}
