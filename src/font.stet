@@ -29,6 +29,7 @@ pub fn GlyphSet.has(self, glyph: GlyphId) -> Bool { @members.has(glyph) }
 pub type Action =
   | keep
   | substitute(Map<GlyphId, List<GlyphId>>)  // the new glyphs, by the first glyph that was matched
+  | reorder(List<Size>)                      // positions in the input, in their new order
 
 // Where a rule's input has to stand, relative to a context. `step` leads from the input to it.
 pub table Side | step: Int {

@@ -83,3 +83,13 @@ test "a substitution has to say where each component goes" {
   expect mistake_in("pass p\njoin a -> b") == "expected a glyph or a class, but found `->` <-> b>"
   expect mistake_in("pass p\nsplit a -> b") == "expected a glyph or a class, but the line ends <>"
 }
+
+test "a reorder has to list each position once" {
+  expect mistake_in("pass p\nreorder a b -> 1 1") == "1 is listed twice <1>"
+  expect mistake_in("pass p\nreorder a b -> 2")
+    == "expected a position from 1 to 2, but the line ends <>"
+  expect mistake_in("pass p\nreorder a b -> 3 1")
+    == "expected a position from 1 to 2, but found `3` <3 1>"
+  expect mistake_in("pass p\nreorder a b -> 2 1 3")
+    == "expected the end of the line, but found `3` <3>"
+}

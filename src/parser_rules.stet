@@ -26,6 +26,7 @@ fn Parser.rule(edit self, name: Str?, verb: Token) {
   (input, action) = match verb.text {
     "keep" => (@sequence(), Action.keep)
     "replace" | "join" | "split" => @substitution(verb)
+    "reorder" => @reordering()
     else => fail verb.mistake("`{verb.text}` doesn't begin a declaration or a rule")
   }
 
@@ -83,6 +84,20 @@ fn Parser.sequence(edit self) -> List<GlyphSet> {
 
 fn begins_glyph_set(token: Token) -> Bool {
   token.kind == :class or token.text == "[" or is_glyph_name(token.text)
+}
+
+// reorder GLYPHS GLYPHS... -> N N...
+fn Parser.reordering(edit self) -> (List<GlyphSet>, Action) {
+  input = @operands(are_several: true)
+  @reader.demand("->")
+  var order = Set<Size>()
+  while order.size < input.size {
+    token = copy @reader.peek()
+    position = @reader.number("a position", 1, input.size)
+    if not order.add(position - 1) { fail token.mistake("{position} is listed twice") }
+  }
+
+  (input, :reorder(order.keys()))
 }
 
 // replace GLYPHS -> GLYPHS

@@ -33,12 +33,28 @@ fn apply(
   for at in found.named { span[at - found.start()].rules.push(rule) }
   match font.rule(rule).action {
     :keep => span
+    :reorder(order) => reorder(span, found.named.map(at => at - found.start()), order)
     :substitute(results) => {
       glyphs = results.get(span[0].glyph) else panic("each glyph that a rule takes has a result")
       named = found.named.map(at => span[at - found.start()])
       substitute(font, named, glyphs, edit ids) + found.skipped().map(at => run[at])
     }
   }
+}
+
+// Deals the named shapes out again to the slots that they fill. A named mark that ends up behind
+// another letter leaves its seat, to be given one there when the pass ends.
+fn reorder(take span: List<Shape>, slots: [Int], order: [Size]) -> List<Shape> {
+  var ranks = List.filled_by(span.size, at => Int(at))
+  for new_index, old_index in order {
+    at = slots[old_index]
+    ranks[at] = slots[new_index]
+    old_letter = slots[..old_index].find_last_where(slot => not span[slot].is_mark())
+    new_letter = order[..new_index].last_where(index => not span[slots[index]].is_mark())
+    if old_letter != new_letter { span[at].seat = none }
+  }
+
+  shapes.arrange(span, ranks)
 }
 
 // Makes a shape for each glyph. Each comes from all the old shapes' characters and rules, and the

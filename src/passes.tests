@@ -129,3 +129,26 @@ test "if a mark turns into a letter, the other marks stay where they were" {
 test "a join's result is paired with its first class" {
   expect glyphs("join @plain dot -> @alt", "b,a,") == "b.alt a.alt"
 }
+
+test "reorder lists the old positions in their new order" {
+  expect details("reorder a b f -> 3 1 2", "abfi") == "f(3) a(1) b(2) i(4)"
+}
+
+test "marks that a reorder doesn't name travel with their letters" {
+  expect details("reorder a b -> 2 1 skip marks", "a',b^")
+    == "b(4) hat(5)/1.1 a(1) acute(2)/3.1 dot(3)/3.1"
+  expect details("reorder a b -> 2 1\nreplace hat -> dot", "ab^") == "b(2) dot(3)/1.1 a(1)"
+}
+
+test "a named mark goes to the letter that it now follows" {
+  expect details("reorder acute b -> 2 1", "a'b") == "a(1) b(3) acute(2)/2.1"
+  expect details("reorder b acute -> 2 1", "ab'") == "a(1) acute(3)/1.1 b(2)"
+  expect details("reorder a b acute -> 2 1 3", "ab'") == "b(2) a(1) acute(3)/2.1"
+}
+
+test "a named mark that still follows its ligature keeps its component" {
+  expect details("{ligate}\npass second\nreorder f_i acute a -> 3 1 2", "f'ia")
+    == "a(4) f_i(1,3) acute(2)/2.1"
+  expect details("{ligate}\npass second\nreorder acute dot -> 2 1", "f'i,")
+    == "f_i(1,3) dot(4)/1.2 acute(2)/1.1"
+}

@@ -56,6 +56,7 @@ fn change(font: Font, rule: Rule, found: Match, run: [Shape]) -> Text {
   named = glyphs_at(font, run, found.named)
   match rule.action {
     :keep => "{named} kept"
+    :reorder(order) => "{named} -> {glyphs_at(font, run, order.map(index => found.named[index]))}"
     :substitute(results) => {
       glyphs = results.get(run[found.start()].glyph) else panic("the rule has just applied")
       "{named} -> {font.names(glyphs)}"

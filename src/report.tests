@@ -39,3 +39,8 @@ test "a join names the marks that it looked past, and they name the join" {
 
     """)
 }
+
+test "a reorder shows the new order" {
+  font = samples.font_with("pass order\nreorder a b f -> 3 1 2")
+  expect trace(font, "abf").contains("  line 22: a#1 b#2 f#3 -> f#3 a#1 b#2\n")
+}
