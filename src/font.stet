@@ -16,7 +16,22 @@ pub data Point { x: Int, y: Int }
 
 pub fn Point.plus(self, other: Point) -> Point { Point { x: @x + other.x, y: @y + other.y } }
 
-pub data Glyph { name: Text, width: Width, component_count: ComponentCount }
+pub fn Point.minus(self, other: Point) -> Point { Point { x: @x - other.x, y: @y - other.y } }
+
+// An anchor without a component serves each component that has none of that name.
+pub data AnchorKey { name: Text, component: Int? = none }
+
+pub data Glyph {
+  name: Text,
+  width: Width,
+  component_count: ComponentCount,
+  anchors: Map<AnchorKey, Point> = Map(),
+}
+
+// Returns the point of a mark that meets the anchor with this name. For `top`, that's its `_top`.
+pub fn Glyph.attachment_point(self, anchor: Str) -> Point? {
+  @anchors.get(AnchorKey { name: "_{anchor}" })
+}
 
 pub fn Glyph.is_mark(self) -> Bool { @component_count == 0 }
 
@@ -30,6 +45,7 @@ pub type Action =
   | keep
   | substitute(Map<GlyphId, List<GlyphId>>)  // the new glyphs, by the first glyph that was matched
   | reorder(List<Size>)                      // positions in the input, in their new order
+  | attach(Text)                             // to the anchor with this name
 
 // Where a rule's input has to stand, relative to a context. `step` leads from the input to it.
 pub table Side | step: Int {

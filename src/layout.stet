@@ -1,33 +1,83 @@
 // Works out where each shape is drawn. x grows to the right of the text's left edge, and y grows
 // upward from the baseline.
-import ./font { Font, Point }
+import ./font { AnchorKey, Font, Glyph, Point }
 import ./shapes { Shape }
 
 // The letter that a mark is on, by its position among the shapes. Components count from 1.
 pub data Host { letter: Size, component: Int }
 
-pub data Placement { origin: Point, advance: Int = 0, host: Host? = none }
+// What became of an `attach` rule.
+pub type Attachment =
+  | anchored(owner: Size)  // to an anchor of the letter, or of an earlier mark on it
+  | anchor_missing
+
+pub data Placement {
+  origin: Point,
+  advance: Int = 0,
+  host: Host? = none,
+  attachment: Attachment? = none,
+}
+
+// An anchor's place in the line, and the shape that it belongs to.
+data Anchor { point: Point, owner: Size }
+
+// The latest letter, and the anchors that its next mark can use. An attached mark's anchors take
+// over from those of the same name, which is how marks stack.
+data Stack { letter: Size, origin: Point, anchors: Map<AnchorKey, Anchor> = Map() }
 
 // Returns a placement for each shape. Each mark has to follow the letter that it's seated on.
 pub fn place(font: Font, shapes: [Shape]) -> List<Placement> {
   var placements = List<Placement>(), pen = 0
-  var last_letter: Size? = none
+  var stack: Stack? = none
   for at, shape in shapes {
+    glyph = font.glyphs[shape.glyph]
+    origin = Point { x: pen, y: 0 }
     if not shape.is_mark() {
-      advance: Int = font.glyphs[shape.glyph].width
-      placements.push(Placement { origin: Point { x: pen, y: 0 }, advance })
-      pen += advance
-      last_letter = at
-    } else if last_letter is some(letter) {
-      host = Host { letter, component: component_number(shapes[letter], shape) }
-      offset = component_end(font, shapes[letter], host.component)
-      placements.push(Placement { origin: placements[letter].origin.plus(offset), host })
+      placements.push(Placement { origin, advance: glyph.width })
+      pen += glyph.width
+      stack = Stack(glyph, at, origin)
+    } else if edit stack is some(current) {
+      placements.push(current.place_mark(font, shapes, at))
     } else {
-      placements.push(Placement { origin: Point { x: pen, y: 0 } })
+      placements.push(Placement { origin })
     }
   }
 
   placements
+}
+
+fn Stack.new(glyph: Glyph, letter: Size, origin: Point) -> Stack {
+  var stack = Stack { letter, origin }
+  for key, point in glyph.anchors {
+    stack.anchors[key] = Anchor { point: origin.plus(point), owner: letter }
+  }
+
+  stack
+}
+
+fn Stack.place_mark(edit self, font: Font, shapes: [Shape], at: Size) -> Placement {
+  mark = shapes[at]
+  host = Host { letter: @letter, component: component_number(shapes[@letter], mark) }
+  loose = @origin.plus(component_end(font, shapes[@letter], host.component))
+  name = mark.anchor else return Placement { origin: loose, host }
+  anchor = copy @anchors.get(@key_for(name, host.component))
+    else return Placement { origin: loose, host, attachment: :anchor_missing }
+
+  glyph = font.glyphs[mark.glyph]
+  own_point = glyph.attachment_point(name) else panic("the parser checks each attached mark")
+  origin = anchor.point.minus(own_point)
+  for key, point in glyph.anchors {
+    offered = @key_for(key.name, host.component)
+    @anchors[offered] = Anchor { point: origin.plus(point), owner: at }
+  }
+
+  Placement { origin, host, attachment: :anchored(anchor.owner) }
+}
+
+fn Stack.key_for(self, name: Str, component: Int) -> AnchorKey {
+  own = AnchorKey { name, component }
+  shared = AnchorKey { name }
+  if @anchors.has(shared) and not @anchors.has(own) { shared } else { own }
 }
 
 fn component_number(letter: Shape, mark: Shape) -> Int {

@@ -20,7 +20,7 @@ test "each character gets its glyph, and each mark its letter" with scenarios {
 
       typed
         #  glyph      x  y  advance  from  on                 character
-        1  acute      0  0        0  1                        U+0301
+        1  acute      0  0        0  1     no letter          U+0301
         2  i          0  0      250  2                        U+0069
         3  acute    250  0        0  3     i#2                U+0301
         4  f_i      250  0      520  4                        U+FB01

@@ -3,8 +3,8 @@ part parser_rules
 
 import scan
 import ./font {
-  Action, Context, Font, Glyph, GlyphId, GlyphSet, Pass, Rule, Side, Skip, code_point,
-  max_components, max_units,
+  Action, AnchorKey, Context, Font, Glyph, GlyphId, GlyphSet, Pass, Point, Rule, Side, Skip,
+  code_point, max_components, max_units,
 }
 import ./statement { Reader }
 import ./tokens { Token }
@@ -41,6 +41,7 @@ fn Parser.statement(edit self) {
     "glyph" => @glyph_declaration(is_mark: false)
     "mark" => @glyph_declaration(is_mark: true)
     "class" => @class_declaration()
+    "anchor" => @anchor_declaration()
     "pass" => @pass_declaration()
     else => @rule(none, keyword)
   }
@@ -107,6 +108,35 @@ fn Parser.class_declaration(edit self) {
   members = @glyph_set().members
   @classes[name.text] = GlyphSet { label: name.text, members }
 }
+
+// anchor GLYPHS NAME X Y [component N]
+fn Parser.anchor_declaration(edit self) {
+  glyphs = @glyph_set()
+  name = @reader.next(:word, "an anchor's name")
+  if not is_glyph_name(name.text) { fail name.mistake("`{name.text}` can't be an anchor's name") }
+  point = @point()
+  var key = AnchorKey { name: name.text }
+  if @reader.eat("component") {
+    key.component = @reader.number("a component", 1, max_components)
+  }
+
+  for id in glyphs.members.value {
+    edit glyph = @font.glyphs[id]
+    if key.component is some(number) and number > glyph.component_count {
+      fail name.mistake("{glyph.name} has no component {number}")
+    }
+
+    if glyph.anchors.has(key) { fail name.mistake("{glyph.name} already has this anchor") }
+    glyph.anchors[key] = point
+  }
+}
+
+fn Parser.point(edit self) -> Point {
+  x = @distance()
+  Point { x, y: @distance() }
+}
+
+fn Parser.distance(edit self) -> Int { @reader.number("a distance", -max_units, max_units) }
 
 // Reads a glyph, a class, or any number of them in brackets.
 fn Parser.glyph_set(edit self) -> GlyphSet {

@@ -93,3 +93,15 @@ test "a reorder has to list each position once" {
   expect mistake_in("pass p\nreorder a b -> 2 1 3")
     == "expected the end of the line, but found `3` <3>"
 }
+
+test "mistakes in an anchor or an attachment" {
+  expect mistake_in("anchor a 1 2") == "`1` can't be an anchor's name <1 2>"
+  expect mistake_in("anchor a top 1").starts_with("expected a distance from -1,000,000,000 to")
+  expect mistake_in("anchor [a_b a] top 1 2 component 2").starts_with("a has no component 2")
+  expect mistake_in("anchor a top 1 2\nanchor @letter top 3 4")
+    == "a already has this anchor <top 3 4>"
+  expect mistake_in("pass p\nattach a to top")
+    == "a isn't a mark, so it can't be attached <a to top>"
+  expect mistake_in("pass p\nattach acute to top")
+    == "no anchor _top is declared above for acute <top>"
+}

@@ -27,6 +27,7 @@ fn Parser.rule(edit self, name: Str?, verb: Token) {
     "keep" => (@sequence(), Action.keep)
     "replace" | "join" | "split" => @substitution(verb)
     "reorder" => @reordering()
+    "attach" => @attachment()
     else => fail verb.mistake("`{verb.text}` doesn't begin a declaration or a rule")
   }
 
@@ -84,6 +85,21 @@ fn Parser.sequence(edit self) -> List<GlyphSet> {
 
 fn begins_glyph_set(token: Token) -> Bool {
   token.kind == :class or token.text == "[" or is_glyph_name(token.text)
+}
+
+// attach MARKS to ANCHOR
+fn Parser.attachment(edit self) -> (List<GlyphSet>, Action) {
+  marks = @mark_set("attached")
+  @reader.demand("to")
+  anchor = @reader.next(:word, "an anchor's name")
+  for id in marks.members.value {
+    mark = @font.glyphs[id]
+    if mark.attachment_point(anchor.text) is none {
+      fail anchor.mistake("no anchor _{anchor.text} is declared above for {mark.name}")
+    }
+  }
+
+  ([marks], :attach(anchor.text))
 }
 
 // reorder GLYPHS GLYPHS... -> N N...

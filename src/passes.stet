@@ -33,6 +33,7 @@ fn apply(
   for at in found.named { span[at - found.start()].rules.push(rule) }
   match font.rule(rule).action {
     :keep => span
+    :attach(anchor) => [Shape { ..span[0], anchor }]
     :reorder(order) => reorder(span, found.named.map(at => at - found.start()), order)
     :substitute(results) => {
       glyphs = results.get(span[0].glyph) else panic("each glyph that a rule takes has a result")

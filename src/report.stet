@@ -57,6 +57,7 @@ fn change(font: Font, rule: Rule, found: Match, run: [Shape]) -> Text {
   match rule.action {
     :keep => "{named} kept"
     :reorder(order) => "{named} -> {glyphs_at(font, run, order.map(index => found.named[index]))}"
+    :attach(anchor) => "{named} to {anchor}"
     :substitute(results) => {
       glyphs = results.get(run[found.start()].glyph) else panic("the rule has just applied")
       "{named} -> {font.names(glyphs)}"
@@ -91,12 +92,24 @@ fn glyph_table(
       "{placement.origin.y}",
       "{placement.advance}",
       run[at].characters.map(position => "{position + 1}").join(","),
-      if placement.host is some(host) { host_name(font, run, host) } else { "" },
+      if run[at].is_mark() { whereabouts(font, run, run[at], placement) } else { "" },
       last_cell(at, placement),
     ])
   }
 
   indented(unicode.format_table(rows, [:right, :left, :right, :right, :right]))
+}
+
+// Says which letter a mark is on, and which anchor holds it.
+fn whereabouts(font: Font, run: [Shape], mark: Shape, placement: Placement) -> Text {
+  host = placement.host else return "no letter"
+  letter = host_name(font, run, host)
+  anchor = mark.anchor else return letter
+  match placement.attachment {
+    some(:anchored(owner)) if owner == host.letter => "{letter}, at {anchor}"
+    some(:anchored(owner)) => "{letter}, at {anchor} of {glyph_at(font, run, owner)}"
+    else => "{letter}, which has no {anchor} anchor"
+  }
 }
 
 fn host_name(font: Font, run: [Shape], host: Host) -> Text {

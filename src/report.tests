@@ -44,3 +44,25 @@ test "a reorder shows the new order" {
   font = samples.font_with("pass order\nreorder a b f -> 3 1 2")
   expect trace(font, "abf").contains("  line 22: a#1 b#2 f#3 -> f#3 a#1 b#2\n")
 }
+
+test "a mark says which anchor holds it, or that there's none" {
+  font = samples.font_with("""
+    anchor [a acute] top 250 500
+    anchor acute _top 0 400
+    pass accents
+      above: attach acute to top
+    """)
+  expect trace(font, "a''b'").contains("""
+    pass accents
+      above (line 24): acute#2 to top
+      above (line 24): acute#3 to top
+      above (line 24): acute#5 to top
+      #  glyph     x    y  advance  from  on                            rule
+      1  a         0    0      500  1
+      2  acute   250  100        0  2     a#1, at top                   above
+      3  acute   500  200        0  3     a#1, at top of acute#2        above
+      4  b       500    0      600  4
+      5  acute  1100    0        0  5     b#4, which has no top anchor  above
+
+    """)
+}

@@ -12,6 +12,7 @@ pub data Shape {
   components: List<ComponentId> = [],  // empty for a mark
   seat: ComponentId? = none,           // the component that a mark is on
   rules: List<RuleId> = [],            // the rules that made it what it is, in order
+  anchor: Text? = none,                // the anchor that a mark has been attached to
 }
 
 pub fn Shape.is_mark(self) -> Bool { @components.is_empty() }

@@ -1,0 +1,58 @@
+import ./samples
+
+const anchors = """
+  anchor a top 250 500
+  anchor a bottom 240 0
+  anchor f_i top 130 720 component 1
+  anchor f_i top 400 700 component 2
+  anchor f_i bottom 260 0
+  anchor [acute hat] _top 10 450
+  anchor acute top 20 650
+  anchor dot _bottom 0 -20
+  anchor dot bottom 0 -120
+
+  """
+
+const passes = """
+  pass ligatures skip marks
+    join f i -> f_i
+  pass accents
+    attach [acute hat] to top
+    attach dot to bottom
+
+  """
+
+// Returns where each shape is drawn.
+fn origins(rules: Str, text: Str) -> Text {
+  font = samples.font_with(anchors + rules)
+  place(font, samples.shaped(font, text)).map(each => "{each.origin.x},{each.origin.y}").join(" ")
+}
+
+test "a mark's anchor lands on its letter's" {
+  expect origins(passes, "ba',") == "0,0 600,0 840,50 840,20"
+}
+
+test "each component of a ligature has its own anchor" {
+  expect origins(passes, "f'i^") == "0,0 120,270 390,250"
+}
+
+test "marks stack where they offer an anchor, on one component of one letter" {
+  expect origins(passes, "a',^") == "0,0 240,50 240,20 250,250"
+  expect origins(passes, "a^'") == "0,0 240,50 240,50"
+  expect origins(passes, "a'a'") == "0,0 240,50 500,0 740,50"
+  expect origins(passes, "f''i'") == "0,0 120,270 130,470 390,250"
+}
+
+test "components that share an anchor stack their marks, so that they don't collide" {
+  expect origins(passes, "f,i,") == "0,0 260,20 260,-80"
+}
+
+test "a mark without an anchor is drawn at the end of its component" {
+  expect origins("pass p skip marks\njoin f i -> f_i", "f'i'") == "0,0 260,0 520,0"
+  expect origins(passes, "'b'") == "0,0 0,0 600,0"
+}
+
+test "an attached mark follows a letter that's replaced later, but a new mark starts afresh" {
+  expect origins(passes + "pass late\nreplace b -> a", "b'") == "0,0 240,50"
+  expect origins(passes + "pass late\nreplace acute -> acute.alt", "a'") == "0,0 500,0"
+}
