@@ -46,6 +46,8 @@ pub type Action =
   | substitute(Map<GlyphId, List<GlyphId>>)  // the new glyphs, by the first glyph that was matched
   | reorder(List<Size>)                      // positions in the input, in their new order
   | attach(Text)                             // to the anchor with this name
+  | move(Point)
+  | kern(Int)
 
 // Where a rule's input has to stand, relative to a context. `step` leads from the input to it.
 pub table Side | step: Int {
@@ -75,7 +77,10 @@ pub data RuleId { pass: Size, index: Size }
 
 RuleId is Ordered
 
+pub type Direction = ltr | rtl
+
 pub data Font {
+  direction: Direction = :ltr,
   glyphs: List<Glyph> = [],
   by_character: Map<Char, GlyphId> = Map(),
   notdef: GlyphId = 0,  // stands in for a character that has no glyph

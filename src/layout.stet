@@ -27,14 +27,17 @@ data Stack { letter: Size, origin: Point, anchors: Map<AnchorKey, Anchor> = Map(
 
 // Returns a placement for each shape. Each mark has to follow the letter that it's seated on.
 pub fn place(font: Font, shapes: [Shape]) -> List<Placement> {
-  var placements = List<Placement>(), pen = 0
+  var placements = List<Placement>()
+  var pen = if font.direction == :ltr { 0 } else { shapes.sum(shape => advance_of(font, shape)) }
   var stack: Stack? = none
   for at, shape in shapes {
     glyph = font.glyphs[shape.glyph]
-    origin = Point { x: pen, y: 0 }
+    left_edge = if font.direction == :ltr { pen } else { pen - glyph.width }
+    origin = Point { x: left_edge, y: 0 }.plus(shape.shift)
     if not shape.is_mark() {
-      placements.push(Placement { origin, advance: glyph.width })
-      pen += glyph.width
+      advance = advance_of(font, shape)
+      placements.push(Placement { origin, advance })
+      pen += if font.direction == :ltr { advance } else { -advance }
       stack = Stack(glyph, at, origin)
     } else if edit stack is some(current) {
       placements.push(current.place_mark(font, shapes, at))
@@ -45,6 +48,8 @@ pub fn place(font: Font, shapes: [Shape]) -> List<Placement> {
 
   placements
 }
+
+fn advance_of(font: Font, shape: Shape) -> Int { font.glyphs[shape.glyph].width + shape.kerning }
 
 fn Stack.new(glyph: Glyph, letter: Size, origin: Point) -> Stack {
   var stack = Stack { letter, origin }
@@ -58,14 +63,14 @@ fn Stack.new(glyph: Glyph, letter: Size, origin: Point) -> Stack {
 fn Stack.place_mark(edit self, font: Font, shapes: [Shape], at: Size) -> Placement {
   mark = shapes[at]
   host = Host { letter: @letter, component: component_number(shapes[@letter], mark) }
-  loose = @origin.plus(component_end(font, shapes[@letter], host.component))
+  loose = @origin.plus(component_end(font, shapes[@letter], host.component)).plus(mark.shift)
   name = mark.anchor else return Placement { origin: loose, host }
   anchor = copy @anchors.get(@key_for(name, host.component))
     else return Placement { origin: loose, host, attachment: :anchor_missing }
 
   glyph = font.glyphs[mark.glyph]
   own_point = glyph.attachment_point(name) else panic("the parser checks each attached mark")
-  origin = anchor.point.minus(own_point)
+  origin = anchor.point.minus(own_point).plus(mark.shift)
   for key, point in glyph.anchors {
     offered = @key_for(key.name, host.component)
     @anchors[offered] = Anchor { point: origin.plus(point), owner: at }
@@ -89,5 +94,7 @@ fn component_number(letter: Shape, mark: Shape) -> Int {
 // A mark that no anchor holds is drawn where the pen would be after its component, if all of the
 // letter's components were equally wide.
 fn component_end(font: Font, letter: Shape, component: Int) -> Point {
-  Point { x: font.glyphs[letter.glyph].width * component / letter.components.size, y: 0 }
+  count = letter.components.size
+  on_the_left = if font.direction == :ltr { component } else { count - component }
+  Point { x: font.glyphs[letter.glyph].width * on_the_left / count, y: 0 }
 }

@@ -56,3 +56,23 @@ test "an attached mark follows a letter that's replaced later, but a new mark st
   expect origins(passes + "pass late\nreplace b -> a", "b'") == "0,0 240,50"
   expect origins(passes + "pass late\nreplace acute -> acute.alt", "a'") == "0,0 500,0"
 }
+
+test "kerning changes a letter's advance, and adds up over passes" {
+  kern = "kern a by -80 before b skip marks"
+  expect origins("pass p\n{kern}", "abaa") == "0,0 420,0 1020,0 1520,0"
+  expect origins("{passes}pass p\n{kern}\npass q\nkern a by 5", "a'b") == "0,0 240,50 425,0"
+}
+
+test "a move takes along what's attached, and leaves the advance alone" {
+  expect origins(passes + "move a by 5 -30", "a'b") == "5,-30 245,20 500,0"
+  expect origins(passes + "pass p\nmove acute by 1 2\npass q\nmove acute by 0 10", "a'^")
+    == "0,0 241,62 251,262"
+  expect origins("pass p\nmove acute by -200 7", "'a'") == "-200,7 0,0 300,7"
+}
+
+test "right to left, the first glyph and the first component are on the right" {
+  expect origins("direction rtl\n" + passes, "a'b") == "600,0 840,50 0,0"
+  expect origins("direction rtl\npass p\nkern a by -80", "ab") == "520,0 0,0"
+  expect origins("direction rtl\npass p skip marks\njoin f i -> f_i", "'f'i'")
+    == "520,0 0,0 260,0 0,0"
+}

@@ -3,8 +3,8 @@ part parser_rules
 
 import scan
 import ./font {
-  Action, AnchorKey, Context, Font, Glyph, GlyphId, GlyphSet, Pass, Point, Rule, Side, Skip,
-  code_point, max_components, max_units,
+  Action, AnchorKey, Context, Direction, Font, Glyph, GlyphId, GlyphSet, Pass, Point, Rule, Side,
+  Skip, code_point, max_components, max_units,
 }
 import ./statement { Reader }
 import ./tokens { Token }
@@ -13,6 +13,7 @@ type Parser {
   reader: Reader,
   lines: scan.LineIndex,
   font: Font = Font {},
+  has_direction: Bool = false,
   glyph_ids: Map<Text, GlyphId> = Map(),
   classes: Map<Text, GlyphSet> = Map(),
   rule_names: Set<Text> = Set(),
@@ -42,9 +43,19 @@ fn Parser.statement(edit self) {
     "mark" => @glyph_declaration(is_mark: true)
     "class" => @class_declaration()
     "anchor" => @anchor_declaration()
+    "direction" => @direction_declaration(keyword)
     "pass" => @pass_declaration()
     else => @rule(none, keyword)
   }
+}
+
+// direction ltr, or direction rtl
+fn Parser.direction_declaration(edit self, keyword: Token) {
+  if @has_direction { fail keyword.mistake("the direction is already declared") }
+  @font.direction =
+    Direction.from_name(@reader.peek().text) else fail @reader.expected("`ltr` or `rtl`")
+  @reader.demand(@font.direction.name)
+  @has_direction = true
 }
 
 // glyph NAME CHARACTER... width N [components N]

@@ -105,3 +105,12 @@ test "mistakes in an anchor or an attachment" {
   expect mistake_in("pass p\nattach acute to top")
     == "no anchor _top is declared above for acute <top>"
 }
+
+test "mistakes in a direction, a move or a kern" {
+  expect mistake_in("direction up") == "expected `ltr` or `rtl`, but found `up` <up>"
+  expect mistake_in("direction rtl\ndirection ltr")
+    == "the direction is already declared <direction ltr>"
+  expect mistake_in("pass p\nmove a 1 2") == "expected `by`, but found `1` <1 2>"
+  expect mistake_in("pass p\nkern acute by 1").starts_with("acute is a mark, so it has no advance")
+  expect mistake_in("pass p\nkern a by 1000000001").starts_with("expected a distance")
+}

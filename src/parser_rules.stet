@@ -28,6 +28,8 @@ fn Parser.rule(edit self, name: Str?, verb: Token) {
     "replace" | "join" | "split" => @substitution(verb)
     "reorder" => @reordering()
     "attach" => @attachment()
+    "move" => @movement()
+    "kern" => @kerning(verb)
     else => fail verb.mistake("`{verb.text}` doesn't begin a declaration or a rule")
   }
 
@@ -100,6 +102,27 @@ fn Parser.attachment(edit self) -> (List<GlyphSet>, Action) {
   }
 
   ([marks], :attach(anchor.text))
+}
+
+// move GLYPHS by X Y
+fn Parser.movement(edit self) -> (List<GlyphSet>, Action) {
+  glyphs = @glyph_set()
+  @reader.demand("by")
+  ([glyphs], :move(@point()))
+}
+
+// kern GLYPHS by N
+fn Parser.kerning(edit self, verb: Token) -> (List<GlyphSet>, Action) {
+  letters = @glyph_set()
+  for id in letters.members.value {
+    glyph = @font.glyphs[id]
+    if glyph.is_mark() {
+      fail verb.mistake("{glyph.name} is a mark, so it has no advance to kern")
+    }
+  }
+
+  @reader.demand("by")
+  ([letters], :kern(@distance()))
 }
 
 // reorder GLYPHS GLYPHS... -> N N...

@@ -34,6 +34,8 @@ fn apply(
   match font.rule(rule).action {
     :keep => span
     :attach(anchor) => [Shape { ..span[0], anchor }]
+    :move(offset) => [Shape { ..span[0], shift: span[0].shift.plus(offset) }]
+    :kern(space) => [Shape { ..span[0], kerning: span[0].kerning + space }]
     :reorder(order) => reorder(span, found.named.map(at => at - found.start()), order)
     :substitute(results) => {
       glyphs = results.get(span[0].glyph) else panic("each glyph that a rule takes has a result")

@@ -58,6 +58,8 @@ fn change(font: Font, rule: Rule, found: Match, run: [Shape]) -> Text {
     :keep => "{named} kept"
     :reorder(order) => "{named} -> {glyphs_at(font, run, order.map(index => found.named[index]))}"
     :attach(anchor) => "{named} to {anchor}"
+    :move(offset) => "{named} moved by {offset.x} {offset.y}"
+    :kern(space) => "{named} kerned by {space}"
     :substitute(results) => {
       glyphs = results.get(run[found.start()].glyph) else panic("the rule has just applied")
       "{named} -> {font.names(glyphs)}"

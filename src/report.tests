@@ -66,3 +66,8 @@ test "a mark says which anchor holds it, or that there's none" {
 
     """)
 }
+
+test "moves and kerning give their distances" {
+  report = trace(samples.font_with("pass space\nkern a by -80\nmove b by 5 -6"), "ab")
+  expect report.contains("  line 22: a#1 kerned by -80\n  line 23: b#2 moved by 5 -6\n")
+}

@@ -1,5 +1,5 @@
 // The glyphs of one sample text, as they stand between two passes.
-import ./font { Font, GlyphId, RuleId }
+import ./font { Font, GlyphId, Point, RuleId }
 
 // Names one component of one letter. It stays the same when the letter is replaced, joined or
 // moved, which is how a mark finds its letter again.
@@ -13,6 +13,8 @@ pub data Shape {
   seat: ComponentId? = none,           // the component that a mark is on
   rules: List<RuleId> = [],            // the rules that made it what it is, in order
   anchor: Text? = none,                // the anchor that a mark has been attached to
+  shift: Point = Point { x: 0, y: 0 },
+  kerning: Int = 0,  // extra space after a letter
 }
 
 pub fn Shape.is_mark(self) -> Bool { @components.is_empty() }
