@@ -1,5 +1,6 @@
 // Shapes a sample text, and writes out what happened. Glyphs and characters are numbered from 1.
 import unicode
+import ./clusters { Stretch }
 import ./font { Font, Rule, RuleId, code_point }
 import ./layout { Host, Placement }
 import ./matching { Match }
@@ -17,7 +18,7 @@ pub fn trace(font: Font, text: Str) -> Text {
     run = outcome.shapes
   }
 
-  report
+  report + "\nclusters\n" + cluster_table(font, characters, run)
 }
 
 fn printable(characters: [Char]) -> Text {
@@ -76,6 +77,31 @@ fn rule_name(rule: Rule) -> Text { rule.name else "line {rule.line}" }
 
 fn rule_title(rule: Rule) -> Text {
   if rule.name is some(name) { "{name} (line {rule.line})" } else { rule_name(rule) }
+}
+
+// Lists the finished shapes by cluster, each with all the rules that made it. The text comes last,
+// where a terminal can't disorder the other columns if it's written from right to left.
+fn cluster_table(font: Font, characters: [Char], run: [Shape]) -> Text {
+  var rows: List<List<Text>> = [["characters", "glyph", "rules", "text"]]
+  for cluster in clusters.find(run) {
+    typed = characters[cluster.characters.start..cluster.characters.end]
+    for at in cluster.shapes.start..cluster.shapes.end {
+      is_first = at == cluster.shapes.start
+      rows.push([
+        if is_first { numbered(cluster.characters) } else { "" },
+        glyph_at(font, run, at),
+        run[at].rules.map(id => rule_name(font.rule(id))).join(", "),
+        if is_first { "\"{printable(typed)}\"" } else { "" },
+      ])
+    }
+  }
+
+  indented(unicode.format_table(rows, []))
+}
+
+fn numbered(stretch: Stretch) -> Text {
+  first = stretch.start + 1
+  if first == stretch.end { "{first}" } else { "{first}-{stretch.end}" }
 }
 
 // Lists the shapes with their positions, and a last column of the caller's choice.

@@ -71,3 +71,24 @@ test "moves and kerning give their distances" {
   report = trace(samples.font_with("pass space\nkern a by -80\nmove b by 5 -6"), "ab")
   expect report.contains("  line 22: a#1 kerned by -80\n  line 23: b#2 moved by 5 -6\n")
 }
+
+test "the report ends with the clusters, and every rule behind each glyph" {
+  font = samples.font_with("""
+    pass forms
+      dotless: replace b -> i
+    pass ligatures skip marks
+      fi: join f i -> f_i
+    pass spacing
+      kern f_i by 10
+    """)
+  expect trace(font, "af'b ").ends_with("""
+
+    clusters
+      characters  glyph    rules                 text
+      1           a#1                            "a"
+      2-4         f_i#2    dotless, fi, line 26  "f'b"
+                  acute#3
+      5           space#4                        " "
+
+    """)
+}
