@@ -1,4 +1,4 @@
-// glyphs RULES [TEXT...]
+// glyphs [--why] [--pass NAME]... RULES [TEXT...]
 //
 // Exits with 1 for a mistake in the rule file, with 2 for a wrong option or input that can't be
 // read, and with 3 if output was lost.
@@ -14,12 +14,17 @@ import ./tokens { Mistake }
 
 // Runs the passes of the rule file RULES over each TEXT, or over each line of standard input, and
 // prints the glyphs after each pass.
-data Options { rules: cli.File, texts: List<Text> }
+data Options {
+  rules: cli.File,
+  texts: List<Text>,
+  why: Bool,           // also say why each rule that begins with a glyph didn't apply to it
+  passes: List<Text>,  // print only this pass, though all of them run; may be repeated
+}
 
-Options is cli.Cli { rules as "RULES", texts as "TEXT" }
+Options is cli.Cli { rules as "RULES", texts as "TEXT", passes as "--pass NAME" }
 
 // The ways that a run can fail. Each one holds the message for the user.
-type Failure = bad_rules(Text) | read_failed(Text) | write_failed(Text)
+type Failure = bad_rules(Text) | bad_option(Text) | read_failed(Text) | write_failed(Text)
 
 const byte_order_mark = "\u{feff}"
 
@@ -54,11 +59,18 @@ fn read_samples() -> List<Text> {
 
 fn run(options: Options) {
   font = load_font(options.rules)
+  for name in options.passes {
+    if not font.passes.any(pass => pass.name == name) {
+      fail Failure.bad_option("{options.rules.text()} has no pass named {name}")
+    }
+  }
+
+  view = report.View { explains_misses: options.why, only_passes: options.passes }
   samples = if options.texts.is_empty() { read_samples() } else { options.texts }
   io.with_stdout(add => {
     for index, sample in samples {
       if index > 0 { add("\n") }
-      add(report.trace(font, sample))
+      add(report.trace(font, sample, view))
     }
   }) catch e {
     fail Failure.write_failed("the output is incomplete: {e.text()}")
@@ -78,7 +90,7 @@ fn main() -> u8 {
         io.print_error(message)
         1
       }
-      :read_failed(message) => report_error(2, message)
+      :bad_option(message) | :read_failed(message) => report_error(2, message)
       :write_failed(message) => report_error(3, message)
     }
   }

@@ -6,6 +6,10 @@ const rules = """
   glyph i "i" width 250
   glyph f_i U+FB01 width 520 components 2
   mark acute U+0301
+  pass ligatures
+    fi: join f i -> f_i
+  pass spacing
+    kern f_i by 10
 
   """
 
@@ -38,6 +42,20 @@ test "each line of standard input is a sample, like each operand" with scenarios
     expect run_command("font", input: "\u{feff}fi\r\n\nif") == CommandResult { stdout: expected }
     expect run_command("font") == CommandResult {}
     expect run_command("font ''").exit_code == 0
+  })
+}
+
+test "--why explains near misses, and --pass hides the other passes" with scenarios {
+  with_tool(() => {
+    miss = "not fi (line 6) at f#1: it wants i, but finds f#2"
+    expect not run_command("font ffi").stdout.contains(miss)
+    expect run_command("font ffi --why").stdout.contains(miss)
+
+    spacing = run_command("--pass spacing font ffi").stdout
+    expect spacing.contains("line 8: f_i#2 kerned by 10") and not spacing.contains("pass ligatures")
+    expect run_command("--pass spacing --pass ligatures font ffi") == run_command("font ffi")
+    expect run_command("--pass x font ffi")
+      == CommandResult { exit_code: 2, stderr: "glyphs: font has no pass named x\n" }
   })
 }
 

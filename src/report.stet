@@ -3,18 +3,32 @@ import unicode
 import ./clusters { Stretch }
 import ./font { Font, Rule, RuleId, code_point }
 import ./layout { Host, Placement }
-import ./matching { Match }
-import ./passes { Outcome }
+import ./matching { Match, Obstacle }
+import ./passes
 import ./shapes { ComponentIds, Shape }
+import ./why { Reason }
 
-pub fn trace(font: Font, text: Str) -> Text {
+pub data View {
+  explains_misses: Bool = false,
+  only_passes: List<Text> = [],  // if this is empty, all of them are shown
+}
+
+fn View.shows(self, pass: Str) -> Bool { @only_passes.is_empty() or @only_passes.has(pass) }
+
+pub fn trace(font: Font, text: Str, view: View = View {}) -> Text {
   characters = text.char_list()
   var ids = ComponentIds()
   var run = shapes.from_text(font, characters, edit ids)
   var report = "text: {printable(characters)}\n\ntyped\n" + typed_table(font, characters, run)
   for pass in 0..font.passes.size {
     outcome = passes.run_pass(font, pass, run, edit ids)
-    report.add("\npass {font.passes[pass].name}\n" + pass_report(font, pass, run, outcome))
+    name = font.passes[pass].name
+    if view.shows(name) {
+      report.add("\npass {name}\n" + changes(font, pass, run, outcome.matches))
+      if view.explains_misses { report.add(near_misses(font, pass, run, outcome.matches)) }
+      report.add(pass_table(font, pass, outcome.shapes))
+    }
+
     run = outcome.shapes
   }
 
@@ -35,17 +49,20 @@ fn typed_table(font: Font, characters: [Char], typed: [Shape]) -> Text {
   })
 }
 
-fn pass_report(font: Font, pass: Size, before: [Shape], outcome: Outcome) -> Text {
-  var report = if outcome.matches.is_empty() { "  no rule applied\n" } else { "" }
-  for found in outcome.matches {
+fn changes(font: Font, pass: Size, before: [Shape], matches: [Match]) -> Text {
+  var report = if matches.is_empty() { "  no rule applied\n" } else { "" }
+  for found in matches {
     rule = font.rule(RuleId { pass, index: found.rule })
     skipped = found.skipped()
     past = if skipped.is_empty() { "" } else { ", past {glyphs_at(font, before, skipped)}" }
     report.add("  {rule_title(rule)}: {change(font, rule, found, before)}{past}\n")
   }
 
-  after = outcome.shapes
-  report + glyph_table(font, after, "rule", (at, placement) => {
+  report
+}
+
+fn pass_table(font: Font, pass: Size, after: [Shape]) -> Text {
+  glyph_table(font, after, "rule", (at, placement) => {
     if rule_in_pass(font, pass, after[at]) is some(name) { return name }
     host = placement.host else return ""
     if rule_in_pass(font, pass, after[host.letter]) is some(name) { "follows {name}" } else { "" }
@@ -66,6 +83,39 @@ fn change(font: Font, rule: Rule, found: Match, run: [Shape]) -> Text {
       "{named} -> {font.names(glyphs)}"
     }
   }
+}
+
+fn near_misses(font: Font, pass: Size, before: [Shape], matches: [Match]) -> Text {
+  rules = font.passes[pass].rules
+  var report = ""
+  for miss in why.near_misses(rules, before, matches) {
+    reason = reason_text(font, rules, before, miss.reason)
+    report.add(
+      "  not {rule_title(rules[miss.rule])} at {glyph_at(font, before, miss.at)}: {reason}\n"
+    )
+  }
+
+  report
+}
+
+fn reason_text(font: Font, rules: [Rule], run: [Shape], reason: Reason) -> Text {
+  match reason {
+    :comes_second(rule) => "it matches, but {rule_name(rules[rule])} comes first"
+    :already_taken(rule) => "it matches, but inside the match of {rule_name(rules[rule])}"
+    :missed(:other_glyph) => "it begins with another glyph"
+    :missed(:input_differs(obstacle)) => "it {obstacle_text(font, run, obstacle)}"
+    :missed(:context_differs(side, obstacle)) =>
+      "`{side.name}` {obstacle_text(font, run, obstacle)}"
+    :missed(:excluded(side, found)) =>
+      "`not {side.name}` finds {glyphs_at(font, run, found.sorted())}"
+    :missed(:marks_apart) => "the marks are on different components"
+  }
+}
+
+fn obstacle_text(font: Font, run: [Shape], obstacle: Obstacle) -> Text {
+  at = obstacle.at else return "wants {obstacle.wanted}, but reaches the edge of the text"
+  hint = if run[at].is_mark() { ", a mark that the rule doesn't skip" } else { "" }
+  "wants {obstacle.wanted}, but finds {glyph_at(font, run, at)}{hint}"
 }
 
 fn rule_in_pass(font: Font, pass: Size, shape: Shape) -> Text? {

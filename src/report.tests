@@ -92,3 +92,40 @@ test "the report ends with the clusters, and every rule behind each glyph" {
 
     """)
 }
+
+// Returns the lines that explain the near misses of these rules.
+fn explained(rules: Str, text: Str) -> List<Text> {
+  report = trace(samples.font_with("pass p\n{rules}"), text, View { explains_misses: true })
+  report.lines().filter_map(line => line.strip_prefix("  not ").map(rest => "{rest}"))
+}
+
+test "a near miss says what the rule wanted, and what it found" {
+  expect explained("fi: join f i -> f_i", "f'ifafif") == [
+    "fi (line 22) at f#1: it wants i, but finds acute#2, a mark that the rule doesn't skip",
+    "fi (line 22) at f#4: it wants i, but finds a#5",
+    "fi (line 22) at f#8: it wants i, but reaches the edge of the text",
+  ]
+  expect explained("keep i after f @plain before [a f]", "i biabifaib") == [
+    "line 22 at i#1: `after` wants @plain, but reaches the edge of the text",
+    "line 22 at i#4: `after` wants f, but finds space#2",
+    "line 22 at i#7: `after` wants f, but finds a#5",
+    "line 22 at i#10: `before` wants [a f], but finds b#11",
+  ]
+  expect explained("keep i not after a b", "abi") == ["line 22 at i#3: `not after` finds a#1 b#2"]
+}
+
+test "a rule that matches can lose to another" {
+  expect explained("ff: join f f -> f_f\nffi: join f f i -> f_f_i\nfi: join f i -> f_i", "affi")
+    == [
+      "ffi (line 23) at f#2: it matches, but ff comes first",
+      "fi (line 24) at f#2: it wants i, but finds f#3",
+      "ff (line 22) at f#3: it wants f, but finds i#4",
+      "ffi (line 23) at f#3: it wants f, but finds i#4",
+      "fi (line 24) at f#3: it matches, but inside the match of ff",
+    ]
+}
+
+test "marks that can't join say so" {
+  expect explained("join f i -> f_i skip marks\npass q\njoin hat acute -> hat_acute", "f^i'")
+    == ["line 24 at hat#2: the marks are on different components"]
+}
