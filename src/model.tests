@@ -1,0 +1,235 @@
+// Runs generated rule files over generated texts. The matches are compared with those of a plain
+// model, written from README.md, and each pass is checked against the rules in NOTES.md.
+import ./font { Font }
+import ./layout
+import ./passes { Outcome }
+import ./report
+import ./samples
+import ./shapes { ComponentIds, Shape }
+
+table Typed | character: Char {
+  f         | 'f'
+  i         | 'i'
+  f_i       | 'F'
+  acute     | '\''
+  dot       | ','
+}
+
+// Some rules are `gentle`: they name only letters, and each new glyph's name spells what it's made
+// of.
+table Head    | verb: Str | input: Str          | rest: Str          | is_gentle: Bool {
+  keep        | "keep"    | "@letter i"         | ""                 | true
+  fi          | "join"    | "f i"               | "-> f_i"           | true
+  ff          | "join"    | "f f"               | "-> f_f"           | true
+  ffi         | "join"    | "f f i"             | "-> f_f_i"         | true
+  f_fi        | "join"    | "f f_i"             | "-> f_f_i"         | true
+  ff_i        | "join"    | "f_f i"             | "-> f_f_i"         | true
+  split_fi    | "split"   | "f_i"               | "-> f i"           | true
+  split_ffi   | "split"   | "f_f_i"             | "-> f_f i"         | true
+  swap        | "reorder" | "@letter @letter"   | "-> 2 1"           | true
+  rotate      | "reorder" | "@letter f @letter" | "-> 3 1 2"         | true
+  kern        | "kern"    | "@letter"           | "by -30"           | true
+  attach      | "attach"  | "@mark"             | "to top"           | true
+  move        | "move"    | "@mark"             | "by 3 4"           | true
+  to_mark     | "replace" | "@letter"           | "-> acute"         | false
+  to_letter   | "replace" | "dot"               | "-> f_i"           | false
+  absorb      | "join"    | "i dot"             | "-> f"             | false
+  join_marks  | "join"    | "@mark @mark"       | "-> dot"           | false
+  below_form  | "join"    | "dot @letter"       | "-> acute"         | false
+  decompose   | "split"   | "f"                 | "-> dot i acute f" | false
+  swap_marks  | "reorder" | "@mark @mark"       | "-> 2 1"           | false
+  mark_onward | "reorder" | "@mark @letter"     | "-> 2 1"           | false
+  mark_back   | "reorder" | "@letter acute i"   | "-> 2 3 1"         | false
+}
+
+table Wanted | word: Str {
+  f          | "f"
+  letter     | "@letter"
+  acute      | "acute"
+  mark       | "@mark"
+}
+
+type Skipped = nothing | marks | dot
+data Clause { is_after: Bool, is_negated: Bool, first: Wanted, second: Wanted? }
+data Draft { head: Head, clause: Clause?, skipped: Skipped }
+
+// Splits make a text grow with each pass, so the number of passes is kept small.
+type Program = List<List<Draft>> where it.size <= 5
+
+const preamble = """
+  class @letter = [f i f_f f_i f_f_i]
+  class @mark = [acute dot]
+  anchor @mark _top 10 400
+  anchor [f f_f f_f_i] top 100 700
+  anchor f_i top 130 720 component 1
+  anchor f_i top 400 690 component 2
+
+  """
+
+fn Clause.words(self) -> List<Str> {
+  if @second is some(second) { [@first.word, second.word] } else { [@first.word] }
+}
+
+fn Draft.source(self) -> Text {
+  var line = "{@head.verb} {@head.input} {@head.rest}"
+  if @clause is some(clause) {
+    if clause.is_negated { line += " not" }
+    line += " {if clause.is_after { "after" } else { "before" }} {clause.words().join(" ")}"
+  }
+
+  "{line} skip {@skipped.name}\n"
+}
+
+fn compile(program: [List<Draft>]) -> Font {
+  var source = "{preamble}"
+  for index, drafts in program {
+    source += "pass p{index}\n" + drafts.map(draft => draft.source()).join("")
+  }
+
+  samples.font_with(source)
+}
+
+fn is_mark(name: Str) -> Bool { name == "acute" or name == "dot" }
+
+fn accepts(word: Str, name: Str) -> Bool {
+  word == name or word == (if is_mark(name) { "@mark" } else { "@letter" })
+}
+
+// Walks along `path`, and returns where it met each of the words, if it met them all.
+fn walk(words: [Str], skipped: Skipped, names: [Text], path: [Int]) -> List<Int>? {
+  var met = List<Int>()
+  for at in path {
+    if met.size == words.size { break }
+    if accepts(words[met.size], names[at]) {
+      met.push(at)
+    } else if not (is_mark(names[at]) and (skipped == :marks or skipped.name == names[at])) {
+      break
+    }
+  }
+
+  if met.size == words.size { met } else { none }
+}
+
+fn positions(from: Int, to: Int) -> List<Int> { List.filled_by(to - from, index => from + index) }
+
+fn model_match(draft: Draft, names: [Text], hosts: [layout.Host?], start: Int) -> List<Int>? {
+  met = try walk(
+    draft.head.input.words().list(),
+    draft.skipped,
+    names,
+    positions(start, names.size),
+  )
+  if met[0] != start { return none }
+  if draft.head == :join_marks and hosts[met[0]] != hosts[met[1]] { return none }
+
+  clause = draft.clause else return met
+  found = if clause.is_after {
+    walk(clause.words().reversed(), draft.skipped, names, positions(0, start).reversed())
+  } else {
+    walk(clause.words(), draft.skipped, names, positions(met[met.size - 1] + 1, names.size))
+  }
+
+  if (found is none) == clause.is_negated { met } else { none }
+}
+
+fn expect_model_matches(font: Font, drafts: [Draft], run: [Shape], outcome: Outcome) {
+  names = run.map(shape => font.glyphs[shape.glyph].name)
+  hosts = layout.place(font, run).map(placement => placement.host)
+  var expected = List<(Int, List<Int>)>(), taken = -1
+  for start in 0..run.size {
+    for index, draft in drafts {
+      if start > taken and model_match(draft, names, hosts, start) is some(met) {
+        taken = met[met.size - 1]
+        expected.push((index, met))
+      }
+    }
+  }
+
+  expect outcome.matches.map(found => (Int(found.rule), found.named.map(at => Int(at)))) == expected
+}
+
+// The shapes that don't name a rule of this pass are just those that no rule named, unchanged.
+fn expect_changes_are_traced(pass: Int, run: [Shape], outcome: Outcome) {
+  var untouched = outcome.shapes
+    .filter(shape => shape.rules.all(rule => rule.pass != pass))
+    .map(shape => Shape { ..shape, seat: none })
+  for at, shape in run {
+    if outcome.matches.any(found => found.named.has(at)) { continue }
+    index = untouched.find(Shape { ..shape, seat: none }) else panic("a shape changed by itself")
+    _ = untouched.remove(index)
+  }
+
+  expect untouched.is_empty()
+}
+
+// No mark offers an anchor here, so each is held by its letter's.
+fn expect_anchors_meet(font: Font, run: [Shape]) {
+  placements = layout.place(font, run)
+  for at, mark in run {
+    if mark.anchor is none { continue }
+    host = placements[at].host else continue
+    name = font.glyphs[run[host.letter].glyph].name
+    if name == "i" {
+      expect placements[at].attachment == :anchor_missing
+      continue
+    }
+
+    (x, y) = if name != "f_i" {
+      (100, 700)
+    } else if host.component == 1 {
+      (130, 720)
+    } else {
+      (400, 690)
+    }
+
+    letter = placements[host.letter].origin
+    expect placements[at].origin.x - mark.shift.x + 10 == letter.x + x
+    expect placements[at].origin.y - mark.shift.y + 400 == letter.y + y
+  }
+}
+
+test "each pass matches as the model does, and traces what it changes" (
+  program: Program,
+  typed: List<Typed>,
+) {
+  font = compile(program)
+  text = typed.map(each => each.character)
+  var ids = ComponentIds()
+  var run = shapes.from_text(font, text, edit ids)
+  for pass, drafts in program {
+    outcome = passes.run_pass(font, pass, run, edit ids)
+    expect_model_matches(font, drafts, run, outcome)
+    expect_changes_are_traced(pass, run, outcome)
+    expect_anchors_meet(font, outcome.shapes)
+    run = outcome.shapes
+  }
+
+  view = report.View { explains_misses: true }
+  expect report.trace(font, text.map(each => "{each}").join(""), view).contains("\nclusters\n")
+}
+
+test "however letters are joined, split and moved, each mark stays on the one it was typed on" (
+  program: Program,
+  typed: List<Typed>,
+) {
+  font = compile(program.map(drafts => drafts.filter(draft => draft.head.is_gentle)))
+  run = samples.shaped(font, typed.map(each => "{each.character}").join(""))
+  placements = layout.place(font, run)
+  for position, mark in typed {
+    if not is_mark(mark.name) { continue }
+    expect run.count(shape => shape.characters.has(position)) == 1
+    at = run.find_where(shape => shape.characters == [position]) else panic("the mark is lost")
+    expect font.glyphs[run[at].glyph].name == mark.name
+
+    base = typed[..position].find_last_where(each => not is_mark(each.name)) else {
+      expect placements[at].host is none
+      continue
+    }
+
+    host = placements[at].host else panic("the mark has lost its letter")
+    letter = run[host.letter]
+    expect letter.characters.has(base)
+    expect font.glyphs[letter.glyph].name.split('_').get(host.component - 1)
+      == typed[base].name.split('_').last()
+  }
+}
