@@ -18,7 +18,7 @@ data Options {
   rules: cli.File,
   texts: List<Text>,
   why: Bool,           // also say why each rule that begins with a glyph didn't apply to it
-  passes: List<Text>,  // print only this pass, though all of them run; may be repeated
+  passes: List<Text>,  // print only this pass, though all of them run
 }
 
 Options is cli.Cli { rules as "RULES", texts as "TEXT", passes as "--pass NAME" }

@@ -85,3 +85,41 @@ test "a reader that goes away ends the tool with 141" with scenarios {
     expect process.wait_for_exit(1m) == 141
   })
 }
+
+// The rule files in examples/.
+const latin: [u8] = embed "../examples/latin.glyphs"
+const arabic: [u8] = embed "../examples/arabic.glyphs"
+const devanagari: [u8] = embed "../examples/devanagari.glyphs"
+
+// Checks the name and position of each glyph in the table of the last pass.
+fn expect_glyphs(example: [u8], text: Str, expected: Str) {
+  scenarios.run(main, autostart: false, () => {
+    write_file("rules", example)
+    outcome = run_command("--why rules", input: text)
+    expect outcome.exit_code == 0
+
+    passes = outcome.stdout.cut_text("\n\nclusters\n").0
+    table = passes.split_text("  #  glyph").last() else panic("there's a table")
+    rows = table.lines()[1..].map(row => row.words().list()[1..4].join(" "))
+    expect rows.join(", ") == expected
+  })
+}
+
+test "Latin" with scenarios {
+  expect_glyphs(latin, "AVé\u{308}", "A 0 0, V 600 0, e 1260 0, acute 1510 0, dieresis 1510 180")
+  expect_glyphs(latin, "ff\u{323}i", "f_f_i 0 0, dotbelow 400 0")
+  expect_glyphs(latin, "fi\u{301}", "f 0 0, dotlessi 300 0, acute 425 0")
+}
+
+test "Arabic: seen, fatha, lam, fatha, shadda, alef, meem" with scenarios {
+  expect_glyphs(
+    arabic,
+    "\u{633}\u{64e}\u{644}\u{64e}\u{651}\u{627}\u{645}",
+    "seen.init 1160 0, fatha 1200 760, lam_alef.fina 520 0, shadda 880 780, fatha 880 1000, meem 0 0",
+  )
+}
+
+test "Devanagari" with scenarios {
+  expect_glyphs(devanagari, "कर्मि", "ka 0 0, i_matra 760 0, ma 1020 0, reph 1420 0")
+  expect_glyphs(devanagari, "स्ति", "i_matra 0 0, sa.half 260 0, ta 690 0")
+}
