@@ -36,8 +36,26 @@ type Search = found(List<Size>) | blocked(Obstacle)
 
 // Returns the matches from left to right. The search goes on after the last shape of each.
 pub fn find_all(rules: [Rule], run: [Shape]) -> List<Match> {
+  // Each match is of the first rule that matches where it starts.
+  claim every found in result { is_first(rules, run, found) }
+
+  // No two matches overlap.
+  claim every i in 1..result.size { result[i - 1].end() <= result[i].start() }
+
+  // A position is passed over only if no rule matches there.
+  claim every at in 0..run.size {
+    is_covered(result, at) or none_match(rules, rules.size, run, at)
+  }
+
   var matches = List<Match>(), at = 0
   while at < run.size {
+    invariant 0 <= at <= run.size
+    invariant every found in matches { is_first(rules, run, found) and found.end() <= at }
+    invariant every i in 1..matches.size { matches[i - 1].end() <= matches[i].start() }
+    invariant every done in 0..at {
+      is_covered(matches, done) or none_match(rules, rules.size, run, done)
+    }
+
     if first_match(rules, run, at) is some(found) {
       at = found.end()
       matches.push(found)
@@ -49,8 +67,33 @@ pub fn find_all(rules: [Rule], run: [Shape]) -> List<Match> {
   matches
 }
 
+spec fn is_first(rules: [Rule], run: [Shape], found: Match) -> Bool {
+  found.rule < rules.size
+    and found.start() < found.end() <= run.size
+    and attempt(rules[found.rule], run, found.start()) is :matched(named)
+    and named == found.named
+    and none_match(rules, found.rule, run, found.start())
+}
+
+// None of the first `count` rules matches at this position.
+spec fn none_match(rules: [Rule], count: Int, run: [Shape], at: Int) -> Bool {
+  0 <= at < run.size
+    and count <= rules.size
+    and every index in 0..count { attempt(rules[index], run, at) is :missed(_) }
+}
+
+spec fn is_covered(matches: [Match], at: Int) -> Bool {
+  any found in matches { found.start() <= at < found.end() }
+}
+
 fn first_match(rules: [Rule], run: [Shape], at: Size) -> Match? {
+  require at < run.size
+  claim if result is some(found) { found.start() == at and is_first(rules, run, found) }
+  claim if result is none { none_match(rules, rules.size, run, at) }
+
   for index, rule in rules {
+    invariant none_match(rules, index, run, at)
+
     if attempt(rule, run, at) is :matched(named) { return Match { rule: index, named } }
   }
 
@@ -59,6 +102,24 @@ fn first_match(rules: [Rule], run: [Shape], at: Size) -> Match? {
 
 // Tries one rule at one position.
 pub fn attempt(rule: Rule, run: [Shape], start: Size) -> Attempt {
+  require start < run.size
+
+  // A match names one shape for each set of the input, in order, and each is in its set.
+  claim if result is :matched(named) {
+    named.size == rule.input.size
+      and named[0] == start
+      and named[named.size - 1] >= start
+      and (every i in 0..named.size {
+        named[i] < run.size and rule.input[i].has(run[named[i]].glyph)
+      })
+      and (every i in 1..named.size { named[i - 1] < named[i] })
+  }
+
+  // Whatever else is inside it is a mark that the rule was told to skip.
+  claim if result is :matched(named) {
+    every at in start..named[named.size - 1] { named.has(at) or is_skippable(rule.skip, run, at) }
+  }
+
   if not rule.input[0].has(run[start].glyph) { return :missed(:other_glyph) }
 
   named = match follow(rule.input[1..], rule.skip, run, start, 1) {
@@ -89,8 +150,16 @@ fn are_marks_apart(named: [Size], run: [Shape]) -> Bool {
 
 // Finds a shape for each set in turn, going from `origin` in the direction of `step`.
 fn follow(sets: [GlyphSet], skip: Skip, run: [Shape], origin: Size, step: Int) -> Search {
+  require origin < run.size, step == 1 or step == -1
+  claim if result is :found(found) {
+    found.size == sets.size and is_trail(sets, skip, run, origin, step, found)
+  }
+
   var found = List<Size>(), at: Int = origin
-  for wanted in sets {
+  for index, wanted in sets {
+    invariant found.size == index and at == (found.last() else origin) and 0 <= at < run.size
+    invariant is_trail(sets, skip, run, origin, step, found)
+
     at = next_stop(wanted, skip, run, at, step)
     if not 0 <= at < run.size { return :blocked(Obstacle { wanted: wanted.label, at: none }) }
     if not wanted.has(run[at].glyph) { return :blocked(Obstacle { wanted: wanted.label, at }) }
@@ -100,11 +169,49 @@ fn follow(sets: [GlyphSet], skip: Skip, run: [Shape], origin: Size, step: Int) -
   :found(found)
 }
 
+// Each position holds a shape of its set, and only skippable marks lie between one and the next.
+spec fn is_trail(
+  sets: [GlyphSet],
+  skip: Skip,
+  run: [Shape],
+  origin: Int,
+  step: Int,
+  found: [Size],
+) -> Bool {
+  last = found.last() else origin
+  found.size <= sets.size
+    and (if step == 1 { origin <= last } else { last <= origin })
+    and (every i in 0..found.size { found[i] < run.size and sets[i].has(run[found[i]].glyph) })
+    and (every i in 0..found.size {
+      is_beyond(found[i], if i == 0 { origin } else { found[i - 1] }, step)
+    })
+    and (every at in min(origin, last) + 1..max(origin, last) {
+      found.has(at) or is_skippable(skip, run, at)
+    })
+}
+
+spec fn is_beyond(at: Int, origin: Int, step: Int) -> Bool {
+  if step == 1 { at > origin } else { at < origin }
+}
+
+spec fn is_skippable(skip: Skip, run: [Shape], at: Int) -> Bool {
+  run.get(at) is some(shape)
+    and shape.components.size == 0
+    and (skip is :marks or (skip is :only(marks) and marks.members.has(shape.glyph)))
+}
+
 // Returns the first position past `origin` that the rule can't look past, which may be just outside
 // the text. A mark that the rule wants here isn't skipped.
 fn next_stop(wanted: GlyphSet, skip: Skip, run: [Shape], origin: Int, step: Int) -> Int {
+  require 0 <= origin < run.size, step == 1 or step == -1
+  claim is_beyond(result, origin, step)
+  claim every at in min(origin, result) + 1..max(origin, result) { is_skippable(skip, run, at) }
+
   var at = origin + step
   while run.get(at) is some(shape) and may_skip(skip, shape) and not wanted.has(shape.glyph) {
+    invariant is_beyond(at, origin, step)
+    invariant every past in min(origin, at) + 1..max(origin, at) { is_skippable(skip, run, past) }
+
     at += step
   }
 
