@@ -5,7 +5,8 @@ import ./layout
 import ./passes { Outcome }
 import ./report
 import ./samples
-import ./shapes { ComponentIds, Shape }
+import ./shapes { Shape }
+import ./shaping
 
 table Typed | character: Char {
   f         | 'f'
@@ -194,14 +195,13 @@ test "each pass matches as the model does, and traces what it changes" (
 ) {
   font = compile(program)
   text = typed.map(each => each.character)
-  var ids = ComponentIds()
-  var run = shapes.from_text(font, text, edit ids)
+  shaped = shaping.shape(font, text)
   for pass, drafts in program {
-    outcome = passes.run_pass(font, pass, run, edit ids)
+    run = shaped.before(pass)
+    outcome = shaped.outcomes[pass]
     expect_model_matches(font, drafts, run, outcome)
     expect_changes_are_traced(pass, run, outcome)
     expect_anchors_meet(font, outcome.shapes)
-    run = outcome.shapes
   }
 
   view = report.View { explains_misses: true }

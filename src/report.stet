@@ -1,11 +1,11 @@
-// Shapes a sample text, and writes out what happened. Glyphs and characters are numbered from 1.
+// Writes out what happens to a sample text. Glyphs and characters are numbered from 1.
 import unicode
 import ./clusters { Stretch }
 import ./font { Font, Rule, RuleId, code_point }
 import ./layout { Host, Placement }
 import ./matching { Match, Obstacle }
-import ./passes
-import ./shapes { ComponentIds, Shape }
+import ./shapes { Shape }
+import ./shaping { Shaping }
 import ./why { Reason }
 
 pub data View {
@@ -17,22 +17,20 @@ fn View.shows(self, pass: Str) -> Bool { @only_passes.is_empty() or @only_passes
 
 pub fn trace(font: Font, text: Str, view: View = View {}) -> Text {
   characters = text.char_list()
-  var ids = ComponentIds()
-  var run = shapes.from_text(font, characters, edit ids)
-  var report = "text: {printable(characters)}\n\ntyped\n" + typed_table(font, characters, run)
-  for pass in 0..font.passes.size {
-    outcome = passes.run_pass(font, pass, run, edit ids)
+  shaped = shaping.shape(font, characters)
+  var report = "text: {printable(characters)}\n\ntyped\n"
+  report.add(typed_table(font, characters, shaped.typed))
+  for pass, outcome in shaped.outcomes {
     name = font.passes[pass].name
-    if view.shows(name) {
-      report.add("\npass {name}\n" + changes(font, pass, run, outcome.matches))
-      if view.explains_misses { report.add(near_misses(font, pass, run, outcome.matches)) }
-      report.add(pass_table(font, pass, outcome.shapes))
-    }
+    if not view.shows(name) { continue }
 
-    run = outcome.shapes
+    before = shaped.before(pass)
+    report.add("\npass {name}\n" + changes(font, pass, before, outcome.matches))
+    if view.explains_misses { report.add(near_misses(font, pass, before, outcome.matches)) }
+    report.add(pass_table(font, pass, outcome.shapes))
   }
 
-  report + "\nclusters\n" + cluster_table(font, characters, run)
+  report + "\nclusters\n" + cluster_table(font, characters, shaped)
 }
 
 fn printable(characters: [Char]) -> Text {
@@ -131,9 +129,10 @@ fn rule_title(rule: Rule) -> Text {
 
 // Lists the finished shapes by cluster, each with all the rules that made it. The text comes last,
 // where a terminal can't disorder the other columns if it's written from right to left.
-fn cluster_table(font: Font, characters: [Char], run: [Shape]) -> Text {
+fn cluster_table(font: Font, characters: [Char], shaped: Shaping) -> Text {
+  run = shaped.finished()
   var rows: List<List<Text>> = [["characters", "glyph", "rules", "text"]]
-  for cluster in clusters.find(run) {
+  for cluster in shaped.clusters {
     typed = characters[cluster.characters.start..cluster.characters.end]
     for at in cluster.shapes.start..cluster.shapes.end {
       is_first = at == cluster.shapes.start

@@ -1,8 +1,8 @@
 // A small font for the tests, which add their own passes to it. It takes up lines 1 to 20.
 import ./font { Font }
 import ./parser
-import ./passes
-import ./shapes { ComponentIds, Shape }
+import ./shapes { Shape }
+import ./shaping
 
 // The marks are typed as ' and , and ^ so that the samples are easy to read.
 const declarations = """
@@ -32,8 +32,5 @@ const declarations = """
 pub fn font_with(rules: Str) -> Font { parser.parse(declarations + rules) }
 
 pub fn shaped(font: Font, text: Str) -> List<Shape> {
-  var ids = ComponentIds()
-  var run = shapes.from_text(font, text.char_list(), edit ids)
-  for pass in 0..font.passes.size { run = passes.run_pass(font, pass, run, edit ids).shapes }
-  run
+  shaping.shape(font, text.char_list()).finished()
 }
