@@ -41,11 +41,14 @@ pub data GlyphSet { label: Text, members: Frozen<Set<GlyphId>> }
 
 pub fn GlyphSet.has(self, glyph: GlyphId) -> Bool { @members.has(glyph) }
 
+// A character would be left without a glyph if a rule could replace its glyph with none.
+pub type Replacement = List<GlyphId> where not it.is_empty()
+
 pub type Action =
   | keep
-  | substitute(Map<GlyphId, List<GlyphId>>)  // the new glyphs, by the first glyph that was matched
-  | reorder(List<Size>)                      // positions in the input, in their new order
-  | attach(Text)                             // to the anchor with this name
+  | substitute(Map<GlyphId, Replacement>)  // the new glyphs, by the first glyph that was matched
+  | reorder(List<Size>)                    // positions in the input, in their new order
+  | attach(Text)                           // to the anchor with this name
   | move(Point)
   | kern(Int)
 

@@ -4,7 +4,8 @@ import ./font { GlyphSet, Rule, Side, Skip }
 import ./shapes { Shape }
 
 // A rule, by its position in its pass, and the shapes that its input names, in rising order.
-pub data Match { rule: Size, named: List<Size> } where not named.is_empty()
+pub data Match { rule: Size, named: List<Size> }
+  where not named.is_empty(), named.all(at => named[0] <= at <= named[named.size - 1])
 
 pub fn Match.start(self) -> Size { @named[0] }
 

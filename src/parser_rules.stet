@@ -163,7 +163,7 @@ fn check_components(
   font: Font,
   verb: Token,
   later_input: [GlyphSet],
-  results: Map<GlyphId, List<GlyphId>>,
+  results: Map<GlyphId, Replacement>,
 ) {
   counts = later_input.map(set => set.members.map(id => Int(font.glyphs[id].component_count)))
   fewest = counts.sum(each => each.min() else panic("no set is empty"))
@@ -182,7 +182,7 @@ fn check_components(
 
 // Returns what each glyph of `first` turns into. An output of one glyph serves them all, and a
 // larger one is paired with `first` by position.
-fn pair_up(verb: Token, first: GlyphSet, outputs: [GlyphSet]) -> Map<GlyphId, List<GlyphId>> {
+fn pair_up(verb: Token, first: GlyphSet, outputs: [GlyphSet]) -> Map<GlyphId, Replacement> {
   size = first.members.size
   if outputs.first_where(set => set.members.size != 1 and set.members.size != size) is some(odd) {
     fail verb.mistake(
@@ -190,7 +190,7 @@ fn pair_up(verb: Token, first: GlyphSet, outputs: [GlyphSet]) -> Map<GlyphId, Li
     )
   }
 
-  var results = Map<GlyphId, List<GlyphId>>()
+  var results = Map<GlyphId, Replacement>()
   for index, glyph in first.members.keys() {
     results[glyph] =
       outputs.map(set => set.members.key_at(if set.members.size == 1 { 0 } else { index }))

@@ -1,16 +1,25 @@
 // Carries out the rules that matched.
-import ./font { Font, GlyphId, RuleId }
+import ./font { Font, Replacement, RuleId }
 import ./matching { Match }
 import ./seating
-import ./shapes { ComponentId, ComponentIds, Shape }
+import ./shapes { ComponentId, ComponentIds, Shape, traces_to }
 
 // What a pass did. The matches refer to the shapes before it.
 pub data Outcome { matches: List<Match>, shapes: List<Shape> }
 
 pub fn run_pass(font: Font, pass: Size, run: [Shape], edit ids: ComponentIds) -> Outcome {
+  claim every character: Size {
+    traces_to(result.shapes, character) == traces_to(run, character)
+  }
+
   matches = matching.find_all(font.passes[pass].rules, run)
   var changed = List<Shape>(), done = 0
   for found in matches {
+    invariant 0 <= done <= run.size
+    invariant every character: Size {
+      traces_to(changed, character) == traces_to(run[..done], character)
+    }
+
     changed.extend(run[done..found.start()])
     changed.append(apply(font, pass, found, run, edit ids))
     done = found.end()
@@ -28,26 +37,76 @@ fn apply(
   run: [Shape],
   edit ids: ComponentIds,
 ) -> List<Shape> {
+  require found.end() <= run.size
+  claim every character: Size {
+    traces_to(result, character) == traces_to(run[found.start()..found.end()], character)
+  }
+
   rule = RuleId { pass, index: found.rule }
   var span = copy run[found.start()..found.end()]
-  for at in found.named { span[at - found.start()].rules.push(rule) }
+  slots = found.named.map(at => at - found.start())
+  record(edit span, slots, rule)
+  prove every character: Size {
+    traces_to(span, character) == traces_to(run[found.start()..found.end()], character)
+  }
+
+  spec recorded = span
   match font.rule(rule).action {
-    :keep => span
-    :attach(anchor) => [Shape { ..span[0], anchor }]
-    :move(offset) => [Shape { ..span[0], shift: span[0].shift.plus(offset) }]
-    :kern(space) => [Shape { ..span[0], kerning: span[0].kerning + space }]
-    :reorder(order) => reorder(span, found.named.map(at => at - found.start()), order)
+    :keep => {}
+    :attach(anchor) => span[0].anchor = anchor
+    :move(offset) => span[0].shift = span[0].shift.plus(offset)
+    :kern(space) => span[0].kerning += space
+    :reorder(order) => return reorder(span, slots, order)
     :substitute(results) => {
       glyphs = results.get(span[0].glyph) else panic("each glyph that a rule takes has a result")
-      named = found.named.map(at => span[at - found.start()])
-      substitute(font, named, glyphs, edit ids) + found.skipped().map(at => run[at])
+      return substitute(font, span, slots, glyphs, edit ids)
     }
   }
+
+  prove every at in 0..span.size { span[at].characters == recorded[at].characters }
+  span
+}
+
+// Adds the rule to the history of each shape that it names.
+fn record(edit span: List<Shape>, slots: [Int], rule: RuleId) {
+  claim span.size == (old span).size
+  claim every at in 0..span.size {
+    span[at] == Shape { ..(old span)[at], rules: span[at].rules }
+  }
+
+  for at in slots { span[at].rules.push(rule) }
+}
+
+// Returns the new shapes that take the place of the named ones, and then the marks between those.
+fn substitute(
+  font: Font,
+  span: [Shape],
+  slots: [Int],
+  glyphs: Replacement,
+  edit ids: ComponentIds,
+) -> List<Shape> {
+  claim every character: Size { traces_to(result, character) == traces_to(span, character) }
+
+  var named = List<Shape>(), skipped = List<Shape>()
+  for at, shape in span {
+    invariant every character: Size {
+      (traces_to(named, character) or traces_to(skipped, character))
+        == traces_to(span[..at], character)
+    }
+
+    if slots.has(at) { named.push(shape) } else { skipped.push(shape) }
+  }
+
+  make_shapes(font, named, glyphs, edit ids) + skipped
 }
 
 // Deals the named shapes out again to the slots that they fill. A named mark that ends up behind
 // another letter leaves its seat, to be given one there when the pass ends.
 fn reorder(take span: List<Shape>, slots: [Int], order: [Size]) -> List<Shape> {
+  claim every character: Size {
+    traces_to(result, character) == traces_to(old span, character)
+  }
+
   var ranks = List.filled_by(span.size, at => Int(at))
   for new_index, old_index in order {
     at = slots[old_index]
@@ -62,12 +121,21 @@ fn reorder(take span: List<Shape>, slots: [Int], order: [Size]) -> List<Shape> {
 
 // Makes a shape for each glyph. Each comes from all the old shapes' characters and rules, and the
 // old components are dealt out to the new letters in order.
-fn substitute(font: Font, from: [Shape], glyphs: [GlyphId], edit ids: ComponentIds) -> List<Shape> {
+fn make_shapes(
+  font: Font,
+  from: [Shape],
+  glyphs: Replacement,
+  edit ids: ComponentIds,
+) -> List<Shape> {
+  claim every character: Size { traces_to(result, character) == traces_to(from, character) }
+
   characters = in_order(from.flat_map(shape => shape.characters))
   rules = in_order(from.flat_map(shape => shape.rules))
   pool = component_pool(from, font.component_count(glyphs), edit ids)
   var made = List<Shape>(), dealt = 0
-  for glyph in glyphs {
+  for index, glyph in glyphs {
+    invariant made.size == index and every shape in made { shape.characters == characters }
+
     count = font.glyphs[glyph].component_count
     seat = if count > 0 { none } else if dealt > 0 { pool[dealt - 1] } else { from[0].seat }
     made.push(Shape { glyph, characters, components: pool[dealt..dealt + count], seat, rules })
@@ -86,6 +154,8 @@ fn component_pool(from: [Shape], needed: Int, edit ids: ComponentIds) -> List<Co
 
 // Sorts the items, and drops the repeats.
 fn in_order<T: Ordered + Equal + Copy>(take items: List<T>) -> List<T> {
+  claim every item: T { result.has(item) == (old items).has(item) }
+
   items.sort()
   items.dedup()
   items

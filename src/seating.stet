@@ -1,10 +1,12 @@
 // Keeps marks with their letters. Rules move and merge letters without touching the marks around
 // them, and each pass ends by putting the marks back in place.
-import ./shapes { ComponentId, Shape }
+import ./shapes { ComponentId, Shape, traces_to }
 
 // Moves each mark behind the letter that now has its component, keeping the marks' order. A mark
 // whose component is gone, or that has none, is seated on the last component before it.
 pub fn settle(run: [Shape]) -> List<Shape> {
+  claim every character: Size { traces_to(result, character) == traces_to(run, character) }
+
   letters = letters_by_component(run)
   seated = reseat(run, letters)
   var ranks = List<Int>()
@@ -22,6 +24,9 @@ fn letters_by_component(run: [Shape]) -> Map<ComponentId, Size> {
 }
 
 fn reseat(run: [Shape], letters: Map<ComponentId, Size>) -> List<Shape> {
+  claim result.size == run.size
+  claim every at in 0..run.size { result[at] == Shape { ..run[at], seat: result[at].seat } }
+
   var seated = List<Shape>()
   var last_component: ComponentId? = none
   for shape in run {

@@ -17,6 +17,11 @@ pub data Shape {
   kerning: Int = 0,  // extra space after a letter
 }
 
+// Some shape came from the character at this position of the text.
+pub spec fn traces_to(run: [Shape], character: Size) -> Bool {
+  any shape in run { shape.characters.has(character) }
+}
+
 pub fn Shape.is_mark(self) -> Bool { @components.is_empty() }
 
 // Hands out ids that no other component of the text has.
@@ -32,9 +37,13 @@ pub fn ComponentIds.make(edit self, count: Size) -> List<ComponentId> {
 
 // Gives each character its glyph, and seats each mark on the last component typed before it.
 pub fn from_text(font: Font, text: [Char], edit ids: ComponentIds) -> List<Shape> {
+  claim every character: Size { traces_to(result, character) == (character < text.size) }
+
   var shapes = List<Shape>()
   var last_component: ComponentId? = none
   for at, character in text {
+    invariant every earlier: Size { traces_to(shapes, earlier) == (earlier < at) }
+
     glyph = font.glyph_for(character)
     components = ids.make(font.glyphs[glyph].component_count)
     seat = if components.is_empty() { last_component } else { none }
@@ -48,6 +57,8 @@ pub fn from_text(font: Font, text: [Char], edit ids: ComponentIds) -> List<Shape
 // Sorts the shapes by their ranks. Those of one rank keep their order.
 pub fn arrange(shapes: [Shape], ranks: [Int]) -> List<Shape> {
   require ranks.size == shapes.size
+  claim every shape in shapes { result.has(shape) }
+  claim every shape in result { shapes.has(shape) }
 
   var ranked = List.filled_by(shapes.size, at => (ranks[at], shapes[at]))
   ranked.sort_by_int(((rank, _)) => rank)
