@@ -1,20 +1,81 @@
 // Ties the shapes back to the typed text. A cluster is a stretch of characters and the stretch of
 // shapes that they became.
-import ./shapes { Shape }
+import ./shapes { Shape, traces_to }
 
 // The positions from `start` up to, but not including, `end`.
 pub data Stretch { start: Size, end: Size }
 
+pub spec fn Stretch.has(self, at: Int) -> Bool { @start <= at < @end }
+
 pub data Cluster { characters: Stretch, shapes: Stretch }
 
-// Returns the smallest clusters that keep each mark with its letter. Each shape has to come from at
-// least one character.
+// The clusters are in the order of the text, and no two share a character or a shape.
+pub spec fn are_apart(clusters: [Cluster]) -> Bool {
+  every later in 0..clusters.size {
+    every earlier in 0..later {
+      clusters[earlier].characters.end <= clusters[later].characters.start
+        and clusters[earlier].shapes.end <= clusters[later].shapes.start
+    }
+  }
+}
+
+// Of all the shapes, the cluster holds exactly those that came from its characters.
+pub spec fn is_faithful(cluster: Cluster, run: [Shape]) -> Bool {
+  every at in 0..run.size {
+    every character in run[at].characters {
+      cluster.characters.has(character) == cluster.shapes.has(at)
+    }
+  }
+}
+
+pub spec fn has_character(clusters: [Cluster], character: Int) -> Bool {
+  any cluster in clusters { cluster.characters.has(character) }
+}
+
+// Returns the smallest clusters that keep each mark with its letter.
 pub fn find(run: [Shape]) -> List<Cluster> {
+  claim are_apart(result)
+  claim every cluster in result { is_faithful(cluster, run) }
+  claim every character: Size {
+    if traces_to(run, character) { has_character(result, character) }
+  }
+
+  // A mark is never cut off from the shape before it.
+  claim every cluster in result {
+    cluster.shapes.start < cluster.shapes.end <= run.size
+      and (cluster.shapes.start == 0 or not run[cluster.shapes.start].is_mark())
+  }
+
   earliest = earliest_characters(run)
   var clusters = List<Cluster>()
   var characters = Stretch { start: 0, end: 0 }, first_shape: Size = 0
   for at, shape in run {
-    for character in shape.characters { characters.end = max(characters.end, character + 1) }
+    invariant first_shape <= at and characters.start <= characters.end
+    invariant if at == run.size { first_shape == at and characters.start == characters.end }
+    invariant first_shape == 0 or first_shape == run.size or not run[first_shape].is_mark()
+    invariant are_apart(clusters)
+    invariant every cluster in clusters {
+      is_faithful(cluster, run)
+        and cluster.characters.end <= characters.start
+        and cluster.shapes.start < cluster.shapes.end <= first_shape
+        and (cluster.shapes.start == 0 or not run[cluster.shapes.start].is_mark())
+    }
+
+    invariant every character in 0..characters.start { has_character(clusters, character) }
+    invariant every i in 0..first_shape {
+      every c in run[i].characters { c < characters.start }
+    }
+
+    invariant every i in first_shape..run.size {
+      every c in run[i].characters { c >= characters.start }
+    }
+
+    invariant every i in 0..at {
+      every c in run[i].characters { c < characters.end }
+    }
+
+    latest = shape.characters.max() else panic("each shape comes from a character")
+    characters.end = max(characters.end, latest + 1)
     next = at + 1
     if next == run.size or (not run[next].is_mark() and earliest[next] >= characters.end) {
       clusters.push(Cluster { characters, shapes: Stretch { start: first_shape, end: next } })
@@ -28,9 +89,27 @@ pub fn find(run: [Shape]) -> List<Cluster> {
 
 // For each shape, returns the first character that it or any later shape came from.
 fn earliest_characters(run: [Shape]) -> List<Int> {
+  claim result.size == run.size
+  claim every at in 0..run.size {
+    every later in at..run.size {
+      every character in run[later].characters { result[at] <= character }
+    }
+  }
+
   var earliest = List.filled(run.size, 0), least = Int.max_value()
   for at, shape in reverse run {
-    for character in shape.characters { least = min(least, character) }
+    invariant earliest.size == run.size
+    invariant every later in at..run.size {
+      every c in run[later].characters { least <= c }
+    }
+
+    invariant every done in at..run.size {
+      every later in done..run.size {
+        every c in run[later].characters { earliest[done] <= c }
+      }
+    }
+
+    least = min(least, shape.characters.min() else panic("each shape comes from a character"))
     earliest[at] = least
   }
 

@@ -15,7 +15,7 @@ pub data Shape {
   anchor: Text? = none,                // the anchor that a mark has been attached to
   shift: Point = Point { x: 0, y: 0 },
   kerning: Int = 0,  // extra space after a letter
-}
+} where not characters.is_empty()
 
 // Some shape came from the character at this position of the text.
 pub spec fn traces_to(run: [Shape], character: Size) -> Bool {

@@ -8,6 +8,15 @@ import ./shapes { ComponentIds, Shape }
 pub data Shaping { typed: List<Shape>, outcomes: List<Outcome>, clusters: List<Cluster> }
 
 pub fn shape(font: Font, text: [Char]) -> Shaping {
+  // After every pass, the shapes trace back to all the characters that were typed, and no others.
+  claim every outcome in result.outcomes { traces_all(outcome.shapes, text.size) }
+  claim result.outcomes.size == font.passes.size and traces_all(result.finished(), text.size)
+
+  // Each character is in exactly one cluster, with just the shapes that came from that cluster.
+  claim every character in 0..text.size { clusters.has_character(result.clusters, character) }
+  claim clusters.are_apart(result.clusters)
+  claim every cluster in result.clusters { clusters.is_faithful(cluster, result.finished()) }
+
   var ids = ComponentIds()
   var shaping = Shaping {
     typed: shapes.from_text(font, text, edit ids),
@@ -16,12 +25,21 @@ pub fn shape(font: Font, text: [Char]) -> Shaping {
   }
 
   for pass in 0..font.passes.size {
+    invariant shaping.outcomes.size == pass and traces_all(shaping.finished(), text.size)
+    invariant every outcome in shaping.outcomes { traces_all(outcome.shapes, text.size) }
+
     outcome = passes.run_pass(font, pass, shaping.finished(), edit ids)
     shaping.outcomes.push(outcome)
   }
 
   shaping.clusters = clusters.find(shaping.finished())
   shaping
+}
+
+spec fn traces_all(run: [Shape], character_count: Int) -> Bool {
+  every character: Size {
+    shapes.traces_to(run, character) == (character < character_count)
+  }
 }
 
 // Returns the shapes that a pass began with.
