@@ -12,10 +12,16 @@ pub fn run_pass(font: Font, pass: Size, run: [Shape], edit ids: ComponentIds) ->
     traces_to(result.shapes, character) == traces_to(run, character)
   }
 
+  // What no rule names is kept as it was. That includes each mark that a join looked past.
+  claim every at in 0..run.size {
+    is_named(result.matches, at) or seating.survives(run[at], result.shapes)
+  }
+
   matches = matching.find_all(font.passes[pass].rules, run)
   var changed = List<Shape>(), done = 0
   for found in matches {
     invariant 0 <= done <= run.size
+    invariant every at in 0..done { is_named(matches, at) or changed.has(run[at]) }
     invariant every character: Size {
       traces_to(changed, character) == traces_to(run[..done], character)
     }
@@ -29,6 +35,10 @@ pub fn run_pass(font: Font, pass: Size, run: [Shape], edit ids: ComponentIds) ->
   Outcome { matches, shapes: seating.settle(changed) }
 }
 
+spec fn is_named(matches: [Match], at: Size) -> Bool {
+  any found in matches { found.named.has(at) }
+}
+
 // Returns the shapes that take the place of the match.
 fn apply(
   font: Font,
@@ -38,6 +48,7 @@ fn apply(
   edit ids: ComponentIds,
 ) -> List<Shape> {
   require found.end() <= run.size
+  claim every at in found.start()..found.end() { found.named.has(at) or result.has(run[at]) }
   claim every character: Size {
     traces_to(result, character) == traces_to(run[found.start()..found.end()], character)
   }
@@ -51,6 +62,12 @@ fn apply(
   }
 
   spec recorded = span
+  prove slots.has(0)
+  prove every at in found.start()..found.end() {
+    found.named.has(at)
+      or (not slots.has(at - found.start()) and span[at - found.start()] == run[at])
+  }
+
   match font.rule(rule).action {
     :keep => {}
     :attach(anchor) => span[0].anchor = anchor
@@ -70,6 +87,7 @@ fn apply(
 // Adds the rule to the history of each shape that it names.
 fn record(edit span: List<Shape>, slots: [Int], rule: RuleId) {
   claim span.size == (old span).size
+  claim every at in 0..span.size { slots.has(at) or span[at] == (old span)[at] }
   claim every at in 0..span.size {
     span[at] == Shape { ..(old span)[at], rules: span[at].rules }
   }
@@ -86,9 +104,11 @@ fn substitute(
   edit ids: ComponentIds,
 ) -> List<Shape> {
   claim every character: Size { traces_to(result, character) == traces_to(span, character) }
+  claim every at in 0..span.size { slots.has(at) or result.has(span[at]) }
 
   var named = List<Shape>(), skipped = List<Shape>()
   for at, shape in span {
+    invariant every done in 0..at { slots.has(done) or skipped.has(span[done]) }
     invariant every character: Size {
       (traces_to(named, character) or traces_to(skipped, character))
         == traces_to(span[..at], character)
@@ -107,8 +127,14 @@ fn reorder(take span: List<Shape>, slots: [Int], order: [Size]) -> List<Shape> {
     traces_to(result, character) == traces_to(old span, character)
   }
 
+  claim every at in 0..(old span).size { slots.has(at) or result.has((old span)[at]) }
+
   var ranks = List.filled_by(span.size, at => Int(at))
   for new_index, old_index in order {
+    invariant span.size == (old span).size
+    invariant every i in 0..span.size { slots.has(i) or span[i] == (old span)[i] }
+    invariant every i in 0..span.size { span[i].characters == (old span)[i].characters }
+
     at = slots[old_index]
     ranks[at] = slots[new_index]
     old_letter = slots[..old_index].find_last_where(slot => not span[slot].is_mark())
@@ -128,6 +154,12 @@ fn make_shapes(
   edit ids: ComponentIds,
 ) -> List<Shape> {
   claim every character: Size { traces_to(result, character) == traces_to(from, character) }
+
+  // A ligature has the components of its letters, in their order.
+  spec inherited = from.flat_map(shape => shape.components)
+  claim if glyphs.size == 1 and font.glyphs.get(glyphs[0])?.component_count == inherited.size {
+    result.size == 1 and result[0].components == inherited
+  }
 
   characters = in_order(from.flat_map(shape => shape.characters))
   rules = in_order(from.flat_map(shape => shape.rules))
