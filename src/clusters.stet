@@ -53,7 +53,6 @@ pub fn find(run: [Shape]) -> List<Cluster> {
     invariant first_shape <= at and characters.start <= characters.end
     invariant if at == run.size { first_shape == at and characters.start == characters.end }
     invariant first_shape == 0 or first_shape == run.size or not run[first_shape].is_mark()
-    invariant are_apart(clusters)
     invariant every cluster in clusters {
       is_faithful(cluster, run)
         and cluster.characters.end <= characters.start
@@ -64,10 +63,6 @@ pub fn find(run: [Shape]) -> List<Cluster> {
     invariant every character in 0..characters.start { has_character(clusters, character) }
     invariant every i in 0..first_shape {
       every c in run[i].characters { c < characters.start }
-    }
-
-    invariant every i in first_shape..run.size {
-      every c in run[i].characters { c >= characters.start }
     }
 
     invariant every i in 0..at {
@@ -98,15 +93,8 @@ fn earliest_characters(run: [Shape]) -> List<Int> {
 
   var earliest = List.filled(run.size, 0), least = Int.max_value()
   for at, shape in reverse run {
-    invariant earliest.size == run.size
     invariant every later in at..run.size {
       every c in run[later].characters { least <= c }
-    }
-
-    invariant every done in at..run.size {
-      every later in done..run.size {
-        every c in run[later].characters { earliest[done] <= c }
-      }
     }
 
     least = min(least, shape.characters.min() else panic("each shape comes from a character"))

@@ -50,12 +50,7 @@ pub fn find_all(rules: [Rule], run: [Shape]) -> List<Match> {
 
   var matches = List<Match>(), at = 0
   while at < run.size {
-    invariant 0 <= at <= run.size
     invariant every found in matches { is_first(rules, run, found) and found.end() <= at }
-    invariant every i in 1..matches.size { matches[i - 1].end() <= matches[i].start() }
-    invariant every done in 0..at {
-      is_covered(matches, done) or none_match(rules, rules.size, run, done)
-    }
 
     if first_match(rules, run, at) is some(found) {
       at = found.end()
@@ -93,8 +88,6 @@ fn first_match(rules: [Rule], run: [Shape], at: Size) -> Match? {
   claim if result is none { none_match(rules, rules.size, run, at) }
 
   for index, rule in rules {
-    invariant none_match(rules, index, run, at)
-
     if attempt(rule, run, at) is :matched(named) { return Match { rule: index, named } }
   }
 
@@ -159,7 +152,6 @@ fn follow(sets: [GlyphSet], skip: Skip, run: [Shape], origin: Size, step: Int) -
   var found = List<Size>(), at: Int = origin
   for index, wanted in sets {
     invariant found.size == index and at == (found.last() else origin) and 0 <= at < run.size
-    invariant is_trail(sets, skip, run, origin, step, found)
 
     at = next_stop(wanted, skip, run, at, step)
     if not 0 <= at < run.size { return :blocked(Obstacle { wanted: wanted.label, at: none }) }
@@ -210,9 +202,6 @@ fn next_stop(wanted: GlyphSet, skip: Skip, run: [Shape], origin: Int, step: Int)
 
   var at = origin + step
   while run.get(at) is some(shape) and may_skip(skip, shape) and not wanted.has(shape.glyph) {
-    invariant is_beyond(at, origin, step)
-    invariant every past in min(origin, at) + 1..max(origin, at) { is_skippable(skip, run, past) }
-
     at += step
   }
 

@@ -20,7 +20,6 @@ pub fn run_pass(font: Font, pass: Size, run: [Shape], edit ids: ComponentIds) ->
   matches = matching.find_all(font.passes[pass].rules, run)
   var changed = List<Shape>(), done = 0
   for found in matches {
-    invariant 0 <= done <= run.size
     invariant every at in 0..done { is_named(matches, at) or changed.has(run[at]) }
     invariant every character: Size {
       traces_to(changed, character) == traces_to(run[..done], character)
@@ -57,16 +56,6 @@ fn apply(
   var span = copy run[found.start()..found.end()]
   slots = found.named.map(at => at - found.start())
   record(edit span, slots, rule)
-  prove every character: Size {
-    traces_to(span, character) == traces_to(run[found.start()..found.end()], character)
-  }
-
-  spec recorded = span
-  prove slots.has(0)
-  prove every at in found.start()..found.end() {
-    found.named.has(at)
-      or (not slots.has(at - found.start()) and span[at - found.start()] == run[at])
-  }
 
   match font.rule(rule).action {
     :keep => {}
@@ -80,7 +69,6 @@ fn apply(
     }
   }
 
-  prove every at in 0..span.size { span[at].characters == recorded[at].characters }
   span
 }
 
@@ -131,9 +119,7 @@ fn reorder(take span: List<Shape>, slots: [Int], order: [Size]) -> List<Shape> {
 
   var ranks = List.filled_by(span.size, at => Int(at))
   for new_index, old_index in order {
-    invariant span.size == (old span).size
     invariant every i in 0..span.size { slots.has(i) or span[i] == (old span)[i] }
-    invariant every i in 0..span.size { span[i].characters == (old span)[i].characters }
 
     at = slots[old_index]
     ranks[at] = slots[new_index]

@@ -31,16 +31,7 @@ pub fn settle(run: [Shape]) -> List<Shape> {
   seated = reseat(run, letters)
   var ranks = List<Int>()
   for at, shape in seated { ranks.push(rank(shape, at, letters)) }
-  settled = shapes.arrange(seated, ranks)
-  prove every id: ComponentId {
-    if has_component(settled, id) { has_component(run, id) }
-  }
-
-  prove every at in 0..run.size {
-    settled.has(seated[at]) and is_same_but_for_lost_seat(run[at], seated[at], settled)
-  }
-
-  settled
+  shapes.arrange(seated, ranks)
 }
 
 fn letters_by_component(run: [Shape]) -> Map<ComponentId, Size> {

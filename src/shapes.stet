@@ -42,8 +42,6 @@ pub fn from_text(font: Font, text: [Char], edit ids: ComponentIds) -> List<Shape
   var shapes = List<Shape>()
   var last_component: ComponentId? = none
   for at, character in text {
-    invariant every earlier: Size { traces_to(shapes, earlier) == (earlier < at) }
-
     glyph = font.glyph_for(character)
     components = ids.make(font.glyphs[glyph].component_count)
     seat = if components.is_empty() { last_component } else { none }

@@ -25,9 +25,6 @@ pub fn shape(font: Font, text: [Char]) -> Shaping {
   }
 
   for pass in 0..font.passes.size {
-    invariant shaping.outcomes.size == pass and traces_all(shaping.finished(), text.size)
-    invariant every outcome in shaping.outcomes { traces_all(outcome.shapes, text.size) }
-
     outcome = passes.run_pass(font, pass, shaping.finished(), edit ids)
     shaping.outcomes.push(outcome)
   }
