@@ -22,3 +22,28 @@ SPEC.md is a brief, so these were decided here. The owner may want them otherwis
 5. No glyph is changed unless the trace names the rule that did it.
 6. An attached accent's anchor lands exactly on the anchor that it's attached to.
 7. A mistake in my rule file is reported with its line, and nothing is shaped from that file.
+
+## Other rules
+
+- Text isn't normalized, and has one direction. A rule file can `split` or `join` accented letters.
+- A character with no glyph gets `.notdef`, which has no width unless the file declares it.
+- Empty lines of standard input are left out. Put `--` before an operand that begins with `-`.
+- No rule deletes a glyph, since its character would have none. Replace it with one of no width.
+- A mark typed after a ligature's own character, such as U+FB01, is on its last component.
+- If several components go into a `replace`, `join` or `split`, just as many have to come out, unless
+  they all turn into marks. Anything else is a mistake in the rule file.
+- Splitting a ligature gives each mark back to its component's piece. The marks of a plain letter go
+  to its last piece that's a letter. Every piece traces to all the characters of the whole.
+- If a letter turns into a mark, then it and its marks go to the letter before it.
+- Marks on different components of a ligature don't join each other.
+- In a `reorder`, a mark that isn't named travels with its letter. A named one goes to the letter
+  that it ends up behind.
+- A glyph made by `replace`, `join` or `split` starts with no attachment, move or kerning, so passes
+  that position should come last. Moves and kerning add up over passes.
+- A mark that's not attached is drawn at the end of its component's equal share of the letter. So is
+  one whose letter lacks the anchor, and the trace says so. The `attach` rule has still applied.
+- An anchor with no component serves each component that lacks its own, and their marks stack on it.
+- Names are ASCII. A glyph's or an anchor's begins with a letter, `_` or `.`, and isn't `after`,
+  `before`, `not`, `skip`, `marks` or `nothing`. No glyph may be in one list twice.
+- Distances are whole numbers within a billion units, and a ligature has at most 255 components.
+- Only the first mistake in a rule file is reported.
