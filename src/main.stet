@@ -57,6 +57,12 @@ fn read_samples() -> List<Text> {
     .map(line => "{line}")
 }
 
+// The runtime escapes an operand's bytes that aren't UTF-8, and a trace would then show characters
+// that nobody typed.
+fn decode_operand(operand: Text) -> Text {
+  system.encode_file_name(operand)?.into_text() else fail Failure.bad_option("a TEXT isn't UTF-8")
+}
+
 fn run(options: Options) {
   font = load_font(options.rules)
   for name in options.passes {
@@ -66,7 +72,12 @@ fn run(options: Options) {
   }
 
   view = report.View { explains_misses: options.why, only_passes: options.passes }
-  samples = if options.texts.is_empty() { read_samples() } else { options.texts }
+  samples = if options.texts.is_empty() {
+    read_samples()
+  } else {
+    options.texts.map(decode_operand)
+  }
+
   io.with_stdout(add => {
     for index, sample in samples {
       if index > 0 { add("\n") }

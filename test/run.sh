@@ -22,6 +22,9 @@ echo 'glyph a "a" width 500' > font
 expect_exit 0 "$PROGRAM" font a
 expect_text out 'U+0061'
 
+expect_exit 2 "$PROGRAM" font "$(printf 'a\377')"
+expect_text err "a TEXT isn't UTF-8"
+
 echo 'glyph a' > bad
 expect_exit 1 "$PROGRAM" bad a
 expect_text err 'bad:1:8: expected `width`'
