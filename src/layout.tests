@@ -47,6 +47,12 @@ test "components that share an anchor stack their marks, so that they don't coll
   expect origins(passes, "f,i,") == "0,0 260,20 260,-80"
 }
 
+test "a component's own anchor beats the one that its ligature shares" {
+  rules = "anchor f_i bottom 100 -5 component 1\n{passes}"
+  expect origins(rules, "f,i,") == "0,0 100,15 260,20"
+  expect origins(rules, "f,,i,,") == "0,0 100,15 100,-85 260,20 260,-80"
+}
+
 test "a mark without an anchor is drawn at the end of its component" {
   expect origins("pass p skip marks\njoin f i -> f_i", "f'i'") == "0,0 260,0 520,0"
   expect origins(passes, "'b'") == "0,0 0,0 600,0"
