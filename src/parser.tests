@@ -84,6 +84,36 @@ test "a substitution has to say where each component goes" {
   expect mistake_in("pass p\nsplit a -> b") == "expected a glyph or a class, but the line ends <>"
 }
 
+test "a class that mixes marks and letters has to fit with each of them" {
+  expect mistake_in("pass p\njoin a [acute b] -> a_b")
+    == "a_b has 2 components, but takes the place of 1 <join a [acute b] -> a_b>"
+  expect mistake_in("pass p\njoin a [acute b] -> a")
+    == "a has 1 component, but takes the place of 2 <join a [acute b] -> a>"
+}
+
+// Each class that's made of a mark, a letter and a ligature, as its glyphs' numbers of components.
+const classes: List<List<Int>> = [[0], [1], [2], [0, 1], [0, 2], [1, 2], [0, 1, 2]]
+const by_components: List<Text> = ["acute", "a", "a_b", "a_b_a", "a_b_a_b"]
+
+fn spelled(class: [Int]) -> Text { "[{class.map(count => by_components[count]).join(" ")}]" }
+
+test "a join is accepted just if every choice of its glyphs leaves each mark a component" {
+  (first, second) = (classes[each(0..7)], classes[each(0..7)])
+  for third in classes {
+    for given in 0..by_components.size {
+      rule = "join {spelled(first)} {spelled(second)} {spelled(third)} -> {by_components[given]}"
+      is_clear = first.all(count => {
+        totals = second.flat_map(other => third.map(last => count + other + last))
+        given == 0 or totals.all(total => total <= 1) or totals.all(total => total == given)
+      })
+
+      source =
+        "glyph a_b_a width 1 components 3\nglyph a_b_a_b width 1 components 4\npass p\n{rule}"
+      expect (mistake_in(source) == "no mistake") == is_clear
+    }
+  }
+}
+
 test "a reorder has to list each position once" {
   expect mistake_in("pass p\nreorder a b -> 1 1") == "1 is listed twice <1>"
   expect mistake_in("pass p\nreorder a b -> 2")

@@ -107,6 +107,18 @@ test "the marks of a plain letter go to its last piece" {
   expect details("split aacute -> a acute", "A^") == "a(1) acute(1)/1.1 hat(2)/1.1"
 }
 
+test "a mark that a split makes is on the piece before it" {
+  expect details("split ab -> a b acute", "B") == "a(1) b(1) acute(1)/2.1"
+  expect details("split ab -> a dot f_i acute b", "B") == "a(1) dot(1)/1.1 f_i(1) acute(1)/3.2 b(1)"
+  expect details("split f_i -> f hat i acute", "F") == "f(1) hat(1)/1.1 i(1) acute(1)/3.1"
+}
+
+test "if no piece is before it, it's on the split mark's component, or else the letter before" {
+  expect details("{ligate}\npass second\nsplit hat -> dot acute", "f^i")
+    == "f_i(1,3) dot(2)/1.1 acute(2)/1.1"
+  expect details("split ab -> dot b", "FB") == "f_i(1) dot(2)/1.2 b(2)"
+}
+
 test "a letter can absorb a mark" {
   expect details("join a acute -> aacute skip marks", "a,'") == "aacute(1,3) dot(2)/1.1"
 }
