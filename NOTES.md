@@ -37,7 +37,9 @@ SPEC.md is a brief, so these were decided here. The owner may want them otherwis
   to its last piece that's a letter. Every piece traces to all the characters of the whole.
 - A mark that a split makes is on the last component of the pieces before it. If there's none, it's
   on the component of the mark that was split, or else on the letter before.
-- If a letter turns into a mark, then it and its marks go to the letter before it.
+- If a letter turns into a mark, then it and its marks go to the letter before it. Each of those
+  marks names that rule in the trace. So does a mark that had no letter, if a rule puts one before it.
+- A glyph that only shifts because its neighbor, or the mark under it, has changed names no rule.
 - Marks on different components of a ligature don't join each other.
 - In a `reorder`, a mark that isn't named travels with its letter. A named one goes to the letter
   that it ends up behind.

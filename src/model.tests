@@ -149,18 +149,43 @@ fn expect_model_matches(font: Font, drafts: [Draft], run: [Shape], outcome: Outc
   expect outcome.matches.map(found => (Int(found.rule), found.named.map(at => Int(at)))) == expected
 }
 
-// The shapes that don't name a rule of this pass are just those that no rule named, unchanged.
+// The shapes that don't name a rule of this pass are just those that no rule named, unchanged. Only
+// a mark that's now on another component names a rule without having been named by it.
 fn expect_changes_are_traced(pass: Int, run: [Shape], outcome: Outcome) {
-  var untouched = outcome.shapes
-    .filter(shape => shape.rules.all(rule => rule.pass != pass))
-    .map(shape => Shape { ..shape, seat: none })
+  var untouched = outcome.shapes.filter(shape => shape.rules.all(rule => rule.pass != pass))
   for at, shape in run {
     if outcome.matches.any(found => found.named.has(at)) { continue }
-    index = untouched.find(Shape { ..shape, seat: none }) else panic("a shape changed by itself")
-    _ = untouched.remove(index)
+    if untouched.find(shape) is some(index) {
+      _ = untouched.remove(index)
+      continue
+    }
+
+    expect shape.is_mark() and outcome.shapes.all(other => not holds(other, shape.seat))
+    expect outcome.shapes.any(moved => {
+      rule = moved.rules.last() else return false
+      moved.seat != shape.seat
+        and moved == Shape { ..shape, seat: moved.seat, rules: shape.rules + [rule] }
+        and rule.pass == pass
+        and is_to_blame(rule.index, shape, moved, run, outcome)
+    })
   }
 
   expect untouched.is_empty()
+}
+
+fn holds(letter: Shape, seat: Size?) -> Bool { seat is some(id) and letter.components.has(id) }
+
+// The rule took the mark's letter. If the mark had none, it put the new one in front of the mark.
+fn is_to_blame(rule: Size, mark: Shape, moved: Shape, run: [Shape], outcome: Outcome) -> Bool {
+  if mark.seat is none {
+    return outcome.shapes.any(
+      letter => holds(letter, moved.seat) and letter.rules.last() == moved.rules.last()
+    )
+  }
+
+  outcome.matches.any(
+    found => found.rule == rule and found.named.any(at => holds(run[at], mark.seat))
+  )
 }
 
 // No mark offers an anchor here, so each is held by its letter's.

@@ -1,7 +1,7 @@
 // Carries out the rules that matched.
 import ./font { Font, Replacement, RuleId }
 import ./matching { Match }
-import ./seating
+import ./seating { Causes }
 import ./shapes { ComponentId, ComponentIds, Shape, traces_to }
 
 // What a pass did. The matches refer to the shapes before it.
@@ -18,20 +18,23 @@ pub fn run_pass(font: Font, pass: Size, run: [Shape], edit ids: ComponentIds) ->
   }
 
   matches = matching.find_all(font.passes[pass].rules, run)
-  var changed = List<Shape>(), done = 0
+  var changed = List<Shape>(), causes = Causes(), done = 0
   for found in matches {
     invariant every at in 0..done { is_named(matches, at) or changed.has(run[at]) }
     invariant every character: Size {
       traces_to(changed, character) == traces_to(run[..done], character)
     }
 
+    made = apply(font, pass, found, run, edit ids)
+    rule = RuleId { pass, index: found.rule }
+    seating.note_causes(edit causes, rule, run[found.start()..found.end()], made)
     changed.extend(run[done..found.start()])
-    changed.append(apply(font, pass, found, run, edit ids))
+    changed.append(made)
     done = found.end()
   }
 
   changed.extend(run[done..])
-  Outcome { matches, shapes: seating.settle(changed) }
+  Outcome { matches, shapes: seating.settle(changed, causes) }
 }
 
 spec fn is_named(matches: [Match], at: Size) -> Bool {

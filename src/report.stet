@@ -61,9 +61,9 @@ fn changes(font: Font, pass: Size, before: [Shape], matches: [Match]) -> Text {
 
 fn pass_table(font: Font, pass: Size, after: [Shape]) -> Text {
   glyph_table(font, after, "rule", (at, placement) => {
-    if rule_in_pass(font, pass, after[at]) is some(name) { return name }
+    if rules_in_pass(font, pass, after[at]) is some(names) { return names }
     host = placement.host else return ""
-    if rule_in_pass(font, pass, after[host.letter]) is some(name) { "follows {name}" } else { "" }
+    if rules_in_pass(font, pass, after[host.letter]) is some(name) { "follows {name}" } else { "" }
   })
 }
 
@@ -116,9 +116,13 @@ fn obstacle_text(font: Font, run: [Shape], obstacle: Obstacle) -> Text {
   "wants {obstacle.wanted}, but finds {glyph_at(font, run, at)}{hint}"
 }
 
-fn rule_in_pass(font: Font, pass: Size, shape: Shape) -> Text? {
-  latest = try shape.rules.last()
-  if latest.pass == pass { rule_name(font.rule(latest)) } else { none }
+fn rules_in_pass(font: Font, pass: Size, shape: Shape) -> Text? {
+  rules = shape.rules.filter(id => id.pass == pass)
+  if rules.is_empty() { none } else { rule_names(font, rules) }
+}
+
+fn rule_names(font: Font, rules: [RuleId]) -> Text {
+  rules.map(id => rule_name(font.rule(id))).join(", ")
 }
 
 fn rule_name(rule: Rule) -> Text { rule.name else "line {rule.line}" }
@@ -139,7 +143,7 @@ fn cluster_table(font: Font, characters: [Char], shaped: Shaping) -> Text {
       rows.push([
         if is_first { numbered(cluster.characters) } else { "" },
         glyph_at(font, run, at),
-        run[at].rules.map(id => rule_name(font.rule(id))).join(", "),
+        rule_names(font, run[at].rules),
         if is_first { "\"{printable(typed)}\"" } else { "" },
       ])
     }

@@ -40,6 +40,39 @@ test "a join names the marks that it looked past, and they name the join" {
     """)
 }
 
+test "a mark that loses its letter names the rule that took it" {
+  font = samples.font_with("pass p\nhook: replace b -> hat\nnudge: move dot by 1 0\nkeep a")
+  expect trace(font, "ab',").ends_with("""
+      #  glyph    x  y  advance  from  on   rule
+      1  a        0  0      500  1          line 24
+      2  hat    500  0        0  2     a#1  hook
+      3  acute  500  0        0  3     a#1  hook
+      4  dot    501  0        0  4     a#1  nudge, hook
+
+    clusters
+      characters  glyph    rules        text
+      1-4         a#1      line 24      "ab',"
+                  hat#2    hook
+                  acute#3  hook
+                  dot#4    nudge, hook
+
+    """)
+}
+
+test "so does a mark that had no letter, and is given one" {
+  expect trace(samples.font_with("pass p\nbase: replace acute -> i"), "'^").ends_with("""
+      #  glyph    x  y  advance  from  on   rule
+      1  i        0  0      250  1          base
+      2  hat    250  0        0  2     i#1  base
+
+    clusters
+      characters  glyph  rules  text
+      1-2         i#1    base   "'^"
+                  hat#2  base
+
+    """)
+}
+
 test "a reorder shows the new order" {
   font = samples.font_with("pass order\nreorder a b f -> 3 1 2")
   expect trace(font, "abf").contains("  line 22: a#1 b#2 f#3 -> f#3 a#1 b#2\n")

@@ -1,34 +1,56 @@
 // Keeps marks with their letters. Rules move and merge letters without touching the marks around
 // them, and each pass ends by putting the marks back in place.
+import ./font { RuleId }
 import ./shapes { ComponentId, Shape, traces_to }
 
 pub spec fn has_component(run: [Shape], id: ComponentId) -> Bool {
   any shape in run { shape.components.has(id) }
 }
 
-// The shape is in `run`, unchanged. Only its seat may differ, and only if no letter has that
-// component any more.
+// The shape is in `run`, unchanged, unless it's a mark whose component no letter has. Then it may
+// have another seat, and name the rule that's behind that.
 pub spec fn survives(shape: Shape, run: [Shape]) -> Bool {
   any kept in run { is_same_but_for_lost_seat(shape, kept, run) }
 }
 
 spec fn is_same_but_for_lost_seat(shape: Shape, kept: Shape, run: [Shape]) -> Bool {
-  kept == Shape { ..shape, seat: kept.seat }
-    and if shape.seat is some(id) and has_component(run, id) {
-      kept.seat == shape.seat
-    } else {
-      true
-    }
+  kept == shape
+    or (is_reseated(shape, kept) and not (shape.seat is some(id) and has_component(run, id)))
+}
+
+spec fn is_reseated(mark: Shape, moved: Shape) -> Bool {
+  mark.components.size == 0
+    and moved.seat != mark.seat
+    and moved == Shape { ..mark, seat: moved.seat, rules: moved.rules }
+    and mark.rules.is_prefix_of(moved.rules)
+}
+
+// A rule can send a mark to another letter without naming it. This has the rule for each component
+// that a pass took away, and for each that it put in front of the marks that had no letter.
+pub type Causes = Map<ComponentId, RuleId>
+
+// Notes what a rule did to other marks' seats, when it put `made` in the place of `span`.
+pub fn note_causes(edit causes: Causes, rule: RuleId, span: [Shape], made: [Shape]) {
+  require not span.is_empty()
+
+  kept = made.flat_map(shape => shape.components)
+  for id in span.flat_map(shape => shape.components) {
+    if not kept.has(id) { causes[id] = rule }
+  }
+
+  if span[0].is_mark() and span[0].seat is none {
+    for id in kept { causes[id] = rule }
+  }
 }
 
 // Moves each mark behind the letter that now has its component, keeping the marks' order. A mark
 // whose component is gone, or that has none, is seated on the last component before it.
-pub fn settle(run: [Shape]) -> List<Shape> {
+pub fn settle(run: [Shape], causes: Causes) -> List<Shape> {
   claim every character: Size { traces_to(result, character) == traces_to(run, character) }
   claim every shape in run { survives(shape, result) }
 
   letters = letters_by_component(run)
-  seated = reseat(run, letters)
+  seated = reseat(run, letters, causes)
   var ranks = List<Int>()
   for at, shape in seated { ranks.push(rank(shape, at, letters)) }
   shapes.arrange(seated, ranks)
@@ -47,22 +69,31 @@ fn letters_by_component(run: [Shape]) -> Map<ComponentId, Size> {
   letters
 }
 
-fn reseat(run: [Shape], letters: Map<ComponentId, Size>) -> List<Shape> {
+fn reseat(run: [Shape], letters: Map<ComponentId, Size>, causes: Causes) -> List<Shape> {
   claim result.size == run.size
-  claim every at in 0..run.size { result[at] == Shape { ..run[at], seat: result[at].seat } }
+  claim every at in 0..run.size { result[at] == run[at] or is_reseated(run[at], result[at]) }
   claim every at in 0..run.size {
-    if run[at].seat is some(id) and letters.has(id) { result[at].seat == run[at].seat }
+    if run[at].seat is some(id) and letters.has(id) { result[at] == run[at] }
   }
 
   var seated = List<Shape>()
   var last_component: ComponentId? = none
   for shape in run {
     needs_seat = shape.is_mark() and not (shape.seat is some(id) and letters.has(id))
-    seated.push(Shape { ..shape, seat: if needs_seat { last_component } else { shape.seat } })
+    seated.push(if needs_seat { moved_to(shape, last_component, causes) } else { shape })
     last_component = shape.components.last() else last_component
   }
 
   seated
+}
+
+fn moved_to(mark: Shape, seat: ComponentId?, causes: Causes) -> Shape {
+  var moved = Shape { ..mark, seat }
+  if seat != mark.seat and (mark.seat else seat) is some(id) and causes.get(id) is some(rule) {
+    moved.rules.push_unique(rule)
+  }
+
+  moved
 }
 
 // Letters keep their order, with a rank between each two for the marks. Marks that have no letter
