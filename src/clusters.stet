@@ -28,6 +28,35 @@ pub spec fn is_faithful(cluster: Cluster, run: [Shape]) -> Bool {
   }
 }
 
+// The cluster has a shape, and a mark is never cut off from the shape before it.
+pub spec fn is_whole(cluster: Cluster, run: [Shape]) -> Bool {
+  cluster.shapes.start < cluster.shapes.end <= run.size
+    and (cluster.shapes.start == 0 or not run[cluster.shapes.start].is_mark())
+}
+
+// The cluster ends with the last character of its shapes, and there's nowhere to cut it in two.
+pub spec fn is_smallest(cluster: Cluster, run: [Shape]) -> Bool {
+  traces_to_any(run, cluster.shapes.start, cluster.shapes.end, cluster.characters.end - 1)
+    and every cut in cluster.shapes.start + 1..cluster.shapes.end { is_tied(run, cut) }
+}
+
+// The shape at `cut` can't begin a cluster. It's a mark, or else some character from there on
+// wasn't typed after all of those before it.
+spec fn is_tied(run: [Shape], cut: Int) -> Bool {
+  0 <= cut < run.size
+    and (run[cut].is_mark() or any left: Size {
+      traces_to_any(run, 0, cut, left)
+        and any right in 0..left + 1 { traces_to_any(run, cut, run.size, right) }
+    })
+}
+
+// One of the shapes from `start` up to `end` came from this character.
+spec fn traces_to_any(run: [Shape], start: Int, end: Int, character: Int) -> Bool {
+  0 <= start and end <= run.size and any at in start..end {
+    any each in run[at].characters { each == character }
+  }
+}
+
 pub spec fn has_character(clusters: [Cluster], character: Int) -> Bool {
   any cluster in clusters { cluster.characters.has(character) }
 }
@@ -40,11 +69,7 @@ pub fn find(run: [Shape]) -> List<Cluster> {
     if traces_to(run, character) { has_character(result, character) }
   }
 
-  // A mark is never cut off from the shape before it.
-  claim every cluster in result {
-    cluster.shapes.start < cluster.shapes.end <= run.size
-      and (cluster.shapes.start == 0 or not run[cluster.shapes.start].is_mark())
-  }
+  claim every cluster in result { is_whole(cluster, run) and is_smallest(cluster, run) }
 
   earliest = earliest_characters(run)
   var clusters = List<Cluster>()
@@ -56,8 +81,16 @@ pub fn find(run: [Shape]) -> List<Cluster> {
     invariant every cluster in clusters {
       is_faithful(cluster, run)
         and cluster.characters.end <= characters.start
-        and cluster.shapes.start < cluster.shapes.end <= first_shape
-        and (cluster.shapes.start == 0 or not run[cluster.shapes.start].is_mark())
+        and cluster.shapes.end <= first_shape
+        and is_whole(cluster, run)
+        and is_smallest(cluster, run)
+    }
+
+    invariant at == first_shape or traces_to_any(run, first_shape, at, characters.end - 1)
+    invariant at > first_shape or characters.start == characters.end
+    invariant every cut in first_shape + 1..at + 1 { is_tied(run, cut) }
+    invariant every i in first_shape..run.size {
+      every c in run[i].characters { characters.start <= c }
     }
 
     invariant every character in 0..characters.start { has_character(clusters, character) }
@@ -91,8 +124,17 @@ fn earliest_characters(run: [Shape]) -> List<Int> {
     }
   }
 
+  claim every at in 0..run.size { traces_to_any(run, at, run.size, result[at]) }
+
   var earliest = List.filled(run.size, 0), least = Int.max_value()
   for at, shape in reverse run {
+    invariant if at == run.size {
+      least == Int.max_value()
+    } else {
+      traces_to_any(run, at, run.size, least)
+    }
+
+    invariant every i in at..run.size { traces_to_any(run, i, run.size, earliest[i]) }
     invariant every later in at..run.size {
       every c in run[later].characters { least <= c }
     }

@@ -17,6 +17,12 @@ pub fn shape(font: Font, text: [Char]) -> Shaping {
   claim clusters.are_apart(result.clusters)
   claim every cluster in result.clusters { clusters.is_faithful(cluster, result.finished()) }
 
+  // No cluster begins with a mark, but for the first, and none could be any smaller.
+  claim every cluster in result.clusters {
+    clusters.is_whole(cluster, result.finished())
+      and clusters.is_smallest(cluster, result.finished())
+  }
+
   var ids = ComponentIds()
   var shaping = Shaping {
     typed: shapes.from_text(font, text, edit ids),
