@@ -1,6 +1,8 @@
 // Finds where the rules of a pass apply. It changes nothing, so every rule of a pass sees the
 // shapes as the pass found them.
-import ./font { GlyphSet, Rule, Side, Skip }
+part matching_spec
+
+import ./font { Context, GlyphSet, Rule, Side, Skip }
 import ./shapes { Shape }
 
 // A rule, by its position in its pass, and the shapes that its input names, in rising order.
@@ -37,16 +39,7 @@ type Search = found(List<Size>) | blocked(Obstacle)
 
 // Returns the matches from left to right. The search goes on after the last shape of each.
 pub fn find_all(rules: [Rule], run: [Shape]) -> List<Match> {
-  // Each match is of the first rule that matches where it starts.
-  claim every found in result { is_first(rules, run, found) }
-
-  // No two matches overlap.
-  claim every i in 1..result.size { result[i - 1].end() <= result[i].start() }
-
-  // A position is passed over only if no rule matches there.
-  claim every at in 0..run.size {
-    is_covered(result, at) or none_match(rules, rules.size, run, at)
-  }
+  claim are_the_matches(rules, run, result)
 
   var matches = List<Match>(), at = 0
   while at < run.size {
@@ -61,25 +54,6 @@ pub fn find_all(rules: [Rule], run: [Shape]) -> List<Match> {
   }
 
   matches
-}
-
-spec fn is_first(rules: [Rule], run: [Shape], found: Match) -> Bool {
-  found.rule < rules.size
-    and found.start() < found.end() <= run.size
-    and attempt(rules[found.rule], run, found.start()) is :matched(named)
-    and named == found.named
-    and none_match(rules, found.rule, run, found.start())
-}
-
-// None of the first `count` rules matches at this position.
-spec fn none_match(rules: [Rule], count: Int, run: [Shape], at: Int) -> Bool {
-  0 <= at < run.size
-    and count <= rules.size
-    and every index in 0..count { attempt(rules[index], run, at) is :missed(_) }
-}
-
-spec fn is_covered(matches: [Match], at: Int) -> Bool {
-  any found in matches { found.start() <= at < found.end() }
 }
 
 fn first_match(rules: [Rule], run: [Shape], at: Size) -> Match? {
@@ -97,6 +71,10 @@ fn first_match(rules: [Rule], run: [Shape], at: Size) -> Match? {
 // Tries one rule at one position.
 pub fn attempt(rule: Rule, run: [Shape], start: Size) -> Attempt {
   require start < run.size
+
+  // It finds a match just when there is one.
+  claim if result is :matched(named) { is_match(rule, run, start, named) }
+  claim if result is :missed(_) { not can_match(rule, run, start) }
 
   // A match names one shape for each set of the input, in order, and each is in its set.
   claim if result is :matched(named) {
@@ -121,7 +99,11 @@ pub fn attempt(rule: Rule, run: [Shape], start: Size) -> Attempt {
     :blocked(obstacle) => return :missed(:input_differs(obstacle))
   }
 
-  for context in rule.contexts {
+  for index, context in rule.contexts {
+    invariant every met in rule.contexts[..index] {
+      is_met(met, rule.skip, run, start, named[named.size - 1])
+    }
+
     edge = if context.side == :after { start } else { named[named.size - 1] }
     match follow(context.sets, rule.skip, run, edge, context.side.step) {
       :found(found) if context.is_negated => return :missed(:excluded(context.side, found))
@@ -146,12 +128,23 @@ fn are_marks_apart(named: [Size], run: [Shape]) -> Bool {
 fn follow(sets: [GlyphSet], skip: Skip, run: [Shape], origin: Size, step: Int) -> Search {
   require origin < run.size, step == 1 or step == -1
   claim if result is :found(found) {
-    found.size == sets.size and is_trail(sets, skip, run, origin, step, found)
+    is_trail(sets, skip, run, origin, step, found)
+      and skips_only_marks(skip, run, origin, step, found)
+  }
+
+  // No other positions would do.
+  claim every trail: List<Size> {
+    if is_trail(sets, skip, run, origin, step, trail) { result is :found(found) and found == trail }
   }
 
   var found = List<Size>(), at: Int = origin
   for index, wanted in sets {
     invariant found.size == index and at == (found.last() else origin) and 0 <= at < run.size
+    invariant is_trail(sets[..index], skip, run, origin, step, found)
+    invariant skips_only_marks(skip, run, origin, step, found)
+    invariant every trail: List<Size> {
+      if is_trail(sets, skip, run, origin, step, trail) { found == trail[..index] }
+    }
 
     at = next_stop(wanted, skip, run, at, step)
     if not 0 <= at < run.size { return :blocked(Obstacle { wanted: wanted.label, at: none }) }
@@ -162,35 +155,13 @@ fn follow(sets: [GlyphSet], skip: Skip, run: [Shape], origin: Size, step: Int) -
   :found(found)
 }
 
-// Each position holds a shape of its set, and only skippable marks lie between one and the next.
-spec fn is_trail(
-  sets: [GlyphSet],
-  skip: Skip,
-  run: [Shape],
-  origin: Int,
-  step: Int,
-  found: [Size],
-) -> Bool {
+// From `origin` to the last position that was found, the others all hold skippable marks.
+spec fn skips_only_marks(skip: Skip, run: [Shape], origin: Int, step: Int, found: [Size]) -> Bool {
   last = found.last() else origin
-  found.size <= sets.size
-    and (if step == 1 { origin <= last } else { last <= origin })
-    and (every i in 0..found.size { found[i] < run.size and sets[i].has(run[found[i]].glyph) })
-    and (every i in 0..found.size {
-      is_beyond(found[i], if i == 0 { origin } else { found[i - 1] }, step)
-    })
+  (if step == 1 { origin <= last } else { last <= origin })
     and (every at in min(origin, last) + 1..max(origin, last) {
       found.has(at) or is_skippable(skip, run, at)
     })
-}
-
-spec fn is_beyond(at: Int, origin: Int, step: Int) -> Bool {
-  if step == 1 { at > origin } else { at < origin }
-}
-
-spec fn is_skippable(skip: Skip, run: [Shape], at: Int) -> Bool {
-  run.get(at) is some(shape)
-    and shape.components.size == 0
-    and (skip is :marks or (skip is :only(marks) and marks.members.has(shape.glyph)))
 }
 
 // Returns the first position past `origin` that the rule can't look past, which may be just outside
@@ -198,7 +169,10 @@ spec fn is_skippable(skip: Skip, run: [Shape], at: Int) -> Bool {
 fn next_stop(wanted: GlyphSet, skip: Skip, run: [Shape], origin: Int, step: Int) -> Int {
   require 0 <= origin < run.size, step == 1 or step == -1
   claim is_beyond(result, origin, step)
-  claim every at in min(origin, result) + 1..max(origin, result) { is_skippable(skip, run, at) }
+  claim is_in(wanted, run, result) or not is_skippable(skip, run, result)
+  claim every at in min(origin, result) + 1..max(origin, result) {
+    is_skippable(skip, run, at) and not is_in(wanted, run, at)
+  }
 
   var at = origin + step
   while run.get(at) is some(shape) and may_skip(skip, shape) and not wanted.has(shape.glyph) {

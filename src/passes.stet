@@ -8,6 +8,8 @@ import ./shapes { ComponentId, ComponentIds, Shape, traces_to }
 pub data Outcome { matches: List<Match>, shapes: List<Shape> }
 
 pub fn run_pass(font: Font, pass: Size, run: [Shape], edit ids: ComponentIds) -> Outcome {
+  require pass < font.passes.size
+  claim matching.are_the_matches(font.passes[pass].rules, run, result.matches)
   claim every character: Size {
     traces_to(result.shapes, character) == traces_to(run, character)
   }
