@@ -71,7 +71,18 @@ pub data Rule {
   action: Action,
   contexts: List<Context>,
   skip: Skip,
-} where not input.is_empty()
+}
+  where not input.is_empty(),
+    if action is :reorder(order) { is_order(order, input.size) } else { true }
+
+// It lists each position below `size` once.
+pub fn is_order(order: [Size], size: Int) -> Bool {
+  order.size == size
+    and (every i in 0..size {
+      order[i] < size and every j in 0..i { order[j] != order[i] }
+    })
+    and (every position in 0..size { order.any(listed => listed == position) })
+}
 
 pub data Pass { name: Text, rules: List<Rule> }
 

@@ -1,15 +1,21 @@
 // Carries out the rules that matched.
-import ./font { Font, Replacement, RuleId }
+part passes_spec
+
+import ./font { Action, Font, GlyphId, Replacement, RuleId, is_order }
 import ./matching { Match }
 import ./seating { Causes }
-import ./shapes { ComponentId, ComponentIds, Shape, traces_to }
+import ./shapes { ComponentId, ComponentIds, Shape, components_of, traces_to }
 
 // What a pass did. The matches refer to the shapes before it.
-pub data Outcome { matches: List<Match>, shapes: List<Shape> }
+pub data Outcome {
+  matches: List<Match>,
+  shapes: List<Shape>,
+  made: ProofOnly<List<List<Shape>>>,  // what took the place of each match
+}
 
 pub fn run_pass(font: Font, pass: Size, run: [Shape], edit ids: ComponentIds) -> Outcome {
   require pass < font.passes.size
-  claim matching.are_the_matches(font.passes[pass].rules, run, result.matches)
+  claim is_outcome(font, pass, run, result)
   claim every character: Size {
     traces_to(result.shapes, character) == traces_to(run, character)
   }
@@ -21,7 +27,11 @@ pub fn run_pass(font: Font, pass: Size, run: [Shape], edit ids: ComponentIds) ->
 
   matches = matching.find_all(font.passes[pass].rules, run)
   var changed = List<Shape>(), causes = Causes(), done = 0
-  for found in matches {
+  spec var all_made: List<List<Shape>> = []
+  for index, found in matches {
+    invariant all_made.size == index and done == end_of(matches, index)
+    invariant every i in 0..index { is_carried_out(font, pass, matches[i], run, all_made[i]) }
+    invariant changed == spliced(run, matches, all_made)
     invariant every at in 0..done { is_named(matches, at) or changed.has(run[at]) }
     invariant every character: Size {
       traces_to(changed, character) == traces_to(run[..done], character)
@@ -31,12 +41,13 @@ pub fn run_pass(font: Font, pass: Size, run: [Shape], edit ids: ComponentIds) ->
     rule = RuleId { pass, index: found.rule }
     seating.note_causes(edit causes, rule, run[found.start()..found.end()], made)
     changed.extend(run[done..found.start()])
+    spec all_made = all_made + [made]
     changed.append(made)
     done = found.end()
   }
 
   changed.extend(run[done..])
-  Outcome { matches, shapes: seating.settle(changed, causes) }
+  Outcome { matches, shapes: seating.settle(changed, causes), made: proof_only(all_made) }
 }
 
 spec fn is_named(matches: [Match], at: Size) -> Bool {
@@ -52,6 +63,12 @@ fn apply(
   edit ids: ComponentIds,
 ) -> List<Shape> {
   require found.end() <= run.size
+  proved require every j in 0..found.named.size {
+    every i in 0..j { found.named[i] < found.named[j] }
+  }
+
+  proved require font.passes.get(pass)?.rules.get(found.rule)?.input.size == found.named.size
+  claim is_carried_out(font, pass, found, run, result)
   claim every at in found.start()..found.end() { found.named.has(at) or result.has(run[at]) }
   claim every character: Size {
     traces_to(result, character) == traces_to(run[found.start()..found.end()], character)
@@ -69,6 +86,15 @@ fn apply(
     :kern(space) => span[0].kerning += space
     :reorder(order) => return reorder(span, slots, order)
     :substitute(results) => {
+      prove every at in 0..span.size {
+        every each: RuleId {
+          span[at].rules.has(each)
+            == (run[found.start()..found.end()][at].rules.has(each)
+              or (each == rule and slots.has(at)))
+        }
+      }
+
+      proof picks_are_alike(span, run[found.start()..found.end()], slots)
       glyphs = results.get(span[0].glyph) else panic("each glyph that a rule takes has a result")
       return substitute(font, span, slots, glyphs, edit ids)
     }
@@ -79,7 +105,12 @@ fn apply(
 
 // Adds the rule to the history of each shape that it names.
 fn record(edit span: List<Shape>, slots: [Int], rule: RuleId) {
+  proved require are_rising(slots)
   claim span.size == (old span).size
+  claim every at in slots {
+    0 <= at < span.size and span[at].rules == (old span)[at].rules + [rule]
+  }
+
   claim every at in 0..span.size { slots.has(at) or span[at] == (old span)[at] }
   claim every at in 0..span.size {
     span[at] == Shape { ..(old span)[at], rules: span[at].rules }
@@ -96,11 +127,17 @@ fn substitute(
   glyphs: Replacement,
   edit ids: ComponentIds,
 ) -> List<Shape> {
+  proved require span.size > 0 and slots.has(0)
   claim every character: Size { traces_to(result, character) == traces_to(span, character) }
   claim every at in 0..span.size { slots.has(at) or result.has(span[at]) }
+  claim glyphs.size <= result.size and result[glyphs.size..] == picked(span, slots, false)
+  claim are_pieces(font, picked(span, slots, true), glyphs, result[..glyphs.size])
+  claim every piece in result[..glyphs.size] { has_rules_of(piece, picked(span, slots, true)) }
 
   var named = List<Shape>(), skipped = List<Shape>()
   for at, shape in span {
+    invariant named == picked(span[..at], slots, true)
+      and skipped == picked(span[..at], slots, false)
     invariant every done in 0..at { slots.has(done) or skipped.has(span[done]) }
     invariant every character: Size {
       (traces_to(named, character) or traces_to(skipped, character))
@@ -110,12 +147,22 @@ fn substitute(
     if slots.has(at) { named.push(shape) } else { skipped.push(shape) }
   }
 
-  make_shapes(font, named, glyphs, edit ids) + skipped
+  pieces = make_shapes(font, named, glyphs, edit ids)
+  prove (pieces + skipped)[..glyphs.size] == pieces
+  pieces + skipped
 }
 
 // Deals the named shapes out again to the slots that they fill. A named mark that ends up behind
 // another letter leaves its seat, to be given one there when the pass ends.
 fn reorder(take span: List<Shape>, slots: [Int], order: [Size]) -> List<Shape> {
+  proved require are_rising(slots) and every at in slots { 0 <= at < span.size }
+  proved require is_order(order, slots.size)
+  claim result.size == (old span).size
+  claim every at in 0..result.size { slots.has(at) or result[at] == (old span)[at] }
+  claim every index in 0..order.size {
+    is_same_or_unseated((old span)[slots[order[index]]], result[slots[index]])
+  }
+
   claim every character: Size {
     traces_to(result, character) == traces_to(old span, character)
   }
@@ -125,12 +172,22 @@ fn reorder(take span: List<Shape>, slots: [Int], order: [Size]) -> List<Shape> {
   var ranks = List.filled_by(span.size, at => Int(at))
   for new_index, old_index in order {
     invariant every i in 0..span.size { slots.has(i) or span[i] == (old span)[i] }
+    invariant span.size == (old span).size and ranks.size == span.size
+    invariant every i in 0..span.size { is_same_or_unseated((old span)[i], span[i]) }
+    invariant every i in 0..span.size { slots.has(i) or ranks[i] == i }
+    invariant every i in 0..new_index { ranks[slots[order[i]]] == slots[i] }
 
     at = slots[old_index]
     ranks[at] = slots[new_index]
     old_letter = slots[..old_index].find_last_where(slot => not span[slot].is_mark())
     new_letter = order[..new_index].last_where(index => not span[slots[index]].is_mark())
     if old_letter != new_letter { span[at].seat = none }
+  }
+
+  prove shapes.are_positions(ranks) by {
+    prove every at in 0..span.size {
+      not slots.has(at) or any i in 0..order.size { slots[order[i]] == at }
+    }
   }
 
   shapes.arrange(span, ranks)
@@ -144,6 +201,9 @@ fn make_shapes(
   glyphs: Replacement,
   edit ids: ComponentIds,
 ) -> List<Shape> {
+  proved require from.size > 0
+  claim are_pieces(font, from, glyphs, result)
+  claim every piece in result { has_rules_of(piece, from) }
   claim every character: Size { traces_to(result, character) == traces_to(from, character) }
 
   // A ligature has the components of its letters, in their order.
@@ -157,7 +217,13 @@ fn make_shapes(
   pool = component_pool(from, font.component_count(glyphs), edit ids)
   var made = List<Shape>(), dealt = 0
   for index, glyph in glyphs {
-    invariant made.size == index and every shape in made { shape.characters == characters }
+    invariant made.size == index
+      and every shape in made { shape.characters == characters and shape.rules == rules }
+    invariant dealt == glyphs[..index].sum(id => Int(font.glyphs.get(id)?.component_count else 0))
+    invariant 0 <= dealt <= pool.size and components_of(made) == pool[..dealt]
+    invariant every i in 0..index {
+      is_new_shape(font, from, glyphs[i], made[i]) and is_seated_piece(from, made, i)
+    }
 
     count = font.glyphs[glyph].component_count
     seat = if count > 0 { none } else if dealt > 0 { pool[dealt - 1] } else { from[0].seat }

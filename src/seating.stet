@@ -1,7 +1,7 @@
 // Keeps marks with their letters. Rules move and merge letters without touching the marks around
 // them, and each pass ends by putting the marks back in place.
 import ./font { RuleId }
-import ./shapes { ComponentId, Shape, traces_to }
+import ./shapes { ComponentId, Shape, letters_of, traces_to }
 
 pub spec fn has_component(run: [Shape], id: ComponentId) -> Bool {
   any shape in run { shape.components.has(id) }
@@ -23,6 +23,16 @@ spec fn is_reseated(mark: Shape, moved: Shape) -> Bool {
     and moved.seat != mark.seat
     and moved == Shape { ..mark, seat: moved.seat, rules: moved.rules }
     and mark.rules.is_prefix_of(moved.rules)
+}
+
+// `settled` has the shapes of `run` and no others, with the letters in the same order.
+pub spec fn is_settled(run: [Shape], settled: [Shape]) -> Bool {
+  settled.size == run.size
+    and (every shape in run { survives(shape, settled) })
+    and (every kept in settled {
+      any shape in run { is_same_but_for_lost_seat(shape, kept, settled) }
+    })
+    and letters_of(settled) == letters_of(run)
 }
 
 // A rule can send a mark to another letter without naming it. This has the rule for each component
@@ -47,7 +57,7 @@ pub fn note_causes(edit causes: Causes, rule: RuleId, span: [Shape], made: [Shap
 // whose component is gone, or that has none, is seated on the last component before it.
 pub fn settle(run: [Shape], causes: Causes) -> List<Shape> {
   claim every character: Size { traces_to(result, character) == traces_to(run, character) }
-  claim every shape in run { survives(shape, result) }
+  claim is_settled(run, result)
 
   letters = letters_by_component(run)
   seated = reseat(run, letters, causes)
@@ -70,7 +80,7 @@ fn letters_by_component(run: [Shape]) -> Map<ComponentId, Size> {
 }
 
 fn reseat(run: [Shape], letters: Map<ComponentId, Size>, causes: Causes) -> List<Shape> {
-  claim result.size == run.size
+  claim result.size == run.size and letters_of(result) == letters_of(run)
   claim every at in 0..run.size { result[at] == run[at] or is_reseated(run[at], result[at]) }
   claim every at in 0..run.size {
     if run[at].seat is some(id) and letters.has(id) { result[at] == run[at] }

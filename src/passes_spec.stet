@@ -1,0 +1,196 @@
+// Says what each kind of rule does to the shapes that it matches, as README.md and NOTES.md do.
+part of passes
+
+// The pass found the right matches, put what each one's rule makes in its place, and then settled
+// the marks.
+pub spec fn is_outcome(font: Font, pass: Size, run: [Shape], outcome: Outcome) -> Bool {
+  matches = outcome.matches
+  pass < font.passes.size
+    and matching.are_the_matches(font.passes[pass].rules, run, matches)
+    and outcome.made.size == matches.size
+    and (every i in 0..matches.size {
+      is_carried_out(font, pass, matches[i], run, outcome.made[i])
+    })
+    and end_of(matches, matches.size) <= run.size
+    and seating.is_settled(
+      spliced(run, matches, outcome.made) + run[end_of(matches, matches.size)..],
+      outcome.shapes,
+    )
+}
+
+// The run up to the end of as many matches as `made` has lists, with each list in place of its
+// match.
+spec fn spliced(run: [Shape], matches: [Match], made: [List<Shape>]) -> [Shape] {
+  index = made.size - 1
+  found = matches.get(index) else return []
+  from = end_of(matches, index)
+  between = if from <= found.start() <= run.size { run[from..found.start()] } else { [] }
+  spliced(run, matches, made[..index]) + between + made[index]
+}
+
+// Where the first `count` matches end.
+spec fn end_of(matches: [Match], count: Int) -> Int {
+  if matches.get(count - 1) is some(found) { found.end() } else { 0 }
+}
+
+spec fn is_carried_out(font: Font, pass: Size, found: Match, run: [Shape], made: [Shape]) -> Bool {
+  found.end() <= run.size
+    and is_applied(
+      font,
+      RuleId { pass, index: found.rule },
+      run[found.start()..found.end()],
+      found.named.map(at => at - found.start()),
+      made,
+    )
+}
+
+// The rule turns the shapes of `span` into `made`. It names those at `slots`, and skips the rest.
+spec fn is_applied(font: Font, rule: RuleId, span: [Shape], slots: [Int], made: [Shape]) -> Bool {
+  font.passes.get(rule.pass)?.rules.get(rule.index)?.action is some(action)
+    and span.size > 0
+    and (every at in slots { 0 <= at < span.size })
+    and match action {
+      :substitute(results) => results.get(span[0].glyph) is some(glyphs)
+        and glyphs.size <= made.size
+        and are_pieces(font, picked(span, slots, true), glyphs, made[..glyphs.size])
+        and (every piece in made[..glyphs.size] { has_history(piece, span, slots, rule) })
+        and made[glyphs.size..] == picked(span, slots, false)
+      :reorder(order) => made.size == span.size and is_reordered(rule, order, span, slots, made)
+      else => made.size == span.size and every at in 0..span.size {
+        if slots.has(at) {
+          is_adjusted(rule, if at == 0 { action } else { :keep }, span[at], made[at])
+        } else {
+          made[at] == span[at]
+        }
+      }
+    }
+}
+
+// The shapes that are at `slots`, or else those that aren't, in their order.
+spec fn picked(span: [Shape], slots: [Int], are_named: Bool) -> [Shape] {
+  claim every at in 0..span.size { slots.has(at) != are_named or result.has(span[at]) }
+  claim every shape in result {
+    any at in 0..span.size { span[at] == shape and slots.has(at) == are_named }
+  }
+
+  last = span.last() else return []
+  earlier = picked(span[..span.size - 1], slots, are_named)
+  if slots.has(span.size - 1) == are_named { earlier + [last] } else { earlier }
+}
+
+// The shape now names the rule, and has its anchor, move or kerning. Nothing else has changed.
+spec fn is_adjusted(rule: RuleId, action: Action, was: Shape, now: Shape) -> Bool {
+  now == Shape {
+    ..was,
+    rules: now.rules,
+    anchor: now.anchor,
+    shift: now.shift,
+    kerning: now.kerning,
+  }
+    and now.rules == was.rules + [rule]
+    and (if action is :attach(anchor) { now.anchor == anchor } else { now.anchor == was.anchor })
+    and now.kerning == was.kerning + (if action is :kern(space) { space } else { 0 })
+    and if action is :move(offset) {
+      now.shift.x == was.shift.x + offset.x and now.shift.y == was.shift.y + offset.y
+    } else {
+      now.shift == was.shift
+    }
+}
+
+// The named shapes have changed places, and name the rule. Only a mark's seat may be given up.
+spec fn is_reordered(
+  rule: RuleId,
+  order: [Size],
+  span: [Shape],
+  slots: [Int],
+  made: [Shape],
+) -> Bool {
+  is_order(order, slots.size)
+    and (every at in 0..span.size { slots.has(at) or made.get(at) == span[at] })
+    and every index in 0..order.size {
+      span.get(slots.get(order[index]) else -1) is some(was)
+        and made.get(slots.get(index) else -1) is some(now)
+        and now == Shape { ..was, rules: now.rules, seat: now.seat }
+        and now.rules == was.rules + [rule]
+        and (now.seat == was.seat or now.seat is none)
+    }
+}
+
+// The piece names the rule, and those that made the named shapes, and no others.
+spec fn has_history(piece: Shape, span: [Shape], slots: [Int], rule: RuleId) -> Bool {
+  every each: RuleId {
+    piece.rules.has(each)
+      == (each == rule or any at in slots { span.get(at) is some(shape) and shape.rules.has(each) })
+  }
+}
+
+// These are the shapes that a `replace`, a `join` or a `split` makes of `from`.
+spec fn are_pieces(font: Font, from: [Shape], glyphs: [GlyphId], pieces: [Shape]) -> Bool {
+  inherited = components_of(from)
+  dealt = components_of(pieces)
+  pieces.size == glyphs.size
+    and from.size > 0
+    and (every i in 0..pieces.size {
+      is_new_shape(font, from, glyphs[i], pieces[i]) and is_seated_piece(from, pieces, i)
+    })
+    // If the pieces have room for the old components, they end with them, in their order.
+    and (dealt.size < inherited.size or dealt[dealt.size - inherited.size..] == inherited)
+}
+
+// A mark is on the last component of the pieces before it, or else on the first old shape's seat.
+spec fn is_seated_piece(from: [Shape], pieces: [Shape], at: Int) -> Bool {
+  from.size > 0
+    and 0 <= at < pieces.size
+    and if pieces[at].components.size > 0 {
+      pieces[at].seat is none
+    } else {
+      pieces[at].seat == (components_of(pieces[..at]).last() else from[0].seat)
+    }
+}
+
+// It has the glyph's number of components, comes from all the old shapes' characters, and hasn't
+// been positioned.
+spec fn is_new_shape(font: Font, from: [Shape], glyph: GlyphId, shape: Shape) -> Bool {
+  shape.glyph == glyph
+    and font.glyphs.get(glyph)?.component_count == shape.components.size
+    and (every character: Size {
+      shape.characters.has(character) == traces_to(from, character)
+    })
+    and shape.anchor is none
+    and shape.shift.x == 0
+    and shape.shift.y == 0
+    and shape.kerning == 0
+}
+
+spec fn has_rules_of(piece: Shape, from: [Shape]) -> Bool {
+  every rule: RuleId {
+    piece.rules.has(rule) == any shape in from { shape.rules.has(rule) }
+  }
+}
+
+spec fn is_same_or_unseated(was: Shape, now: Shape) -> Bool {
+  now == was or now == Shape { ..was, seat: none }
+}
+
+spec fn are_rising(slots: [Int]) -> Bool {
+  every j in 0..slots.size {
+    every i in 0..j { slots[i] < slots[j] }
+  }
+}
+
+// Recording a rule changes nothing that its pieces depend on.
+proof fn picks_are_alike(a: [Shape], b: [Shape], slots: [Int]) {
+  require a.size == b.size
+  require every at in 0..a.size {
+    a[at] == Shape { ..b[at], rules: a[at].rules } and (slots.has(at) or a[at] == b[at])
+  }
+
+  spec (x, y) = (picked(a, slots, true), picked(b, slots, true))
+  claim picked(a, slots, false) == picked(b, slots, false)
+  claim x.size == y.size and components_of(x) == components_of(y)
+  claim every i in 0..x.size {
+    x[i].seat == y[i].seat and x[i].characters == y[i].characters
+  }
+
+  if a.size > 0 { picks_are_alike(a[..a.size - 1], b[..a.size - 1], slots) }
+}
