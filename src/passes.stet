@@ -4,7 +4,7 @@ part passes_spec
 import ./font { Action, Font, GlyphId, Replacement, RuleId, is_order }
 import ./matching { Match }
 import ./seating { Causes }
-import ./shapes { ComponentId, ComponentIds, Shape, components_of, traces_to }
+import ./shapes { ComponentId, ComponentIds, Shape, components_of, is_dealt_from, traces_to, uses }
 
 // What a pass did. The matches refer to the shapes before it.
 pub data Outcome {
@@ -16,6 +16,7 @@ pub data Outcome {
 pub fn run_pass(font: Font, pass: Size, run: [Shape], edit ids: ComponentIds) -> Outcome {
   require pass < font.passes.size
   claim is_outcome(font, pass, run, result)
+  claim is_dealt_from(run, result.shapes, old ids, ids)
   claim every character: Size {
     traces_to(result.shapes, character) == traces_to(run, character)
   }
@@ -31,6 +32,7 @@ pub fn run_pass(font: Font, pass: Size, run: [Shape], edit ids: ComponentIds) ->
   for index, found in matches {
     invariant all_made.size == index and done == end_of(matches, index)
     invariant every i in 0..index { is_carried_out(font, pass, matches[i], run, all_made[i]) }
+    invariant is_dealt_from(run[..done], changed, old ids, ids)
     invariant changed == spliced(run, matches, all_made)
     invariant every at in 0..done { is_named(matches, at) or changed.has(run[at]) }
     invariant every character: Size {
@@ -69,6 +71,7 @@ fn apply(
 
   proved require font.passes.get(pass)?.rules.get(found.rule)?.input.size == found.named.size
   claim is_carried_out(font, pass, found, run, result)
+  claim is_dealt_from(run[found.start()..found.end()], result, old ids, ids)
   claim every at in found.start()..found.end() { found.named.has(at) or result.has(run[at]) }
   claim every character: Size {
     traces_to(result, character) == traces_to(run[found.start()..found.end()], character)
@@ -107,6 +110,7 @@ fn apply(
 fn record(edit span: List<Shape>, slots: [Int], rule: RuleId) {
   proved require are_rising(slots)
   claim span.size == (old span).size
+  claim every id: ComponentId { uses(span, id) == uses(old span, id) }
   claim every at in slots {
     0 <= at < span.size and span[at].rules == (old span)[at].rules + [rule]
   }
@@ -130,6 +134,7 @@ fn substitute(
   proved require span.size > 0 and slots.has(0)
   claim every character: Size { traces_to(result, character) == traces_to(span, character) }
   claim every at in 0..span.size { slots.has(at) or result.has(span[at]) }
+  claim is_dealt_from(span, result, old ids, ids)
   claim glyphs.size <= result.size and result[glyphs.size..] == picked(span, slots, false)
   claim are_pieces(font, picked(span, slots, true), glyphs, result[..glyphs.size])
   claim every piece in result[..glyphs.size] { has_rules_of(piece, picked(span, slots, true)) }
@@ -138,6 +143,7 @@ fn substitute(
   for at, shape in span {
     invariant named == picked(span[..at], slots, true)
       and skipped == picked(span[..at], slots, false)
+    invariant every id: ComponentId { uses(named, id) + uses(skipped, id) == uses(span[..at], id) }
     invariant every done in 0..at { slots.has(done) or skipped.has(span[done]) }
     invariant every character: Size {
       (traces_to(named, character) or traces_to(skipped, character))
@@ -158,6 +164,7 @@ fn reorder(take span: List<Shape>, slots: [Int], order: [Size]) -> List<Shape> {
   proved require are_rising(slots) and every at in slots { 0 <= at < span.size }
   proved require is_order(order, slots.size)
   claim result.size == (old span).size
+  claim every id: ComponentId { uses(result, id) == uses(old span, id) }
   claim every at in 0..result.size { slots.has(at) or result[at] == (old span)[at] }
   claim every index in 0..order.size {
     is_same_or_unseated((old span)[slots[order[index]]], result[slots[index]])
@@ -172,6 +179,7 @@ fn reorder(take span: List<Shape>, slots: [Int], order: [Size]) -> List<Shape> {
   var ranks = List.filled_by(span.size, at => Int(at))
   for new_index, old_index in order {
     invariant every i in 0..span.size { slots.has(i) or span[i] == (old span)[i] }
+    invariant every id: ComponentId { uses(span, id) == uses(old span, id) }
     invariant span.size == (old span).size and ranks.size == span.size
     invariant every i in 0..span.size { is_same_or_unseated((old span)[i], span[i]) }
     invariant every i in 0..span.size { slots.has(i) or ranks[i] == i }
@@ -202,7 +210,7 @@ fn make_shapes(
   edit ids: ComponentIds,
 ) -> List<Shape> {
   proved require from.size > 0
-  claim are_pieces(font, from, glyphs, result)
+  claim are_pieces(font, from, glyphs, result) and is_dealt_from(from, result, old ids, ids)
   claim every piece in result { has_rules_of(piece, from) }
   claim every character: Size { traces_to(result, character) == traces_to(from, character) }
 
@@ -231,6 +239,8 @@ fn make_shapes(
     dealt += count
   }
 
+  proof shapes.uses_are_counted(from)
+  proof shapes.uses_are_counted(made)
   made
 }
 

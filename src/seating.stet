@@ -1,7 +1,7 @@
 // Keeps marks with their letters. Rules move and merge letters without touching the marks around
 // them, and each pass ends by putting the marks back in place.
 import ./font { RuleId }
-import ./shapes { ComponentId, Shape, letters_of, traces_to }
+import ./shapes { ComponentId, Shape, letters_of, traces_to, uses }
 
 pub spec fn has_component(run: [Shape], id: ComponentId) -> Bool {
   any shape in run { shape.components.has(id) }
@@ -58,6 +58,7 @@ pub fn note_causes(edit causes: Causes, rule: RuleId, span: [Shape], made: [Shap
 pub fn settle(run: [Shape], causes: Causes) -> List<Shape> {
   claim every character: Size { traces_to(result, character) == traces_to(run, character) }
   claim is_settled(run, result)
+  claim every id: ComponentId { uses(result, id) == uses(run, id) }
 
   letters = letters_by_component(run)
   seated = reseat(run, letters, causes)
@@ -81,6 +82,7 @@ fn letters_by_component(run: [Shape]) -> Map<ComponentId, Size> {
 
 fn reseat(run: [Shape], letters: Map<ComponentId, Size>, causes: Causes) -> List<Shape> {
   claim result.size == run.size and letters_of(result) == letters_of(run)
+  claim every id: ComponentId { uses(result, id) == uses(run, id) }
   claim every at in 0..run.size { result[at] == run[at] or is_reseated(run[at], result[at]) }
   claim every at in 0..run.size {
     if run[at].seat is some(id) and letters.has(id) { result[at] == run[at] }

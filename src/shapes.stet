@@ -27,14 +27,84 @@ pub spec fn letters_of(run: [Shape]) -> [Shape] { run.filter(shape => shape.comp
 // The components of all the letters, in their order.
 pub spec fn components_of(run: [Shape]) -> [ComponentId] { run.flat_map(shape => shape.components) }
 
+// How many times the letters have this component.
+pub spec fn uses(run: [Shape], id: ComponentId) -> Int {
+  claim result >= 0 and (result > 0) == any shape in run { shape.components.has(id) }
+
+  run.sum(shape => shape.components.count_of(id))
+}
+
+// No two components have the same id, and each id has been handed out.
+pub spec fn are_distinct(run: [Shape], ids: ComponentIds) -> Bool {
+  every id: ComponentId {
+    uses(run, id) <= if id < ids.next { 1 } else { 0 }
+  }
+}
+
+// `made` has no components but those of `from`, and those that were handed out meanwhile.
+pub spec fn is_dealt_from(
+  from: [Shape],
+  made: [Shape],
+  was: ComponentIds,
+  now: ComponentIds,
+) -> Bool {
+  was.next <= now.next and every id: ComponentId {
+    uses(made, id) <= uses(from, id) + if was.next <= id < now.next { 1 } else { 0 }
+  }
+}
+
+// Each mark is on a component of the nearest letter before it, or on none if there's no such
+// letter.
+pub spec fn are_marks_seated(run: [Shape]) -> Bool {
+  every at in 0..run.size {
+    not run[at].is_mark()
+      or if letter_before(run, at) is some(letter) {
+        run[at].seat is some(id) and run[letter].components.has(id)
+      } else {
+        run[at].seat is none
+      }
+  }
+}
+
+// The position of the last letter before `at`.
+pub spec fn letter_before(run: [Shape], at: Int) -> Int? {
+  claim if result is some(letter) { 0 <= letter < at <= run.size and not run[letter].is_mark() }
+  claim if at <= run.size {
+    every between in (result else -1) + 1..at { run[between].is_mark() }
+  }
+
+  shape = try run.get(at - 1)
+  if shape.is_mark() { letter_before(run, at - 1) } else { at - 1 }
+}
+
+// The shapes are the glyphs of the text, and each mark is on the last component typed before it.
+pub spec fn are_typed(font: Font, text: [Char], run: [Shape]) -> Bool {
+  run.size == text.size and every at, shape in run {
+    shape.glyph == (font.by_character.get(text[at]) else font.notdef)
+      and font.glyphs.get(shape.glyph)?.component_count == shape.components.size
+      and shape.characters == [at]
+      and shape.rules.size == 0
+      and if shape.is_mark() and letter_before(run, at) is some(letter) {
+        shape.seat == run[letter].components.last()
+      } else {
+        shape.seat is none
+      }
+  }
+}
+
 pub fn Shape.is_mark(self) -> Bool { @components.is_empty() }
 
 // Hands out ids that no other component of the text has.
-pub type ComponentIds { next: ComponentId = 0 }
+pub type ComponentIds { pub readonly next: ComponentId = 0 }
 
 pub fn ComponentIds.new() -> ComponentIds { ComponentIds {} }
 
 pub fn ComponentIds.make(edit self, count: Size) -> List<ComponentId> {
+  claim @next == old @next + count and result.size == count
+  claim every id: ComponentId {
+    result.count_of(id) == if old @next <= id < @next { 1 } else { 0 }
+  }
+
   first = @next
   @next += count
   List.filled_by(count, index => first + index)
@@ -43,15 +113,25 @@ pub fn ComponentIds.make(edit self, count: Size) -> List<ComponentId> {
 // Gives each character its glyph, and seats each mark on the last component typed before it.
 pub fn from_text(font: Font, text: [Char], edit ids: ComponentIds) -> List<Shape> {
   claim every character: Size { traces_to(result, character) == (character < text.size) }
+  claim are_typed(font, text, result) and are_marks_seated(result) and are_distinct(result, ids)
 
   var shapes = List<Shape>()
   var last_component: ComponentId? = none
   for at, character in text {
+    invariant are_typed(font, text[..at], shapes) and are_distinct(shapes, ids)
+    invariant if letter_before(shapes, at) is some(letter) {
+      last_component == shapes[letter].components.last()
+    } else {
+      last_component is none
+    }
+
     glyph = font.glyph_for(character)
     components = ids.make(font.glyphs[glyph].component_count)
     seat = if components.is_empty() { last_component } else { none }
     last_component = components.last() else last_component
+    spec earlier = shapes
     shapes.push(Shape { glyph, characters: [at], components, seat })
+    prove every i in 0..=at { letter_before(shapes, i) == letter_before(earlier, i) }
   }
 
   shapes
@@ -124,4 +204,8 @@ proof fn rising_positions(numbers: [Int]) {
 proof fn letters_of_ranked(ranked: [(Int, Shape)]) {
   claim letters_of(ranked.map(((_, shape)) => shape))
     == ranked.filter(((_, shape)) => shape.components.size > 0).map(((_, shape)) => shape)
+}
+
+pub proof fn uses_are_counted(run: [Shape]) {
+  claim every id: ComponentId { uses(run, id) == components_of(run).count_of(id) }
 }

@@ -2,7 +2,7 @@
 import ./clusters { Cluster }
 import ./font { Font }
 import ./passes { Outcome }
-import ./shapes { ComponentIds, Shape }
+import ./shapes { ComponentId, ComponentIds, Shape }
 
 // There's an outcome for each of the font's passes. The clusters refer to the finished shapes.
 pub data Shaping { typed: List<Shape>, outcomes: List<Outcome>, clusters: List<Cluster> }
@@ -11,6 +11,18 @@ pub fn shape(font: Font, text: [Char]) -> Shaping {
   // After every pass, the shapes trace back to all the characters that were typed, and no others.
   claim every outcome in result.outcomes { traces_all(outcome.shapes, text.size) }
   claim result.outcomes.size == font.passes.size and traces_all(result.finished(), text.size)
+
+  // Each mark starts on the component that it was typed after, and each pass does what its rules
+  // say.
+  claim shapes.are_typed(font, text, result.typed)
+  claim every pass, outcome in result.outcomes {
+    passes.is_outcome(font, pass, result.before(pass), outcome)
+  }
+
+  // No two letters ever share a component.
+  claim every stage in 0..=result.outcomes.size {
+    every id: ComponentId { shapes.uses(result.before(stage), id) <= 1 }
+  }
 
   // Each character is in exactly one cluster, with just the shapes that came from that cluster.
   claim every character in 0..text.size { clusters.has_character(result.clusters, character) }
@@ -31,6 +43,12 @@ pub fn shape(font: Font, text: [Char]) -> Shaping {
   }
 
   for pass in 0..font.passes.size {
+    invariant shaping.outcomes.size == pass and shapes.are_typed(font, text, shaping.typed)
+    invariant every stage in 0..=pass { shapes.are_distinct(shaping.before(stage), ids) }
+    invariant every done, outcome in shaping.outcomes {
+      passes.is_outcome(font, done, shaping.before(done), outcome)
+    }
+
     outcome = passes.run_pass(font, pass, shaping.finished(), edit ids)
     shaping.outcomes.push(outcome)
   }
