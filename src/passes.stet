@@ -15,7 +15,7 @@ pub data Outcome {
 
 pub fn run_pass(font: Font, pass: Size, run: [Shape], edit ids: ComponentIds) -> Outcome {
   require pass < font.passes.size
-  claim is_outcome(font, pass, run, result)
+  claim is_outcome(font, pass, run, result) and shapes.are_marks_seated(result.shapes)
   claim is_dealt_from(run, result.shapes, old ids, ids)
   claim every character: Size {
     traces_to(result.shapes, character) == traces_to(run, character)

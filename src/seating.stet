@@ -57,20 +57,34 @@ pub fn note_causes(edit causes: Causes, rule: RuleId, span: [Shape], made: [Shap
 // whose component is gone, or that has none, is seated on the last component before it.
 pub fn settle(run: [Shape], causes: Causes) -> List<Shape> {
   claim every character: Size { traces_to(result, character) == traces_to(run, character) }
-  claim is_settled(run, result)
+  claim is_settled(run, result) and shapes.are_marks_seated(result)
   claim every id: ComponentId { uses(result, id) == uses(run, id) }
 
   letters = letters_by_component(run)
   seated = reseat(run, letters, causes)
   var ranks = List<Int>()
-  for at, shape in seated { ranks.push(rank(shape, at, letters)) }
-  shapes.arrange(seated, ranks)
+  for at, shape in seated {
+    invariant ranks.size == at and every i in 0..at { is_rank(seated, i, ranks[i]) }
+
+    ranks.push(rank(shape, at, letters))
+  }
+
+  settled = shapes.arrange(seated, ranks)
+  prove every sorted: List<Int> {
+    if shapes.are_in_rank_order(seated, ranks, settled, sorted) { shapes.are_marks_seated(settled) }
+  } by {
+    ranks_seat_marks(seated, ranks, settled, sorted)
+  }
+
+  settled
 }
 
 fn letters_by_component(run: [Shape]) -> Map<ComponentId, Size> {
   claim every id: ComponentId {
     if has_component(run, id) { result.has(id) }
   }
+
+  claim every id, at in result { at < run.size and run[at].components.has(id) }
 
   var letters = Map<ComponentId, Size>()
   for at, shape in run {
@@ -114,4 +128,35 @@ fn rank(shape: Shape, at: Size, letters: Map<ComponentId, Size>) -> Int {
   if not shape.is_mark() { return 2 * at }
   id = shape.seat else return -1
   2 * (letters.get(id) else panic("each seat has been checked")) + 1
+}
+
+spec fn is_rank(run: [Shape], at: Int, rank: Int) -> Bool {
+  run.get(at) is some(shape)
+    and if not shape.is_mark() {
+      rank == 2 * at
+    } else if shape.seat is some(id) {
+      any host in 0..run.size { run[host].components.has(id) and rank == 2 * host + 1 }
+    } else {
+      rank == -1
+    }
+}
+
+// A mark's rank is just above its letter's, so no other letter can come between the two.
+proof fn ranks_seat_marks(run: [Shape], ranks: [Int], settled: [Shape], sorted: [Int]) {
+  require shapes.are_in_rank_order(run, ranks, settled, sorted)
+  require every at in 0..run.size { is_rank(run, at, ranks[at]) }
+  claim shapes.are_marks_seated(settled)
+
+  prove every to in 0..settled.size {
+    settled[to].is_mark()
+      or (sorted[to] >= 0 and sorted[to] % 2 == 0 and run.get(sorted[to] / 2) == settled[to])
+  }
+
+  prove every to in 0..settled.size {
+    if settled[to].is_mark() and settled[to].seat is some(id) {
+      any host in 0..to {
+        settled[host].components.has(id) and sorted[to] == sorted[host] + 1
+      }
+    }
+  }
 }

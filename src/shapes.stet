@@ -143,6 +143,7 @@ pub fn arrange(shapes: [Shape], ranks: [Int]) -> List<Shape> {
   claim every shape in shapes { result.has(shape) }
   claim every shape in result { shapes.has(shape) }
   claim is_permutation(result, shapes)
+  claim any sorted: List<Int> { are_in_rank_order(shapes, ranks, result, sorted) }
 
   claim if do_letters_rise(shapes, ranks) { letters_of(result) == letters_of(shapes) }
 
@@ -173,7 +174,33 @@ pub fn arrange(shapes: [Shape], ranks: [Int]) -> List<Shape> {
     rising_positions(ranked.map(((rank, _)) => rank))
   }
 
+  prove are_in_rank_order(
+    shapes,
+    ranks,
+    ranked.map(((_, shape)) => shape),
+    ranked.map(((rank, _)) => rank),
+  )
   ranked.map(((_, shape)) => shape)
+}
+
+// `arranged` has the same shapes, and `sorted` has their ranks, which never fall.
+pub spec fn are_in_rank_order(
+  shapes: [Shape],
+  ranks: [Int],
+  arranged: [Shape],
+  sorted: [Int],
+) -> Bool {
+  ranks.size == shapes.size
+    and sorted.size == arranged.size
+    and (every j in 0..sorted.size {
+      every i in 0..j { sorted[i] <= sorted[j] }
+    })
+    and (every to in 0..sorted.size {
+      any from in 0..ranks.size { arranged[to] == shapes[from] and sorted[to] == ranks[from] }
+    })
+    and (every from in 0..ranks.size {
+      any to in 0..sorted.size { arranged[to] == shapes[from] and sorted[to] == ranks[from] }
+    })
 }
 
 // Each letter has a higher rank than the letters before it.

@@ -19,7 +19,8 @@ pub fn shape(font: Font, text: [Char]) -> Shaping {
     passes.is_outcome(font, pass, result.before(pass), outcome)
   }
 
-  // No two letters ever share a component.
+  // No two letters ever share a component, and each mark is right behind the one that has its own.
+  claim every stage in 0..=result.outcomes.size { shapes.are_marks_seated(result.before(stage)) }
   claim every stage in 0..=result.outcomes.size {
     every id: ComponentId { shapes.uses(result.before(stage), id) <= 1 }
   }
@@ -44,7 +45,11 @@ pub fn shape(font: Font, text: [Char]) -> Shaping {
 
   for pass in 0..font.passes.size {
     invariant shaping.outcomes.size == pass and shapes.are_typed(font, text, shaping.typed)
-    invariant every stage in 0..=pass { shapes.are_distinct(shaping.before(stage), ids) }
+    invariant every stage in 0..=pass {
+      shapes.are_distinct(shaping.before(stage), ids)
+        and shapes.are_marks_seated(shaping.before(stage))
+    }
+
     invariant every done, outcome in shaping.outcomes {
       passes.is_outcome(font, done, shaping.before(done), outcome)
     }
