@@ -33,7 +33,13 @@ spec fn end_of(matches: [Match], count: Int) -> Int {
   if matches.get(count - 1) is some(found) { found.end() } else { 0 }
 }
 
-spec fn is_carried_out(font: Font, pass: Size, found: Match, run: [Shape], made: [Shape]) -> Bool {
+pub spec fn is_carried_out(
+  font: Font,
+  pass: Size,
+  found: Match,
+  run: [Shape],
+  made: [Shape],
+) -> Bool {
   found.end() <= run.size
     and is_applied(
       font,
@@ -42,6 +48,16 @@ spec fn is_carried_out(font: Font, pass: Size, found: Match, run: [Shape], made:
       found.named.map(at => at - found.start()),
       made,
     )
+}
+
+pub spec fn action_of(font: Font, pass: Size, found: Match) -> Action? {
+  font.passes.get(pass)?.rules.get(found.rule)?.action
+}
+
+// The shapes that the match names, in their order.
+pub spec fn named_shapes(found: Match, run: [Shape]) -> [Shape] {
+  if found.end() > run.size { return [] }
+  picked(run[found.start()..found.end()], found.named.map(at => at - found.start()), true)
 }
 
 // The rule turns the shapes of `span` into `made`. It names those at `slots`, and skips the rest.
@@ -125,7 +141,7 @@ spec fn has_history(piece: Shape, span: [Shape], slots: [Int], rule: RuleId) -> 
 }
 
 // These are the shapes that a `replace`, a `join` or a `split` makes of `from`.
-spec fn are_pieces(font: Font, from: [Shape], glyphs: [GlyphId], pieces: [Shape]) -> Bool {
+pub spec fn are_pieces(font: Font, from: [Shape], glyphs: [GlyphId], pieces: [Shape]) -> Bool {
   inherited = components_of(from)
   dealt = components_of(pieces)
   pieces.size == glyphs.size
@@ -193,4 +209,59 @@ proof fn picks_are_alike(a: [Shape], b: [Shape], slots: [Int]) {
   }
 
   if a.size > 0 { picks_are_alike(a[..a.size - 1], b[..a.size - 1], slots) }
+}
+
+pub proof fn all_that_is_made_survives(font: Font, pass: Size, run: [Shape], outcome: Outcome) {
+  require is_outcome(font, pass, run, outcome)
+  claim every made in outcome.made {
+    every shape in made { seating.survives(shape, outcome.shapes) }
+  }
+
+  claim every at in 0..run.size {
+    seating.survives(run[at], outcome.shapes)
+      or any found in outcome.matches { found.start() <= at < found.end() }
+  }
+
+  spliced_has_all(run, outcome.matches, outcome.made)
+}
+
+proof fn spliced_has_all(run: [Shape], matches: [Match], made: [List<Shape>]) {
+  require made.size <= matches.size and every found in matches { found.end() <= run.size }
+  claim every each in made {
+    every shape in each { spliced(run, matches, made).has(shape) }
+  }
+
+  claim every at in 0..end_of(matches, made.size) {
+    spliced(run, matches, made).has(run[at])
+      or any found in matches { found.start() <= at < found.end() }
+  }
+
+  if made.size > 0 { spliced_has_all(run, matches, made[..made.size - 1]) }
+}
+
+pub proof fn reorder_keeps_letters(
+  font: Font,
+  pass: Size,
+  found: Match,
+  run: [Shape],
+  made: [Shape],
+) {
+  require is_carried_out(font, pass, found, run, made)
+  require action_of(font, pass, found) is some(:reorder(_))
+  claim every shape in named_shapes(found, run) {
+    any moved in made {
+      moved.components == shape.components and moved.characters == shape.characters
+    }
+  }
+
+  some(:reorder(order)) = action_of(font, pass, found) else return
+  prove every i in 0..found.named.size {
+    any index in 0..order.size { order[index] == i }
+  }
+
+  prove every at in found.named {
+    any moved in made {
+      moved.components == run[at].components and moved.characters == run[at].characters
+    }
+  }
 }

@@ -1,4 +1,5 @@
 // Takes one text through every pass of a font.
+import ./accents
 import ./clusters { Cluster }
 import ./font { Font }
 import ./passes { Outcome }
@@ -24,6 +25,16 @@ pub fn shape(font: Font, text: [Char]) -> Shaping {
   claim every stage in 0..=result.outcomes.size {
     every id: ComponentId { shapes.uses(result.before(stage), id) <= 1 }
   }
+
+  // A join hands its letters' components to the ligature, and keeps the marks that it looks past.
+  claim every pass, outcome in result.outcomes {
+    every found in outcome.matches {
+      accents.is_joined(font, pass, found, result.before(pass), outcome.shapes)
+    }
+  }
+
+  // However letters are joined, split and moved, an accent ends up on the one that it was typed on.
+  claim are_accents_in_place(font, result.typed, result.outcomes, result.finished())
 
   // Each character is in exactly one cluster, with just the shapes that came from that cluster.
   claim every character in 0..text.size { clusters.has_character(result.clusters, character) }
@@ -54,12 +65,46 @@ pub fn shape(font: Font, text: [Char]) -> Shaping {
       passes.is_outcome(font, done, shaping.before(done), outcome)
     }
 
+    invariant every done, outcome in shaping.outcomes {
+      every found in outcome.matches {
+        accents.is_joined(font, done, found, shaping.before(done), outcome.shapes)
+      }
+    }
+
+    invariant are_accents_in_place(font, shaping.typed, shaping.outcomes, shaping.finished())
+
     outcome = passes.run_pass(font, pass, shaping.finished(), edit ids)
+    proof accents.joins_keep_marks(font, pass, shaping.finished(), outcome)
+    proof accents.pass_keeps_accents(font, pass, shaping.finished(), outcome)
     shaping.outcomes.push(outcome)
   }
 
   shaping.clusters = clusters.find(shaping.finished())
   shaping
+}
+
+// Each mark that was typed after a letter is still in place, unless some match has disturbed it.
+spec fn are_accents_in_place(
+  font: Font,
+  typed: [Shape],
+  outcomes: [Outcome],
+  finished: [Shape],
+) -> Bool {
+  every at, accent in typed {
+    if accent.is_mark() and shapes.letter_before(typed, at) is some(base) {
+      accents.is_in_place(accent, base, finished) or any pass in 0..outcomes.size {
+        accents.is_disturbed(
+          font,
+          pass,
+          outcomes[pass].matches,
+          if pass == 0 { typed } else { outcomes[pass - 1].shapes },
+          accent,
+        )
+      }
+    } else {
+      true
+    }
+  }
 }
 
 spec fn traces_all(run: [Shape], character_count: Int) -> Bool {
