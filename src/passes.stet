@@ -1,5 +1,5 @@
 // Carries out the rules that matched.
-part passes_spec
+part passes_spec, passes_tracing
 
 import ./font { Action, Font, GlyphId, Replacement, RuleId, is_order }
 import ./matching { Match }
@@ -15,6 +15,8 @@ pub data Outcome {
 
 pub fn run_pass(font: Font, pass: Size, run: [Shape], edit ids: ComponentIds) -> Outcome {
   require pass < font.passes.size
+  proved require shapes.are_marks_seated(run)
+  claim are_changes_traced(pass, run, result)
   claim is_outcome(font, pass, run, result) and shapes.are_marks_seated(result.shapes)
   claim is_dealt_from(run, result.shapes, old ids, ids)
   claim every character: Size {
@@ -33,6 +35,7 @@ pub fn run_pass(font: Font, pass: Size, run: [Shape], edit ids: ComponentIds) ->
     invariant all_made.size == index and done == end_of(matches, index)
     invariant every i in 0..index { is_carried_out(font, pass, matches[i], run, all_made[i]) }
     invariant is_dealt_from(run[..done], changed, old ids, ids)
+    invariant is_traced_so_far(pass, run, matches, done, changed, causes)
     invariant changed == spliced(run, matches, all_made)
     invariant every at in 0..done { is_named(matches, at) or changed.has(run[at]) }
     invariant every character: Size {
@@ -41,14 +44,36 @@ pub fn run_pass(font: Font, pass: Size, run: [Shape], edit ids: ComponentIds) ->
 
     made = apply(font, pass, found, run, edit ids)
     rule = RuleId { pass, index: found.rule }
+    spec earlier_causes = causes
     seating.note_causes(edit causes, rule, run[found.start()..found.end()], made)
+    proof {
+      changes_name_the_rule(font, pass, found, run, made)
+      unnamed_shapes_are_traced(pass, run, matches, done, found.start(), changed, earlier_causes)
+      match_is_traced(
+        pass,
+        run,
+        matches,
+        found,
+        changed + run[done..found.start()],
+        made,
+        earlier_causes,
+        causes,
+      )
+    }
+
     changed.extend(run[done..found.start()])
     spec all_made = all_made + [made]
     changed.append(made)
     done = found.end()
   }
 
+  proof unnamed_shapes_are_traced(pass, run, matches, done, run.size, changed, causes)
   changed.extend(run[done..])
+  prove every at in 0..changed.size {
+    names_a_match(changed[at], pass, matches)
+      or (run.has(changed[at]) and seating.is_explained(changed, at, causes))
+  }
+
   Outcome { matches, shapes: seating.settle(changed, causes), made: proof_only(all_made) }
 }
 

@@ -39,17 +39,74 @@ pub spec fn is_settled(run: [Shape], settled: [Shape]) -> Bool {
 // that a pass took away, and for each that it put in front of the marks that had no letter.
 pub type Causes = Map<ComponentId, RuleId>
 
+pub spec fn is_unseated(shape: Shape) -> Bool { shape.is_mark() and shape.seat is none }
+
+// If the shape at `at` is a mark that has to go to another letter, then `causes` says why.
+pub spec fn is_explained(run: [Shape], at: Int, causes: Causes) -> Bool {
+  run.get(at) is some(shape)
+    and if not shape.is_mark() {
+      true
+    } else if shape.seat is some(id) {
+      has_component(run, id) or causes.has(id)
+    } else {
+      are_all_caused(run, at, causes)
+    }
+}
+
+// The first `count` shapes have no component that `causes` lacks.
+pub spec fn are_all_caused(run: [Shape], count: Int, causes: Causes) -> Bool {
+  count <= run.size and every at in 0..count {
+    every id in run[at].components { causes.has(id) }
+  }
+}
+
+// `kept` is the shape at `at` with all of its rules. If it has changed, and there's a cause for
+// that, it names one.
+pub spec fn is_accounted_for(run: [Shape], at: Int, causes: Causes, kept: Shape) -> Bool {
+  run.get(at) is some(shape)
+    and shape.rules.is_prefix_of(kept.rules)
+    and (kept == shape
+      or not is_explained(run, at, causes)
+      or any id: ComponentId { causes.get(id) is some(rule) and kept.rules.has(rule) })
+}
+
+pub spec fn are_noted(
+  was: Causes,
+  now: Causes,
+  rule: RuleId,
+  span: [Shape],
+  made: [Shape],
+) -> Bool {
+  every id: ComponentId {
+    is_taken = has_component(span, id) and not has_component(made, id)
+    is_put_in_front = span.first() is some(first) and is_unseated(first) and has_component(made, id)
+    if is_taken or is_put_in_front { now.get(id) == rule } else { now.get(id) == was.get(id) }
+  }
+}
+
 // Notes what a rule did to other marks' seats, when it put `made` in the place of `span`.
 pub fn note_causes(edit causes: Causes, rule: RuleId, span: [Shape], made: [Shape]) {
   require not span.is_empty()
+  claim are_noted(old causes, causes, rule, span, made)
 
-  kept = made.flat_map(shape => shape.components)
-  for id in span.flat_map(shape => shape.components) {
-    if not kept.has(id) { causes[id] = rule }
+  taken = span.flat_map(shape => shape.components)
+  given = made.flat_map(shape => shape.components)
+  is_in_front = span[0].is_mark() and span[0].seat is none
+  prove every id: ComponentId {
+    taken.has(id) == has_component(span, id) and given.has(id) == has_component(made, id)
   }
 
-  if span[0].is_mark() and span[0].seat is none {
-    for id in kept { causes[id] = rule }
+  affected = taken.filter(id => not given.has(id)) + if is_in_front { given } else { [] }
+  for index, id in affected {
+    invariant every each: ComponentId {
+      if affected[..index].has(each) {
+        causes.get(each) == rule
+      } else {
+        causes.get(each) == (old causes).get(each)
+      }
+    }
+
+    causes[id] = rule
   }
 }
 
@@ -58,6 +115,10 @@ pub fn note_causes(edit causes: Causes, rule: RuleId, span: [Shape], made: [Shap
 pub fn settle(run: [Shape], causes: Causes) -> List<Shape> {
   claim every character: Size { traces_to(result, character) == traces_to(run, character) }
   claim is_settled(run, result) and shapes.are_marks_seated(result)
+  claim every kept in result {
+    any at in 0..run.size { is_accounted_for(run, at, causes, kept) }
+  }
+
   claim every id: ComponentId { uses(result, id) == uses(run, id) }
 
   letters = letters_by_component(run)
@@ -95,6 +156,11 @@ fn letters_by_component(run: [Shape]) -> Map<ComponentId, Size> {
 }
 
 fn reseat(run: [Shape], letters: Map<ComponentId, Size>, causes: Causes) -> List<Shape> {
+  proved require every id: ComponentId { letters.has(id) == has_component(run, id) }
+  claim every at in 0..run.size {
+    result.get(at) is some(kept) and is_accounted_for(run, at, causes, kept)
+  }
+
   claim result.size == run.size and letters_of(result) == letters_of(run)
   claim every id: ComponentId { uses(result, id) == uses(run, id) }
   claim every at in 0..run.size { result[at] == run[at] or is_reseated(run[at], result[at]) }
@@ -104,7 +170,13 @@ fn reseat(run: [Shape], letters: Map<ComponentId, Size>, causes: Causes) -> List
 
   var seated = List<Shape>()
   var last_component: ComponentId? = none
-  for shape in run {
+  for at, shape in run {
+    invariant seated.size == at
+    invariant every i in 0..at { is_accounted_for(run, i, causes, seated[i]) }
+    invariant if last_component is some(id) {
+      any i in 0..at { run[i].components.has(id) }
+    }
+
     needs_seat = shape.is_mark() and not (shape.seat is some(id) and letters.has(id))
     seated.push(if needs_seat { moved_to(shape, last_component, causes) } else { shape })
     last_component = shape.components.last() else last_component

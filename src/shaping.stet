@@ -20,6 +20,11 @@ pub fn shape(font: Font, text: [Char]) -> Shaping {
     passes.is_outcome(font, pass, result.before(pass), outcome)
   }
 
+  // No pass changes a shape, or moves a mark to another letter, without naming a rule on it.
+  claim every pass, outcome in result.outcomes {
+    passes.are_changes_traced(pass, result.before(pass), outcome)
+  }
+
   // No two letters ever share a component, and each mark is right behind the one that has its own.
   claim every stage in 0..=result.outcomes.size { shapes.are_marks_seated(result.before(stage)) }
   claim every stage in 0..=result.outcomes.size {
@@ -63,6 +68,7 @@ pub fn shape(font: Font, text: [Char]) -> Shaping {
 
     invariant every done, outcome in shaping.outcomes {
       passes.is_outcome(font, done, shaping.before(done), outcome)
+        and passes.are_changes_traced(done, shaping.before(done), outcome)
     }
 
     invariant every done, outcome in shaping.outcomes {
