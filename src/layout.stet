@@ -1,7 +1,9 @@
 // Works out where each shape is drawn. x grows to the right of the text's left edge, and y grows
 // upward from the baseline.
+part layout_spec
+
 import ./font { AnchorKey, Font, Glyph, Point }
-import ./shapes { Shape }
+import ./shapes { Shape, letter_before }
 
 // The letter that a mark is on, by its position among the shapes. Components count from 1.
 pub data Host { letter: Size, component: Int }
@@ -27,10 +29,17 @@ data Stack { letter: Size, origin: Point, anchors: Map<AnchorKey, Anchor> = Map(
 
 // Returns a placement for each shape. Each mark has to follow the letter that it's seated on.
 pub fn place(font: Font, shapes: [Shape]) -> List<Placement> {
+  claim result.size == shapes.size
+  claim every at in 0..shapes.size { is_held(font, shapes, result, at) }
+
   var placements = List<Placement>()
   var pen = if font.direction == :ltr { 0 } else { shapes.sum(shape => advance_of(font, shape)) }
   var stack: Stack? = none
   for at, shape in shapes {
+    invariant placements.size == at and stack?.letter == letter_before(shapes, at)
+    invariant every done in 0..at { is_held(font, shapes, placements, done) }
+    invariant if stack is some(current) { is_current(current, font, shapes, placements) }
+
     glyph = font.glyphs[shape.glyph]
     left_edge = if font.direction == :ltr { pen } else { pen - glyph.width }
     origin = Point { x: left_edge, y: 0 }.plus(shape.shift)
@@ -52,6 +61,14 @@ pub fn place(font: Font, shapes: [Shape]) -> List<Placement> {
 fn advance_of(font: Font, shape: Shape) -> Int { font.glyphs[shape.glyph].width + shape.kerning }
 
 fn Stack.new(glyph: Glyph, letter: Size, origin: Point) -> Stack {
+  claim result.letter == letter
+  claim every key, _ in glyph.anchors { result.anchors.has(key) }
+  claim every key, anchor in result.anchors {
+    anchor.owner == letter
+      and glyph.anchors.get(key) is some(point)
+      and is_sum(anchor.point, origin, point)
+  }
+
   var stack = Stack { letter, origin }
   for key, point in glyph.anchors {
     stack.anchors[key] = Anchor { point: origin.plus(point), owner: letter }
@@ -61,6 +78,23 @@ fn Stack.new(glyph: Glyph, letter: Size, origin: Point) -> Stack {
 }
 
 fn Stack.place_mark(edit self, font: Font, shapes: [Shape], at: Size) -> Placement {
+  claim every placed: List<Placement> {
+    if placed.size == at
+        and letter_before(shapes, at) == old @letter
+        and is_current(old self, font, shapes, placed) {
+      is_held(font, shapes, placed + [result], at)
+    }
+  }
+
+  claim @letter == old @letter
+  claim every key, _ in old @anchors { @anchors.has(key) }
+  claim every key, anchor in @anchors {
+    (old @anchors).get(key) == anchor
+      or (anchor.owner == at and any own, point in anchors_of(font, shapes[at]) {
+        own.name == key.name and is_sum(anchor.point, result.origin, point)
+      })
+  }
+
   mark = shapes[at]
   host = Host { letter: @letter, component: component_number(shapes[@letter], mark) }
   loose = @origin.plus(component_end(font, shapes[@letter], host.component)).plus(mark.shift)
