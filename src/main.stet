@@ -12,6 +12,11 @@ import ./parser
 import ./report
 import ./tokens { Mistake }
 
+// Nothing is shaped once the parser has found a mistake, and no other font is used.
+claim before report.trace(font, _, _) {
+  last parser.parse returned parsed and identical(parsed, font)
+}
+
 // Runs the passes of the rule file RULES over each TEXT, or over each line of standard input, and
 // prints the glyphs after each pass.
 data Options {
@@ -94,6 +99,8 @@ fn report_error(exit_code: u8, message: Str) -> u8 {
 }
 
 fn main() -> u8 {
+  claim if parser.parse failed _ { result == 1 and report.trace never called }
+
   options = cli.read<Options>("glyphs") catch e { return cli.report(e) }
   run(options) catch failure {
     return match failure {

@@ -91,6 +91,35 @@ const latin: [u8] = embed "../examples/latin.glyphs"
 const arabic: [u8] = embed "../examples/arabic.glyphs"
 const devanagari: [u8] = embed "../examples/devanagari.glyphs"
 
+// Wrong statements that the tokenizer, the parser and the checks on a rule each have to find.
+table Wrong | statement: Str        | column: Int {
+  character | "keep $"              | 6
+  quote     | "mark x \"x"          | 8
+  keyword   | "  glif x"            | 3
+  cut_short | "glyph x # no width"  | 9
+  unknown   | "class @x = [nobody]" | 13
+  trailing  | "pass x y"            | 8
+  lost      | "join f f -> f"       | 1
+}
+
+test "a mistake on any line of a real file is shown with that line" (
+  wrong: Wrong,
+  place: u16,
+  is_crlf: Bool,
+) with scenarios {
+  var lines = latin.utf8_lossy().lines().map(line => "{line}")
+  first = 1 + (lines.find_where(line => line.starts_with("glyph f ")) else panic("Latin has an f"))
+  at = first + Int(place) % (lines.size + 1 - first)
+  lines.insert(at, wrong.statement)
+  with_tool(() => {
+    write_file("bad", lines.join(if is_crlf { "\r\n" } else { "\n" }))
+    outcome = run_command("bad fi")
+    expect outcome.exit_code == 1 and outcome.stdout == ""
+    expect outcome.stderr.starts_with("bad:{at + 1}:{wrong.column}: ")
+    expect outcome.stderr.ends_with("\n  {wrong.statement.trim()}\n")
+  })
+}
+
 // Checks the name and position of each glyph in the table of the last pass.
 fn expect_glyphs(example: [u8], text: Str, expected: Str) {
   scenarios.run(main, autostart: false, () => {
