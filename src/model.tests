@@ -1,12 +1,12 @@
 // Runs generated rule files over generated texts. The matches are compared with those of a plain
 // model, written from README.md, and each pass is checked against the rules in NOTES.md.
-import ./font { Font }
+import ./font { Font, RuleId }
 import ./layout
 import ./passes { Outcome }
 import ./report
 import ./samples
 import ./shapes { Shape }
-import ./shaping
+import ./shaping { Shaping }
 
 table Typed | character: Char {
   f         | 'f'
@@ -214,6 +214,35 @@ fn expect_anchors_meet(font: Font, run: [Shape]) {
   }
 }
 
+// The generated rules have no names, so the trace calls each "line N".
+fn lines_named_in(row: Str) -> List<Int> {
+  row.split_text("line ")[1..].map(rest => {
+    rest[..rest.skip(0, ascii_set("0123456789"))].to_int() else panic("a line has a number")
+  })
+}
+
+fn lines_of(font: Font, rules: [RuleId]) -> List<Int> { rules.map(id => font.rule(id).line) }
+
+// Reads the trace back. Each match has a line, and each glyph's row has the rules behind it.
+fn expect_rules_are_printed(font: Font, shaped: Shaping, printed: Str) {
+  sections = printed.split_text("\n\n")[2..].map(section => section.lines())
+  expect sections.size == shaped.outcomes.size + 1
+  for pass, outcome in shaped.outcomes {
+    lines = sections[pass]
+    changes = lines.filter(line => line.starts_with("  line "))
+    expect changes.flat_map(line => lines_named_in(line))
+      == lines_of(font, outcome.matches.map(found => RuleId { pass, index: found.rule }))
+
+    for at, row in lines.last_items(outcome.shapes.size) {
+      expect lines_named_in(row.cut_text("follows").0)
+        == lines_of(font, outcome.shapes[at].rules.filter(id => id.pass == pass))
+    }
+  }
+
+  expect sections[sections.size - 1][2..].map(row => lines_named_in(row))
+    == shaped.finished().map(shape => lines_of(font, shape.rules))
+}
+
 test "each pass matches as the model does, and traces what it changes" (
   program: Program,
   typed: List<Typed>,
@@ -230,7 +259,9 @@ test "each pass matches as the model does, and traces what it changes" (
   }
 
   view = report.View { explains_misses: true }
-  expect report.trace(font, text.map(each => "{each}").join(""), view).contains("\nclusters\n")
+  printed = report.trace(font, text.map(each => "{each}").join(""), view)
+  expect printed.contains("\nclusters\n")
+  expect_rules_are_printed(font, shaped, printed)
 }
 
 test "however letters are joined, split and moved, each mark stays on the one it was typed on" (

@@ -25,6 +25,7 @@ fn details(rules: Str, text: Str) -> Text {
 test "classes are paired by position, or all become one glyph" {
   expect glyphs("replace @plain -> @alt", "bfa") == "b.alt f a.alt"
   expect glyphs("replace @plain -> f", "bia") == "f i f"
+  expect glyphs("split @plain -> f @alt", "ba") == "f b.alt f a.alt"
   expect glyphs("replace a -> b", "") == ""
 }
 
@@ -43,6 +44,7 @@ test "a pass works on what the one before it left" {
 
 test "a context is read in the order of the text" {
   expect glyphs("replace i -> a after f b", "fbibfi") == "f b a b f i"
+  expect glyphs("replace i -> a after f b a", "fbaiabfi") == "f b a a a b f i"
   expect glyphs("replace i -> a before f b", "ifbibf") == "a f b i b f"
   expect glyphs("replace i -> a after f before b", "fibifi") == "f a b i f i"
 }
@@ -100,6 +102,11 @@ test "and when a ligature joins again, or is replaced" {
 test "splitting a ligature gives each mark back to its letter" {
   expect details("{ligate}\npass second\nsplit f_i -> f i", "f'i^")
     == "f(1,3) acute(2)/1.1 i(1,3) hat(4)/3.1"
+}
+
+test "a glyph lists each of its characters once, in the order typed" {
+  expect details("split f_i -> f i\npass second\n{ligate}", "F") == "f_i(1)"
+  expect details("reorder i f -> 2 1\npass second\n{ligate}", "if") == "f_i(1,2)"
 }
 
 test "the marks of a plain letter go to its last piece" {

@@ -73,6 +73,15 @@ test "so does a mark that had no letter, and is given one" {
     """)
 }
 
+test "a mark names a rule once, though the rule both names it and gives it a letter" {
+  report = trace(samples.font_with("pass p\nswap: reorder acute a -> 2 1"), "'a")
+  expect report.contains("a#1  swap\n") and not report.contains("swap, swap")
+}
+
+test "a rule that spans lines is known by its first" {
+  expect trace(samples.font_with("pass p\nkeep [a\nb]"), "b").contains("  line 22: b#1 kept\n")
+}
+
 test "a reorder shows the new order" {
   font = samples.font_with("pass order\nreorder a b f -> 3 1 2")
   expect trace(font, "abf").contains("  line 22: a#1 b#2 f#3 -> f#3 a#1 b#2\n")
@@ -156,6 +165,13 @@ test "a rule that matches can lose to another" {
       "ffi (line 23) at f#3: it wants f, but finds i#4",
       "fi (line 24) at f#3: it matches, but inside the match of ff",
     ]
+}
+
+test "a rule can lose to its own earlier match" {
+  expect explained("ff: join f f -> f_f", "fff") == [
+    "ff (line 22) at f#2: it matches, but inside the match of ff",
+    "ff (line 22) at f#3: it wants f, but reaches the edge of the text",
+  ]
 }
 
 test "marks that can't join say so" {
