@@ -188,19 +188,13 @@ proof fn match_keeps_accent(
   if new_glyphs(font, pass, found, run) is some(glyphs) {
     pieces = made[..glyphs.size]
     pieces_fill_room(font, glyphs, pieces)
-    prove every shape in named { not is_same_accent(accent, shape) }
     prove every shape in named {
       any piece in pieces { is_heir(accent, base, shape, piece) }
     } by {
       piece_inherits(font, named, glyphs, pieces, shape, accent, base)
     }
   } else if passes.action_of(font, pass, found) is some(:reorder(_)) {
-    prove every shape in named { not is_same_accent(accent, shape) }
     passes.reorder_keeps_letters(font, pass, found, run, made)
-  } else {
-    prove every at in found.start()..found.end() {
-      is_heir(accent, base, run[at], made[at - found.start()])
-    }
   }
 }
 
@@ -219,13 +213,7 @@ proof fn piece_inherits(
     or components_of(pieces).size >= components_of(named).size
   claim any piece in pieces { is_heir(accent, base, shape, piece) }
 
-  if accent.seat is some(id) and is_host(accent, base, shape) {
-    prove components_of(named).has(id)
-    prove components_of(pieces).has(id)
-    prove every piece in pieces { piece.characters.has(base) }
-  } else {
-    prove is_heir(accent, base, shape, pieces[0])
-  }
+  if accent.seat is some(id) and is_host(accent, base, shape) { prove components_of(named).has(id) }
 }
 
 proof fn pieces_fill_room(font: Font, glyphs: [GlyphId], pieces: [Shape]) {

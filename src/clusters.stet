@@ -75,8 +75,6 @@ pub fn find(run: [Shape]) -> List<Cluster> {
   var clusters = List<Cluster>()
   var characters = Stretch { start: 0, end: 0 }, first_shape: Size = 0
   for at, shape in run {
-    invariant first_shape <= at and characters.start <= characters.end
-    invariant if at == run.size { first_shape == at and characters.start == characters.end }
     invariant first_shape == 0 or first_shape == run.size or not run[first_shape].is_mark()
     invariant every cluster in clusters {
       is_faithful(cluster, run)
@@ -134,7 +132,6 @@ fn earliest_characters(run: [Shape]) -> List<Int> {
       traces_to_any(run, at, run.size, least)
     }
 
-    invariant every i in at..run.size { traces_to_any(run, i, run.size, earliest[i]) }
     invariant every later in at..run.size {
       every c in run[later].characters { least <= c }
     }

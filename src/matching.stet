@@ -43,8 +43,6 @@ pub fn find_all(rules: [Rule], run: [Shape]) -> List<Match> {
 
   var matches = List<Match>(), at = 0
   while at < run.size {
-    invariant every found in matches { is_first(rules, run, found) and found.end() <= at }
-
     if first_match(rules, run, at) is some(found) {
       at = found.end()
       matches.push(found)

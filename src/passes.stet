@@ -169,7 +169,6 @@ fn substitute(
     invariant named == picked(span[..at], slots, true)
       and skipped == picked(span[..at], slots, false)
     invariant every id: ComponentId { uses(named, id) + uses(skipped, id) == uses(span[..at], id) }
-    invariant every done in 0..at { slots.has(done) or skipped.has(span[done]) }
     invariant every character: Size {
       (traces_to(named, character) or traces_to(skipped, character))
         == traces_to(span[..at], character)
@@ -179,7 +178,6 @@ fn substitute(
   }
 
   pieces = make_shapes(font, named, glyphs, edit ids)
-  prove (pieces + skipped)[..glyphs.size] == pieces
   pieces + skipped
 }
 

@@ -254,11 +254,6 @@ pub proof fn reorder_keeps_letters(
     }
   }
 
-  some(:reorder(order)) = action_of(font, pass, found) else return
-  prove every i in 0..found.named.size {
-    any index in 0..order.size { order[index] == i }
-  }
-
   prove every at in found.named {
     any moved in made {
       moved.components == run[at].components and moved.characters == run[at].characters

@@ -63,10 +63,6 @@ proof fn unnamed_shapes_are_traced(
   require shapes.are_marks_seated(run) and done <= end <= run.size
   require is_traced_so_far(pass, run, matches, done, changed, causes)
   claim is_traced_so_far(pass, run, matches, end, changed + run[done..end], causes)
-
-  prove every at in 0..run.size {
-    not seating.is_unseated(run[at]) or are_only_marks(run, at + 1)
-  }
 }
 
 proof fn match_is_traced(

@@ -171,8 +171,6 @@ fn reseat(run: [Shape], letters: Map<ComponentId, Size>, causes: Causes) -> List
   var seated = List<Shape>()
   var last_component: ComponentId? = none
   for at, shape in run {
-    invariant seated.size == at
-    invariant every i in 0..at { is_accounted_for(run, i, causes, seated[i]) }
     invariant if last_component is some(id) {
       any i in 0..at { run[i].components.has(id) }
     }
@@ -218,17 +216,4 @@ proof fn ranks_seat_marks(run: [Shape], ranks: [Int], settled: [Shape], sorted: 
   require shapes.are_in_rank_order(run, ranks, settled, sorted)
   require every at in 0..run.size { is_rank(run, at, ranks[at]) }
   claim shapes.are_marks_seated(settled)
-
-  prove every to in 0..settled.size {
-    settled[to].is_mark()
-      or (sorted[to] >= 0 and sorted[to] % 2 == 0 and run.get(sorted[to] / 2) == settled[to])
-  }
-
-  prove every to in 0..settled.size {
-    if settled[to].is_mark() and settled[to].seat is some(id) {
-      any host in 0..to {
-        settled[host].components.has(id) and sorted[to] == sorted[host] + 1
-      }
-    }
-  }
 }

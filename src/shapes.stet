@@ -129,9 +129,7 @@ pub fn from_text(font: Font, text: [Char], edit ids: ComponentIds) -> List<Shape
     components = ids.make(font.glyphs[glyph].component_count)
     seat = if components.is_empty() { last_component } else { none }
     last_component = components.last() else last_component
-    spec earlier = shapes
     shapes.push(Shape { glyph, characters: [at], components, seat })
-    prove every i in 0..=at { letter_before(shapes, i) == letter_before(earlier, i) }
   }
 
   shapes
@@ -156,7 +154,6 @@ pub fn arrange(shapes: [Shape], ranks: [Int]) -> List<Shape> {
   spec unsorted = ranked
   ranked.sort_by_int(((rank, _)) => rank)
   prove unsorted.map(((_, shape)) => shape) == shapes
-  proof permutation_map(ranked, unsorted, ((_, shape)) => shape)
   spec letters = unsorted.filter(((_, shape)) => shape.components.size > 0)
   spec sorted_letters = ranked.filter(((_, shape)) => shape.components.size > 0)
   proof permutation_filter(ranked, unsorted, ((_, shape)) => shape.components.size > 0)
@@ -166,11 +163,9 @@ pub fn arrange(shapes: [Shape], ranks: [Int]) -> List<Shape> {
   }
 
   proof letters_of_ranked(ranked)
-  proof letters_of_ranked(unsorted)
   prove if are_positions(ranks) {
     every at in 0..ranked.size { ranked[at].0 == at }
   } by {
-    permutation_distinct(ranked, unsorted, ((rank, _)) => rank)
     rising_positions(ranked.map(((rank, _)) => rank))
   }
 
@@ -223,9 +218,6 @@ proof fn rising_positions(numbers: [Int]) {
   require every number in numbers { 0 <= number < numbers.size }
   require every i in 1..numbers.size { numbers[i - 1] < numbers[i] }
   claim every i in 0..numbers.size { numbers[i] == i }
-
-  prove every i in 0..numbers.size { numbers[i] >= i }
-  prove every i in 0..numbers.size { numbers[numbers.size - 1 - i] <= numbers.size - 1 - i }
 }
 
 proof fn letters_of_ranked(ranked: [(Int, Shape)]) {

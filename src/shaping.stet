@@ -66,19 +66,6 @@ pub fn shape(font: Font, text: [Char]) -> Shaping {
         and shapes.are_marks_seated(shaping.before(stage))
     }
 
-    invariant every done, outcome in shaping.outcomes {
-      passes.is_outcome(font, done, shaping.before(done), outcome)
-        and passes.are_changes_traced(done, shaping.before(done), outcome)
-    }
-
-    invariant every done, outcome in shaping.outcomes {
-      every found in outcome.matches {
-        accents.is_joined(font, done, found, shaping.before(done), outcome.shapes)
-      }
-    }
-
-    invariant are_accents_in_place(font, shaping.typed, shaping.outcomes, shaping.finished())
-
     outcome = passes.run_pass(font, pass, shaping.finished(), edit ids)
     proof accents.joins_keep_marks(font, pass, shaping.finished(), outcome)
     proof accents.pass_keeps_accents(font, pass, shaping.finished(), outcome)
