@@ -1,5 +1,7 @@
-// States the promise about accents from the side of the person who typed them, and proves it from
-// what each pass does. There's no code here.
+// States the promise about accents from the side of the person who typed them. There's no code
+// here, and the proofs rest only on what each pass claims.
+part accents_proofs
+
 import ./font { Action, Font, GlyphId, RuleId }
 import ./matching { Match }
 import ./passes { Outcome }
@@ -79,157 +81,4 @@ pub spec fn is_joined(font: Font, pass: Size, found: Match, run: [Shape], after:
         or not (run[at].seat is some(id) and components.has(id))
         or after.has(run[at])
     }
-}
-
-pub proof fn joins_keep_marks(font: Font, pass: Size, run: [Shape], outcome: Outcome) {
-  require passes.is_outcome(font, pass, run, outcome)
-  claim every found in outcome.matches { is_joined(font, pass, found, run, outcome.shapes) }
-
-  passes.all_that_is_made_survives(font, pass, run, outcome)
-  prove every i, found in outcome.matches { is_joined(font, pass, found, run, outcome.shapes) } by {
-    join_keeps_marks(font, pass, found, run, outcome.made[i], outcome.shapes)
-  }
-}
-
-proof fn join_keeps_marks(
-  font: Font,
-  pass: Size,
-  found: Match,
-  run: [Shape],
-  made: [Shape],
-  after: [Shape],
-) {
-  require passes.is_carried_out(font, pass, found, run, made)
-  require every shape in made { seating.survives(shape, after) }
-  claim is_joined(font, pass, found, run, after)
-}
-
-pub proof fn pass_keeps_accents(font: Font, pass: Size, run: [Shape], outcome: Outcome) {
-  require passes.is_outcome(font, pass, run, outcome) and shapes.are_marks_seated(outcome.shapes)
-  require every id: ComponentId { shapes.uses(outcome.shapes, id) <= 1 }
-  claim every accent: Shape {
-    every base: Size {
-      if is_in_place(accent, base, run)
-          and not is_disturbed(font, pass, outcome.matches, run, accent) {
-        is_in_place(accent, base, outcome.shapes)
-      }
-    }
-  } by {
-    pass_keeps_accent(font, pass, run, outcome, accent, base)
-  }
-}
-
-proof fn pass_keeps_accent(
-  font: Font,
-  pass: Size,
-  run: [Shape],
-  outcome: Outcome,
-  accent: Shape,
-  base: Size,
-) {
-  require passes.is_outcome(font, pass, run, outcome) and shapes.are_marks_seated(outcome.shapes)
-  require every id: ComponentId { shapes.uses(outcome.shapes, id) <= 1 }
-  require is_in_place(accent, base, run)
-  require not is_disturbed(font, pass, outcome.matches, run, accent)
-  claim is_in_place(accent, base, outcome.shapes)
-
-  some(id) = accent.seat else return
-  after = outcome.shapes
-  passes.all_that_is_made_survives(font, pass, run, outcome)
-  prove every i, found in outcome.matches {
-    every at in found.start()..found.end() {
-      any heir in outcome.made[i] { is_heir(accent, base, run[at], heir) }
-    }
-  } by {
-    match_keeps_accent(font, pass, found, run, outcome.made[i], accent, base)
-  }
-
-  prove every shape in run {
-    any heir: Shape {
-      is_heir(accent, base, shape, heir) and seating.survives(heir, after)
-    }
-  }
-
-  prove any letter in after { letter.components.has(id) and letter.characters.has(base) }
-  prove any mark in after { is_same_accent(accent, mark) }
-  one_letter_has_it(after, id)
-}
-
-// If the shape is the accent or its letter, then so is the heir.
-spec fn is_heir(accent: Shape, base: Size, shape: Shape, heir: Shape) -> Bool {
-  (not is_same_accent(accent, shape) or is_same_accent(accent, heir))
-    and (not is_host(accent, base, shape) or is_host(accent, base, heir))
-}
-
-spec fn is_host(accent: Shape, base: Size, letter: Shape) -> Bool {
-  accent.seat is some(id) and letter.components.has(id) and letter.characters.has(base)
-}
-
-proof fn match_keeps_accent(
-  font: Font,
-  pass: Size,
-  found: Match,
-  run: [Shape],
-  made: [Shape],
-  accent: Shape,
-  base: Size,
-) {
-  require passes.is_carried_out(font, pass, found, run, made)
-  require not disturbs(font, pass, found, run, accent)
-  claim every at in found.start()..found.end() {
-    any heir in made { is_heir(accent, base, run[at], heir) }
-  }
-
-  named = passes.named_shapes(found, run)
-  prove every at in found.start()..found.end() {
-    if found.named.has(at) { named.has(run[at]) } else { made.has(run[at]) }
-  }
-
-  if new_glyphs(font, pass, found, run) is some(glyphs) {
-    pieces = made[..glyphs.size]
-    pieces_fill_room(font, glyphs, pieces)
-    prove every shape in named {
-      any piece in pieces { is_heir(accent, base, shape, piece) }
-    } by {
-      piece_inherits(font, named, glyphs, pieces, shape, accent, base)
-    }
-  } else if passes.action_of(font, pass, found) is some(:reorder(_)) {
-    passes.reorder_keeps_letters(font, pass, found, run, made)
-  }
-}
-
-proof fn piece_inherits(
-  font: Font,
-  named: [Shape],
-  glyphs: [GlyphId],
-  pieces: [Shape],
-  shape: Shape,
-  accent: Shape,
-  base: Size,
-) {
-  require passes.are_pieces(font, named, glyphs, pieces) and pieces.size > 0 and named.has(shape)
-  require not is_same_accent(accent, shape)
-  require not is_host(accent, base, shape)
-    or components_of(pieces).size >= components_of(named).size
-  claim any piece in pieces { is_heir(accent, base, shape, piece) }
-
-  if accent.seat is some(id) and is_host(accent, base, shape) { prove components_of(named).has(id) }
-}
-
-proof fn pieces_fill_room(font: Font, glyphs: [GlyphId], pieces: [Shape]) {
-  require pieces.size == glyphs.size
-  require every i in 0..glyphs.size {
-    font.glyphs.get(glyphs[i])?.component_count == pieces[i].components.size
-  }
-
-  claim components_of(pieces).size == room_in(font, glyphs)
-}
-
-proof fn one_letter_has_it(run: [Shape], id: ComponentId) {
-  require shapes.uses(run, id) <= 1
-  claim every j in 0..run.size {
-    every i in 0..j {
-      not (run[i].components.has(id) and run[j].components.has(id))
-    }
-  }
 }

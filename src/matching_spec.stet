@@ -1,5 +1,5 @@
 // Says what it means for a rule to match, as README.md does. It only describes a match and never
-// searches for one, and it shares no helper with the code that does.
+// searches for one. Keep it apart from the code that does, or one slip would change both.
 part of matching
 
 // These are the matches of a pass with these rules.

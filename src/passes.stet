@@ -1,5 +1,5 @@
 // Carries out the rules that matched.
-part passes_spec, passes_tracing
+part passes_spec, passes_proofs, passes_tracing
 
 import ./font { Action, Font, GlyphId, Replacement, RuleId, is_order }
 import ./matching { Match }
@@ -177,8 +177,7 @@ fn substitute(
     if slots.has(at) { named.push(shape) } else { skipped.push(shape) }
   }
 
-  pieces = make_shapes(font, named, glyphs, edit ids)
-  pieces + skipped
+  make_shapes(font, named, glyphs, edit ids) + skipped
 }
 
 // Deals the named shapes out again to the slots that they fill. A named mark that ends up behind

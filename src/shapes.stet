@@ -1,4 +1,6 @@
 // The glyphs of one sample text, as they stand between two passes.
+part shapes_proofs
+
 import ./font { Font, GlyphId, Point, RuleId }
 
 // Names one component of one letter. It stays the same when the letter is replaced, joined or
@@ -176,55 +178,4 @@ pub fn arrange(shapes: [Shape], ranks: [Int]) -> List<Shape> {
     ranked.map(((rank, _)) => rank),
   )
   ranked.map(((_, shape)) => shape)
-}
-
-// `arranged` has the same shapes, and `sorted` has their ranks, which never fall.
-pub spec fn are_in_rank_order(
-  shapes: [Shape],
-  ranks: [Int],
-  arranged: [Shape],
-  sorted: [Int],
-) -> Bool {
-  ranks.size == shapes.size
-    and sorted.size == arranged.size
-    and (every j in 0..sorted.size {
-      every i in 0..j { sorted[i] <= sorted[j] }
-    })
-    and (every to in 0..sorted.size {
-      any from in 0..ranks.size { arranged[to] == shapes[from] and sorted[to] == ranks[from] }
-    })
-    and (every from in 0..ranks.size {
-      any to in 0..sorted.size { arranged[to] == shapes[from] and sorted[to] == ranks[from] }
-    })
-}
-
-// Each letter has a higher rank than the letters before it.
-pub spec fn do_letters_rise(shapes: [Shape], ranks: [Int]) -> Bool {
-  ranks.size == shapes.size and every j in 0..shapes.size {
-    every i in 0..j {
-      shapes[i].is_mark() or shapes[j].is_mark() or ranks[i] < ranks[j]
-    }
-  }
-}
-
-// Each number is a position in the list, and no two are the same.
-pub spec fn are_positions(numbers: [Int]) -> Bool {
-  every i in 0..numbers.size {
-    0 <= numbers[i] < numbers.size and every j in 0..i { numbers[j] != numbers[i] }
-  }
-}
-
-proof fn rising_positions(numbers: [Int]) {
-  require every number in numbers { 0 <= number < numbers.size }
-  require every i in 1..numbers.size { numbers[i - 1] < numbers[i] }
-  claim every i in 0..numbers.size { numbers[i] == i }
-}
-
-proof fn letters_of_ranked(ranked: [(Int, Shape)]) {
-  claim letters_of(ranked.map(((_, shape)) => shape))
-    == ranked.filter(((_, shape)) => shape.components.size > 0).map(((_, shape)) => shape)
-}
-
-pub proof fn uses_are_counted(run: [Shape]) {
-  claim every id: ComponentId { uses(run, id) == components_of(run).count_of(id) }
 }
