@@ -86,6 +86,7 @@ pub spec fn are_typed(font: Font, text: [Char], run: [Shape]) -> Bool {
       and font.glyphs.get(shape.glyph)?.component_count == shape.components.size
       and shape.characters == [at]
       and shape.rules.size == 0
+      and (shape.anchor is none and shape.shift == Point { x: 0, y: 0 } and shape.kerning == 0)
       and if shape.is_mark() and letter_before(run, at) is some(letter) {
         shape.seat == run[letter].components.last()
       } else {
