@@ -107,21 +107,45 @@ NOTES.md has the finer points.
 
 ## What's proved, and what's tested
 
-Proved, for every font and text on which the passes run to their end:
+These are proved for every font and text on which the passes run to their end. The claims are on
+`shaping.shape`, `layout.place` and `main`.
 
-- No pass loses a character or invents one. Each character ends up in exactly one cluster, and that
-  cluster holds just the glyphs that came from its characters.
-- The search for a pass's matches picks the first matching rule at a position, lets no two matches
-  overlap, and passes over a position outside them only if no rule matches there. Deciding whether
-  one rule matches is only tested, apart from the next point.
-- A match's glyphs are those that the rule asks for, and anything between them is a mark that it
-  was told to skip.
-- A glyph that no match names is still there after the pass, so a skipped mark is kept. Such a mark
-  stays on its component as long as some letter has that component.
-- The step that makes a ligature gives it the components of the glyphs that it's handed, in order,
-  if it's declared with that many. Handing it the right glyphs, and seating each mark on the letter
-  that it was typed after, are only tested.
+- **Characters.** No pass loses a character or invents one. Each ends up in exactly one cluster,
+  which holds just the glyphs that came from its characters. No mark is cut off from its letter, and
+  no cluster could be cut in two.
+- **Matching.** A rule matches just when its glyphs are there and its contexts hold, unless it would
+  join marks that are on different components. The rule and its contexts look past only the marks
+  that it was told to skip. At each position outside an earlier match, the first rule that matches
+  applies, and no other.
+- **What a rule does.** Each match is replaced, joined, split, reordered, attached, moved, kerned or
+  kept, as its rule says. Any other glyph stays as it was, apart from a mark that loses its letter or
+  had none, and the other letters keep their order.
+- **Accents.** Each mark starts on the last component typed before it. A ligature that's declared
+  with as many components as its letters have gets theirs, in order, and the marks that the join
+  looked past stay on them. No two letters ever share a component, and after each pass a mark is
+  among those right behind the letter that has its own. So an accent ends up on the component that it
+  was typed on, however letters are joined, split and reordered. That leaves out an accent that's
+  itself replaced, joined, split or reordered, and one whose letter goes into a rule that gives back
+  fewer components than it took, as when it turns into a mark.
+- **Rules behind changes.** After a pass, each glyph is either just as it was, on the same component
+  if it's a mark, or records a rule that matched in that pass. A glyph that a match names, or makes,
+  records that match's rule.
+- **Anchors.** An attached mark's own point, before any `move` of the mark, is exactly on an anchor
+  of that name, of its letter or of an earlier mark on that letter. On the letter, a component's own
+  anchor comes before a shared one. The anchor is only called missing if that component has neither.
+- **Mistakes.** If the parser finds a mistake, nothing is shaped, and the exit code is 1.
 
-Reading the rule file, contexts, what each rule does to its own glyphs, positions, `--why` and the
-printed report are only tested. Generated rule files are run against a separate model of matching,
-and checked for untraced changes, stray marks and anchors that don't meet.
+These are only tested:
+
+- Reading the rule file, which includes finding each mistake and its line, and refusing a rule that
+  would lose some of its components but not all.
+- Which letter a mark goes to if it loses its own, had none, or is named by a `reorder`. That a mark
+  which goes to another letter unnamed records the very rule that sent it there.
+- The order of the marks on one letter, and whether a mark stacks on an earlier one, and on which.
+- Where letters and unattached marks are drawn, and their advances.
+- `--why`, and all that's printed.
+
+Generated rule files are run against a separate model of matching, and their traces are read back to
+check the rules in each row. Generated fonts are laid out against a model of positions, in both
+directions. That the passes end without a panic is only tested, too. A few things that the parser
+ensures, such as that a `reorder` lists each position once, are checked again at run time.
