@@ -31,14 +31,15 @@ SPEC.md is a brief, so these were decided here. The owner may want them otherwis
 - No rule deletes a glyph, since its character would have none. Replace it with one of no width.
 - A mark typed after a ligature's own character, such as U+FB01, is on its last component.
 - If several components can go into a `replace`, `join` or `split`, just as many have to come out,
-  unless they all turn into marks. That has to hold for each choice of the glyphs after the first, so
-  `join a [acute b] -> a_b` is a mistake in the rule file.
+  unless they all turn into marks. That has to hold for each choice of the glyphs after the first,
+  so `join a [acute b] -> a_b` is a mistake in the rule file.
 - Splitting a ligature gives each mark back to its component's piece. The marks of a plain letter go
   to its last piece that's a letter. Every piece traces to all the characters of the whole.
 - A mark that a split makes is on the last component of the pieces before it. If there's none, it's
   on the component of the mark that was split, or else on the letter before.
 - If a letter turns into a mark, then it and its marks go to the letter before it. Each of those
-  marks names that rule in the trace. So does a mark that had no letter, if a rule puts one before it.
+  marks names that rule in the trace. So does a mark that had no letter, if a rule puts one before
+  it.
 - A glyph that only shifts because its neighbor, or the mark under it, has changed names no rule.
 - Marks on different components of a ligature don't join each other.
 - In a `reorder`, a mark that isn't named travels with its letter. A named one goes to the letter

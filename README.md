@@ -118,13 +118,13 @@ These are proved for every font and text on which the passes run to their end. T
   that it was told to skip. At each position outside an earlier match, the first rule that matches
   applies, and no other.
 - **What a rule does.** Each match is replaced, joined, split, reordered, attached, moved, kerned or
-  kept, as its rule says. Any other glyph stays as it was, apart from a mark that loses its letter or
-  had none, and the other letters keep their order.
+  kept, as its rule says. Any other glyph stays as it was, apart from a mark that loses its letter
+  or had none, and the other letters keep their order.
 - **Accents.** Each mark starts on the last component typed before it. A ligature that's declared
   with as many components as its letters have gets theirs, in order, and the marks that the join
   looked past stay on them. No two letters ever share a component, and after each pass a mark is
-  among those right behind the letter that has its own. So an accent ends up on the component that it
-  was typed on, however letters are joined, split and reordered. That leaves out an accent that's
+  among those right behind the letter that has its own. So an accent ends up on the component that
+  it was typed on, however letters are joined, split and reordered. That leaves out an accent that's
   itself replaced, joined, split or reordered, and one whose letter goes into a rule that gives back
   fewer components than it took, as when it turns into a mark.
 - **Rules behind changes.** After a pass, each glyph is either just as it was, on the same component
