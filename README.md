@@ -144,6 +144,8 @@ These are only tested:
 - The order of the marks on one letter, and whether a mark stacks on an earlier one, and on which.
 - Where letters and unattached marks are drawn, and their advances.
 - `--why`, and all that's printed.
+- A few short helpers that the claims share with the code, such as `Shape.is_mark` and
+  `Shaping.before`.
 
 Generated rule files are run against a separate model of matching, and their traces are read back to
 check the rules in each row. Generated fonts are laid out against a model of positions, in both
