@@ -171,3 +171,8 @@ test "a named mark that still follows its ligature keeps its component" {
   expect details("{ligate}\npass second\nreorder acute dot -> 2 1", "f'i,")
     == "f_i(1,3) dot(4)/1.2 acute(2)/1.1"
 }
+
+test "a reorder that moves a letter with one of its accents leaves the accents in their order" {
+  expect glyphs("reorder a acute b -> 3 1 2 skip marks", "a'^b") == "b a acute hat"
+  expect glyphs("reorder a b acute -> 2 3 1 skip marks", "ab^'") == "b hat acute a"
+}
