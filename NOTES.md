@@ -42,8 +42,9 @@ SPEC.md is a brief, so these were decided here. The owner may want them otherwis
   it.
 - A glyph that only shifts because its neighbor, or the mark under it, has changed names no rule.
 - Marks on different components of a ligature don't join each other.
-- In a `reorder`, a mark that isn't named travels with its letter. A named one goes to the letter
-  that it ends up behind.
+- In a `reorder`, a named mark goes to the letter that it ends up behind. One that isn't named keeps
+  its letter, or its lack of one. It stays behind the nearest glyph before it that stays on that
+  letter too, so accents change places only if the rule swaps two of them.
 - A glyph made by `replace`, `join` or `split` starts with no attachment, move or kerning, so passes
   that position should come last. Moves and kerning add up over passes.
 - A mark that's not attached is drawn at the end of its component's equal share of the letter. So is

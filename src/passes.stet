@@ -180,43 +180,38 @@ fn substitute(
   make_shapes(font, named, glyphs, edit ids) + skipped
 }
 
-// Deals the named shapes out again to the slots that they fill. A named mark that ends up behind
-// another letter leaves its seat, to be given one there when the pass ends.
+// Puts the named shapes in their new order. A named mark that ends up behind another letter leaves
+// its seat, to be given one there when the pass ends. A mark that isn't named goes along with the
+// nearest shape before it that doesn't leave, so the marks that stay on a letter keep their order.
 fn reorder(take span: List<Shape>, slots: [Int], order: [Size]) -> List<Shape> {
   proved require are_rising(slots) and every at in slots { 0 <= at < span.size }
   proved require is_order(order, slots.size)
-  claim result.size == (old span).size
+  claim is_rearranged(old span, slots, order, result)
   claim every id: ComponentId { uses(result, id) == uses(old span, id) }
-  claim every at in 0..result.size { slots.has(at) or result[at] == (old span)[at] }
-  claim every index in 0..order.size {
-    is_same_or_unseated((old span)[slots[order[index]]], result[slots[index]])
-  }
-
   claim every character: Size {
     traces_to(result, character) == traces_to(old span, character)
   }
 
-  claim every at in 0..(old span).size { slots.has(at) or result.has((old span)[at]) }
-
-  var ranks = List.filled_by(span.size, at => Int(at))
-  for new_index, old_index in order {
-    invariant every i in 0..span.size { slots.has(i) or span[i] == (old span)[i] }
+  var ranks = List<Int>(), carrier = -1
+  for at in 0..span.size {
+    invariant span.size == (old span).size and ranks.size == at
     invariant every id: ComponentId { uses(span, id) == uses(old span, id) }
-    invariant span.size == (old span).size and ranks.size == span.size
-    invariant every i in 0..span.size { is_same_or_unseated((old span)[i], span[i]) }
-    invariant every i in 0..span.size { slots.has(i) or ranks[i] == i }
-    invariant every i in 0..new_index { ranks[slots[order[i]]] == slots[i] }
+    invariant every i in 0..span.size { is_carried(old span, slots, i, span[i]) }
+    invariant every i in 0..order.size { slots[order[i]] >= at or ranks[slots[order[i]]] == i }
 
-    at = slots[old_index]
-    ranks[at] = slots[new_index]
+    old_index = slots.find(at) else {
+      ranks.push(carrier)
+      continue
+    }
+
+    new_index = order.find(old_index) else panic("an order lists each position")
+    ranks.push(new_index)
     old_letter = slots[..old_index].find_last_where(slot => not span[slot].is_mark())
     new_letter = order[..new_index].last_where(index => not span[slots[index]].is_mark())
-    if old_letter != new_letter { span[at].seat = none }
-  }
-
-  prove shapes.are_positions(ranks) by {
-    prove every at in 0..span.size {
-      not slots.has(at) or any i in 0..order.size { slots[order[i]] == at }
+    if span[at].is_mark() and old_letter != new_letter {
+      span[at].seat = none
+    } else {
+      carrier = new_index
     }
   }
 

@@ -7,10 +7,6 @@ spec fn has_rules_of(piece: Shape, from: [Shape]) -> Bool {
   }
 }
 
-spec fn is_same_or_unseated(was: Shape, now: Shape) -> Bool {
-  now == was or now == Shape { ..was, seat: none }
-}
-
 spec fn are_rising(slots: [Int]) -> Bool {
   every j in 0..slots.size {
     every i in 0..j { slots[i] < slots[j] }

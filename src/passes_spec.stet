@@ -71,7 +71,7 @@ spec fn is_applied(font: Font, rule: RuleId, span: [Shape], slots: [Int], made: 
         and are_pieces(font, picked(span, slots, true), glyphs, made[..glyphs.size])
         and (every piece in made[..glyphs.size] { has_history(piece, span, slots, rule) })
         and made[glyphs.size..] == picked(span, slots, false)
-      :reorder(order) => made.size == span.size and is_reordered(rule, order, span, slots, made)
+      :reorder(order) => is_reordered(rule, order, span, slots, made)
       else => made.size == span.size and every at in 0..span.size {
         if slots.has(at) {
           is_adjusted(rule, if at == 0 { action } else { :keep }, span[at], made[at])
@@ -113,7 +113,7 @@ spec fn is_adjusted(rule: RuleId, action: Action, was: Shape, now: Shape) -> Boo
     }
 }
 
-// The named shapes have changed places, and name the rule. Each keeps its seat, or gives it up.
+// The named shapes now name the rule, and have changed places.
 spec fn is_reordered(
   rule: RuleId,
   order: [Size],
@@ -121,15 +121,45 @@ spec fn is_reordered(
   slots: [Int],
   made: [Shape],
 ) -> Bool {
+  any recorded: List<Shape> {
+    recorded.size == span.size
+      and (every at in 0..span.size {
+        if slots.has(at) {
+          is_adjusted(rule, :keep, span[at], recorded[at])
+        } else {
+          recorded[at] == span[at]
+        }
+      })
+      and is_rearranged(recorded, slots, order, made)
+  }
+}
+
+// `made` has the shapes of `span`, with the named ones in the new order. Only they may have given
+// up their seats.
+spec fn is_rearranged(span: [Shape], slots: [Int], order: [Size], made: [Shape]) -> Bool {
   is_order(order, slots.size)
-    and (every at in 0..span.size { slots.has(at) or made.get(at) == span[at] })
-    and every index in 0..order.size {
-      span.get(slots.get(order[index]) else -1) is some(was)
-        and made.get(slots.get(index) else -1) is some(now)
-        and now == Shape { ..was, rules: now.rules, seat: now.seat }
-        and now.rules == was.rules + [rule]
-        and (now.seat == was.seat or now.seat is none)
+    and (every at in slots { 0 <= at < span.size })
+    and made.size == span.size
+    and (every at in 0..span.size {
+      any now in made { is_carried(span, slots, at, now) }
+    })
+    and (every now in made {
+      any at in 0..span.size { is_carried(span, slots, at, now) }
+    })
+    and every later in 0..order.size {
+      every earlier in 0..later {
+        any second in 0..made.size {
+          is_carried(span, slots, slots[order[later]], made[second]) and any first in 0..second {
+            is_carried(span, slots, slots[order[earlier]], made[first])
+          }
+        }
+      }
     }
+}
+
+spec fn is_carried(span: [Shape], slots: [Int], at: Int, now: Shape) -> Bool {
+  span.get(at) is some(was)
+    and (now == was or (slots.has(at) and now == Shape { ..was, seat: none }))
 }
 
 // The piece names the rule, and those that made the named shapes, and no others.

@@ -145,13 +145,7 @@ pub fn arrange(shapes: [Shape], ranks: [Int]) -> List<Shape> {
   claim every shape in result { shapes.has(shape) }
   claim is_permutation(result, shapes)
   claim any sorted: List<Int> { are_in_rank_order(shapes, ranks, result, sorted) }
-
   claim if do_letters_rise(shapes, ranks) { letters_of(result) == letters_of(shapes) }
-
-  // If the ranks are just the positions in another order, each shape goes to its own.
-  claim if are_positions(ranks) {
-    every at in 0..shapes.size { result[ranks[at]] == shapes[at] }
-  }
 
   var ranked = List.filled_by(shapes.size, at => (ranks[at], shapes[at]))
   spec unsorted = ranked
@@ -166,12 +160,6 @@ pub fn arrange(shapes: [Shape], ranks: [Int]) -> List<Shape> {
   }
 
   proof letters_of_ranked(ranked)
-  prove if are_positions(ranks) {
-    every at in 0..ranked.size { ranked[at].0 == at }
-  } by {
-    rising_positions(ranked.map(((rank, _)) => rank))
-  }
-
   prove are_in_rank_order(
     shapes,
     ranks,

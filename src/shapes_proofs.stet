@@ -30,19 +30,6 @@ pub spec fn do_letters_rise(shapes: [Shape], ranks: [Int]) -> Bool {
   }
 }
 
-// Each number is a position in the list, and no two are the same.
-pub spec fn are_positions(numbers: [Int]) -> Bool {
-  every i in 0..numbers.size {
-    0 <= numbers[i] < numbers.size and every j in 0..i { numbers[j] != numbers[i] }
-  }
-}
-
-proof fn rising_positions(numbers: [Int]) {
-  require every number in numbers { 0 <= number < numbers.size }
-  require every i in 1..numbers.size { numbers[i - 1] < numbers[i] }
-  claim every i in 0..numbers.size { numbers[i] == i }
-}
-
 proof fn letters_of_ranked(ranked: [(Int, Shape)]) {
   claim letters_of(ranked.map(((_, shape)) => shape))
     == ranked.filter(((_, shape)) => shape.components.size > 0).map(((_, shape)) => shape)
