@@ -141,6 +141,13 @@ test "if a letter turns into a mark, its marks go to the letter before it" {
   expect details("replace i -> hat", "i'a") == "hat(1) acute(2) a(3)"
 }
 
+test "they do so even if the same pass puts another letter in front of them" {
+  expect details("replace i -> hat\nreplace acute -> b", "ai',")
+    == "a(1) hat(2)/1.1 dot(4)/1.1 b(3)"
+  expect details("replace i -> hat\njoin acute b -> b.alt skip dot", "ai',b")
+    == "a(1) hat(2)/1.1 dot(4)/1.1 b.alt(3,5)"
+}
+
 test "if a mark turns into a letter, the other marks stay where they were" {
   expect details("replace acute -> i", "a'^") == "a(1) hat(3)/1.1 i(2)"
 }
