@@ -188,6 +188,49 @@ fn is_to_blame(rule: Size, mark: Shape, moved: Shape, run: [Shape], outcome: Out
   )
 }
 
+// A pass, with the drafts of its rules and the shapes that it began with.
+data Step { drafts: [Draft], run: [Shape], outcome: read Outcome }
+
+// The last component of the letters that came from the shapes before `at`.
+fn Step.component_before(self, at: Size) -> Size? {
+  var count = @run[..at].count(shape => not shape.is_mark())
+  for found in @outcome.matches {
+    head = @drafts[found.rule].head
+    if found.start() >= at or head.verb is not "replace" | "join" | "split" { continue }
+    count += head.rest.words().list()[1..].count(name => not is_mark(name))
+    count -= found.named.count(named => named < at and not @run[named].is_mark())
+  }
+
+  @outcome.shapes.filter(shape => not shape.is_mark()).get(count - 1)?.components.last()
+}
+
+// The seat of the mark at `at` after the pass, or of the mark that the shape there turns into.
+fn Step.destination(self, at: Size) -> Size? {
+  seat = @run[at].seat else return @component_before(at)
+  if @outcome.shapes.any(letter => holds(letter, seat)) { return seat }
+  taker = @outcome.matches.first_where(found => found.named.any(named => holds(@run[named], seat)))
+    else panic("only a rule can take a letter away")
+  @destination(taker.start())
+}
+
+// A letter that turns into a mark goes to the letter before it, and its marks go with it. Any other
+// mark that no rule names stays on its component, or else goes to a letter that's put before it.
+fn Step.expect_marks_are_seated(self) {
+  for at, shape in @run {
+    goes_on = if @outcome.matches.first_where(found => found.named.has(at)) is some(naming) {
+      naming.start() == at and @drafts[naming.rule].head is :to_mark | :below_form | :attach | :move
+    } else {
+      shape.is_mark()
+    }
+
+    if not goes_on { continue }
+    seat = @destination(at)
+    expect @outcome.shapes.any(mark => {
+      mark.is_mark() and mark.characters.has(shape.characters[0]) and mark.seat == seat
+    })
+  }
+}
+
 // No mark offers an anchor here, so each is held by its letter's.
 fn expect_anchors_meet(font: Font, run: [Shape]) {
   placements = layout.place(font, run)
@@ -255,6 +298,7 @@ test "each pass matches as the model does, and traces what it changes" (
     outcome = shaped.outcomes[pass]
     expect_model_matches(font, drafts, run, outcome)
     expect_changes_are_traced(pass, run, outcome)
+    Step { drafts, run, outcome }.expect_marks_are_seated()
     expect_anchors_meet(font, outcome.shapes)
   }
 
