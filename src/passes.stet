@@ -29,7 +29,7 @@ pub fn run_pass(font: Font, pass: Size, run: [Shape], edit ids: ComponentIds) ->
   }
 
   matches = matching.find_all(font.passes[pass].rules, run)
-  var changed = List<Shape>(), causes = Causes(), done = 0
+  var changed = List<Shape>(), causes = Causes {}, done = 0
   spec var all_made: List<List<Shape>> = []
   for index, found in matches {
     invariant all_made.size == index and done == end_of(matches, index)
@@ -44,24 +44,13 @@ pub fn run_pass(font: Font, pass: Size, run: [Shape], edit ids: ComponentIds) ->
 
     made = apply(font, pass, found, run, edit ids)
     rule = RuleId { pass, index: found.rule }
-    spec earlier_causes = causes
-    seating.note_causes(edit causes, rule, run[found.start()..found.end()], made)
-    proof {
-      changes_name_the_rule(font, pass, found, run, made)
-      unnamed_shapes_are_traced(pass, run, matches, done, found.start(), changed, earlier_causes)
-      match_is_traced(
-        pass,
-        run,
-        matches,
-        found,
-        changed + run[done..found.start()],
-        made,
-        earlier_causes,
-        causes,
-      )
-    }
-
+    proof unnamed_shapes_are_traced(pass, run, matches, done, found.start(), changed, causes)
     changed.extend(run[done..found.start()])
+    spec earlier_causes = causes
+    seating.note_causes(edit causes, rule, run[found.start()..found.end()], made, changed.size)
+    proof changes_name_the_rule(font, pass, found, run, made)
+    proof match_is_traced(pass, run, matches, found, changed, made, earlier_causes, causes)
+
     spec all_made = all_made + [made]
     changed.append(made)
     done = found.end()

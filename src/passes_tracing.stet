@@ -27,9 +27,9 @@ spec fn is_traced_so_far(
   causes: Causes,
 ) -> Bool {
   0 <= done <= run.size
-    and (every _, rule in causes { has_matched(rule, pass, matches) })
+    and (every _, rule in causes.rules { has_matched(rule, pass, matches) })
     and (every at in 0..done {
-      every id in run[at].components { seating.has_component(changed, id) or causes.has(id) }
+      every id in run[at].components { seating.has_component(changed, id) or causes.rules.has(id) }
     })
     and (not are_only_marks(run, done) or seating.are_all_caused(changed, changed.size, causes))
     and every at, shape in changed {

@@ -37,12 +37,19 @@ pub spec fn is_settled(run: [Shape], settled: [Shape]) -> Bool {
     and letters_of(settled) == letters_of(run)
 }
 
-// A rule can send a mark to another letter without naming it. This has the rule for each component
-// that a pass took away, and for each that it put in front of the marks that had no letter.
-pub type Causes = Map<ComponentId, RuleId>
+// A rule can send a mark to another letter without naming it. This is what a pass's rules did.
+pub data Causes {
+  // The rule for each component that the pass took away, and for each that it put in front of the
+  // marks that had no letter.
+  rules: Map<ComponentId, RuleId> = Map(),
 
-// Notes what a rule did to other marks' seats, when it put `made` in the place of `span`.
-pub fn note_causes(edit causes: Causes, rule: RuleId, span: [Shape], made: [Shape]) {
+  // For each component that it took away, the position of the mark that its letter turned into.
+  heirs: Map<ComponentId, Size> = Map(),
+}
+
+// Notes what a rule did to other marks' seats, when it put `made` in the place of `span`. `at` is
+// the position of `made` among the shapes that will be settled.
+pub fn note_causes(edit causes: Causes, rule: RuleId, span: [Shape], made: [Shape], at: Size) {
   require not span.is_empty()
   claim are_noted(old causes, causes, rule, span, made)
 
@@ -53,22 +60,26 @@ pub fn note_causes(edit causes: Causes, rule: RuleId, span: [Shape], made: [Shap
     taken.has(id) == has_component(span, id) and given.has(id) == has_component(made, id)
   }
 
-  affected = taken.filter(id => not given.has(id)) + if is_in_front { given } else { [] }
+  lost = taken.filter(id => not given.has(id))
+  for id in lost { causes.heirs[id] = at }
+
+  affected = lost + if is_in_front { given } else { [] }
   for index, id in affected {
     invariant every each: ComponentId {
       if affected[..index].has(each) {
-        causes.get(each) == rule
+        causes.rules.get(each) == rule
       } else {
-        causes.get(each) == (old causes).get(each)
+        causes.rules.get(each) == (old causes).rules.get(each)
       }
     }
 
-    causes[id] = rule
+    causes.rules[id] = rule
   }
 }
 
 // Moves each mark behind the letter that now has its component, keeping the marks' order. A mark
-// whose component is gone, or that has none, is seated on the last component before it.
+// whose component is gone joins the mark that its letter turned into, and one that has none is
+// seated on the last component before it.
 pub fn settle(run: [Shape], causes: Causes) -> List<Shape> {
   claim every character: Size { traces_to(result, character) == traces_to(run, character) }
   claim is_settled(run, result) and shapes.are_marks_seated(result)
@@ -132,8 +143,16 @@ fn reseat(run: [Shape], letters: Map<ComponentId, Size>, causes: Causes) -> List
       any i in 0..at { run[i].components.has(id) }
     }
 
+    invariant seated.size == at and every i in 0..at { is_accounted_for(run, i, causes, seated[i]) }
+
     needs_seat = shape.is_mark() and not (shape.seat is some(id) and letters.has(id))
-    seated.push(if needs_seat { moved_to(shape, last_component, causes) } else { shape })
+    seat = if needs_seat and shape.seat is some(lost) {
+      seated[causes.heirs.get(lost) else panic("only a rule takes a component away")].seat
+    } else {
+      last_component
+    }
+
+    seated.push(if needs_seat { moved_to(shape, seat, causes) } else { shape })
     last_component = shape.components.last() else last_component
   }
 
@@ -142,7 +161,9 @@ fn reseat(run: [Shape], letters: Map<ComponentId, Size>, causes: Causes) -> List
 
 fn moved_to(mark: Shape, seat: ComponentId?, causes: Causes) -> Shape {
   var moved = Shape { ..mark, seat }
-  if seat != mark.seat and (mark.seat else seat) is some(id) and causes.get(id) is some(rule) {
+  if seat != mark.seat
+      and (mark.seat else seat) is some(id)
+      and causes.rules.get(id) is some(rule) {
     moved.rules.push_unique(rule)
   }
 

@@ -9,7 +9,7 @@ pub spec fn is_explained(run: [Shape], at: Int, causes: Causes) -> Bool {
     and if not shape.is_mark() {
       true
     } else if shape.seat is some(id) {
-      has_component(run, id) or causes.has(id)
+      has_component(run, id) or causes.rules.has(id)
     } else {
       are_all_caused(run, at, causes)
     }
@@ -18,7 +18,7 @@ pub spec fn is_explained(run: [Shape], at: Int, causes: Causes) -> Bool {
 // The first `count` shapes have no component that `causes` lacks.
 pub spec fn are_all_caused(run: [Shape], count: Int, causes: Causes) -> Bool {
   count <= run.size and every at in 0..count {
-    every id in run[at].components { causes.has(id) }
+    every id in run[at].components { causes.rules.has(id) }
   }
 }
 
@@ -29,7 +29,7 @@ pub spec fn is_accounted_for(run: [Shape], at: Int, causes: Causes, kept: Shape)
     and shape.rules.is_prefix_of(kept.rules)
     and (kept == shape
       or not is_explained(run, at, causes)
-      or any id: ComponentId { causes.get(id) is some(rule) and kept.rules.has(rule) })
+      or any id: ComponentId { causes.rules.get(id) is some(rule) and kept.rules.has(rule) })
 }
 
 // `now` is `was`, with the rule for each component that it took away or put in front.
@@ -43,7 +43,11 @@ pub spec fn are_noted(
   every id: ComponentId {
     is_taken = has_component(span, id) and not has_component(made, id)
     is_put_in_front = span.first() is some(first) and is_unseated(first) and has_component(made, id)
-    if is_taken or is_put_in_front { now.get(id) == rule } else { now.get(id) == was.get(id) }
+    if is_taken or is_put_in_front {
+      now.rules.get(id) == rule
+    } else {
+      now.rules.get(id) == was.rules.get(id)
+    }
   }
 }
 
