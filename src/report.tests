@@ -78,6 +78,15 @@ test "a mark names a rule once, though the rule both names it and gives it a let
   expect report.contains("a#1  swap\n") and not report.contains("swap, swap")
 }
 
+test "a mark doesn't name a rule that only gave some other mark a letter" {
+  font = samples.font_with("pass p\nswap: reorder acute a -> 2 1\nhook: replace i -> hat")
+  expect trace(font, "'ai").contains("""
+      2  acute  500  0        0  1     a#1  swap
+      3  hat    500  0        0  3     a#1  hook
+
+    """)
+}
+
 test "a rule that spans lines is known by its first" {
   expect trace(samples.font_with("pass p\nkeep [a\nb]"), "b").contains("  line 22: b#1 kept\n")
 }
