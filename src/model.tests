@@ -2,6 +2,7 @@
 // model, written from README.md, and each pass is checked against the rules in NOTES.md.
 import ./font { Font, RuleId }
 import ./layout
+import ./matching { Match }
 import ./passes { Outcome }
 import ./report
 import ./samples
@@ -231,6 +232,28 @@ fn Step.expect_marks_are_seated(self) {
   }
 }
 
+// The match named the shape at `at`, or took its letter, or came before it while it had none.
+fn Step.affects(self, found: Match, at: Size) -> Bool {
+  shape = @run[at]
+  if found.named.has(at) { return true }
+  if shape.seat is none { return shape.is_mark() and found.start() < at }
+  found.named.any(named => holds(@run[named], shape.seat))
+    and not @outcome.shapes.any(letter => holds(letter, shape.seat))
+}
+
+// A shape names a rule only if that rule did something to a shape that it came from.
+fn Step.expect_no_rule_is_wrongly_blamed(self, pass: Int) {
+  for shape in @outcome.shapes {
+    sources = positions(0, @run.size)
+      .filter(at => @run[at].characters.all(character => shape.characters.has(character)))
+    for rule in shape.rules.filter(id => id.pass == pass) {
+      expect @outcome.matches.any(found => {
+        found.rule == rule.index and sources.any(at => @affects(found, at))
+      })
+    }
+  }
+}
+
 // No mark offers an anchor here, so each is held by its letter's.
 fn expect_anchors_meet(font: Font, run: [Shape]) {
   placements = layout.place(font, run)
@@ -298,7 +321,9 @@ test "each pass matches as the model does, and traces what it changes" (
     outcome = shaped.outcomes[pass]
     expect_model_matches(font, drafts, run, outcome)
     expect_changes_are_traced(pass, run, outcome)
-    Step { drafts, run, outcome }.expect_marks_are_seated()
+    step = Step { drafts, run, outcome }
+    step.expect_marks_are_seated()
+    step.expect_no_rule_is_wrongly_blamed(pass)
     expect_anchors_meet(font, outcome.shapes)
   }
 
@@ -331,5 +356,23 @@ test "however letters are joined, split and moved, each mark stays on the one it
     expect letter.characters.has(base)
     expect font.glyphs[letter.glyph].name.split('_').get(host.component - 1)
       == typed[base].name.split('_').last()
+  }
+}
+
+// Two rules meet only in a few texts, which random programs seldom hit.
+test "where any two rules meet, each mark has the right letter and names the right rules" {
+  first = each(Head.all)
+  characters = Typed.all.map(typed => typed.character)
+  texts = characters.flat_map(a => characters.flat_map(b => characters.map(c => [a, b, c])))
+  for second in Head.all {
+    drafts = [first, second].map(head => Draft { head, clause: none, skipped: :marks })
+    font = compile([drafts])
+    for text in texts {
+      shaped = shaping.shape(font, text)
+      expect_changes_are_traced(0, shaped.typed, shaped.outcomes[0])
+      step = Step { drafts, run: shaped.typed, outcome: shaped.outcomes[0] }
+      step.expect_marks_are_seated()
+      step.expect_no_rule_is_wrongly_blamed(0)
+    }
   }
 }
