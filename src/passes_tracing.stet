@@ -31,7 +31,8 @@ spec fn is_traced_so_far(
     and (every at in 0..done {
       every id in run[at].components { seating.has_component(changed, id) or causes.rules.has(id) }
     })
-    and (not are_only_marks(run, done) or seating.are_all_caused(changed, changed.size, causes))
+    and (not are_only_marks(run, done)
+      or (causes.front_end is none and seating.are_all_caused(changed, changed.size, causes)))
     and every at, shape in changed {
       names_a_match(shape, pass, matches)
         or (run.has(shape)
@@ -80,7 +81,7 @@ proof fn match_is_traced(
 
   spec rule = RuleId { pass, index: found.rule }
 
-  require seating.are_noted(was, now, rule, run[found.start()..found.end()], made)
+  require seating.are_noted(was, now, rule, run[found.start()..found.end()], made, changed.size)
   require every shape in made {
     shape.rules.has(rule) or any at in found.start()..found.end() { run[at] == shape }
   }

@@ -45,13 +45,19 @@ pub data Causes {
 
   // For each component that it took away, the position of the mark that its letter turned into.
   heirs: Map<ComponentId, Size> = Map(),
+
+  // Where the first match is that began at or after a letter. From there on, a mark has no seat
+  // only because its own rule has left it to be seated.
+  front_end: Size? = none,
 }
+
+pub fn Causes.is_in_front(self, at: Int) -> Bool { not (@front_end is some(end) and end <= at) }
 
 // Notes what a rule did to other marks' seats, when it put `made` in the place of `span`. `at` is
 // the position of `made` among the shapes that will be settled.
 pub fn note_causes(edit causes: Causes, rule: RuleId, span: [Shape], made: [Shape], at: Size) {
   require not span.is_empty()
-  claim are_noted(old causes, causes, rule, span, made)
+  claim are_noted(old causes, causes, rule, span, made, at)
 
   taken = span.flat_map(shape => shape.components)
   given = made.flat_map(shape => shape.components)
@@ -59,6 +65,8 @@ pub fn note_causes(edit causes: Causes, rule: RuleId, span: [Shape], made: [Shap
   prove every id: ComponentId {
     taken.has(id) == has_component(span, id) and given.has(id) == has_component(made, id)
   }
+
+  if not is_in_front and causes.front_end is none { causes.front_end = at }
 
   lost = taken.filter(id => not given.has(id))
   for id in lost { causes.heirs[id] = at }
@@ -152,18 +160,18 @@ fn reseat(run: [Shape], letters: Map<ComponentId, Size>, causes: Causes) -> List
       last_component
     }
 
-    seated.push(if needs_seat { moved_to(shape, seat, causes) } else { shape })
+    seated.push(if needs_seat { moved_to(shape, at, seat, causes) } else { shape })
     last_component = shape.components.last() else last_component
   }
 
   seated
 }
 
-fn moved_to(mark: Shape, seat: ComponentId?, causes: Causes) -> Shape {
+// The mark names the rule that took its letter or, if it had none, the one that gave it this one.
+fn moved_to(mark: Shape, at: Size, seat: ComponentId?, causes: Causes) -> Shape {
   var moved = Shape { ..mark, seat }
-  if seat != mark.seat
-      and (mark.seat else seat) is some(id)
-      and causes.rules.get(id) is some(rule) {
+  affected = mark.seat else if causes.is_in_front(at) { seat } else { none }
+  if seat != mark.seat and affected is some(id) and causes.rules.get(id) is some(rule) {
     moved.rules.push_unique(rule)
   }
 

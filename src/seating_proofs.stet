@@ -15,11 +15,13 @@ pub spec fn is_explained(run: [Shape], at: Int, causes: Causes) -> Bool {
     }
 }
 
-// The first `count` shapes have no component that `causes` lacks.
+// The first `count` shapes are all in front, and have no component that `causes` lacks.
 pub spec fn are_all_caused(run: [Shape], count: Int, causes: Causes) -> Bool {
-  count <= run.size and every at in 0..count {
-    every id in run[at].components { causes.rules.has(id) }
-  }
+  count <= run.size
+    and not (causes.front_end is some(end) and end <= count)
+    and every at in 0..count {
+      every id in run[at].components { causes.rules.has(id) }
+    }
 }
 
 // `kept` is the shape at `at` with all of its rules. If it has changed, and there's a cause for
@@ -39,16 +41,19 @@ pub spec fn are_noted(
   rule: RuleId,
   span: [Shape],
   made: [Shape],
+  at: Size,
 ) -> Bool {
-  every id: ComponentId {
-    is_taken = has_component(span, id) and not has_component(made, id)
-    is_put_in_front = span.first() is some(first) and is_unseated(first) and has_component(made, id)
-    if is_taken or is_put_in_front {
-      now.rules.get(id) == rule
-    } else {
-      now.rules.get(id) == was.rules.get(id)
+  is_in_front = span.first() is some(first) and is_unseated(first)
+  now.front_end == (if is_in_front or was.front_end is not none { was.front_end } else { at })
+    and every id: ComponentId {
+      is_taken = has_component(span, id) and not has_component(made, id)
+      is_put_in_front = is_in_front and has_component(made, id)
+      if is_taken or is_put_in_front {
+        now.rules.get(id) == rule
+      } else {
+        now.rules.get(id) == was.rules.get(id)
+      }
     }
-  }
 }
 
 spec fn is_rank(run: [Shape], at: Int, rank: Int) -> Bool {
