@@ -44,6 +44,10 @@ test "mistakes in a glyph" {
   expect mistake_in("mark c U+61") == "U+0061 already has the glyph a <U+61>"
 }
 
+test "the first mistake is reported, even if a later line has a stray character" {
+  expect mistake_in("glif c\nkeep $") == "`glif` doesn't begin a declaration or a rule <glif c>"
+}
+
 test "a glyph's character is exactly one code point" {
   bad = each("\"\"", "\"e\u{301}\"", "U+D800", "U+110000", "U+FFFFFFFFFFFFFFFFFF", "U+", "U+x")
   expect mistake_in("mark c {bad}") == "expected one character, such as \"a\" or U+0301 <{bad}>"
