@@ -120,6 +120,20 @@ test "a mistake on any line of a real file is shown with that line" (
   })
 }
 
+test "of two mistakes, the one on the earlier line is shown" with scenarios {
+  first = each(Wrong.all)
+  source = "{rules}{first.statement}\n"
+  with_tool(() => {
+    write_file("bad", source)
+    alone = run_command("bad fi")
+    expect alone.stderr.starts_with("bad:9:{first.column}: ")
+    for second in Wrong.all.map(wrong => wrong.statement) + ["class @y = [f"] {
+      write_file("bad", "{source}{second}\n")
+      expect run_command("bad fi") == alone
+    }
+  })
+}
+
 // Checks the name and position of each glyph in the table of the last pass.
 fn expect_glyphs(example: [u8], text: Str, expected: Str) {
   scenarios.run(main, autostart: false, () => {
