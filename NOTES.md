@@ -53,4 +53,4 @@ SPEC.md is a brief, so these were decided here. The owner may want them otherwis
 - Names are ASCII. A glyph's or an anchor's begins with a letter, `_` or `.`, and isn't `after`,
   `before`, `not`, `skip`, `marks` or `nothing`. No glyph may be in one list twice.
 - Distances are whole numbers within a billion units, and a ligature has at most 255 components.
-- Only the first mistake in a rule file is reported.
+- Only one mistake is reported, from the first statement that has any.

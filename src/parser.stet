@@ -25,7 +25,7 @@ const reserved_words: List<Text> = ["after", "before", "not", "skip", "marks", "
 
 pub fn parse(source: Str) -> Font {
   var parser = Parser { reader: Reader(source), lines: scan.LineIndex(source) }
-  while parser.reader.has_statement() {
+  while parser.reader.begin() {
     parser.statement()
     parser.reader.finish()
   }

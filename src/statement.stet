@@ -1,13 +1,20 @@
 // Reads the tokens of a rule file from left to right, one statement at a time.
+import scan
 import ./tokens { Kind, Mistake, Token }
 
-pub type Reader { tokens: List<Token>, at: Size = 0 }
+// The tokens are those of the current statement.
+pub type Reader { scanner: scan.Scanner, tokens: List<Token> = [], at: Size = 0 }
 
-pub fn Reader.new(source: Str) -> Reader { Reader { tokens: tokens.split(source) } }
+pub fn Reader.new(source: Str) -> Reader { Reader { scanner: scan.new(source) } }
 
-pub fn Reader.has_statement(self) -> Bool { @at < @tokens.size }
+// Goes on to the next statement, and returns false if there's none.
+pub fn Reader.begin(edit self) -> Bool {
+  @tokens = tokens.next_statement(edit @scanner) else return false
+  @at = 0
+  true
+}
 
-// Only `finish` goes past an `:end`, so inside a statement there's always a next token.
+// Nothing goes past an `:end`, so inside a statement there's always a next token.
 pub fn Reader.peek(self) -> read Token { @tokens[@at] }
 
 // Consumes a keyword or a symbol if it comes next.
@@ -41,9 +48,8 @@ pub fn Reader.number(edit self, what: Str, low: Int, high: Int) -> Int {
   fail @expected("{what} from {low.with_commas()} to {high.with_commas()}")
 }
 
-pub fn Reader.finish(edit self) {
+pub fn Reader.finish(self) {
   if @peek().kind != :end { fail @expected("the end of the line") }
-  @at += 1
 }
 
 pub fn Reader.expected(self, wanted: Str) -> Mistake {

@@ -18,9 +18,10 @@ pub fn Token.mistake(self, message: Str) -> Mistake { Mistake { offset: @offset,
 const blanks = ascii_set(" \t\r")
 const word_bytes = ascii_set_where(byte => byte.is_letter() or byte.is_digit() or "_.+-".has(byte))
 
-// Returns the file's tokens. Every statement is followed by one `:end`, and none is empty.
-pub fn split(source: Str) -> List<Token> {
-  var scanner = scan.new(source), tokens = List<Token>()
+// Returns the tokens of the next statement, if there is one, and then an `:end`. It reads no
+// further, so a later mistake can't be found ahead of this statement's.
+pub fn next_statement(edit scanner: scan.Scanner) -> List<Token>? {
+  var tokens = List<Token>()
   var open_bracket: Size? = none
   loop {
     scanner.skip_while(blanks)
@@ -29,12 +30,11 @@ pub fn split(source: Str) -> List<Token> {
 
     if scanner.is_at_end() {
       if open_bracket is some(opened) { fail unclosed_bracket(opened) }
-      end_statement(edit tokens, offset)
-      return tokens
+      return if tokens.is_empty() { none } else { tokens + [end_at(offset)] }
     }
 
     if scanner.eat("\n") {
-      if open_bracket is none { end_statement(edit tokens, offset) }
+      if open_bracket is none and not tokens.is_empty() { return tokens + [end_at(offset)] }
       continue
     }
 
@@ -54,11 +54,7 @@ fn unclosed_bracket(offset: Size) -> Mistake {
   Mistake { offset, message: "this [ is never closed" }
 }
 
-fn end_statement(edit tokens: List<Token>, offset: Size) {
-  if tokens.last() is some(last) and last.kind != :end {
-    tokens.push(Token { kind: :end, text: "", offset })
-  }
-}
+fn end_at(offset: Size) -> Token { Token { kind: :end, text: "", offset } }
 
 fn read_token(edit scanner: scan.Scanner) -> Kind {
   offset = scanner.offset()

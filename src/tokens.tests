@@ -1,3 +1,12 @@
+import scan
+
+// Returns the tokens of all the statements.
+fn split(source: Str) -> List<Token> {
+  var scanner = scan.new(source), tokens = List<Token>()
+  while next_statement(edit scanner) is some(statement) { tokens.extend(statement) }
+  tokens
+}
+
 // Shows the tokens with a space between them, and `;` for the end of a statement.
 fn spelled(source: Str) -> Text {
   split(source).map(token => if token.kind == :end { ";" } else { token.text }).join(" ")
