@@ -70,6 +70,9 @@ fn first_match(rules: [Rule], run: [Shape], at: Size) -> Match? {
 pub fn attempt(rule: Rule, run: [Shape], start: Size) -> Attempt {
   require start < run.size
 
+  // A pass can have so many rules that nothing may go through those for other glyphs.
+  proved require rule.input[0].has(run[start].glyph)
+
   // It finds a match just when there is one.
   claim if result is :matched(named) { is_match(rule, run, start, named) }
   claim if result is :missed(_) { not can_match(rule, run, start) }

@@ -21,3 +21,8 @@ awk 'BEGIN {
 
 timeout 30 "$PROGRAM" font < text > out
 test "$(grep -c 'kerned by -5$' out)" = 98000
+
+# No rule begins with these glyphs, so there's nothing to explain.
+awk 'BEGIN { for (i = 1; i <= 100000; i++) printf "x%s", i % 50 ? "" : "\n" }' > text
+timeout 30 "$PROGRAM" --why font < text > out
+test "$(grep -c '^  no rule applied$' out)" = 2000
