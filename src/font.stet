@@ -84,7 +84,48 @@ pub fn is_order(order: [Size], size: Int) -> Bool {
     and (every position in 0..size { order.any(listed => listed == position) })
 }
 
-pub data Pass { name: Text, rules: List<Rule> }
+// A pass may have a rule for each pair of glyphs, so it also lists them by their first glyph.
+pub type Pass {
+  pub readonly name: Text,
+  pub readonly rules: List<Rule> = [],
+  by_first_glyph: Map<GlyphId, List<Size>> = Map(),
+}
+  claim every glyph: GlyphId {
+    are_rules_for(glyph, @rules, @by_first_glyph.get(glyph) else [])
+  }
+
+// These are the positions of just the rules that can begin with the glyph, in rising order.
+pub spec fn are_rules_for(glyph: GlyphId, rules: [Rule], positions: [Size]) -> Bool {
+  (every j in 0..positions.size {
+    positions[j] < rules.size and every i in 0..j { positions[i] < positions[j] }
+  }) and every index in 0..rules.size { positions.has(index) == rules[index].input[0].has(glyph) }
+}
+
+pub fn Pass.new(name: Str) -> Pass { Pass { name } }
+
+pub fn Pass.add(edit self, take rule: Rule) {
+  claim @rules == old @rules + [old rule]
+
+  glyphs = rule.input[0].members.keys()
+  for done, glyph in glyphs {
+    invariant @rules == old @rules
+    invariant every each: GlyphId {
+      was = (old @by_first_glyph).get(each) else []
+      (@by_first_glyph.get(each) else [])
+        == if glyphs[..done].has(each) { was + [@rules.size] } else { was }
+    }
+
+    @by_first_glyph.get_or_insert(glyph, []).push(@rules.size)
+  }
+
+  @rules.push(rule)
+}
+
+pub fn Pass.rules_for(self, glyph: GlyphId) -> [Size] {
+  claim are_rules_for(glyph, @rules, result)
+
+  @by_first_glyph.get(glyph) else []
+}
 
 // Ids are ordered as their rules are in the file.
 pub data RuleId { pass: Size, index: Size }

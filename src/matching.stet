@@ -2,7 +2,7 @@
 // shapes as the pass found them.
 part matching_spec
 
-import ./font { Context, GlyphSet, Rule, Side, Skip }
+import ./font { Context, GlyphSet, Pass, Rule, Side, Skip }
 import ./shapes { Shape }
 
 // A rule, by its position in its pass, and the shapes that its input names, in rising order.
@@ -27,7 +27,6 @@ pub fn Match.skipped(self) -> List<Size> {
 pub data Obstacle { wanted: Text, at: Size? }
 
 pub type Miss =
-  | other_glyph  // the rule doesn't begin with this glyph
   | input_differs(Obstacle)
   | context_differs(Side, Obstacle)
   | excluded(Side, List<Size>)  // these shapes match a negated context
@@ -38,12 +37,12 @@ pub type Attempt = matched(List<Size>) | missed(Miss)
 type Search = found(List<Size>) | blocked(Obstacle)
 
 // Returns the matches from left to right. The search goes on after the last shape of each.
-pub fn find_all(rules: [Rule], run: [Shape]) -> List<Match> {
-  claim are_the_matches(rules, run, result)
+pub fn find_all(pass: Pass, run: [Shape]) -> List<Match> {
+  claim are_the_matches(pass.rules, run, result)
 
   var matches = List<Match>(), at = 0
   while at < run.size {
-    if first_match(rules, run, at) is some(found) {
+    if first_match(pass, run, at) is some(found) {
       at = found.end()
       matches.push(found)
     } else {
@@ -54,13 +53,15 @@ pub fn find_all(rules: [Rule], run: [Shape]) -> List<Match> {
   matches
 }
 
-fn first_match(rules: [Rule], run: [Shape], at: Size) -> Match? {
+fn first_match(pass: Pass, run: [Shape], at: Size) -> Match? {
   require at < run.size
-  claim if result is some(found) { found.start() == at and is_first(rules, run, found) }
-  claim if result is none { none_match(rules, rules.size, run, at) }
+  claim if result is some(found) { found.start() == at and is_first(pass.rules, run, found) }
+  claim if result is none { none_match(pass.rules, pass.rules.size, run, at) }
 
-  for index, rule in rules {
-    if attempt(rule, run, at) is :matched(named) { return Match { rule: index, named } }
+  for index in pass.rules_for(run[at].glyph) {
+    if attempt(pass.rules[index], run, at) is :matched(named) {
+      return Match { rule: index, named }
+    }
   }
 
   none
@@ -92,8 +93,6 @@ pub fn attempt(rule: Rule, run: [Shape], start: Size) -> Attempt {
   claim if result is :matched(named) {
     every at in start..named[named.size - 1] { named.has(at) or is_skippable(rule.skip, run, at) }
   }
-
-  if not rule.input[0].has(run[start].glyph) { return :missed(:other_glyph) }
 
   named = match follow(rule.input[1..], rule.skip, run, start, 1) {
     :found(rest) => [start] + rest

@@ -9,7 +9,7 @@ fn Parser.pass_declaration(edit self) {
   }
 
   @pass_skip = if @reader.eat("skip") { @skip() } else { :nothing }
-  @font.passes.push(Pass { name: name.text, rules: [] })
+  @font.passes.push(Pass(name.text))
 }
 
 // NAME: RULE
@@ -38,7 +38,7 @@ fn Parser.rule(edit self, name: Str?, verb: Token) {
   skip = if @reader.eat("skip") { @skip() } else { @pass_skip }
 
   edit pass = @font.passes.last() else fail verb.mistake("a rule needs a `pass` line above it")
-  pass.rules.push(Rule { name, line: @lines.line_at(verb.offset), input, action, contexts, skip })
+  pass.add(Rule { name, line: @lines.line_at(verb.offset), input, action, contexts, skip })
 }
 
 // [not] after GLYPHS..., or [not] before GLYPHS...

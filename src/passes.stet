@@ -28,7 +28,7 @@ pub fn run_pass(font: Font, pass: Size, run: [Shape], edit ids: ComponentIds) ->
     is_named(result.matches, at) or seating.survives(run[at], result.shapes)
   }
 
-  matches = matching.find_all(font.passes[pass].rules, run)
+  matches = matching.find_all(font.passes[pass], run)
   var changed = List<Shape>(), causes = Causes {}, done = 0
   spec var all_made: List<List<Shape>> = []
   for index, found in matches {

@@ -86,7 +86,7 @@ fn change(font: Font, rule: Rule, found: Match, run: [Shape]) -> Text {
 fn near_misses(font: Font, pass: Size, before: [Shape], matches: [Match]) -> Text {
   rules = font.passes[pass].rules
   var report = ""
-  for miss in why.near_misses(rules, before, matches) {
+  for miss in why.near_misses(font.passes[pass], before, matches) {
     reason = reason_text(font, rules, before, miss.reason)
     report.add(
       "  not {rule_title(rules[miss.rule])} at {glyph_at(font, before, miss.at)}: {reason}\n"
@@ -100,7 +100,6 @@ fn reason_text(font: Font, rules: [Rule], run: [Shape], reason: Reason) -> Text 
   match reason {
     :comes_second(rule) => "it matches, but {rule_name(rules[rule])} comes first"
     :already_taken(rule) => "it matches, but inside the match of {rule_name(rules[rule])}"
-    :missed(:other_glyph) => "it begins with another glyph"
     :missed(:input_differs(obstacle)) => "it {obstacle_text(font, run, obstacle)}"
     :missed(:context_differs(side, obstacle)) =>
       "`{side.name}` {obstacle_text(font, run, obstacle)}"

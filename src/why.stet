@@ -1,5 +1,5 @@
 // Explains why rules didn't apply, where they could have begun.
-import ./font { Rule }
+import ./font { Pass }
 import ./matching { Match, Miss }
 import ./shapes { Shape }
 
@@ -13,12 +13,11 @@ pub data NearMiss { at: Size, rule: Size, reason: Reason }
 
 // Lists each rule that didn't apply at a shape which its first set accepts. `matches` are the ones
 // that did apply.
-pub fn near_misses(rules: [Rule], run: [Shape], matches: [Match]) -> List<NearMiss> {
+pub fn near_misses(pass: Pass, run: [Shape], matches: [Match]) -> List<NearMiss> {
   var misses = List<NearMiss>()
   for at in 0..run.size {
-    for index, rule in rules {
-      reason: Reason = match matching.attempt(rule, run, at) {
-        :missed(:other_glyph) => continue
+    for index in pass.rules_for(run[at].glyph) {
+      reason: Reason = match matching.attempt(pass.rules[index], run, at) {
         :missed(miss) => :missed(miss)
         :matched(_) => {
           winner = matches[matches.partition_point(found => found.end() <= at)]
