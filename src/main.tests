@@ -166,3 +166,7 @@ test "Devanagari" with scenarios {
   expect_glyphs(devanagari, "कर्मि", "ka 0 0, i_matra 760 0, ma 1020 0, reph 1420 0")
   expect_glyphs(devanagari, "स्ति", "i_matra 0 0, sa.half 260 0, ta 690 0")
 }
+
+test "Devanagari: a reph lands on its own syllable, past a half form" with scenarios {
+  expect_glyphs(devanagari, "कर्त्म", "ka 0 0, ta.half 760 0, ma 1080 0, reph 1480 0")
+}
