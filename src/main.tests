@@ -1,5 +1,6 @@
 // These tests run the real main on a simulated machine.
 import server/scenarios { CommandResult, run_command, start_command, write_file }
+import ./samples
 
 const rules = """
   glyph f "f" width 300
@@ -169,4 +170,32 @@ test "Devanagari" with scenarios {
 
 test "Devanagari: a reph lands on its own syllable, past a half form" with scenarios {
   expect_glyphs(devanagari, "कर्त्म", "ka 0 0, ta.half 760 0, ma 1080 0, reph 1480 0")
+}
+
+// The finished letters, each with its marks.
+fn drawn_letters(text: Str) -> Text {
+  font = parser.parse(devanagari.utf8_lossy())
+  samples.shaped(font, text)
+    .map(shape => "{if shape.is_mark() { "+" } else { " " }}{font.glyphs[shape.glyph].name}")
+    .join("")
+    .trim()
+}
+
+test "Devanagari: each syllable has its i first, and its reph and nuktas on their own letters" {
+  (has_reph, has_i, halves) = (each(false, true), each(false, true), each(0..=2))
+  (typed_nukta, nukta) = each(("", ""), ("\u{93c}", "+nukta"))
+  typed = (if has_reph { "र्" } else { "" })
+    + "त{typed_nukta}\u{094d}".repeat(halves)
+    + "म{typed_nukta}"
+    + if has_i { "ि" } else { "" }
+  drawn = (if has_i { "i_matra " } else { "" })
+    + "ta.half{nukta} ".repeat(halves)
+    + "ma{if has_reph { "+reph" } else { "" }}{nukta}"
+  expect drawn_letters(typed) == drawn
+  expect drawn_letters("क{typed}क{typed}") == "ka {drawn} ka {drawn}"
+}
+
+test "Devanagari: only a plain ra that leads its syllable becomes a reph" {
+  expect drawn_letters("कर\u{93c}\u{094d}म") == "ka ra+nukta+virama ma"
+  expect drawn_letters("कत्र्म") == "ka ta.half ra+virama ma"
 }
