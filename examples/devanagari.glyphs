@@ -1,5 +1,6 @@
 # A few Devanagari letters. The vowel i is typed after its consonants but drawn before them, and a
-# leading ra becomes a hook above the consonant that follows it.
+# leading ra becomes a hook above the last of them. There are rules for up to three consonants, not
+# counting that ra.
 
 glyph space " " width 250
 glyph ka "क" width 760
@@ -27,16 +28,18 @@ anchor reph _top 0 620
 anchor [virama nukta] _bottom 0 0
 
 pass conjuncts skip nukta
-  reph: join ra virama -> reph before @consonant
+  reph: join ra virama -> reph not after virama before @consonant skip nothing
   half: join @full virama -> @half before @consonant
 
-pass vowel skip nukta
-  i_before_reph: reorder reph @consonant i_matra -> 3 1 2
-  i_before_half: reorder @half @consonant i_matra -> 3 1 2
-  i_before: reorder @consonant i_matra -> 2 1
+pass hook skip nukta
+  reph_past_three: reorder reph @half @half @consonant -> 2 3 4 1
+  reph_past_two: reorder reph @half @consonant -> 2 3 1
+  reph_past_one: reorder reph @consonant -> 2 1
 
-pass hook
-  reph_after: reorder reph @consonant -> 2 1
+pass vowel skip [nukta reph]
+  i_past_three: reorder @half @half @consonant i_matra -> 4 1 2 3
+  i_past_two: reorder @half @consonant i_matra -> 3 1 2
+  i_past_one: reorder @consonant i_matra -> 2 1
 
 pass position
   above: attach reph to top
