@@ -11,6 +11,15 @@ SPEC.md is a brief, so these were decided here. The owner may want them otherwis
   rule took, so the marks that it looked past wait for a later pass.
 - **What if a rule both skips a mark and names it?** The name wins, and the mark is matched. In
   OpenType such a rule never matches.
+- **Can a rule tell which component of a ligature a mark is on?** No. `join f_i acute -> f_iacute`
+  takes the accent whether it was typed on the f or the i, and a context sees the marks of both. So
+  such rules belong in a pass before the letters join. Rules could be given a way to say.
+- **May a paired list repeat a glyph,** as in `replace [a b c] -> [x x y]`? No, that takes two
+  rules. OpenType allows it.
+- **Is `mark U+0301` a mistake?** No. It declares a mark with that name and no character, and the
+  trace then says that U+0301 has no glyph. Such names could be refused.
+- **Should a new glyph keep the old one's attachment, move and kerning?** It doesn't, and the trace
+  doesn't point out that they were dropped.
 - **Are real font files read or written?** No. The rule file declares the glyphs and their widths.
 
 ## Rules that must always hold
@@ -27,6 +36,7 @@ SPEC.md is a brief, so these were decided here. The owner may want them otherwis
 
 - Text isn't normalized, and has one direction. A rule file can `split` or `join` accented letters.
 - A character with no glyph gets `.notdef`, which has no width unless the file declares it.
+- A line ends with LF or CR LF. A CR alone doesn't end a statement or a comment.
 - Empty lines of standard input are left out. Put `--` before an operand that begins with `-`.
 - No rule deletes a glyph, since its character would have none. Replace it with one of no width.
 - A mark typed after a ligature's own character, such as U+FB01, is on its last component.
@@ -41,7 +51,8 @@ SPEC.md is a brief, so these were decided here. The owner may want them otherwis
   marks names that rule in the trace. So does a mark that had no letter, if a rule puts one before
   it.
 - A glyph that only shifts because its neighbor, or the mark under it, has changed names no rule.
-- Marks on different components of a ligature don't join each other.
+- Marks on different components of a ligature don't join each other, unless the rule takes a letter
+  too.
 - In a `reorder`, a named mark goes to the letter that it ends up behind. One that isn't named keeps
   its letter, or its lack of one. It stays behind the nearest glyph before it that stays on that
   letter too, so accents change places only if the rule swaps two of them.

@@ -113,8 +113,8 @@ These are proved for every font and text on which the passes run to their end. T
 - **Characters.** No pass loses a character or invents one. Each ends up in exactly one cluster,
   which holds just the glyphs that came from its characters. No mark is cut off from its letter, and
   no cluster could be cut in two.
-- **Matching.** A rule matches just when its glyphs are there and its contexts hold, unless it would
-  join marks that are on different components. The rule and its contexts look past only the marks
+- **Matching.** A rule matches just when its glyphs are there and its contexts hold, unless it joins
+  only marks and they're on different components. The rule and its contexts look past only the marks
   that it was told to skip. At each position outside an earlier match, the first rule that matches
   applies, and no other.
 - **What a rule does.** Each match is replaced, joined, split, reordered, attached, moved, kerned or
@@ -130,9 +130,10 @@ These are proved for every font and text on which the passes run to their end. T
 - **Rules behind changes.** After a pass, each glyph is either just as it was, on the same component
   if it's a mark, or records a rule that matched in that pass. A glyph that a match names, or makes,
   records that match's rule.
-- **Anchors.** An attached mark's own point, before any `move` of the mark, is exactly on an anchor
-  of that name, of its letter or of an earlier mark on that letter. On the letter, a component's own
-  anchor comes before a shared one. The anchor is only called missing if that component has neither.
+- **Anchors.** If an attached mark has a letter, its own point, before any `move` of the mark, is
+  exactly on an anchor of that name, of its letter or of an earlier mark on that letter. On the
+  letter, a component's own anchor comes before a shared one. The anchor is only called missing if
+  that component has neither.
 - **Mistakes.** If the parser finds a mistake, nothing is shaped, and the exit code is 1.
 
 These are only tested:
@@ -140,14 +141,16 @@ These are only tested:
 - Reading the rule file, which includes finding each mistake and its line, and refusing a rule that
   would lose some of its components but not all.
 - Which letter a mark goes to if it loses its own, had none, or is named by a `reorder`. That a mark
-  which goes to another letter unnamed records the very rule that sent it there.
-- The order of the marks on one letter, and whether a mark stacks on an earlier one, and on which.
+  which goes to another letter records the very rule that sent it there, and no other.
+- The order of the marks on one letter, even after a `reorder` of them, and whether a mark stacks on
+  an earlier one, and on which.
 - Where letters and unattached marks are drawn, and their advances.
 - `--why`, and all that's printed.
 - A few short helpers that the claims share with the code, such as `Shape.is_mark` and
   `Shaping.before`.
 
-Generated rule files are run against a separate model of matching, and their traces are read back to
-check the rules in each row. Generated fonts are laid out against a model of positions, in both
-directions. That the passes end without a panic is only tested, too. A few things that the parser
-ensures, such as that a `reorder` lists each position once, are checked again at run time.
+Generated rule files are run against separate models of matching and of each mark's letter, and
+their traces are read back to check the rules in each row. Every `reorder` of up to four letters and
+marks is tried. Generated fonts are laid out against a model of positions, in both directions. That
+the passes end without a panic is only tested, too. A few things that the parser ensures, such as
+that a `reorder` lists each position once, are checked again at run time.
