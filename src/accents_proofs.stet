@@ -113,8 +113,6 @@ proof fn match_keeps_accent(
     } by {
       piece_inherits(font, named, glyphs, pieces, shape, accent, base)
     }
-  } else if passes.action_of(font, pass, found) is some(:reorder(_)) {
-    passes.reorder_keeps_letters(font, pass, found, run, made)
   }
 }
 

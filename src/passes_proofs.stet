@@ -57,25 +57,3 @@ proof fn spliced_has_all(run: [Shape], matches: [Match], made: [List<Shape>]) {
 
   if made.size > 0 { spliced_has_all(run, matches, made[..made.size - 1]) }
 }
-
-pub proof fn reorder_keeps_letters(
-  font: Font,
-  pass: Size,
-  found: Match,
-  run: [Shape],
-  made: [Shape],
-) {
-  require is_carried_out(font, pass, found, run, made)
-  require action_of(font, pass, found) is some(:reorder(_))
-  claim every shape in named_shapes(found, run) {
-    any moved in made {
-      moved.components == shape.components and moved.characters == shape.characters
-    }
-  }
-
-  prove every at in found.named {
-    any moved in made {
-      moved.components == run[at].components and moved.characters == run[at].characters
-    }
-  }
-}

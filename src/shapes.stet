@@ -121,6 +121,7 @@ pub fn from_text(font: Font, text: [Char], edit ids: ComponentIds) -> List<Shape
   var shapes = List<Shape>()
   var last_component: ComponentId? = none
   for at, character in text {
+    // The text so far has been typed as the claims say.
     invariant are_typed(font, text[..at], shapes) and are_distinct(shapes, ids)
     invariant if letter_before(shapes, at) is some(letter) {
       last_component == shapes[letter].components.last()
