@@ -4,23 +4,10 @@
 
 SPEC.md is a brief, so these were decided here. The owner may want them otherwise.
 
-- **Does a rule see what the same pass has already changed?** No. Every rule of a pass reads the
-  glyphs as the pass found them, so each match can be checked against the table printed above it.
-  OpenType differs: there, the context on the left has already been changed.
-- **May a rule apply inside another rule's match?** No. The pass goes on after the last glyph that a
-  rule took, so the marks that it looked past wait for a later pass.
-- **What if a rule both skips a mark and names it?** The name wins, and the mark is matched. In
-  OpenType such a rule never matches.
-- **Can a rule tell which component of a ligature a mark is on?** No. `join f_i acute -> f_iacute`
-  takes the accent whether it was typed on the f or the i, and a context sees the marks of both. So
-  such rules belong in a pass before the letters join. Rules could be given a way to say.
-- **May a paired list repeat a glyph,** as in `replace [a b c] -> [x x y]`? No, that takes two
-  rules. OpenType allows it.
 - **Is `mark U+0301` a mistake?** No. It declares a mark with that name and no character, and the
   trace then says that U+0301 has no glyph. Such names could be refused.
 - **Should a new glyph keep the old one's attachment, move and kerning?** It doesn't, and the trace
   doesn't point out that they were dropped.
-- **Are real font files read or written?** No. The rule file declares the glyphs and their widths.
 
 ## Rules that must always hold
 
@@ -34,6 +21,16 @@ SPEC.md is a brief, so these were decided here. The owner may want them otherwis
 
 ## Other rules
 
+- Every rule of a pass reads the glyphs as the pass found them, so each match can be checked against
+  the table printed above it. In OpenType, the context on the left has already been changed.
+- No rule applies inside another rule's match. The pass goes on after the last glyph that a rule
+  took, so the marks that it looked past wait for a later pass.
+- If a rule both skips a mark and names it, the name wins, and the mark is matched. In OpenType such
+  a rule never matches.
+- A rule can't tell which component of a ligature a mark is on. `join f_i acute -> f_iacute` takes
+  the accent whether it was typed on the f or the i, and a context sees the marks of both. So such
+  rules belong in a pass before the letters join.
+- Real font files aren't read or written. The rule file declares the glyphs and their widths.
 - Text isn't normalized, and has one direction. A rule file can `split` or `join` accented letters.
 - A character with no glyph gets `.notdef`, which has no width unless the file declares it.
 - A line ends with LF or CR LF. A CR alone doesn't end a statement or a comment.
@@ -62,6 +59,9 @@ SPEC.md is a brief, so these were decided here. The owner may want them otherwis
   one whose letter lacks the anchor, and the trace says so. The `attach` rule has still applied.
 - An anchor with no component serves each component that lacks its own, and their marks stack on it.
 - Names are ASCII. A glyph's or an anchor's begins with a letter, `_` or `.`, and isn't `after`,
-  `before`, `not`, `skip`, `marks` or `nothing`. No glyph may be in one list twice.
+  `before`, `not`, `skip`, `marks` or `nothing`.
+- A list to the right of `->` may repeat a glyph, also through classes that overlap. Each entry
+  counts as a position, so `replace [a b c] -> [x x]` is a mistake. No glyph may be twice in a class
+  or in any other list.
 - Distances are whole numbers within a billion units, and a ligature has at most 255 components.
 - Only one mistake is reported, from the first statement that has any.
