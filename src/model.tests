@@ -1,6 +1,6 @@
 // Runs generated rule files over generated texts. The matches are compared with those of a plain
 // model, written from README.md, and each pass is checked against the rules in NOTES.md.
-import ./font { Font, RuleId }
+import ./font { Font, Point, RuleId }
 import ./layout
 import ./matching { Match }
 import ./passes { Outcome }
@@ -33,6 +33,10 @@ table Head    | verb: Str | input: Str          | rest: Str          | is_gentle
   kern        | "kern"    | "@letter"           | "by -30"           | true
   attach      | "attach"  | "@mark"             | "to top"           | true
   move        | "move"    | "@mark"             | "by 3 4"           | true
+  unkern      | "kern"    | "f"                 | "by 30"            | true
+  lift        | "move"    | "@letter"           | "by 0 5"           | true
+  move_back   | "move"    | "dot"               | "by -3 -4"         | true
+  move_down   | "move"    | "acute"             | "by 0 -4"          | true
   to_mark     | "replace" | "@letter"           | "-> acute"         | false
   to_letter   | "replace" | "dot"               | "-> f_i"           | false
   absorb      | "join"    | "i dot"             | "-> f"             | false
@@ -219,7 +223,9 @@ fn Step.destination(self, at: Size) -> Size? {
 fn Step.expect_marks_are_seated(self) {
   for at, shape in @run {
     goes_on = if @outcome.matches.first_where(found => found.named.has(at)) is some(naming) {
-      naming.start() == at and @drafts[naming.rule].head is :to_mark | :below_form | :attach | :move
+      naming.start() == at
+        and @drafts[naming.rule].head is :to_mark | :below_form | :attach | :move | :move_back
+          | :move_down
     } else {
       shape.is_mark()
     }
@@ -309,6 +315,73 @@ fn expect_rules_are_printed(font: Font, shaped: Shaping, printed: Str) {
     == shaped.finished().map(shape => lines_of(font, shape.rules))
 }
 
+fn label(font: Font, run: [Shape], at: Int) -> Text { "{font.glyphs[run[at].glyph].name}#{at + 1}" }
+
+// Returns what's printed for a pass, between its name and its table.
+fn lines_above_table(printed: Str, pass: Int) -> List<Text> {
+  section = printed.cut_text("\npass p{pass}\n").1 else panic("each pass is printed")
+  section.cut_text("#  glyph").0.trim_end().lines().map(line => "{line}")
+}
+
+// Right under a `replace`, a `join` or a `split`, each glyph that it took says what it had.
+fn Step.expect_losses_are_listed(self, font: Font, lines: [Text]) {
+  var expected = List<Text>()
+  for found in @outcome.matches {
+    expected.push("a match")
+    if @drafts[found.rule].head.verb is not "replace" | "join" | "split" { continue }
+    for at in found.named {
+      shape = @run[at]
+      had = (if shape.anchor is none { "" } else { " and attachment" })
+        + (if shape.shift.x == 0 and shape.shift.y == 0 { "" } else { " and move" })
+        + (if shape.kerning == 0 { "" } else { " and kerning" })
+      if had.strip_prefix(" and ") is some(words) {
+        expected.push("    {label(font, @run, at)} loses its {words}")
+      }
+    }
+  }
+
+  listed = lines
+    .filter(line => not line.starts_with("  not ") and line != "  no rule applied")
+    .map(line => if line.starts_with("  line ") { "a match" } else { "{line}" })
+  expect listed == expected
+}
+
+// Whatever the rules are, the glyphs end up with all that they had or were given, less just what
+// the trace says that they lost.
+fn Step.expect_positioning_adds_up(self, font: Font, pass: Int, lines: [Text]) {
+  var left = copy @run
+  for found in @outcome.matches {
+    edit shape = left[found.start()]
+    match font.passes[pass].rules[found.rule].action {
+      :attach(anchor) => shape.anchor = anchor
+      :move(offset) => shape.shift = shape.shift.plus(offset)
+      :kern(space) => shape.kerning += space
+      else => {}
+    }
+  }
+
+  for at, edit shape in left {
+    line = lines.first_where(each => each.starts_with("    {label(font, @run, at)} loses "))
+      else continue
+    if line.contains(" attachment") { shape.anchor = none }
+    if line.contains(" move") { shape.shift = Point { x: 0, y: 0 } }
+    if line.contains(" kerning") { shape.kerning = 0 }
+  }
+
+  expect positioning_of(left) == positioning_of(@outcome.shapes)
+}
+
+// Lists the anchor, move and kerning of each shape that has any, with its characters.
+fn positioning_of(run: [Shape]) -> List<Text> {
+  run
+    .map(shape => (shape.characters, shape.anchor else "", shape.shift, shape.kerning))
+    .filter(((_, anchor, shift, kerning)) => {
+      anchor != "" or shift != Point { x: 0, y: 0 } or kerning != 0
+    })
+    .map(entry => "{entry}")
+    .sorted()
+}
+
 test "each pass matches as the model does, and traces what it changes" (
   program: Program,
   typed: List<Typed>,
@@ -316,6 +389,8 @@ test "each pass matches as the model does, and traces what it changes" (
   font = compile(program)
   text = typed.map(each => each.character)
   shaped = shaping.shape(font, text)
+  view = report.View { explains_misses: true }
+  printed = report.trace(font, text.map(each => "{each}").join(""), view)
   for pass, drafts in program {
     run = shaped.before(pass)
     outcome = shaped.outcomes[pass]
@@ -325,10 +400,12 @@ test "each pass matches as the model does, and traces what it changes" (
     step.expect_marks_are_seated()
     step.expect_no_rule_is_wrongly_blamed(pass)
     expect_anchors_meet(font, outcome.shapes)
+
+    lines = lines_above_table(printed, pass)
+    step.expect_positioning_adds_up(font, pass, lines)
+    step.expect_losses_are_listed(font, lines)
   }
 
-  view = report.View { explains_misses: true }
-  printed = report.trace(font, text.map(each => "{each}").join(""), view)
   expect printed.contains("\nclusters\n")
   expect_rules_are_printed(font, shaped, printed)
 }
@@ -374,5 +451,29 @@ test "where any two rules meet, each mark has the right letter and names the rig
       step.expect_marks_are_seated()
       step.expect_no_rule_is_wrongly_blamed(0)
     }
+  }
+}
+
+// Some of these undo others, in whole or in part.
+const positioners: List<Head> = [:attach, :move, :move_back, :move_down, :kern, :unkern, :lift]
+
+test "however the glyphs have been positioned, each kind of rule says just what they lose" {
+  chosen = positioners.filter(_ => each(false, true))
+  text = "'f'f,i,'fFi,f'i"
+  for last in Head.all {
+    program: List<List<Draft>> =
+      (chosen + [last]).map(head => [Draft { head, clause: none, skipped: :marks }])
+    font = compile(program)
+    shaped = shaping.shape(font, text.char_list())
+    pass = program.size - 1
+    step = Step { drafts: program[pass], run: shaped.before(pass), outcome: shaped.outcomes[pass] }
+
+    // No character types the ligatures that those two begin with.
+    expect step.outcome.matches.is_empty() == (last is :ff_i | :split_ffi)
+
+    view = report.View { only_passes: ["p{pass}"] }
+    lines = lines_above_table(report.trace(font, text, view), pass)
+    step.expect_positioning_adds_up(font, pass, lines)
+    step.expect_losses_are_listed(font, lines)
   }
 }
