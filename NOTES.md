@@ -6,8 +6,8 @@ SPEC.md is a brief, so these were decided here. The owner may want them otherwis
 
 - **Is `mark U+0301` a mistake?** No. It declares a mark with that name and no character, and the
   trace then says that U+0301 has no glyph. Such names could be refused.
-- **Should a new glyph keep the old one's attachment, move and kerning?** It doesn't, and the trace
-  doesn't point out that they were dropped.
+- **Does a second `attach` of a mark discard its first attachment?** No, it changes it. The mark is
+  still attached, and the rule's own line says to which anchor, so no loss is listed.
 
 ## Rules that must always hold
 
@@ -18,6 +18,8 @@ SPEC.md is a brief, so these were decided here. The owner may want them otherwis
 5. No glyph is changed unless the trace names the rule that did it.
 6. An attached accent's anchor lands exactly on the anchor that it's attached to.
 7. A mistake in my rule file is reported with its line, and nothing is shaped from that file.
+8. Whenever a rule discards an attachment, a move or kerning, that pass's trace says so, and it
+   never reports a loss that didn't happen.
 
 ## Other rules
 
@@ -55,6 +57,8 @@ SPEC.md is a brief, so these were decided here. The owner may want them otherwis
   letter too, so accents change places only if the rule swaps two of them.
 - A glyph made by `replace`, `join` or `split` starts with no attachment, move or kerning, so passes
   that position should come last. Moves and kerning add up over passes.
+- Moves or kerning that add up to zero aren't listed as lost. An attachment is, even if the letter
+  lacked the anchor. A mark that the rule only looked past loses nothing.
 - A mark that's not attached is drawn at the end of its component's equal share of the letter. So is
   one whose letter lacks the anchor, and the trace says so. The `attach` rule has still applied.
 - An anchor with no component serves each component that lacks its own, and their marks stack on it.

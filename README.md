@@ -60,6 +60,15 @@ pass. `x` and `y` are in font units, from the text's left edge and its baseline.
 typed characters that a glyph came from, and `on` is the letter that a mark belongs to. A cluster is
 the smallest stretch of characters that became one stretch of glyphs, with each letter's marks.
 
+A glyph made by `replace`, `join` or `split` starts afresh. Under the rule's line, each glyph that
+it took says whether it loses an attachment, a move or kerning:
+
+```text
+  fi (line 18): f#1 i#3 -> f_i, past acute#2
+    f#1 loses its move and kerning
+    i#3 loses its move
+```
+
 ## The language
 
 A file has one statement on each line, and `#` begins a comment. Names are declared before they're
@@ -145,12 +154,13 @@ These are only tested:
 - The order of the marks on one letter, even after a `reorder` of them, and whether a mark stacks on
   an earlier one, and on which.
 - Where letters and unattached marks are drawn, and their advances.
-- `--why`, and all that's printed.
+- `--why`, and all that's printed, including what a glyph loses.
 - A few short helpers that the claims share with the code, such as `Shape.is_mark` and
   `Shaping.before`.
 
 Generated rule files are run against separate models of matching and of each mark's letter, and
-their traces are read back to check the rules in each row. Every `reorder` of up to four letters and
-marks is tried. Generated fonts are laid out against a model of positions, in both directions. That
-the passes end without a panic is only tested, too. A few things that the parser ensures, such as
-that a `reorder` lists each position once, are checked again at run time.
+their traces are read back to check the rules in each row and the losses under each rule. Every
+`reorder` of up to four letters and marks is tried. Generated fonts are laid out against a model of
+positions, in both directions. That the passes end without a panic is only tested, too. A few things
+that the parser ensures, such as that a `reorder` lists each position once, are checked again at run
+time.

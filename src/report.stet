@@ -54,6 +54,23 @@ fn changes(font: Font, pass: Size, before: [Shape], matches: [Match]) -> Text {
     skipped = found.skipped()
     past = if skipped.is_empty() { "" } else { ", past {glyphs_at(font, before, skipped)}" }
     report.add("  {rule_title(rule)}: {change(font, rule, found, before)}{past}\n")
+    if rule.action is :substitute(_) { report.add(losses(font, before, found.named)) }
+  }
+
+  report
+}
+
+// A new glyph starts afresh, so each shape that it replaces loses whatever positioning it had.
+fn losses(font: Font, run: [Shape], replaced: [Size]) -> Text {
+  var report = ""
+  for at in replaced {
+    var lost = List<Str>()
+    if run[at].anchor is not none { lost.push("attachment") }
+    if run[at].shift.x != 0 or run[at].shift.y != 0 { lost.push("move") }
+    if run[at].kerning != 0 { lost.push("kerning") }
+    if not lost.is_empty() {
+      report.add("    {glyph_at(font, run, at)} loses its {lost.join(" and ")}\n")
+    }
   }
 
   report
