@@ -125,3 +125,15 @@ test "a join and a split say what each glyph that they take loses" with scenario
   expect run_on(source, "--pass ligatures --pass ticks rules.glyphs f\u{301}i")
     == CommandResult { stdout }
 }
+
+// The place is a line and a column.
+fn expect_refused(source: Str, text: Str, place: Str) {
+  outcome = run_on(source, "rules.glyphs {text}")
+  expect outcome.exit_code == 1 and outcome.stdout == ""
+  expect outcome.stderr.starts_with("rules.glyphs:{place}: ")
+}
+
+test "a forgotten name is a mistake" with scenarios {
+  expect_refused("glyph a \"a\" width 500\nmark U+0301\n", "a\u{301}", "2:6")
+  expect_refused("glyph U+0061 width 500\n", "a", "1:7")
+}
