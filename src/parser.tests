@@ -53,6 +53,27 @@ test "a glyph's character is exactly one code point" {
   expect mistake_in("mark c {bad}") == "expected one character, such as \"a\" or U+0301 <{bad}>"
 }
 
+// These are written as characters, though not all of them are valid ones.
+const characters: List<Text> = [
+  "\"c\"", "\"cd\"", "U+63", "U+0063", "U+1f600", "U+D800", "U+", "U+x", "U+0063.alt",
+]
+
+test "what's written as a character is never taken for a name" {
+  (keyword, ending) = each(("glyph", " width 1"), ("mark", ""))
+  rest = each("", " U+64", " \"d\"") + ending
+  for word in characters {
+    expect mistake_in("{keyword} {word}{rest}").ends_with(" <{word}{rest}>")
+  }
+
+  for name in ["U", "U0063", "U.alt", "U-63", "u+0063", "V+0063", "_U+0063", "UU+"] {
+    expect mistake_in("{keyword} {name}{rest}") == "no mistake"
+  }
+}
+
+test "an anchor's name may begin with U+, since no character can stand there" {
+  expect mistake_in("anchor a U+1 0 0") == "no mistake"
+}
+
 test "mistakes in a class" {
   expect mistake_in("class @all = [@letter\n  a_b]") == "no mistake"
   expect mistake_in("class @letter = a") == "@letter is already declared <@letter = a>"
