@@ -4,8 +4,6 @@
 
 SPEC.md is a brief, so these were decided here. The owner may want them otherwise.
 
-- **Is `mark U+0301` a mistake?** No. It declares a mark with that name and no character, and the
-  trace then says that U+0301 has no glyph. Such names could be refused.
 - **Does a second `attach` of a mark discard its first attachment?** No, it changes it. The mark is
   still attached, and the rule's own line says to which anchor, so no loss is listed.
 
@@ -63,7 +61,7 @@ SPEC.md is a brief, so these were decided here. The owner may want them otherwis
   one whose letter lacks the anchor, and the trace says so. The `attach` rule has still applied.
 - An anchor with no component serves each component that lacks its own, and their marks stack on it.
 - Names are ASCII. A glyph's or an anchor's begins with a letter, `_` or `.`, and isn't `after`,
-  `before`, `not`, `skip`, `marks` or `nothing`.
+  `before`, `not`, `skip`, `marks` or `nothing`. A glyph's or a mark's doesn't begin with `U+`.
 - A list to the right of `->` may repeat a glyph, also through classes that overlap. Each entry
   counts as a position, so `replace [a b c] -> [x x]` is a mistake. No glyph may be twice in a class
   or in any other list.

@@ -62,13 +62,15 @@ fn Parser.direction_declaration(edit self, keyword: Token) {
 // mark NAME CHARACTER...
 fn Parser.glyph_declaration(edit self, is_mark: Bool) {
   name = @reader.next(:word, "a name")
+  if is_written_as_character(name) {
+    fail name.mistake("expected a name before `{name.text}`, since U+ begins a character")
+  }
+
   if not is_glyph_name(name.text) { fail name.mistake("`{name.text}` can't be a glyph's name") }
   if @glyph_ids.has(name.text) { fail name.mistake("{name.text} is already declared") }
 
   id = @add_glyph(Glyph { name: name.text, width: 0, component_count: 0 })
-  while @reader.peek().kind == :quoted or @reader.peek().text.starts_with("U+") {
-    @map_character(id)
-  }
+  while is_written_as_character(@reader.peek()) { @map_character(id) }
 
   if is_mark { return }
   @reader.demand("width")
@@ -82,6 +84,10 @@ fn Parser.glyph_declaration(edit self, is_mark: Bool) {
 
 fn is_glyph_name(word: Str) -> Bool {
   word.get(0) is some('a'..='z' | 'A'..='Z' | '_' | '.') and not reserved_words.has(word)
+}
+
+fn is_written_as_character(token: Token) -> Bool {
+  token.kind == :quoted or token.text.starts_with("U+")
 }
 
 fn Parser.add_glyph(edit self, take glyph: Glyph) -> GlyphId {

@@ -35,6 +35,8 @@ test "mistakes in a glyph" {
   expect mistake_in("glyph a width 1") == "a is already declared <a width 1>"
   expect mistake_in("mark after") == "`after` can't be a glyph's name <after>"
   expect mistake_in("mark 1") == "`1` can't be a glyph's name <1>"
+  expect mistake_in("mark U+0302")
+    == "expected a name before `U+0302`, since U+ begins a character <U+0302>"
   expect mistake_in("glyph c") == "expected `width`, but the line ends <>"
   expect mistake_in("mark c width 1") == "expected the end of the line, but found `width` <width 1>"
   expect mistake_in("glyph c width -1")
