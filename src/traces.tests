@@ -137,3 +137,7 @@ test "a forgotten name is a mistake" with scenarios {
   expect_refused("glyph a \"a\" width 500\nmark U+0301\n", "a\u{301}", "2:6")
   expect_refused("glyph U+0061 width 500\n", "a", "1:7")
 }
+
+test "a file whose lines end with CR is a mistake" with scenarios {
+  expect_refused("# Latin\rglyph a \"a\" width 500\r", "a", "1:8")
+}
