@@ -46,6 +46,14 @@ test "each line of standard input is a sample, like each operand" with scenarios
   })
 }
 
+test "a CR in a sample is a character like any other" with scenarios {
+  with_tool(() => {
+    outcome = run_command("font", input: "f\ri\n")
+    expect outcome.exit_code == 0 and outcome.stdout.starts_with("text: f<U+000D>i\n")
+    expect run_command("font 'f\ri'") == outcome
+  })
+}
+
 test "--why explains near misses, and --pass hides the other passes" with scenarios {
   with_tool(() => {
     miss = "not fi (line 6) at f#1: it wants i, but finds f#2"
@@ -96,6 +104,7 @@ const devanagari: [u8] = embed "../examples/devanagari.glyphs"
 table Wrong | statement: Str        | column: Int {
   character | "keep $"              | 6
   quote     | "mark x \"x"          | 8
+  cr        | "# note\r\r"          | 7
   keyword   | "  glif x"            | 3
   cut_short | "glyph x # no width"  | 9
   unknown   | "class @x = [nobody]" | 13

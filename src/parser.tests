@@ -50,6 +50,35 @@ test "the first mistake is reported, even if a later line has a stray character"
   expect mistake_in("glif c\nkeep $") == "`glif` doesn't begin a declaration or a rule <glif c>"
 }
 
+// It has each kind of place where a line could end, and no mistake.
+const sample = """
+  # Comment
+
+  glyph a "a" "#" width 500 # note
+  \tmark acute U+0301
+  class @x = [a  # one
+    acute]
+  pass p
+    r: replace a -> a
+  """
+
+test "a CR with no LF after it is a mistake wherever it is, and is reported at that CR" {
+  file = sample.replace("\n", each("\n", "\r\n"))
+  expect parse(file) succeeds
+  for at in 0..=file.size {
+    // There, it would cut a token in two, which is an earlier mistake.
+    if file[..at].ends_with("@") or file[at..].starts_with(">") { continue }
+
+    // Before an LF, it takes two for one to be alone.
+    inserted = if file[at..].starts_with("\n") { "\r\r" } else { "\r" }
+    offset = if file[..at].ends_with("\r") { at - 1 } else { at }
+    expect parse("{file[..at]}{inserted}{file[at..]}") fails tokens.Mistake {
+      offset,
+      message: "lines end with LF or CR LF, but this CR has no LF after it",
+    }
+  }
+}
+
 test "a glyph's character is exactly one code point" {
   bad = each("\"\"", "\"e\u{301}\"", "U+D800", "U+110000", "U+FFFFFFFFFFFFFFFFFF", "U+", "U+x")
   expect mistake_in("mark c {bad}") == "expected one character, such as \"a\" or U+0301 <{bad}>"
