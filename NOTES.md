@@ -33,7 +33,8 @@ SPEC.md is a brief, so these were decided here. The owner may want them otherwis
 - Real font files aren't read or written. The rule file declares the glyphs and their widths.
 - Text isn't normalized, and has one direction. A rule file can `split` or `join` accented letters.
 - A character with no glyph gets `.notdef`, which has no width unless the file declares it.
-- A line ends with LF or CR LF. A CR alone doesn't end a statement or a comment.
+- A line ends with LF or CR LF. In a rule file, a CR with no LF right after it is a mistake, even in
+  a comment or in quotes. In a sample, it's a character like any other.
 - Empty lines of standard input are left out. Put `--` before an operand that begins with `-`.
 - No rule deletes a glyph, since its character would have none. Replace it with one of no width.
 - A mark typed after a ligature's own character, such as U+FB01, is on its last component.

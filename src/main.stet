@@ -41,13 +41,14 @@ fn load_font(file: cli.File) -> Font {
   }
 }
 
-// Gives the place in the form that editors can jump to, and then the line itself.
+// Gives the place in the form that editors can jump to, and then the line itself. That stops at a
+// CR, since a file whose lines end with CR is all one line.
 fn describe(mistake: Mistake, file_name: Str, source: Str) -> Text {
   position = scan.position(source, mistake.offset)
   line = source.split('\n').get(position.line - 1) else panic("a mistake is inside the file")
   [
     "{file_name}:{position.line}:{position.column}: {mistake.message}",
-    "  {line.trim().replace("\t", " ")}",
+    "  {line.trim().cut('\r').0.replace("\t", " ")}",
   ]
     .map(part => printf.replace_control_chars(part))
     .join("\n")

@@ -76,6 +76,18 @@ test "a mistake in the rules is shown with its line, and nothing is shaped" with
   })
 }
 
+test "a file whose lines end with CR is shown only as far as the first" with scenarios {
+  with_tool(() => {
+    write_file("bad", rules.replace("\n", "\r"))
+    stderr = """
+      bad:1:22: lines end with LF or CR LF, but this CR has no LF after it
+        glyph f "f" width 300
+
+      """
+    expect run_command("bad f") == CommandResult { exit_code: 1, stderr }
+  })
+}
+
 test "wrong options and input that can't be read exit with 2" with scenarios {
   with_tool(() => {
     expect run_command("").exit_code == 2

@@ -24,9 +24,11 @@ pub fn next_statement(edit scanner: scan.Scanner) -> List<Token>? {
   var tokens = List<Token>()
   var open_bracket: Size? = none
   loop {
+    gap = scanner.offset()
     scanner.skip_while(blanks)
     offset = scanner.offset()
     if scanner.eat("#") { _ = scanner.eat_until('\n') }
+    refuse_lone_cr(scanner, since: gap)
 
     if scanner.is_at_end() {
       if open_bracket is some(opened) { fail unclosed_bracket(opened) }
@@ -50,6 +52,16 @@ pub fn next_statement(edit scanner: scan.Scanner) -> List<Token>? {
   }
 }
 
+// An editor may show a lone CR as the end of a line, so it mustn't pass for a blank, or for part of
+// a comment or a quote.
+fn refuse_lone_cr(scanner: scan.Scanner, since: Size) {
+  for offset in since..scanner.offset() {
+    if scanner.text[offset] == '\r' and scanner.text.get(offset + 1) != '\n' {
+      fail Mistake { offset, message: "lines end with LF or CR LF, but this CR has no LF after it" }
+    }
+  }
+}
+
 fn unclosed_bracket(offset: Size) -> Mistake {
   Mistake { offset, message: "this [ is never closed" }
 }
@@ -64,6 +76,7 @@ fn read_token(edit scanner: scan.Scanner) -> Kind {
 
   if scanner.eat("\"") {
     _ = scanner.eat_chars_while(character => character is not '"' | '\n')
+    refuse_lone_cr(scanner, since: offset)
     if not scanner.eat("\"") {
       fail Mistake { offset, message: "this quote is never closed" }
     }
