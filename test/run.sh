@@ -34,3 +34,11 @@ expect_text err 'no such file or folder'
 
 expect_exit 0 "$PROGRAM" --help
 expect_text out usage
+
+# Every write to /dev/full fails, as on a full disk. Not every system has it.
+to_full_disk() { "$@" > /dev/full; }
+
+if [ -c /dev/full ]; then
+  expect_exit 3 to_full_disk "$PROGRAM" --help
+  expect_text err 'the output is incomplete'
+fi
