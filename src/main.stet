@@ -101,6 +101,7 @@ fn report_error(exit_code: u8, message: Str) -> u8 {
 
 fn main() -> u8 {
   claim if parser.parse failed _ { result == 1 and report.trace never called }
+  claim if io.with_stdout failed _ { result == 3 }
 
   options = cli.read<Options>("glyphs") catch e { return cli.report(e) }
   run(options) catch failure {

@@ -39,6 +39,12 @@ expect_text out usage
 to_full_disk() { "$@" > /dev/full; }
 
 if [ -c /dev/full ]; then
-  expect_exit 3 to_full_disk "$PROGRAM" --help
-  expect_text err 'the output is incomplete'
+  # These are all the ways to get output: the help, and short and long traces from either source.
+  awk 'BEGIN { for (i = 0; i < 5000; i++) print "a" }' > text
+  echo 'pass p' >> font
+  for arguments in --help -h 'font a --help' 'font a' '--why --pass p font a a' font; do
+    expect_exit 0 "$PROGRAM" $arguments < text
+    expect_exit 3 to_full_disk "$PROGRAM" $arguments < text
+    expect_text err 'the output is incomplete'
+  done
 fi
