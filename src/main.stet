@@ -28,8 +28,8 @@ data Options {
 
 Options is cli.Cli { rules as "RULES", texts as "TEXT", passes as "--pass NAME" }
 
-// The ways that a run can fail. Each one holds the message for the user.
-type Failure = bad_rules(Text) | bad_option(Text) | read_failed(Text) | write_failed(Text)
+// The ways that a run can fail. Each one holds what the user has to be told.
+type Failure = bad_rules(Text) | bad_option(Text) | read_failed(Text) | write_failed(io.Error)
 
 const byte_order_mark = "\u{feff}"
 
@@ -90,8 +90,20 @@ fn run(options: Options) {
       add(report.trace(font, sample, view))
     }
   }) catch e {
-    fail Failure.write_failed("the output is incomplete: {e.text()}")
+    fail Failure.write_failed(e)
   }
+}
+
+fn print_help(lines: [LogLine]) -> u8 {
+  io.with_stdout(add => for line in lines { add("{line}\n") }) catch e {
+    return report_lost_output(e)
+  }
+
+  0
+}
+
+fn report_lost_output(error: io.Error) -> u8 {
+  report_error(3, "the output is incomplete: {error.text()}")
 }
 
 // Prints the message on standard error, with any control characters escaped, and returns the code.
@@ -103,7 +115,11 @@ fn main() -> u8 {
   claim if parser.parse failed _ { result == 1 and report.trace never called }
   claim if io.with_stdout failed _ { result == 3 }
 
-  options = cli.read<Options>("glyphs") catch e { return cli.report(e) }
+  // If cli printed the help and that failed, the exit code would be 101.
+  options = cli.read<Options>("glyphs", prints_help: false) catch e {
+    return if e.reason == :help { print_help(e.help) } else { cli.report(e) }
+  }
+
   run(options) catch failure {
     return match failure {
       :bad_rules(message) => {
@@ -111,7 +127,7 @@ fn main() -> u8 {
         1
       }
       :bad_option(message) | :read_failed(message) => report_error(2, message)
-      :write_failed(message) => report_error(3, message)
+      :write_failed(error) => report_lost_output(error)
     }
   }
 
