@@ -117,7 +117,7 @@ NOTES.md has the finer points.
 ## What's proved, and what's tested
 
 These are proved for every font and text on which the passes run to their end. The claims are on
-`shaping.shape`, `layout.place` and `main`.
+`shaping.shape`, `layout.place`, `why.near_misses` and `main`.
 
 - **Characters.** No pass loses a character or invents one. Each ends up in exactly one cluster,
   which holds just the glyphs that came from its characters. No mark is cut off from its letter, and
@@ -143,6 +143,8 @@ These are proved for every font and text on which the passes run to their end. T
   exactly on an anchor of that name, of its letter or of an earlier mark on that letter. On the
   letter, a component's own anchor comes before a shared one. The anchor is only called missing if
   that component has neither.
+- **Winners.** If `--why` finds that a rule lost to another, that one did apply. Either it's an
+  earlier rule, and its match begins at that glyph, or its match begins earlier and reaches over it.
 - **Mistakes.** If the parser finds a mistake, nothing is shaped, and the exit code is 1.
 
 These are only tested:
@@ -154,7 +156,8 @@ These are only tested:
 - The order of the marks on one letter, even after a `reorder` of them, and whether a mark stacks on
   an earlier one, and on which.
 - Where letters and unattached marks are drawn, and their advances.
-- `--why`, and all that's printed, including what a glyph loses.
+- Which rules `--why` lists, and its other reasons.
+- All that's printed, including what a glyph loses and the name of a rule that won.
 - A few short helpers that the claims share with the code, such as `Shape.is_mark` and
   `Shaping.before`.
 

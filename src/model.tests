@@ -382,6 +382,38 @@ fn positioning_of(run: [Shape]) -> List<Text> {
     .sorted()
 }
 
+// Each rule that could begin at a glyph, but didn't, has a line. If it matches there, that names
+// the rule which has the glyph.
+fn Step.expect_misses_are_explained(self, font: Font, pass: Int, lines: [Text]) {
+  names = @run.map(shape => font.glyphs[shape.glyph].name)
+  hosts = layout.place(font, @run).map(placement => placement.host)
+  titles = font.passes[pass].rules.map(rule => "line {rule.line}")
+  var expected = List<Text>()
+  for at in 0..@run.size {
+    for index, draft in @drafts {
+      if not accepts(draft.head.input.cut(' ').0, names[at]) { continue }
+      miss = "  not {titles[index]} at {label(font, @run, at)}"
+      if model_match(draft, names, hosts, at) is none {
+        expected.push(miss)
+        continue
+      }
+
+      winner = @outcome.matches.first_where(found => found.start() <= at < found.end())
+        else panic("where a rule matches, some rule applies")
+      if winner.start() < at {
+        expected.push("{miss}: it matches, but inside the match of {titles[winner.rule]}")
+      } else if winner.rule != index {
+        expected.push("{miss}: it matches, but {titles[winner.rule]} comes first")
+      }
+    }
+  }
+
+  explained = lines
+    .filter(line => line.starts_with("  not "))
+    .map(line => if line.contains(": it matches") { "{line}" } else { "{line.cut(':').0}" })
+  expect explained == expected
+}
+
 test "each pass matches as the model does, and traces what it changes" (
   program: Program,
   typed: List<Typed>,
@@ -404,6 +436,7 @@ test "each pass matches as the model does, and traces what it changes" (
     lines = lines_above_table(printed, pass)
     step.expect_positioning_adds_up(font, pass, lines)
     step.expect_losses_are_listed(font, lines)
+    step.expect_misses_are_explained(font, pass, lines)
   }
 
   expect printed.contains("\nclusters\n")
@@ -476,4 +509,21 @@ test "however the glyphs have been positioned, each kind of rule says just what 
     step.expect_positioning_adds_up(font, pass, lines)
     step.expect_losses_are_listed(font, lines)
   }
+}
+
+// The first pass makes the rules' positions in their pass differ from those in the file.
+test "whichever of three rules wins, --why names it for the others" {
+  heads: List<Head> = [:fi, :ff, :ffi, :kern, :attach, :swap_marks]
+  drafts = [each(heads), each(heads), each(heads)].map(head => Draft {
+    head,
+    clause: none,
+    skipped: :marks,
+  })
+
+  font = compile([[Draft { head: :keep, clause: none, skipped: :nothing }], drafts])
+  text = "ffi,'f'fff,'i"
+  shaped = shaping.shape(font, text.char_list())
+  printed = report.trace(font, text, report.View { explains_misses: true })
+  step = Step { drafts, run: shaped.before(1), outcome: shaped.outcomes[1] }
+  step.expect_misses_are_explained(font, 1, lines_above_table(printed, 1))
 }

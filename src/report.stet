@@ -101,6 +101,9 @@ fn change(font: Font, rule: Rule, found: Match, run: [Shape]) -> Text {
 }
 
 fn near_misses(font: Font, pass: Size, before: [Shape], matches: [Match]) -> Text {
+  proved require pass < font.passes.size
+  proved require matching.are_the_matches(font.passes[pass].rules, before, matches)
+
   rules = font.passes[pass].rules
   var report = ""
   for miss in why.near_misses(font.passes[pass], before, matches) {

@@ -141,3 +141,41 @@ test "a forgotten name is a mistake" with scenarios {
 test "a file whose lines end with CR is a mistake" with scenarios {
   expect_refused("# Latin\rglyph a \"a\" width 500\r", "a", "1:8")
 }
+
+test "--why names the rule that won, though it isn't the pass's first" with scenarios {
+  source = """
+    glyph f "f" width 300
+    glyph i "i" width 250
+    glyph f.alt width 310
+    glyph i.alt width 260
+    glyph f_i width 520 components 2
+    pass ligatures
+      lone: keep i after i
+      fi: join f i -> f_i
+      wide: replace f -> f.alt
+      tall: replace i -> i.alt
+
+    """
+  stdout = """
+    text: fi
+
+    typed
+      #  glyph    x  y  advance  from  on  character
+      1  f        0  0      300  1         U+0066
+      2  i      300  0      250  2         U+0069
+
+    pass ligatures
+      fi (line 8): f#1 i#2 -> f_i
+      not wide (line 9) at f#1: it matches, but fi comes first
+      not lone (line 7) at i#2: `after` wants i, but finds f#1
+      not tall (line 10) at i#2: it matches, but inside the match of fi
+      #  glyph  x  y  advance  from  on  rule
+      1  f_i    0  0      520  1,2       fi
+
+    clusters
+      characters  glyph  rules  text
+      1-2         f_i#1  fi     "fi"
+
+    """
+  expect run_on(source, "--why rules.glyphs fi") == CommandResult { stdout }
+}

@@ -14,13 +14,20 @@ pub data NearMiss { at: Size, rule: Size, reason: Reason }
 // Lists each rule that didn't apply at a shape which its first set accepts. `matches` are the ones
 // that did apply.
 pub fn near_misses(pass: Pass, run: [Shape], matches: [Match]) -> List<NearMiss> {
+  proved require matching.are_the_matches(pass.rules, run, matches)
+  claim every miss in result { names_the_winner(miss, matches) }
+
   var misses = List<NearMiss>()
   for at in 0..run.size {
+    invariant every miss in misses { names_the_winner(miss, matches) }
+
     for index in pass.rules_for(run[at].glyph) {
+      invariant every miss in misses { names_the_winner(miss, matches) }
+
       reason: Reason = match matching.attempt(pass.rules[index], run, at) {
         :missed(miss) => :missed(miss)
         :matched(_) => {
-          winner = matches[matches.partition_point(found => found.end() <= at)]
+          winner = match_over(matches, at)
           if winner.start() == at and winner.rule == index { continue }
           if winner.start() == at {
             :comes_second(winner.rule)
@@ -35,4 +42,34 @@ pub fn near_misses(pass: Pass, run: [Shape], matches: [Match]) -> List<NearMiss>
   }
 
   misses
+}
+
+fn match_over(matches: [Match], at: Size) -> read Match {
+  proved require every i in 1..matches.size { matches[i - 1].end() <= matches[i].start() }
+  proved require any found in matches { found.start() <= at < found.end() }
+  claim matches.has(result) and result.start() <= at < result.end()
+
+  proof are_in_order(matches)
+  matches[matches.partition_point(found => found.end() <= at)]
+}
+
+proof fn are_in_order(matches: [Match]) {
+  require every i in 1..matches.size { matches[i - 1].end() <= matches[i].start() }
+  claim every j in 0..matches.size {
+    every i in 0..j { matches[i].end() <= matches[j].start() }
+  }
+
+  if matches.size > 0 { are_in_order(matches[..matches.size - 1]) }
+}
+
+// A rule is only said to have won if it did apply, over the shape where the other one matches.
+spec fn names_the_winner(miss: NearMiss, matches: [Match]) -> Bool {
+  match miss.reason {
+    :missed(_) => true
+    :comes_second(winner) => winner < miss.rule
+      and any found in matches { found.rule == winner and found.start() == miss.at }
+    :already_taken(winner) => any found in matches {
+      found.rule == winner and found.start() < miss.at < found.end()
+    }
+  }
 }
