@@ -200,3 +200,51 @@ test "mistakes in a direction, a move or a kern" {
   expect mistake_in("pass p\nkern acute by 1").starts_with("acute is a mark, so it has no advance")
   expect mistake_in("pass p\nkern a by 1000000001").starts_with("expected a distance")
 }
+
+// The letters l1 to l3, the ligatures j1 to j3, the marks m1 to m3, which have a `_top`, and a
+// pass.
+fn triples() -> Text {
+  [1, 2, 3].map(n => "glyph l{n} width 1\nglyph j{n} width 1 components 2\nmark m{n}\n").join("")
+    + "anchor [m1 m2 m3] _top 0 0\nanchor b top 0 0\npass p\n"
+}
+
+// Each check on the glyphs of a list, which goes in place of the `*`. The three whose names begin
+// with `good` pass it, and `bad` doesn't.
+table Check | statement: Str               | good: Str | bad: Str | message: Str {
+  own_point | "attach * to top"            | "m"       | "acute"  | "no anchor _top"
+  attached  | "attach * to top"            | "m"       | "a"      | "a isn't a mark"
+  kerned    | "kern * by -20"              | "l"       | "acute"  | "acute is a mark"
+  skipped   | "keep a skip *"              | "m"       | "a"      | "a isn't a mark"
+  pass_skip | "pass q skip *"              | "m"       | "a"      | "a isn't a mark"
+  component | "anchor * x 0 0 component 2" | "j"       | "a"      | "a has no component 2"
+  anchored  | "anchor * top 0 0"           | "l"       | "b"      | "b already has"
+  replaced  | "replace * -> a"             | "l"       | "a_b"    | "a has 1 component"
+  result    | "replace [j1 j2 j3] -> *"    | "j"       | "a"      | "a has 1 component"
+  joined    | "join * a -> a_b"            | "l"       | "a_b"    | "a_b has 2 components"
+  too_many  | "join a * -> a_b"            | "l"       | "a_b"    | "a_b has 2 components"
+  too_few   | "join a * -> a_b"            | "l"       | "acute"  | "a_b has 2 components"
+  split     | "split * -> a b a"           | "l"       | "a_b"    | "a b a has 3 components"
+  piece     | "split [j1 j2 j3] -> a *"    | "l"       | "acute"  | "a acute has 1 component"
+}
+
+// Tries three glyphs in a list, as a class, and in a list with a class at either end.
+fn mistakes_with(statement: Str, names: [Text]) -> List<Text> {
+  [first, second, third] = names else panic("there are three names")
+  [
+    ("{first} {second} {third}", "[{first} {second} {third}]"),
+    ("{first} {second} {third}", "@x"),
+    ("{first} {second}", "[@x {third}]"),
+    ("{second} {third}", "[{first} @x]"),
+  ].map(((class, list)) => {
+    mistake_in("{triples()}class @x = [{class}]\n{statement.replace("*", list)}")
+  })
+}
+
+test "each glyph of a list is checked, wherever it stands and however the list is written" {
+  check = each(Check.all)
+  var names = [1, 2, 3].map(n => "{check.good}{n}")
+  expect mistakes_with(check.statement, names).all(mistake => mistake == "no mistake")
+
+  names[each(0..3)] = check.bad
+  expect mistakes_with(check.statement, names).all(mistake => mistake.starts_with(check.message))
+}

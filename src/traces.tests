@@ -179,3 +179,17 @@ test "--why names the rule that won, though it isn't the pass's first" with scen
     """
   expect run_on(source, "--why rules.glyphs fi") == CommandResult { stdout }
 }
+
+test "each mark of an attach needs the anchor" with scenarios {
+  source = """
+    glyph a "a" width 500
+    mark acute U+0301
+    mark grave U+0300
+    anchor a top 250 500
+    anchor acute _top 0 500
+    pass position
+      attach [acute grave] to top
+
+    """
+  expect_refused(source, "a\u{300}", "7:27")
+}
