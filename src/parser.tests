@@ -248,3 +248,36 @@ test "each glyph of a list is checked, wherever it stands and however the list i
   names[each(0..3)] = check.bad
   expect mistakes_with(check.statement, names).all(mistake => mistake.starts_with(check.message))
 }
+
+// The second set of a join isn't paired, and it's as long as only some of the right lists.
+table Pairing  | rule: Str                    | before: Str | after: Str {
+  replace      | "replace LEFT -> RIGHT"      | ""          | ""
+  join         | "join LEFT [m1 m2] -> RIGHT" | ""          | ""
+  first_piece  | "split LEFT -> RIGHT m1"     | ""          | " m1"
+  middle_piece | "split LEFT -> m1 RIGHT m2"  | "m1 "       | " m2"
+  last_piece   | "split LEFT -> m1 m2 RIGHT"  | "m1 m2 "    | ""
+}
+
+// The rule has to be accepted just if the lists are equally long or the right one has one entry,
+// and then each glyph on the left turns into the entry at its position.
+fn expect_paired(pairing: Pairing, left: [Text], right: [Text]) {
+  rule = pairing.rule.replace("LEFT", "[{left.join(" ")}]").replace("RIGHT", "[{right.join(" ")}]")
+  if right.size != left.size and right.size != 1 {
+    expect mistake_in(triples() + rule).ends_with("] has {right.size} <{rule}>")
+    return
+  }
+
+  font = parse(declarations + triples() + rule)
+  :substitute(results) = font.passes[0].rules[0].action else panic("the rule makes new glyphs")
+  expect results.map((first, glyphs) => "{font.glyphs[first].name}: {font.names(glyphs)}")
+    == List.filled_by(left.size, at => {
+      "{left[at]}: {pairing.before}{right[if right.size == 1 { 0 } else { at }]}{pairing.after}"
+    })
+}
+
+const letters: List<Text> = ["l2", "a", "l3", "b", "l1"]
+
+test "paired lists are equally long, unless the right one has one entry" {
+  (left, right) = (letters[..each(1..=5)], letters.reversed()[..each(1..=5)])
+  expect_paired(each(Pairing.all), left, right)
+}

@@ -193,3 +193,17 @@ test "each mark of an attach needs the anchor" with scenarios {
     """
   expect_refused(source, "a\u{300}", "7:27")
 }
+
+test "a paired list can't be shorter than the one on the left" with scenarios {
+  source = """
+    glyph a "a" width 500
+    glyph b "b" width 500
+    glyph c "c" width 500
+    glyph a.sc width 450
+    glyph b.sc width 450
+    pass caps
+      replace [a b c] -> [a.sc b.sc]
+
+    """
+  expect_refused(source, "a", "7:3")
+}
