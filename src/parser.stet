@@ -20,6 +20,9 @@ type Parser {
   pass_skip: Skip = :nothing,  // for the rules of this pass that have none of their own
 }
 
+// Unlike a GlyphSet, this can have a glyph at several positions. The label is how it's spelled.
+data GlyphList { label: Text, entries: List<GlyphId> }
+
 // These words can stand where a glyph can, so no glyph may be named after one.
 const reserved_words: List<Text> = ["after", "before", "not", "skip", "marks", "nothing"]
 
@@ -155,25 +158,36 @@ fn Parser.point(edit self) -> Point {
 
 fn Parser.distance(edit self) -> Int { @reader.number("a distance", -max_units, max_units) }
 
-// Reads a glyph, a class, or any number of them in brackets.
+// Reads a glyph, a class, or any number of them in brackets, with no glyph twice.
 fn Parser.glyph_set(edit self) -> GlyphSet {
-  if not @reader.eat("[") { return @glyph_or_class() }
+  if @reader.peek().text != "[" { return @glyph_or_class() }
 
-  var labels = List<Text>(), members = Set<GlyphId>()
+  list = @glyph_list(may_repeat: false)
+  GlyphSet { label: list.label, members: Frozen.of(Set.of(list.entries)) }
+}
+
+// Reads the same, and keeps each entry at its position.
+fn Parser.glyph_list(edit self, may_repeat: Bool) -> GlyphList {
+  if not @reader.eat("[") {
+    set = @glyph_or_class()
+    return GlyphList { label: set.label, entries: set.members.keys() }
+  }
+
+  var labels = List<Text>(), entries = List<GlyphId>(), seen = Set<GlyphId>()
   loop {
     start = copy @reader.peek()
     part = @glyph_or_class()
     for id in part.members.value {
       // Classes are paired up by position, so dropping a repeat would shift every later pair.
-      if not members.add(id) {
+      if not may_repeat and not seen.add(id) {
         fail start.mistake("{@font.glyphs[id].name} is listed twice")
       }
+
+      entries.push(id)
     }
 
     labels.push(part.label)
-    if @reader.eat("]") {
-      return GlyphSet { label: "[{labels.join(" ")}]", members: Frozen.of(members) }
-    }
+    if @reader.eat("]") { return GlyphList { label: "[{labels.join(" ")}]", entries } }
   }
 }
 

@@ -281,3 +281,42 @@ test "paired lists are equally long, unless the right one has one entry" {
   (left, right) = (letters[..each(1..=5)], letters.reversed()[..each(1..=5)])
   expect_paired(each(Pairing.all), left, right)
 }
+
+test "a right list may repeat a glyph, and each entry counts as a position" {
+  pairing = each(Pairing.all)
+  right = List.filled_by(each(2..=4), _ => letters[each(0..2)])
+  for size in 1..=5 { expect_paired(pairing, letters[..size], right) }
+}
+
+test "so may the classes in it overlap" {
+  font = parse("{declarations}{triples()}replace [l1 l2 l3 a b] -> [@letter b @letter]")
+  :substitute(results) = font.passes[0].rules[0].action else panic("the rule makes new glyphs")
+  expect results.map((_, glyphs) => font.names(glyphs)) == ["a", "b", "b", "a", "b"]
+  expect mistake_in("pass p\nreplace @letter -> [@letter @letter]")
+    .starts_with("@letter has 2 glyphs, but [@letter @letter] has 4")
+}
+
+test "every other list refuses a repeat" {
+  statement = each(
+    "class @y = *",
+    "anchor * top 0 0",
+    "pass q skip *",
+    "replace * -> m1",
+    "join * m1 -> m1",
+    "join m1 * -> m1",
+    "join m1 m1 * -> m1",
+    "split * -> m1 m1",
+    "reorder * m1 -> 2 1",
+    "reorder m1 * -> 2 1",
+    "attach * to top",
+    "move * by 1 1",
+    "kern * by 1",
+    "keep m1 *",
+    "replace m1 -> m2 after *",
+    "split m1 -> m2 m2 not before m1 *",
+    "split m1 -> m2 m2 skip *",
+  )
+  list = each("[m2 m2]", "[m2 m1 m2]", "[@x m2]", "[m2 @x]", "[@x @x]")
+  expect mistake_in("{triples()}class @x = [m2 m3]\n{statement.replace("*", list)}")
+    .starts_with("m2 is listed twice")
+}

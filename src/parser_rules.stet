@@ -145,7 +145,7 @@ fn Parser.reordering(edit self) -> (List<GlyphSet>, Action) {
 fn Parser.substitution(edit self, verb: Token) -> (List<GlyphSet>, Action) {
   input = @operands(are_several: verb.text == "join")
   @reader.demand("->")
-  outputs = @operands(are_several: verb.text == "split")
+  outputs = @outputs(are_several: verb.text == "split")
   results = pair_up(verb, input[0], outputs)
   check_components(@font, verb, input[1..], results)
   (input, :substitute(results))
@@ -155,6 +155,16 @@ fn Parser.operands(edit self, are_several: Bool) -> List<GlyphSet> {
   var sets: List<GlyphSet> = [@glyph_set()]
   if are_several { sets.append(@sequence()) }
   sets
+}
+
+// Several letters may share one form, so these lists can repeat a glyph.
+fn Parser.outputs(edit self, are_several: Bool) -> List<GlyphList> {
+  var lists: List<GlyphList> = [@glyph_list(may_repeat: true)]
+  while are_several and (lists.size < 2 or begins_glyph_set(@reader.peek())) {
+    lists.push(@glyph_list(may_repeat: true))
+  }
+
+  lists
 }
 
 // Refuses a substitution that would leave it unclear which component a mark ends up on. If several
@@ -180,20 +190,21 @@ fn check_components(
   }
 }
 
-// Returns what each glyph of `first` turns into. An output of one glyph serves them all, and a
+// Returns what each glyph of `first` turns into. An output of one entry serves them all, and a
 // larger one is paired with `first` by position.
-fn pair_up(verb: Token, first: GlyphSet, outputs: [GlyphSet]) -> Map<GlyphId, Replacement> {
+fn pair_up(verb: Token, first: GlyphSet, outputs: [GlyphList]) -> Map<GlyphId, Replacement> {
   size = first.members.size
-  if outputs.first_where(set => set.members.size != 1 and set.members.size != size) is some(odd) {
+  if outputs.first_where(list => list.entries.size != 1 and list.entries.size != size)
+      is some(odd) {
     fail verb.mistake(
-      "{first.label} has {size.with_noun("glyph", "glyphs")}, but {odd.label} has {odd.members.size}"
+      "{first.label} has {size.with_noun("glyph", "glyphs")}, but {odd.label} has {odd.entries.size}"
     )
   }
 
   var results = Map<GlyphId, Replacement>()
   for index, glyph in first.members.keys() {
     results[glyph] =
-      outputs.map(set => set.members.key_at(if set.members.size == 1 { 0 } else { index }))
+      outputs.map(list => list.entries[if list.entries.size == 1 { 0 } else { index }])
   }
 
   results

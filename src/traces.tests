@@ -207,3 +207,48 @@ test "a paired list can't be shorter than the one on the left" with scenarios {
     """
   expect_refused(source, "a", "7:3")
 }
+
+test "several letters can share one form" with scenarios {
+  source = """
+    glyph a "a" width 500
+    glyph b "b" width 510
+    glyph c "c" width 520
+    glyph d "d" width 530
+    glyph x width 400
+    glyph y width 450
+    class @forms = [x y]
+    pass forms
+      shared: replace [a b c d] -> [x x @forms]
+
+    """
+  stdout = """
+    text: dcba
+
+    typed
+      #  glyph     x  y  advance  from  on  character
+      1  d         0  0      530  1         U+0064
+      2  c       530  0      520  2         U+0063
+      3  b      1050  0      510  3         U+0062
+      4  a      1560  0      500  4         U+0061
+
+    pass forms
+      shared (line 9): d#1 -> y
+      shared (line 9): c#2 -> x
+      shared (line 9): b#3 -> x
+      shared (line 9): a#4 -> x
+      #  glyph     x  y  advance  from  on  rule
+      1  y         0  0      450  1         shared
+      2  x       450  0      400  2         shared
+      3  x       850  0      400  3         shared
+      4  x      1250  0      400  4         shared
+
+    clusters
+      characters  glyph  rules   text
+      1           y#1    shared  "d"
+      2           x#2    shared  "c"
+      3           x#3    shared  "b"
+      4           x#4    shared  "a"
+
+    """
+  expect run_on(source, "rules.glyphs dcba") == CommandResult { stdout }
+}
