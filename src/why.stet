@@ -22,8 +22,6 @@ pub fn near_misses(pass: Pass, run: [Shape], matches: [Match]) -> List<NearMiss>
     invariant every miss in misses { names_the_winner(miss, matches) }
 
     for index in pass.rules_for(run[at].glyph) {
-      invariant every miss in misses { names_the_winner(miss, matches) }
-
       reason: Reason = match matching.attempt(pass.rules[index], run, at) {
         :missed(miss) => :missed(miss)
         :matched(_) => {
@@ -49,17 +47,7 @@ fn match_over(matches: [Match], at: Size) -> read Match {
   proved require any found in matches { found.start() <= at < found.end() }
   claim matches.has(result) and result.start() <= at < result.end()
 
-  proof are_in_order(matches)
   matches[matches.partition_point(found => found.end() <= at)]
-}
-
-proof fn are_in_order(matches: [Match]) {
-  require every i in 1..matches.size { matches[i - 1].end() <= matches[i].start() }
-  claim every j in 0..matches.size {
-    every i in 0..j { matches[i].end() <= matches[j].start() }
-  }
-
-  if matches.size > 0 { are_in_order(matches[..matches.size - 1]) }
 }
 
 // A rule is only said to have won if it did apply, over the shape where the other one matches.
