@@ -2,7 +2,7 @@
 
 ## Open questions
 
-SPEC.md is a brief, so these were decided here. The owner may want them otherwise.
+This was decided here. The owner may want it otherwise.
 
 - **Does a second `attach` of a mark discard its first attachment?** No, it changes it. The mark is
   still attached, and the rule's own line says to which anchor, so no loss is listed.

@@ -147,7 +147,8 @@ These are proved for every font and text on which the passes run to their end. T
   that component has neither.
 - **Winners.** If `--why` finds that a rule lost to another, that one did apply. Either it's an
   earlier rule, and its match begins at that glyph, or its match begins earlier and reaches over it.
-- **Mistakes.** If the parser finds a mistake, nothing is shaped, and the exit code is 1.
+- **Mistakes.** If the parser finds a mistake, nothing is shaped, and the exit code is 1. If
+  writing a trace or the help fails, it's 3.
 
 These are only tested:
 
@@ -160,6 +161,7 @@ These are only tested:
 - Where letters and unattached marks are drawn, and their advances.
 - Which rules `--why` lists, and its other reasons.
 - All that's printed, including what a glyph loses and the name of a rule that won.
+- That all output goes through the writes whose failure makes the exit code 3.
 - A few short helpers that the claims share with the code, such as `Shape.is_mark` and
   `Shaping.before`.
 
