@@ -2,10 +2,7 @@
 
 ## Open questions
 
-This was decided here. The owner may want it otherwise.
-
-- **Does a second `attach` of a mark discard its first attachment?** No, it changes it. The mark is
-  still attached, and the rule's own line says to which anchor, so no loss is listed.
+There are none.
 
 ## Rules that must always hold
 
@@ -18,6 +15,10 @@ This was decided here. The owner may want it otherwise.
 7. A mistake in my rule file is reported with its line, and nothing is shaped from that file.
 8. Whenever a rule discards an attachment, a move or kerning, that pass's trace says so, and it
    never reports a loss that didn't happen.
+9. Where a rule with signs applies, every glyph, mark, position and cluster comes out as if I'd
+   written that rule out at the length that it matched.
+10. A rule with signs never stops short of a glyph that it could take next, and looks past only the
+    marks that I told it to.
 
 ## Other rules
 
@@ -26,7 +27,12 @@ This was decided here. The owner may want it otherwise.
 - No rule applies inside another rule's match. The pass goes on after the last glyph that a rule
   took, so the marks that it looked past wait for a later pass.
 - If a rule both skips a mark and names it, the name wins, and the mark is matched. In OpenType such
-  a rule never matches.
+  a rule never matches. With signs, that goes for each place that could come next.
+- A place gives nothing back, so `keep a b* before b` never matches. That isn't a mistake.
+- A `reorder` with signs applies even if its empty places leave nothing to move. It then has a line
+  in the trace, and shields its glyphs as `keep` does.
+- There's no limit on how much a `*` takes. A syllable of a thousand half forms takes about a second
+  at most.
 - A rule can't tell which component of a ligature a mark is on. `join f_i acute -> f_iacute` takes
   the accent whether it was typed on the f or the i, and a context sees the marks of both. So such
   rules belong in a pass before the letters join.
@@ -58,6 +64,8 @@ This was decided here. The owner may want it otherwise.
   that position should come last. Moves and kerning add up over passes.
 - Moves or kerning that add up to zero aren't listed as lost. An attachment is, even if the letter
   lacked the anchor. A mark that the rule only looked past loses nothing.
+- A second `attach` of a mark lists no loss. The mark is still attached, and the rule's own line
+  says to which anchor.
 - A mark that's not attached is drawn at the end of its component's equal share of the letter. So is
   one whose letter lacks the anchor, and the trace says so. The `attach` rule has still applied.
 - An anchor with no component serves each component that lacks its own, and their marks stack on it.
@@ -67,4 +75,7 @@ This was decided here. The owner may want it otherwise.
   counts as a position, so `replace [a b c] -> [x x]` is a mistake. No glyph may be twice in a class
   or in any other list.
 - Distances are whole numbers within a billion units, and a ligature has at most 255 components.
-- Only one mistake is reported, from the first statement that has any.
+- A sign belongs to the place before it, with or without blanks between them. `+` isn't a sign, but
+  a character of names.
+- Only one mistake is reported, from the first statement that has any. If several places share a
+  glyph with one that could come next, it's at the leftmost of their signs.
