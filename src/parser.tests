@@ -320,3 +320,45 @@ test "every other list refuses a repeat" {
   expect mistake_in("{triples()}class @x = [m2 m3]\n{statement.replace("*", list)}")
     .starts_with("m2 is listed twice")
 }
+
+// Each statement is right as it stands, and allows no sign at any `|`.
+const signless: List<Text> = [
+  "|direction| rtl|",
+  "glyph| c| \"c\"| U+43| width| 1| components| 2|",
+  "mark| c| U+43|",
+  "class| @x| =| @letter|",
+  "anchor| b| top| 0| 0| component| 1|",
+  "pass| q| skip| [m1 m2]|",
+  "r|:| replace| a| ->| b|",
+  "join| a| acute| [l1 l2]| ->| a_b|",
+  "split| a_b| ->| a| acute| b|",
+  "attach| m1| to| top|",
+  "move| a| by| 1| 2|",
+  "kern| @letter| by| 1| skip| acute|",
+  "keep| a not| after| b before| b skip| marks|",
+  "reorder| a b ->| 2| 1| skip| nothing|",
+]
+
+test "a sign that follows no place of a reorder, a keep or a context is refused, at the sign" {
+  sign = each("*", "?")
+  for statement in signless {
+    parts = statement.split('|').list()
+    expect mistake_in(triples() + parts.join("")) == "no mistake"
+    for cut in 1..parts.size {
+      rest = sign + parts[cut..].join("")
+      expect mistake_in(triples() + parts[..cut].join("") + rest)
+        == "`{sign}` can only follow a place of a `reorder`, a `keep` or a context <{rest}>"
+    }
+  }
+}
+
+test "so is a sign inside brackets" {
+  expect mistake_in("pass p\nkeep a [b* a]") == "`*` can't be inside brackets <* a]>"
+  expect mistake_in("pass p\nkeep [a] before [a_b\n@letter?]")
+    == "`?` can't be inside brackets <?]>"
+  expect mistake_in("class @x = [* a]") == "`*` can't be inside brackets <* a]>"
+}
+
+test "a bracket that's never closed isn't blamed on a later line's sign" {
+  expect mistake_in("class @x = [a b\npass p\nkeep a b*") == "this [ is never closed <[a b>"
+}

@@ -14,8 +14,22 @@ pub fn Reader.begin(edit self) -> Bool {
   true
 }
 
-// Nothing goes past an `:end`, so inside a statement there's always a next token.
-pub fn Reader.peek(self) -> read Token { @tokens[@at] }
+// Nothing goes past an `:end`, so inside a statement there's always a next token. A sign is refused
+// as soon as it's seen, so that it can't pass for the end of a list and cause some other mistake.
+pub fn Reader.peek(self) -> read Token {
+  if @tokens[@at].kind == :sign { fail @misplaced_sign() }
+  @tokens[@at]
+}
+
+fn Reader.misplaced_sign(self) -> Mistake {
+  sign = @tokens[@at]
+  earlier = @tokens[..@at]
+  if earlier.last_where(token => token.text is "[" | "]")?.text == "[" {
+    return sign.mistake("`{sign.text}` can't be inside brackets")
+  }
+
+  sign.mistake("`{sign.text}` can only follow a place of a `reorder`, a `keep` or a context")
+}
 
 // Consumes a keyword or a symbol if it comes next.
 pub fn Reader.eat(edit self, text: Str) -> Bool {

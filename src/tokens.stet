@@ -6,6 +6,7 @@ pub type Kind =
   | class   // @name
   | quoted  // "a"
   | symbol  // [ ] : = or ->
+  | sign    // * or ?
   | end     // the end of a statement
 
 pub data Token { kind: Kind, text: Text, offset: Size }
@@ -73,6 +74,8 @@ fn read_token(edit scanner: scan.Scanner) -> Kind {
   for symbol in ["->", "[", "]", ":", "="] {
     if scanner.eat(symbol) { return :symbol }
   }
+
+  if scanner.eat("*") or scanner.eat("?") { return :sign }
 
   if scanner.eat("\"") {
     _ = scanner.eat_chars_while(character => character is not '"' | '\n')

@@ -39,3 +39,8 @@ test "a mistake points at where it begins" {
   expect split("a é") fails Mistake { offset: 2, .. }
   expect split("a > b") fails Mistake { offset: 2, .. }
 }
+
+test "a sign ends a name, and + doesn't" {
+  expect spelled("a*b+c? @d*[e]?* \"*\" # ?") == "a * b+c ? @d * [ e ] ? * \"*\" ;"
+  expect split("*?").map(token => token.kind) == [:sign, :sign, :end]
+}
