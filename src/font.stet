@@ -41,6 +41,21 @@ pub data GlyphSet { label: Text, members: Frozen<Set<GlyphId>> }
 
 pub fn GlyphSet.has(self, glyph: GlyphId) -> Bool { @members.has(glyph) }
 
+// A `*` takes any number of its place's glyphs, and a `?` takes one or none.
+pub type Sign = repeated | optional
+
+// A place with no sign takes exactly one glyph.
+pub data Place { glyphs: GlyphSet, sign: Sign? = none }
+
+// Of the places that are left, returns those up to and including the first with no sign.
+pub fn upcoming(places: [Place]) -> [Place] {
+  if places.find_where(place => place.sign is none) is some(last) {
+    places[..=last]
+  } else {
+    places
+  }
+}
+
 // A character would be left without a glyph if a rule could replace its glyph with none.
 pub type Replacement = List<GlyphId> where not it.is_empty()
 
@@ -58,8 +73,8 @@ pub table Side | step: Int {
   before       | 1
 }
 
-// The sets are listed from the input outward, so those of an `after` are in reverse.
-pub data Context { side: Side, is_negated: Bool, sets: List<GlyphSet> }
+// The places are listed from the input outward, so those of an `after` are in reverse.
+pub data Context { side: Side, is_negated: Bool, places: List<Place> }
 
 // The marks that a rule may look past.
 pub type Skip = nothing | marks | only(GlyphSet)
@@ -67,7 +82,7 @@ pub type Skip = nothing | marks | only(GlyphSet)
 pub data Rule {
   name: Text?,
   line: Int,
-  input: List<GlyphSet>,
+  input: List<Place>,
   action: Action,
   contexts: List<Context>,
   skip: Skip,
@@ -98,7 +113,10 @@ pub type Pass {
 pub spec fn are_rules_for(glyph: GlyphId, rules: [Rule], positions: [Size]) -> Bool {
   (every j in 0..positions.size {
     positions[j] < rules.size and every i in 0..j { positions[i] < positions[j] }
-  }) and every index in 0..rules.size { positions.has(index) == rules[index].input[0].has(glyph) }
+  })
+    and every index in 0..rules.size {
+      positions.has(index) == rules[index].input[0].glyphs.has(glyph)
+    }
 }
 
 pub fn Pass.new(name: Str) -> Pass { Pass { name } }
@@ -106,7 +124,7 @@ pub fn Pass.new(name: Str) -> Pass { Pass { name } }
 pub fn Pass.add(edit self, take rule: Rule) {
   claim @rules == old @rules + [old rule]
 
-  glyphs = rule.input[0].members.keys()
+  glyphs = rule.input[0].glyphs.members.keys()
   for done, glyph in glyphs {
     invariant @rules == old @rules
     invariant every each: GlyphId {

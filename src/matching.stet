@@ -2,7 +2,7 @@
 // shapes as the pass found them.
 part matching_spec
 
-import ./font { Context, GlyphSet, Pass, Rule, Side, Skip }
+import ./font { Context, Pass, Place, Rule, Side, Skip, upcoming }
 import ./shapes { Shape }
 
 // A rule, by its position in its pass, and the shapes that its input names, in rising order.
@@ -23,8 +23,9 @@ pub fn Match.skipped(self) -> List<Size> {
   skipped
 }
 
-// What a rule wanted, and where it found something else. That's none at the edge of the text.
-pub data Obstacle { wanted: Text, at: Size? }
+// The places that could have come next, and where the rule found something else. That's none at the
+// edge of the text.
+pub data Obstacle { wanted: [Place], at: Size? }
 
 pub type Miss =
   | input_differs(Obstacle)
@@ -34,7 +35,11 @@ pub type Miss =
 
 pub type Attempt = matched(List<Size>) | missed(Miss)
 
-type Search = found(List<Size>) | blocked(Obstacle)
+// The positions of the shapes that some places took, in the order of reading, and which place took
+// each.
+data Trail { positions: List<Size> = [], takers: List<Size> = [] }
+
+type Search = found(Trail) | blocked(Obstacle)
 
 // Returns the matches from left to right. The search goes on after the last shape of each.
 pub fn find_all(pass: Pass, run: [Shape]) -> List<Match> {
@@ -72,7 +77,7 @@ pub fn attempt(rule: Rule, run: [Shape], start: Size) -> Attempt {
   require start < run.size
 
   // A pass can have so many rules that nothing may go through those for other glyphs.
-  proved require rule.input[0].has(run[start].glyph)
+  proved require rule.input[0].glyphs.has(run[start].glyph)
 
   // It finds a match just when there is one.
   claim if result is :matched(named) { is_match(rule, run, start, named) }
@@ -84,7 +89,7 @@ pub fn attempt(rule: Rule, run: [Shape], start: Size) -> Attempt {
       and named[0] == start
       and named[named.size - 1] >= start
       and (every i in 0..named.size {
-        named[i] < run.size and rule.input[i].has(run[named[i]].glyph)
+        named[i] < run.size and rule.input[i].glyphs.has(run[named[i]].glyph)
       })
       and (every i in 1..named.size { named[i - 1] < named[i] })
   }
@@ -95,7 +100,7 @@ pub fn attempt(rule: Rule, run: [Shape], start: Size) -> Attempt {
   }
 
   named = match follow(rule.input[1..], rule.skip, run, start, 1) {
-    :found(rest) => [start] + rest
+    :found(rest) => [start] + rest.positions
     :blocked(obstacle) => return :missed(:input_differs(obstacle))
   }
 
@@ -105,8 +110,9 @@ pub fn attempt(rule: Rule, run: [Shape], start: Size) -> Attempt {
     }
 
     edge = if context.side == :after { start } else { named[named.size - 1] }
-    match follow(context.sets, rule.skip, run, edge, context.side.step) {
-      :found(found) if context.is_negated => return :missed(:excluded(context.side, found))
+    match follow(context.places, rule.skip, run, edge, context.side.step) {
+      :found(found) if context.is_negated =>
+        return :missed(:excluded(context.side, found.positions))
       :blocked(obstacle) if not context.is_negated => {
         return :missed(:context_differs(context.side, obstacle))
       }
@@ -124,35 +130,51 @@ fn are_marks_apart(named: [Size], run: [Shape]) -> Bool {
   named.all(at => run[at].is_mark()) and named.any(at => run[at].seat != run[named[0]].seat)
 }
 
-// Finds a shape for each set in turn, going from `origin` in the direction of `step`.
-fn follow(sets: [GlyphSet], skip: Skip, run: [Shape], origin: Size, step: Int) -> Search {
-  require origin < run.size, step == 1 or step == -1
+// Reads the places in turn, going from `origin` in the direction of `step`. A glyph that a place
+// can take is never skipped, and never given back.
+fn follow(places: [Place], skip: Skip, run: [Shape], origin: Int, step: Int) -> Search {
+  require -1 <= origin < run.size, step == 1 or step == -1
   claim if result is :found(found) {
-    is_trail(sets, skip, run, origin, step, found)
-      and skips_only_marks(skip, run, origin, step, found)
+    is_trail(places, skip, run, origin, step, found)
+      and skips_only_marks(skip, run, origin, step, found.positions)
   }
 
-  // No other positions would do.
-  claim every trail: List<Size> {
-    if is_trail(sets, skip, run, origin, step, trail) { result is :found(found) and found == trail }
+  // No other trail would do.
+  claim every trail: Trail {
+    if is_trail(places, skip, run, origin, step, trail) {
+      result is :found(found) and found == trail
+    }
   }
 
-  var found = List<Size>(), at: Int = origin
-  for index, wanted in sets {
-    invariant found.size == index and at == (found.last() else origin) and 0 <= at < run.size
-    invariant is_trail(sets[..index], skip, run, origin, step, found)
-    invariant skips_only_marks(skip, run, origin, step, found)
-    invariant every trail: List<Size> {
-      if is_trail(sets, skip, run, origin, step, trail) { found == trail[..index] }
+  // The places before `open` can take no more.
+  var found = Trail {}, open: Size = 0, at = origin + step
+  while open < places.size and run.get(at) is some(shape) {
+    if find_taker(places, open, shape) is some(taker) {
+      found.positions.push(at)
+      found.takers.push(taker)
+      open = if places[taker].sign == :repeated { taker } else { taker + 1 }
+    } else if not may_skip(skip, shape) {
+      break
     }
 
-    at = next_stop(wanted, skip, run, at, step)
-    if not 0 <= at < run.size { return :blocked(Obstacle { wanted: wanted.label, at: none }) }
-    if not wanted.has(run[at].glyph) { return :blocked(Obstacle { wanted: wanted.label, at }) }
-    found.push(at)
+    at += step
   }
 
-  :found(found)
+  if places[open..].all(place => place.sign is not none) { return :found(found) }
+  :blocked(Obstacle {
+    wanted: upcoming(places[open..]),
+    at: if 0 <= at < run.size { at } else { none },
+  })
+}
+
+// Returns the place that has the shape's glyph, of those that could come next.
+fn find_taker(places: [Place], open: Size, shape: Shape) -> Size? {
+  for index in open..places.size {
+    if places[index].glyphs.has(shape.glyph) { return index }
+    if places[index].sign is none { break }
+  }
+
+  none
 }
 
 // From `origin` to the last position that was found, the others all hold skippable marks.
@@ -162,24 +184,6 @@ spec fn skips_only_marks(skip: Skip, run: [Shape], origin: Int, step: Int, found
     and (every at in min(origin, last) + 1..max(origin, last) {
       found.has(at) or is_skippable(skip, run, at)
     })
-}
-
-// Returns the first position past `origin` that the rule can't look past, which may be just outside
-// the text. A mark that the rule wants here isn't skipped.
-fn next_stop(wanted: GlyphSet, skip: Skip, run: [Shape], origin: Int, step: Int) -> Int {
-  require 0 <= origin < run.size, step == 1 or step == -1
-  claim is_beyond(result, origin, step)
-  claim is_in(wanted, run, result) or not is_skippable(skip, run, result)
-  claim every at in min(origin, result) + 1..max(origin, result) {
-    is_skippable(skip, run, at) and not is_in(wanted, run, at)
-  }
-
-  var at = origin + step
-  while run.get(at) is some(shape) and may_skip(skip, shape) and not wanted.has(shape.glyph) {
-    at += step
-  }
-
-  at
 }
 
 fn may_skip(skip: Skip, shape: Shape) -> Bool {

@@ -41,7 +41,9 @@ spec fn is_match(rule: Rule, run: [Shape], start: Int, named: [Size]) -> Bool {
   named.size == rule.input.size
     and named[0] == start
     and is_in(rule.input[0], run, start)
-    and is_trail(rule.input[1..], rule.skip, run, start, 1, named[1..])
+    and (any rest: Trail {
+      is_trail(rule.input[1..], rule.skip, run, start, 1, rest) and rest.positions == named[1..]
+    })
     and (every context in rule.contexts {
       is_met(context, rule.skip, run, start, named[named.size - 1])
     })
@@ -51,8 +53,8 @@ spec fn is_match(rule: Rule, run: [Shape], start: Int, named: [Size]) -> Bool {
 // The context holds for an input that runs from `first` to `last`.
 spec fn is_met(context: Context, skip: Skip, run: [Shape], first: Int, last: Int) -> Bool {
   is_there = match context.side {
-    :after => has_trail(context.sets, skip, run, first, -1)
-    :before => has_trail(context.sets, skip, run, last, 1)
+    :after => has_trail(context.places, skip, run, first, -1)
+    :before => has_trail(context.places, skip, run, last, 1)
   }
 
   is_there != context.is_negated
@@ -64,32 +66,98 @@ spec fn are_marks_on_several_seats(run: [Shape], named: [Size]) -> Bool {
   }
 }
 
-spec fn has_trail(sets: [GlyphSet], skip: Skip, run: [Shape], origin: Int, step: Int) -> Bool {
-  any trail: List<Size> { is_trail(sets, skip, run, origin, step, trail) }
+spec fn has_trail(places: [Place], skip: Skip, run: [Shape], origin: Int, step: Int) -> Bool {
+  any trail: Trail { is_trail(places, skip, run, origin, step, trail) }
 }
 
-// Going from `origin` in the direction of `step`, the sets' glyphs come one after another at these
-// positions.
+// Going from `origin` in the direction of `step`, the places take just the trail's shapes. Nothing
+// more could be taken, and no place that needs a glyph is left.
 spec fn is_trail(
-  sets: [GlyphSet],
+  places: [Place],
   skip: Skip,
   run: [Shape],
   origin: Int,
   step: Int,
-  trail: [Size],
+  trail: Trail,
 ) -> Bool {
-  trail.size == sets.size and every i in 0..trail.size {
-    is_next(sets[i], skip, run, if i == 0 { origin } else { trail[i - 1] }, step, trail[i])
+  open = first_open(places, trail.takers, trail.takers.size)
+  is_begun(places, skip, run, origin, step, trail)
+    and is_exhausted(places, open, skip, run, trail.positions.last() else origin, step)
+    and every left in open..places.size { places[left].sign is not none }
+}
+
+// Each of the trail's shapes is the next that a place could take.
+spec fn is_begun(
+  places: [Place],
+  skip: Skip,
+  run: [Shape],
+  origin: Int,
+  step: Int,
+  trail: Trail,
+) -> Bool {
+  trail.positions.size == trail.takers.size and every i in 0..trail.positions.size {
+    open = first_open(places, trail.takers, i)
+    from = if i == 0 { origin } else { trail.positions[i - 1] }
+    is_taker(places, open, run, trail.positions[i], trail.takers[i])
+      and is_beyond(trail.positions[i], from, step)
+      and looks_past(places, open, skip, run, from, trail.positions[i])
   }
 }
 
-// `at` has the nearest glyph of the set, and only marks that may be skipped are in the way.
-spec fn is_next(wanted: GlyphSet, skip: Skip, run: [Shape], from: Int, step: Int, at: Int) -> Bool {
-  is_beyond(at, from, step)
-    and is_in(wanted, run, at)
-    and every passed in min(from, at) + 1..max(from, at) {
-      is_skippable(skip, run, passed) and not is_in(wanted, run, passed)
-    }
+// The first place that could come next, once `count` shapes are taken. That's a `*` place that has
+// just taken one, or else the first that's unread.
+spec fn first_open(places: [Place], takers: [Size], count: Int) -> Size {
+  last = takers.get(count - 1) else return 0
+  place = places.get(last) else return 0
+  if place.sign == :repeated { last } else { last + 1 }
+}
+
+// No place without a sign stands between the first open place and this one.
+pub spec fn could_come_next(places: [Place], open: Size, place: Int) -> Bool {
+  open <= place < places.size and every passed in open..place { places[passed].sign is not none }
+}
+
+// Some place that could come next has the glyph at `at`.
+spec fn is_wanted(places: [Place], open: Size, run: [Shape], at: Int) -> Bool {
+  any place in open..places.size {
+    could_come_next(places, open, place) and is_in(places[place], run, at)
+  }
+}
+
+// This place could come next, and is the first such to have the glyph at `at`.
+spec fn is_taker(places: [Place], open: Size, run: [Shape], at: Int, place: Int) -> Bool {
+  could_come_next(places, open, place)
+    and is_in(places[place], run, at)
+    and every earlier in open..place { not is_in(places[earlier], run, at) }
+}
+
+// All that's between the two positions is marks that may be skipped, and that no place could take.
+spec fn looks_past(
+  places: [Place],
+  open: Size,
+  skip: Skip,
+  run: [Shape],
+  from: Int,
+  to: Int,
+) -> Bool {
+  every passed in min(from, to) + 1..max(from, to) {
+    is_skippable(skip, run, passed) and not is_wanted(places, open, run, passed)
+  }
+}
+
+// Beyond `from`, each glyph that a place could take is behind something that the rule can't skip.
+spec fn is_exhausted(
+  places: [Place],
+  open: Size,
+  skip: Skip,
+  run: [Shape],
+  from: Int,
+  step: Int,
+) -> Bool {
+  every at in 0..run.size {
+    not (is_beyond(at, from, step) and is_wanted(places, open, run, at))
+      or any between in min(from, at) + 1..max(from, at) { not is_skippable(skip, run, between) }
+  }
 }
 
 // The positions rise, and whatever else is between them is a mark that the rule was told to skip.
@@ -101,8 +169,8 @@ spec fn is_well_spaced(rule: Rule, run: [Shape], named: [Size]) -> Bool {
     })
 }
 
-spec fn is_in(set: GlyphSet, run: [Shape], at: Int) -> Bool {
-  run.get(at) is some(shape) and set.members.has(shape.glyph)
+spec fn is_in(place: Place, run: [Shape], at: Int) -> Bool {
+  run.get(at) is some(shape) and place.glyphs.members.has(shape.glyph)
 }
 
 spec fn is_beyond(at: Int, origin: Int, step: Int) -> Bool {

@@ -3,8 +3,8 @@ part parser_rules
 
 import scan
 import ./font {
-  Action, AnchorKey, Context, Direction, Font, Glyph, GlyphId, GlyphSet, Pass, Point, Replacement,
-  Rule, Side, Skip, code_point, max_components, max_units,
+  Action, AnchorKey, Context, Direction, Font, Glyph, GlyphId, GlyphSet, Pass, Place, Point,
+  Replacement, Rule, Side, Skip, code_point, max_components, max_units,
 }
 import ./statement { Reader }
 import ./tokens { Token }

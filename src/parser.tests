@@ -362,3 +362,9 @@ test "so is a sign inside brackets" {
 test "a bracket that's never closed isn't blamed on a later line's sign" {
   expect mistake_in("class @x = [a b\npass p\nkeep a b*") == "this [ is never closed <[a b>"
 }
+
+test "a place has at most one sign" {
+  second = each("*", "?")
+  expect mistake_in("pass p\nkeep a before b a{each("*", "?", " * ")}{second}")
+    == "a place can have only one sign <{second}>"
+}

@@ -24,7 +24,7 @@ fn Parser.named_rule(edit self, name: Token) {
 // VERB ... CONTEXT... [skip MARKS]
 fn Parser.rule(edit self, name: Str?, verb: Token) {
   (input, action) = match verb.text {
-    "keep" => (@sequence(), Action.keep)
+    "keep" => (unsigned(@sequence()), Action.keep)
     "replace" | "join" | "split" => @substitution(verb)
     "reorder" => @reordering()
     "attach" => @attachment()
@@ -49,9 +49,9 @@ fn Parser.context(edit self) -> Context? {
     return none
   }
 
-  var sets = @sequence()
-  if side == :after { sets.reverse() }
-  Context { side, is_negated, sets }
+  var places = @places()
+  if side == :after { places.reverse() }
+  Context { side, is_negated, places }
 }
 
 fn Parser.side(edit self) -> Side? {
@@ -85,12 +85,25 @@ fn Parser.sequence(edit self) -> List<GlyphSet> {
   sets
 }
 
+// Reads one or more places, each of which may have a sign.
+fn Parser.places(edit self) -> List<Place> {
+  var places = List<Place>()
+  while places.is_empty() or begins_glyph_set(@reader.peek()) {
+    glyphs = @glyph_set()
+    places.push(Place { glyphs, sign: @reader.eat_sign() })
+  }
+
+  places
+}
+
+fn unsigned(sets: [GlyphSet]) -> List<Place> { sets.map(glyphs => Place { glyphs }) }
+
 fn begins_glyph_set(token: Token) -> Bool {
   token.kind == :class or token.text == "[" or is_glyph_name(token.text)
 }
 
 // attach MARKS to ANCHOR
-fn Parser.attachment(edit self) -> (List<GlyphSet>, Action) {
+fn Parser.attachment(edit self) -> (List<Place>, Action) {
   marks = @mark_set("attached")
   @reader.demand("to")
   anchor = @reader.next(:word, "an anchor's name")
@@ -101,18 +114,18 @@ fn Parser.attachment(edit self) -> (List<GlyphSet>, Action) {
     }
   }
 
-  ([marks], :attach(anchor.text))
+  ([Place { glyphs: marks }], :attach(anchor.text))
 }
 
 // move GLYPHS by X Y
-fn Parser.movement(edit self) -> (List<GlyphSet>, Action) {
+fn Parser.movement(edit self) -> (List<Place>, Action) {
   glyphs = @glyph_set()
   @reader.demand("by")
-  ([glyphs], :move(@point()))
+  ([Place { glyphs }], :move(@point()))
 }
 
 // kern GLYPHS by N
-fn Parser.kerning(edit self, verb: Token) -> (List<GlyphSet>, Action) {
+fn Parser.kerning(edit self, verb: Token) -> (List<Place>, Action) {
   letters = @glyph_set()
   for id in letters.members.value {
     glyph = @font.glyphs[id]
@@ -122,11 +135,11 @@ fn Parser.kerning(edit self, verb: Token) -> (List<GlyphSet>, Action) {
   }
 
   @reader.demand("by")
-  ([letters], :kern(@distance()))
+  ([Place { glyphs: letters }], :kern(@distance()))
 }
 
 // reorder GLYPHS GLYPHS... -> N N...
-fn Parser.reordering(edit self) -> (List<GlyphSet>, Action) {
+fn Parser.reordering(edit self) -> (List<Place>, Action) {
   input = @operands(are_several: true)
   @reader.demand("->")
   var order = Set<Size>()
@@ -136,19 +149,19 @@ fn Parser.reordering(edit self) -> (List<GlyphSet>, Action) {
     if not order.add(position - 1) { fail token.mistake("{position} is listed twice") }
   }
 
-  (input, :reorder(order.keys()))
+  (unsigned(input), :reorder(order.keys()))
 }
 
 // replace GLYPHS -> GLYPHS
 // join GLYPHS GLYPHS... -> GLYPHS
 // split GLYPHS -> GLYPHS GLYPHS...
-fn Parser.substitution(edit self, verb: Token) -> (List<GlyphSet>, Action) {
+fn Parser.substitution(edit self, verb: Token) -> (List<Place>, Action) {
   input = @operands(are_several: verb.text == "join")
   @reader.demand("->")
   outputs = @outputs(are_several: verb.text == "split")
   results = pair_up(verb, input[0], outputs)
   check_components(@font, verb, input[1..], results)
-  (input, :substitute(results))
+  (unsigned(input), :substitute(results))
 }
 
 fn Parser.operands(edit self, are_several: Bool) -> List<GlyphSet> {

@@ -193,3 +193,15 @@ test "or stays where it is, if that glyph goes to another letter" {
   expect details("reorder acute b -> 2 1 skip hat", "a'^b") == "a(1) hat(3)/1.1 b(4) acute(2)/3.1"
   expect details("reorder acute b -> 2 1 skip hat", "'^b") == "hat(2) b(3) acute(1)/2.1"
 }
+
+test "in a context, a * takes any number of glyphs, and a ? takes one or none" {
+  expect glyphs("replace i -> f before a* b", "ibiaaabiaa") == "f b f a a a b i a a"
+  expect glyphs("replace i -> f before a? b", "ibiabiaab") == "f b f a b i a a b"
+  expect glyphs("replace i -> f after b a*", "aibibaai") == "a i b f b a a f"
+  expect glyphs("replace i -> f not after b a?", "aibaibaai") == "a f b a i b a a f"
+}
+
+test "a place takes a mark that the rule skips, if it could come next" {
+  expect glyphs("replace i -> f before a? acute b skip marks", "ia,'bi'a'b")
+    == "f a dot acute b i acute a acute b"
+}

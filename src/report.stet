@@ -130,9 +130,10 @@ fn reason_text(font: Font, rules: [Rule], run: [Shape], reason: Reason) -> Text 
 }
 
 fn obstacle_text(font: Font, run: [Shape], obstacle: Obstacle) -> Text {
-  at = obstacle.at else return "wants {obstacle.wanted}, but reaches the edge of the text"
+  wanted = obstacle.wanted.map(place => place.glyphs.label).join(" or ")
+  at = obstacle.at else return "wants {wanted}, but reaches the edge of the text"
   hint = if run[at].is_mark() { ", a mark that the rule doesn't skip" } else { "" }
-  "wants {obstacle.wanted}, but finds {glyph_at(font, run, at)}{hint}"
+  "wants {wanted}, but finds {glyph_at(font, run, at)}{hint}"
 }
 
 fn rules_in_pass(font: Font, pass: Size, shape: Shape) -> Text? {

@@ -187,3 +187,17 @@ test "marks that can't join say so" {
   expect explained("join f i -> f_i skip marks\npass q\njoin hat acute -> hat_acute", "f^i'")
     == ["line 24 at hat#2: the marks are on different components"]
 }
+
+test "a near miss names each place that could come next, in the order of reading" {
+  expect explained("keep i before @plain* f? space", "iab'if") == [
+    "line 22 at i#1: `before` wants @plain or f or space, but finds acute#4, a mark that the rule doesn't skip",
+    "line 22 at i#5: `before` wants space, but reaches the edge of the text",
+  ]
+  expect explained("keep i after f [a b]?", "i")
+    == ["line 22 at i#1: `after` wants [a b] or f, but reaches the edge of the text"]
+}
+
+test "a negated context lists every glyph that it took" {
+  expect explained("keep i not after a* b skip marks", "'aa'bi")
+    == ["line 22 at i#6: `not after` finds a#2 a#3 b#5"]
+}

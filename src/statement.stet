@@ -1,5 +1,6 @@
 // Reads the tokens of a rule file from left to right, one statement at a time.
 import scan
+import ./font { Sign }
 import ./tokens { Kind, Mistake, Token }
 
 // The tokens are those of the current statement.
@@ -14,8 +15,9 @@ pub fn Reader.begin(edit self) -> Bool {
   true
 }
 
-// Nothing goes past an `:end`, so inside a statement there's always a next token. A sign is refused
-// as soon as it's seen, so that it can't pass for the end of a list and cause some other mistake.
+// Nothing goes past an `:end`, so inside a statement there's always a next token. A sign that
+// `eat_sign` hasn't taken is refused at once, so that it can't pass for the end of a list and cause
+// some other mistake.
 pub fn Reader.peek(self) -> read Token {
   if @tokens[@at].kind == :sign { fail @misplaced_sign() }
   @tokens[@at]
@@ -24,6 +26,7 @@ pub fn Reader.peek(self) -> read Token {
 fn Reader.misplaced_sign(self) -> Mistake {
   sign = @tokens[@at]
   earlier = @tokens[..@at]
+  if earlier.last()?.kind == :sign { return sign.mistake("a place can have only one sign") }
   if earlier.last_where(token => token.text is "[" | "]")?.text == "[" {
     return sign.mistake("`{sign.text}` can't be inside brackets")
   }
@@ -36,6 +39,13 @@ pub fn Reader.eat(edit self, text: Str) -> Bool {
   is_next = @peek().kind != :end and @peek().text == text
   if is_next { @at += 1 }
   is_next
+}
+
+// Consumes a sign if one comes next.
+pub fn Reader.eat_sign(edit self) -> Sign? {
+  if @tokens[@at].kind != :sign { return none }
+  @at += 1
+  if @tokens[@at - 1].text == "*" { :repeated } else { :optional }
 }
 
 pub fn Reader.demand(edit self, text: Str) {

@@ -252,3 +252,67 @@ test "several letters can share one form" with scenarios {
     """
   expect run_on(source, "rules.glyphs dcba") == CommandResult { stdout }
 }
+
+test "one rule covers a numerator of any length, and one a denominator" with scenarios {
+  source = """
+    glyph space " " width 250
+    glyph slash "/" width 300
+    glyph one "1" width 500
+    glyph two "2" width 520
+    glyph one.numr width 300
+    glyph two.numr width 310
+    glyph one.dnom width 320
+    glyph two.dnom width 330
+    class @digit = [one two]
+    pass fractions
+      upper: replace @digit -> [one.numr two.numr] before @digit* slash @digit
+      lower: replace @digit -> [one.dnom two.dnom] after @digit slash @digit*
+
+    """
+  stdout = """
+    text: 12/212 21
+
+    typed
+      #  glyph     x  y  advance  from  on  character
+      1  one       0  0      500  1         U+0031
+      2  two     500  0      520  2         U+0032
+      3  slash  1020  0      300  3         U+002F
+      4  two    1320  0      520  4         U+0032
+      5  one    1840  0      500  5         U+0031
+      6  two    2340  0      520  6         U+0032
+      7  space  2860  0      250  7         U+0020
+      8  two    3110  0      520  8         U+0032
+      9  one    3630  0      500  9         U+0031
+
+    pass fractions
+      upper (line 11): one#1 -> one.numr
+      upper (line 11): two#2 -> two.numr
+      lower (line 12): two#4 -> two.dnom
+      lower (line 12): one#5 -> one.dnom
+      lower (line 12): two#6 -> two.dnom
+      #  glyph        x  y  advance  from  on  rule
+      1  one.numr     0  0      300  1         upper
+      2  two.numr   300  0      310  2         upper
+      3  slash      610  0      300  3
+      4  two.dnom   910  0      330  4         lower
+      5  one.dnom  1240  0      320  5         lower
+      6  two.dnom  1560  0      330  6         lower
+      7  space     1890  0      250  7
+      8  two       2140  0      520  8
+      9  one       2660  0      500  9
+
+    clusters
+      characters  glyph       rules  text
+      1           one.numr#1  upper  "1"
+      2           two.numr#2  upper  "2"
+      3           slash#3            "/"
+      4           two.dnom#4  lower  "2"
+      5           one.dnom#5  lower  "1"
+      6           two.dnom#6  lower  "2"
+      7           space#7            " "
+      8           two#8              "2"
+      9           one#9              "1"
+
+    """
+  expect run_on(source, "rules.glyphs '12/212 21'") == CommandResult { stdout }
+}
