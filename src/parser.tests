@@ -368,3 +368,65 @@ test "a place has at most one sign" {
   expect mistake_in("pass p\nkeep a before b a{each("*", "?", " * ")}{second}")
     == "a place can have only one sign <{second}>"
 }
+
+test "a context needs a place with no sign" {
+  expect mistake_in("pass p\nkeep a {each("after", "not before")} b? a* b*")
+    == "all of these places have signs, but at least one has to have none <? a* b*>"
+  expect mistake_in("pass p\nkeep a after a before b*").ends_with(" to have none <*>")
+}
+
+test "a place with a sign can't share a glyph with one that could come next" {
+  expect mistake_in("pass p\nkeep a before @letter* acute? [a_b b]")
+    == "@letter* shares the glyph b with [a_b b], which could come next <* acute? [a_b b]>"
+  expect mistake_in("pass p\nkeep a after a a?")
+    == "a? shares the glyph a with a, which could come next <?>"
+  expect mistake_in("pass p\nkeep a after a* a before a a*") == "no mistake"
+}
+
+// The places of a rule, or of a context, go in place of the `%`.
+table Site   | rule: Str              | step: Int {
+  after      | "keep a after %"       | -1
+  not_after  | "keep a not after %"   | -1
+  before     | "kern a by 1 before %" | 1
+  not_before | "keep a not before %"  | 1
+}
+
+// Says whether the place at `from` shares a glyph with one that could come next after it.
+fn is_ambiguous(places: [(Text, Text)], from: Int, step: Int) -> Bool {
+  var at = from + step
+  while places.get(at) is some((glyphs, sign)) {
+    own = places[from].0
+    if glyphs == own or glyphs == "@letter" or own == "@letter" { return true }
+    if sign == "" { break }
+    at += step
+  }
+
+  false
+}
+
+test "up to four places are refused just if their signs are wrong, and at the leftmost such sign" {
+  site = each(Site.all)
+  var rows: List<List<(Text, Text)>> = [[]]
+  for size in 1..=4 {
+    rows = rows.flat_map(row => ["a", "b", "@letter"].flat_map(glyphs => {
+      ["", if size % 2 == 0 { "*" } else { "?" }].map(sign => row + [("{glyphs}", "{sign}")])
+    }))
+
+    for row in rows {
+      words = row.map(((glyphs, sign)) => glyphs + sign)
+      mistake = mistake_in("pass p\n{site.rule.replace("%", words.join(" "))}")
+      is_all_signed = row.all(((_, sign)) => sign != "")
+      wrong = List
+        .filled_by(size, at => at)
+        .find_where(at => row[at].1 != "" and (is_all_signed or is_ambiguous(row, at, site.step)))
+      if wrong is some(at) {
+        expect mistake.starts_with(
+          if is_all_signed { "all of these" } else { "{words[at]} shares" }
+        )
+        expect mistake.ends_with(" <{([row[at].1] + words[at + 1..]).join(" ")}>")
+      } else {
+        expect mistake == "no mistake"
+      }
+    }
+  }
+}

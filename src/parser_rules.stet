@@ -49,9 +49,7 @@ fn Parser.context(edit self) -> Context? {
     return none
   }
 
-  var places = @places()
-  if side == :after { places.reverse() }
-  Context { side, is_negated, places }
+  Context { side, is_negated, places: @places(are_reversed: side == :after) }
 }
 
 fn Parser.side(edit self) -> Side? {
@@ -85,15 +83,44 @@ fn Parser.sequence(edit self) -> List<GlyphSet> {
   sets
 }
 
-// Reads one or more places, each of which may have a sign.
-fn Parser.places(edit self) -> List<Place> {
-  var places = List<Place>()
+// Reads one or more places, each of which may have a sign, and returns them in the order in which
+// they're matched.
+fn Parser.places(edit self, are_reversed: Bool = false) -> List<Place> {
+  var places = List<Place>(), signs = List<(Size, Token)>()
   while places.is_empty() or begins_glyph_set(@reader.peek()) {
-    glyphs = @glyph_set()
-    places.push(Place { glyphs, sign: @reader.eat_sign() })
+    var place = Place { glyphs: @glyph_set() }
+    if @reader.eat_sign() is some(sign) {
+      place.sign = if sign.text == "*" { Sign.repeated } else { Sign.optional }
+      signs.push((places.size, sign))
+    }
+
+    places.push(place)
+  }
+
+  if signs.size == places.size {
+    fail signs[0].1.mistake("all of these places have signs, but at least one has to have none")
+  }
+
+  if are_reversed { places.reverse() }
+  for (written, sign) in signs {
+    index = if are_reversed { places.size - 1 - written } else { written }
+    check_overlap(@font, sign, places[index].glyphs, upcoming(places[index + 1..]))
   }
 
   places
+}
+
+// Refuses a place with a sign if it would be unclear whether a glyph is for it or for a rival.
+fn check_overlap(font: Font, sign: Token, glyphs: GlyphSet, rivals: [Place]) {
+  for rival in rivals {
+    for id in glyphs.members.value {
+      if not rival.glyphs.has(id) { continue }
+      shared = font.glyphs[id].name
+      fail sign.mistake(
+        "{glyphs.label}{sign.text} shares the glyph {shared} with {rival.glyphs.label}, which could come next"
+      )
+    }
+  }
 }
 
 fn unsigned(sets: [GlyphSet]) -> List<Place> { sets.map(glyphs => Place { glyphs }) }

@@ -1,6 +1,5 @@
 // Reads the tokens of a rule file from left to right, one statement at a time.
 import scan
-import ./font { Sign }
 import ./tokens { Kind, Mistake, Token }
 
 // The tokens are those of the current statement.
@@ -42,10 +41,10 @@ pub fn Reader.eat(edit self, text: Str) -> Bool {
 }
 
 // Consumes a sign if one comes next.
-pub fn Reader.eat_sign(edit self) -> Sign? {
+pub fn Reader.eat_sign(edit self) -> Token? {
   if @tokens[@at].kind != :sign { return none }
   @at += 1
-  if @tokens[@at - 1].text == "*" { :repeated } else { :optional }
+  @tokens[@at - 1]
 }
 
 pub fn Reader.demand(edit self, text: Str) {

@@ -316,3 +316,19 @@ test "one rule covers a numerator of any length, and one a denominator" with sce
     """
   expect run_on(source, "rules.glyphs '12/212 21'") == CommandResult { stdout }
 }
+
+test "a mistake with a sign is reported at that sign" with scenarios {
+  source = """
+    glyph a "a" width 500
+    glyph b "b" width 510
+    glyph c "c" width 520
+    mark acute U+0301
+    mark dot U+0323
+    glyph a_b width 900 components 2
+    pass p
+
+    """
+  expect_refused(source + "  kern c by -10 after [a b] c? a*\n", "ab", "8:33")
+  expect_refused(source + "  join a acute? b -> a_b\n", "ab", "8:15")
+  expect_refused(source + "  keep a not before b* c?\n", "ab", "8:22")
+}
