@@ -62,7 +62,7 @@ pub type Replacement = List<GlyphId> where not it.is_empty()
 pub type Action =
   | keep
   | substitute(Map<GlyphId, Replacement>)  // the new glyphs, by the first glyph that was matched
-  | reorder(List<Size>)                    // positions in the input, in their new order
+  | reorder(List<Size>)                    // the input's places, in their new order
   | attach(Text)                           // to the anchor with this name
   | move(Point)
   | kern(Int)
@@ -99,7 +99,8 @@ pub fn is_order(order: [Size], size: Int) -> Bool {
     and (every position in 0..size { order.any(listed => listed == position) })
 }
 
-// A pass may have a rule for each pair of glyphs, so it also lists them by their first glyph.
+// A pass may have a rule for each pair of glyphs, so it also lists them by each glyph that they can
+// begin with.
 pub type Pass {
   pub readonly name: Text,
   pub readonly rules: List<Rule> = [],
@@ -113,10 +114,15 @@ pub type Pass {
 pub spec fn are_rules_for(glyph: GlyphId, rules: [Rule], positions: [Size]) -> Bool {
   (every j in 0..positions.size {
     positions[j] < rules.size and every i in 0..j { positions[i] < positions[j] }
-  })
-    and every index in 0..rules.size {
-      positions.has(index) == rules[index].input[0].glyphs.has(glyph)
-    }
+  }) and every index in 0..rules.size { positions.has(index) == can_begin(rules[index], glyph) }
+}
+
+// The glyph is in a place that has only places with signs before it.
+pub spec fn can_begin(rule: Rule, glyph: GlyphId) -> Bool {
+  any first in 0..rule.input.size {
+    rule.input[first].glyphs.members.has(glyph)
+      and every passed in 0..first { rule.input[passed].sign is not none }
+  }
 }
 
 pub fn Pass.new(name: Str) -> Pass { Pass { name } }
@@ -124,7 +130,7 @@ pub fn Pass.new(name: Str) -> Pass { Pass { name } }
 pub fn Pass.add(edit self, take rule: Rule) {
   claim @rules == old @rules + [old rule]
 
-  glyphs = rule.input[0].glyphs.members.keys()
+  glyphs = upcoming(rule.input).flat_map(place => place.glyphs.members.keys())
   for done, glyph in glyphs {
     invariant @rules == old @rules
     invariant every each: GlyphId {
@@ -133,7 +139,8 @@ pub fn Pass.add(edit self, take rule: Rule) {
         == if glyphs[..done].has(each) { was + [@rules.size] } else { was }
     }
 
-    @by_first_glyph.get_or_insert(glyph, []).push(@rules.size)
+    edit listed = @by_first_glyph.get_or_insert(glyph, [])
+    if listed.last() != @rules.size { listed.push(@rules.size) }
   }
 
   @rules.push(rule)

@@ -2,11 +2,12 @@
 // shapes as the pass found them.
 part matching_spec
 
-import ./font { Context, Pass, Place, Rule, Side, Skip, upcoming }
+import ./font { Context, Pass, Place, Rule, Side, Skip, can_begin, is_order, upcoming }
 import ./shapes { Shape }
 
-// A rule, by its position in its pass, and the shapes that its input names, in rising order.
-pub data Match { rule: Size, named: List<Size> }
+// A rule, by its position in its pass, the shapes that its input names, in rising order, and which
+// place took each.
+pub data Match { rule: Size, named: List<Size>, takers: List<Size> }
   where not named.is_empty(), named.all(at => named[0] <= at <= named[named.size - 1])
 
 pub fn Match.start(self) -> Size { @named[0] }
@@ -23,6 +24,22 @@ pub fn Match.skipped(self) -> List<Size> {
   skipped
 }
 
+// Turns a `reorder`'s order of places into an order of the named shapes, which is what the rule
+// would say if it were written out at this length.
+pub fn Match.spell_out(self, order: [Size]) -> List<Size> {
+  proved require is_order(order, order.size) and every taker in @takers { taker < order.size }
+  claim is_spelled_out(order, @takers, result)
+
+  var spelled = List<Size>()
+  for place in order {
+    for index, taker in @takers {
+      if taker == place { spelled.push(index) }
+    }
+  }
+
+  spelled
+}
+
 // The places that could have come next, and where the rule found something else. That's none at the
 // edge of the text.
 pub data Obstacle { wanted: [Place], at: Size? }
@@ -33,11 +50,11 @@ pub type Miss =
   | excluded(Side, List<Size>)  // these shapes match a negated context
   | marks_apart
 
-pub type Attempt = matched(List<Size>) | missed(Miss)
-
 // The positions of the shapes that some places took, in the order of reading, and which place took
 // each.
-data Trail { positions: List<Size> = [], takers: List<Size> = [] }
+pub data Trail { positions: List<Size> = [], takers: List<Size> = [] }
+
+pub type Attempt = matched(Trail) | missed(Miss)
 
 type Search = found(Trail) | blocked(Obstacle)
 
@@ -64,8 +81,8 @@ fn first_match(pass: Pass, run: [Shape], at: Size) -> Match? {
   claim if result is none { none_match(pass.rules, pass.rules.size, run, at) }
 
   for index in pass.rules_for(run[at].glyph) {
-    if attempt(pass.rules[index], run, at) is :matched(named) {
-      return Match { rule: index, named }
+    if attempt(pass.rules[index], run, at) is :matched(trail) {
+      return Match { rule: index, named: trail.positions, takers: trail.takers }
     }
   }
 
@@ -77,39 +94,42 @@ pub fn attempt(rule: Rule, run: [Shape], start: Size) -> Attempt {
   require start < run.size
 
   // A pass can have so many rules that nothing may go through those for other glyphs.
-  proved require rule.input[0].glyphs.has(run[start].glyph)
+  proved require can_begin(rule, run[start].glyph)
 
   // It finds a match just when there is one.
-  claim if result is :matched(named) { is_match(rule, run, start, named) }
+  claim if result is :matched(trail) { is_match(rule, run, start, trail) }
   claim if result is :missed(_) { not can_match(rule, run, start) }
 
-  // A match names one shape for each set of the input, in order, and each is in its set.
-  claim if result is :matched(named) {
-    named.size == rule.input.size
+  // A match names its shapes in order, and each is in the place that took it.
+  claim if result is :matched(trail) {
+    named = trail.positions
+    named.size == trail.takers.size
       and named[0] == start
       and named[named.size - 1] >= start
-      and (every i in 0..named.size {
-        named[i] < run.size and rule.input[i].glyphs.has(run[named[i]].glyph)
+      and (every i, taker in trail.takers {
+        named[i] < run.size
+          and taker < rule.input.size
+          and rule.input[taker].glyphs.has(run[named[i]].glyph)
       })
       and (every i in 1..named.size { named[i - 1] < named[i] })
   }
 
   // Whatever else is inside it is a mark that the rule was told to skip.
-  claim if result is :matched(named) {
+  claim if result is :matched(trail) {
+    named = trail.positions
     every at in start..named[named.size - 1] { named.has(at) or is_skippable(rule.skip, run, at) }
   }
 
-  named = match follow(rule.input[1..], rule.skip, run, start, 1) {
-    :found(rest) => [start] + rest.positions
+  trail = match follow(rule.input, rule.skip, run, start - 1, 1) {
+    :found(found) => found
     :blocked(obstacle) => return :missed(:input_differs(obstacle))
   }
 
+  last = trail.positions[trail.positions.size - 1]
   for index, context in rule.contexts {
-    invariant every met in rule.contexts[..index] {
-      is_met(met, rule.skip, run, start, named[named.size - 1])
-    }
+    invariant every met in rule.contexts[..index] { is_met(met, rule.skip, run, start, last) }
 
-    edge = if context.side == :after { start } else { named[named.size - 1] }
+    edge = if context.side == :after { start } else { last }
     match follow(context.places, rule.skip, run, edge, context.side.step) {
       :found(found) if context.is_negated =>
         return :missed(:excluded(context.side, found.positions))
@@ -120,8 +140,11 @@ pub fn attempt(rule: Rule, run: [Shape], start: Size) -> Attempt {
     }
   }
 
-  if rule.action is :substitute(_) and are_marks_apart(named, run) { return :missed(:marks_apart) }
-  :matched(named)
+  if rule.action is :substitute(_) and are_marks_apart(trail.positions, run) {
+    return :missed(:marks_apart)
+  }
+
+  :matched(trail)
 }
 
 // Marks on different components of a ligature can stand side by side, but joining them would move

@@ -16,7 +16,10 @@ pub spec fn are_the_matches(rules: [Rule], run: [Shape], matches: [Match]) -> Bo
 spec fn is_first(rules: [Rule], run: [Shape], found: Match) -> Bool {
   found.rule < rules.size
     and found.start() < found.end() <= run.size
-    and is_match(rules[found.rule], run, found.start(), found.named)
+    and is_match(rules[found.rule], run, found.start(), Trail {
+      positions: found.named,
+      takers: found.takers,
+    })
     and is_well_spaced(rules[found.rule], run, found.named)
     and none_match(rules, found.rule, run, found.start())
 }
@@ -33,17 +36,15 @@ spec fn is_covered(matches: [Match], at: Int) -> Bool {
 }
 
 spec fn can_match(rule: Rule, run: [Shape], start: Int) -> Bool {
-  any named: List<Size> { is_match(rule, run, start, named) }
+  any trail: Trail { is_match(rule, run, start, trail) }
 }
 
-// The rule matches from `start`, and its input names the shapes at these positions.
-spec fn is_match(rule: Rule, run: [Shape], start: Int, named: [Size]) -> Bool {
-  named.size == rule.input.size
+// The rule matches from `start`, and its input takes the trail's shapes.
+spec fn is_match(rule: Rule, run: [Shape], start: Int, trail: Trail) -> Bool {
+  named = trail.positions
+  named.size > 0
     and named[0] == start
-    and is_in(rule.input[0], run, start)
-    and (any rest: Trail {
-      is_trail(rule.input[1..], rule.skip, run, start, 1, rest) and rest.positions == named[1..]
-    })
+    and is_trail(rule.input, rule.skip, run, start - 1, 1, trail)
     and (every context in rule.contexts {
       is_met(context, rule.skip, run, start, named[named.size - 1])
     })
@@ -157,6 +158,21 @@ spec fn is_exhausted(
   every at in 0..run.size {
     not (is_beyond(at, from, step) and is_wanted(places, open, run, at))
       or any between in min(from, at) + 1..max(from, at) { not is_skippable(skip, run, between) }
+  }
+}
+
+// `spelled` lists each named shape once. Their places come in the rule's order, and the shapes of
+// one place keep theirs.
+pub spec fn is_spelled_out(order: [Size], takers: [Size], spelled: [Size]) -> Bool {
+  is_order(spelled, takers.size) and every later in 0..spelled.size {
+    every earlier in 0..later {
+      (first, second) = (spelled[earlier], spelled[later])
+      if takers[first] == takers[second] {
+        first < second
+      } else {
+        any j in 0..order.size { order[j] == takers[second] and order[..j].has(takers[first]) }
+      }
+    }
   }
 }
 

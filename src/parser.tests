@@ -385,6 +385,7 @@ test "a place with a sign can't share a glyph with one that could come next" {
 
 // The places of a rule, or of a context, go in place of the `%`.
 table Site   | rule: Str              | step: Int {
+  keep       | "keep %"               | 1
   after      | "keep a after %"       | -1
   not_after  | "keep a not after %"   | -1
   before     | "kern a by 1 before %" | 1
@@ -429,4 +430,16 @@ test "up to four places are refused just if their signs are wrong, and at the le
       }
     }
   }
+}
+
+test "a reorder's places are checked like any others, and it needs two" {
+  expect mistake_in("pass p\nreorder b a* a -> 3 2 1").starts_with("a* shares the glyph a with a,")
+  expect mistake_in("pass p\nreorder a* b? -> 2 1").ends_with(" to have none <* b? -> 2 1>")
+  expect mistake_in("pass p\nreorder a* -> 1").ends_with(" to have none <* -> 1>")
+  expect mistake_in("pass p\nreorder a -> 1")
+    == "expected a glyph or a class, but found `->` <-> 1>"
+}
+
+test "a rule's own places may share a glyph with its contexts" {
+  expect mistake_in("pass p\nkeep a? b acute* after a before acute") == "no mistake"
 }

@@ -24,7 +24,7 @@ fn Parser.named_rule(edit self, name: Token) {
 // VERB ... CONTEXT... [skip MARKS]
 fn Parser.rule(edit self, name: Str?, verb: Token) {
   (input, action) = match verb.text {
-    "keep" => (unsigned(@sequence()), Action.keep)
+    "keep" => (@places(), Action.keep)
     "replace" | "join" | "split" => @substitution(verb)
     "reorder" => @reordering()
     "attach" => @attachment()
@@ -85,9 +85,9 @@ fn Parser.sequence(edit self) -> List<GlyphSet> {
 
 // Reads one or more places, each of which may have a sign, and returns them in the order in which
 // they're matched.
-fn Parser.places(edit self, are_reversed: Bool = false) -> List<Place> {
+fn Parser.places(edit self, are_several: Bool = false, are_reversed: Bool = false) -> List<Place> {
   var places = List<Place>(), signs = List<(Size, Token)>()
-  while places.is_empty() or begins_glyph_set(@reader.peek()) {
+  loop {
     var place = Place { glyphs: @glyph_set() }
     if @reader.eat_sign() is some(sign) {
       place.sign = if sign.text == "*" { Sign.repeated } else { Sign.optional }
@@ -95,6 +95,10 @@ fn Parser.places(edit self, are_reversed: Bool = false) -> List<Place> {
     }
 
     places.push(place)
+
+    // A lone place with a sign is refused below, at that sign.
+    needs_more = are_several and places.size == 1 and signs.is_empty()
+    if not (needs_more or begins_glyph_set(@reader.peek())) { break }
   }
 
   if signs.size == places.size {
@@ -122,8 +126,6 @@ fn check_overlap(font: Font, sign: Token, glyphs: GlyphSet, rivals: [Place]) {
     }
   }
 }
-
-fn unsigned(sets: [GlyphSet]) -> List<Place> { sets.map(glyphs => Place { glyphs }) }
 
 fn begins_glyph_set(token: Token) -> Bool {
   token.kind == :class or token.text == "[" or is_glyph_name(token.text)
@@ -167,7 +169,7 @@ fn Parser.kerning(edit self, verb: Token) -> (List<Place>, Action) {
 
 // reorder GLYPHS GLYPHS... -> N N...
 fn Parser.reordering(edit self) -> (List<Place>, Action) {
-  input = @operands(are_several: true)
+  input = @places(are_several: true)
   @reader.demand("->")
   var order = Set<Size>()
   while order.size < input.size {
@@ -176,7 +178,7 @@ fn Parser.reordering(edit self) -> (List<Place>, Action) {
     if not order.add(position - 1) { fail token.mistake("{position} is listed twice") }
   }
 
-  (unsigned(input), :reorder(order.keys()))
+  (input, :reorder(order.keys()))
 }
 
 // replace GLYPHS -> GLYPHS
@@ -188,7 +190,7 @@ fn Parser.substitution(edit self, verb: Token) -> (List<Place>, Action) {
   outputs = @outputs(are_several: verb.text == "split")
   results = pair_up(verb, input[0], outputs)
   check_components(@font, verb, input[1..], results)
-  (unsigned(input), :substitute(results))
+  (input.map(glyphs => Place { glyphs }), :substitute(results))
 }
 
 fn Parser.operands(edit self, are_several: Bool) -> List<GlyphSet> {

@@ -83,7 +83,9 @@ fn apply(
     every i in 0..j { found.named[i] < found.named[j] }
   }
 
-  proved require font.passes.get(pass)?.rules.get(found.rule)?.input.size == found.named.size
+  proved require font.passes.get(pass)?.rules.get(found.rule)?.input.size is some(places)
+    and found.takers.size == found.named.size
+    and every taker in found.takers { taker < places }
   claim is_carried_out(font, pass, found, run, result)
   claim is_dealt_from(run[found.start()..found.end()], result, old ids, ids)
   claim every at in found.start()..found.end() { found.named.has(at) or result.has(run[at]) }
@@ -101,7 +103,7 @@ fn apply(
     :attach(anchor) => span[0].anchor = anchor
     :move(offset) => span[0].shift = span[0].shift.plus(offset)
     :kern(space) => span[0].kerning += space
-    :reorder(order) => return reorder(span, slots, order)
+    :reorder(order) => return reorder(span, slots, found.spell_out(order))
     :substitute(results) => {
       prove every at in 0..span.size {
         every each: RuleId {

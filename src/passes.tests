@@ -205,3 +205,17 @@ test "a place takes a mark that the rule skips, if it could come next" {
   expect glyphs("replace i -> f before a? acute b skip marks", "ia,'bi'a'b")
     == "f a dot acute b i acute a acute b"
 }
+
+test "a reorder moves each place whole, and an empty one moves nothing" {
+  rule = "reorder @plain* f? i -> 3 1 2"
+  expect details(rule, "abafi") == "i(5) a(1) b(2) a(3) f(4)"
+  expect details(rule, "biifi") == "i(2) b(1) i(3) i(5) f(4)"
+}
+
+test "a place gives nothing back, even to a context" {
+  expect glyphs("reorder a b* -> 2 1 before b", "abbb") == "a b b b"
+}
+
+test "a `before` is read from the last glyph taken, though the rule looked further" {
+  expect glyphs("reorder a b* -> 2 1 before acute skip marks", "ab'i") == "b acute a i"
+}

@@ -46,6 +46,7 @@ pub spec fn is_carried_out(
       RuleId { pass, index: found.rule },
       run[found.start()..found.end()],
       found.named.map(at => at - found.start()),
+      found.takers,
       made,
     )
 }
@@ -60,8 +61,16 @@ pub spec fn named_shapes(found: Match, run: [Shape]) -> [Shape] {
   picked(run[found.start()..found.end()], found.named.map(at => at - found.start()), true)
 }
 
-// The rule turns the shapes of `span` into `made`. It names those at `slots`, and skips the rest.
-spec fn is_applied(font: Font, rule: RuleId, span: [Shape], slots: [Int], made: [Shape]) -> Bool {
+// The rule turns the shapes of `span` into `made`. It names those at `slots`, which the places at
+// `takers` took, and skips the rest.
+spec fn is_applied(
+  font: Font,
+  rule: RuleId,
+  span: [Shape],
+  slots: [Int],
+  takers: [Size],
+  made: [Shape],
+) -> Bool {
   font.passes.get(rule.pass)?.rules.get(rule.index)?.action is some(action)
     and span.size > 0
     and (every at in slots { 0 <= at < span.size })
@@ -71,7 +80,10 @@ spec fn is_applied(font: Font, rule: RuleId, span: [Shape], slots: [Int], made: 
         and are_pieces(font, picked(span, slots, true), glyphs, made[..glyphs.size])
         and (every piece in made[..glyphs.size] { has_history(piece, span, slots, rule) })
         and made[glyphs.size..] == picked(span, slots, false)
-      :reorder(order) => is_reordered(rule, order, span, slots, made)
+      :reorder(order) => any spelled: List<Size> {
+        matching.is_spelled_out(order, takers, spelled)
+          and is_reordered(rule, spelled, span, slots, made)
+      }
       else => made.size == span.size and every at in 0..span.size {
         if slots.has(at) {
           is_adjusted(rule, if at == 0 { action } else { :keep }, span[at], made[at])

@@ -89,7 +89,10 @@ fn change(font: Font, rule: Rule, found: Match, run: [Shape]) -> Text {
   named = glyphs_at(font, run, found.named)
   match rule.action {
     :keep => "{named} kept"
-    :reorder(order) => "{named} -> {glyphs_at(font, run, order.map(index => found.named[index]))}"
+    :reorder(order) => {
+      moved = found.spell_out(order).map(index => found.named[index])
+      "{named} -> {glyphs_at(font, run, moved)}"
+    }
     :attach(anchor) => "{named} to {anchor}"
     :move(offset) => "{named} moved by {offset.x} {offset.y}"
     :kern(space) => "{named} kerned by {space}"

@@ -11,7 +11,7 @@ pub type Reason =
 
 pub data NearMiss { at: Size, rule: Size, reason: Reason }
 
-// Lists each rule that didn't apply at a shape which its first set accepts. `matches` are the ones
+// Lists each rule that didn't apply at a shape which it could begin with. `matches` are the ones
 // that did apply.
 pub fn near_misses(pass: Pass, run: [Shape], matches: [Match]) -> List<NearMiss> {
   proved require matching.are_the_matches(pass.rules, run, matches)
