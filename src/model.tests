@@ -19,33 +19,37 @@ table Typed | character: Char {
 
 // Some rules are `gentle`: they name only letters, and each new glyph's name spells what it's made
 // of.
-table Head    | verb: Str | input: Str          | rest: Str          | is_gentle: Bool {
-  keep        | "keep"    | "@letter i"         | ""                 | true
-  fi          | "join"    | "f i"               | "-> f_i"           | true
-  ff          | "join"    | "f f"               | "-> f_f"           | true
-  ffi         | "join"    | "f f i"             | "-> f_f_i"         | true
-  f_fi        | "join"    | "f f_i"             | "-> f_f_i"         | true
-  ff_i        | "join"    | "f_f i"             | "-> f_f_i"         | true
-  split_fi    | "split"   | "f_i"               | "-> f i"           | true
-  split_ffi   | "split"   | "f_f_i"             | "-> f_f i"         | true
-  swap        | "reorder" | "@letter @letter"   | "-> 2 1"           | true
-  rotate      | "reorder" | "@letter f @letter" | "-> 3 1 2"         | true
-  kern        | "kern"    | "@letter"           | "by -30"           | true
-  attach      | "attach"  | "@mark"             | "to top"           | true
-  move        | "move"    | "@mark"             | "by 3 4"           | true
-  unkern      | "kern"    | "f"                 | "by 30"            | true
-  lift        | "move"    | "@letter"           | "by 0 5"           | true
-  move_back   | "move"    | "dot"               | "by -3 -4"         | true
-  move_down   | "move"    | "acute"             | "by 0 -4"          | true
-  to_mark     | "replace" | "@letter"           | "-> acute"         | false
-  to_letter   | "replace" | "dot"               | "-> f_i"           | false
-  absorb      | "join"    | "i dot"             | "-> f"             | false
-  join_marks  | "join"    | "@mark @mark"       | "-> dot"           | false
-  below_form  | "join"    | "dot @letter"       | "-> acute"         | false
-  decompose   | "split"   | "f"                 | "-> dot i acute f" | false
-  swap_marks  | "reorder" | "@mark @mark"       | "-> 2 1"           | false
-  mark_onward | "reorder" | "@mark @letter"     | "-> 2 1"           | false
-  mark_back   | "reorder" | "@letter acute i"   | "-> 2 3 1"         | false
+table Head    | verb: Str | input: Str            | rest: Str          | is_gentle: Bool {
+  keep        | "keep"    | "@letter i"           | ""                 | true
+  fi          | "join"    | "f i"                 | "-> f_i"           | true
+  ff          | "join"    | "f f"                 | "-> f_f"           | true
+  ffi         | "join"    | "f f i"               | "-> f_f_i"         | true
+  f_fi        | "join"    | "f f_i"               | "-> f_f_i"         | true
+  ff_i        | "join"    | "f_f i"               | "-> f_f_i"         | true
+  split_fi    | "split"   | "f_i"                 | "-> f i"           | true
+  split_ffi   | "split"   | "f_f_i"               | "-> f_f i"         | true
+  swap        | "reorder" | "@letter @letter"     | "-> 2 1"           | true
+  rotate      | "reorder" | "@letter f @letter"   | "-> 3 1 2"         | true
+  kern        | "kern"    | "@letter"             | "by -30"           | true
+  attach      | "attach"  | "@mark"               | "to top"           | true
+  move        | "move"    | "@mark"               | "by 3 4"           | true
+  unkern      | "kern"    | "f"                   | "by 30"            | true
+  lift        | "move"    | "@letter"             | "by 0 5"           | true
+  move_back   | "move"    | "dot"                 | "by -3 -4"         | true
+  move_down   | "move"    | "acute"               | "by 0 -4"          | true
+  to_mark     | "replace" | "@letter"             | "-> acute"         | false
+  to_letter   | "replace" | "dot"                 | "-> f_i"           | false
+  absorb      | "join"    | "i dot"               | "-> f"             | false
+  join_marks  | "join"    | "@mark @mark"         | "-> dot"           | false
+  below_form  | "join"    | "dot @letter"         | "-> acute"         | false
+  decompose   | "split"   | "f"                   | "-> dot i acute f" | false
+  swap_marks  | "reorder" | "@mark @mark"         | "-> 2 1"           | false
+  mark_onward | "reorder" | "@mark @letter"       | "-> 2 1"           | false
+  mark_back   | "reorder" | "@letter acute i"     | "-> 2 3 1"         | false
+  keep_run    | "keep"    | "f? i f*"             | ""                 | true
+  syllable    | "reorder" | "f* f_i? i"           | "-> 3 1 2"         | true
+  hook        | "reorder" | "acute f* i"          | "-> 2 3 1"         | false
+  marks_back  | "reorder" | "dot? @letter acute*" | "-> 3 2 1"         | false
 }
 
 table Wanted | word: Str {
@@ -55,8 +59,19 @@ table Wanted | word: Str {
   mark       | "@mark"
 }
 
+// These are allowed whichever way they're read.
+table Signed | words: Str {
+  many_first | "f* i"
+  many_last  | "i f*"
+  one_mark   | "acute? @letter"
+  many_marks | "@letter dot*"
+  two_signs  | "f? acute* i"
+  around     | "dot? i f*"
+}
+
+type Pattern = one(Wanted) | two(Wanted, Wanted) | signed(Signed)
 type Skipped = nothing | marks | dot
-data Clause { is_after: Bool, is_negated: Bool, first: Wanted, second: Wanted? }
+data Clause { is_after: Bool, is_negated: Bool, pattern: Pattern }
 data Draft { head: Head, clause: Clause?, skipped: Skipped }
 
 // Splits make a text grow with each pass, so the number of passes is kept small.
@@ -73,7 +88,11 @@ const preamble = """
   """
 
 fn Clause.words(self) -> List<Str> {
-  if @second is some(second) { [@first.word, second.word] } else { [@first.word] }
+  match @pattern {
+    :one(only) => [only.word]
+    :two(first, second) => [first.word, second.word]
+    :signed(signed) => signed.words.words().list()
+  }
 }
 
 fn Draft.source(self) -> Text {
@@ -97,45 +116,86 @@ fn compile(program: [List<Draft>]) -> Font {
 
 fn is_mark(name: Str) -> Bool { name == "acute" or name == "dot" }
 
+fn unsigned(word: Str) -> Str { word.trim_chars(ascii_set("*?")) }
+
+fn has_sign(word: Str) -> Bool { word != unsigned(word) }
+
 fn accepts(word: Str, name: Str) -> Bool {
-  word == name or word == (if is_mark(name) { "@mark" } else { "@letter" })
+  unsigned(word) == name or unsigned(word) == (if is_mark(name) { "@mark" } else { "@letter" })
 }
 
-// Walks along `path`, and returns where it met each of the words, if it met them all.
-fn walk(words: [Str], skipped: Skipped, names: [Text], path: [Int]) -> List<Int>? {
-  var met = List<Int>()
+// Returns the words that could come next, by their positions, after the one that last took a glyph.
+fn candidates(words: [Str], latest: Int?) -> List<Int> {
+  var next = List<Int>()
+  if latest is some(index) and words[index].ends_with("*") { next.push(index) }
+  for unread in (latest else -1) + 1..words.size {
+    next.push(unread)
+    if not has_sign(words[unread]) { break }
+  }
+
+  next
+}
+
+// Where a walk met its words and, if it fell short, what --why says about that.
+data Reading { met: List<Int>, failure: Text? }
+
+fn walk(words: [Str], skipped: Skipped, names: [Text], path: [Int]) -> Reading {
+  var met = List<Int>(), latest: Int? = none, ending = "reaches the edge of the text"
   for at in path {
-    if met.size == words.size { break }
-    if accepts(words[met.size], names[at]) {
+    if candidates(words, latest).first_where(each => accepts(words[each], names[at]))
+        is some(taker) {
       met.push(at)
+      latest = taker
     } else if not (is_mark(names[at]) and (skipped == :marks or skipped.name == names[at])) {
+      ending = "finds {names[at]}#{at + 1}"
+      if is_mark(names[at]) { ending += ", a mark that the rule doesn't skip" }
       break
     }
   }
 
-  if met.size == words.size { met } else { none }
+  if words[(latest else -1) + 1..].all(has_sign) { return Reading { met, failure: none } }
+  wanted = candidates(words, latest).map(each => unsigned(words[each])).join(" or ")
+  Reading { met, failure: "wants {wanted}, but {ending}" }
 }
 
 fn positions(from: Int, to: Int) -> List<Int> { List.filled_by(to - from, index => from + index) }
 
-fn model_match(draft: Draft, names: [Text], hosts: [layout.Host?], start: Int) -> List<Int>? {
-  met = try walk(
-    draft.head.input.words().list(),
-    draft.skipped,
-    names,
-    positions(start, names.size),
-  )
-  if met[0] != start { return none }
-  if draft.head == :join_marks and hosts[met[0]] != hosts[met[1]] { return none }
+fn can_begin(draft: Draft, name: Str) -> Bool {
+  words = draft.head.input.words().list()
+  candidates(words, none).any(each => accepts(words[each], name))
+}
 
-  clause = draft.clause else return met
-  found = if clause.is_after {
-    walk(clause.words().reversed(), draft.skipped, names, positions(0, start).reversed())
-  } else {
-    walk(clause.words(), draft.skipped, names, positions(met[met.size - 1] + 1, names.size))
+fn read_input(draft: Draft, names: [Text], start: Int) -> Reading {
+  walk(draft.head.input.words().list(), draft.skipped, names, positions(start, names.size))
+}
+
+// Returns why a rule that could begin at `start` doesn't match there, or none if it does.
+fn model_miss(draft: Draft, names: [Text], hosts: [layout.Host?], start: Int) -> Text? {
+  input = read_input(draft, names, start)
+  if input.failure is some(failure) { return "it {failure}" }
+
+  met = input.met
+  if draft.clause is some(clause) {
+    (side, found) = if clause.is_after {
+      (
+        "after",
+        walk(clause.words().reversed(), draft.skipped, names, positions(0, start).reversed()),
+      )
+    } else {
+      (
+        "before",
+        walk(clause.words(), draft.skipped, names, positions(met[met.size - 1] + 1, names.size)),
+      )
+    }
+
+    if not clause.is_negated and found.failure is some(failure) { return "`{side}` {failure}" }
+    if clause.is_negated and found.failure is none {
+      return "`not {side}` finds {found.met.sorted().map(at => "{names[at]}#{at + 1}").join(" ")}"
+    }
   }
 
-  if (found is none) == clause.is_negated { met } else { none }
+  are_apart = draft.head == :join_marks and hosts[met[0]] != hosts[met[1]]
+  if are_apart { "the marks are on different components" } else { none }
 }
 
 fn expect_model_matches(font: Font, drafts: [Draft], run: [Shape], outcome: Outcome) {
@@ -144,7 +204,9 @@ fn expect_model_matches(font: Font, drafts: [Draft], run: [Shape], outcome: Outc
   var expected = List<(Int, List<Int>)>(), taken = -1
   for start in 0..run.size {
     for index, draft in drafts {
-      if start > taken and model_match(draft, names, hosts, start) is some(met) {
+      if start <= taken or not can_begin(draft, names[start]) { continue }
+      if model_miss(draft, names, hosts, start) is none {
+        met = read_input(draft, names, start).met
         taken = met[met.size - 1]
         expected.push((index, met))
       }
@@ -391,10 +453,10 @@ fn Step.expect_misses_are_explained(self, font: Font, pass: Int, lines: [Text]) 
   var expected = List<Text>()
   for at in 0..@run.size {
     for index, draft in @drafts {
-      if not accepts(draft.head.input.cut(' ').0, names[at]) { continue }
+      if not can_begin(draft, names[at]) { continue }
       miss = "  not {titles[index]} at {label(font, @run, at)}"
-      if model_match(draft, names, hosts, at) is none {
-        expected.push(miss)
+      if model_miss(draft, names, hosts, at) is some(reason) {
+        expected.push("{miss}: {reason}")
         continue
       }
 
@@ -408,10 +470,7 @@ fn Step.expect_misses_are_explained(self, font: Font, pass: Int, lines: [Text]) 
     }
   }
 
-  explained = lines
-    .filter(line => line.starts_with("  not "))
-    .map(line => if line.contains(": it matches") { "{line}" } else { "{line.cut(':').0}" })
-  expect explained == expected
+  expect lines.filter(line => line.starts_with("  not ")) == expected
 }
 
 test "each pass matches as the model does, and traces what it changes" (
@@ -526,4 +585,32 @@ test "whichever of three rules wins, --why names it for the others" {
   printed = report.trace(font, text, report.View { explains_misses: true })
   step = Step { drafts, run: shaped.before(1), outcome: shaped.outcomes[1] }
   step.expect_misses_are_explained(font, 1, lines_above_table(printed, 1))
+}
+
+// A place with a sign needs a run of its glyphs, which random texts seldom have.
+test "on every short text, rules and contexts with signs are read as the model reads them" {
+  skipped = each(Skipped.all)
+  head: Head = each(:keep_run, :syllable, :hook, :marks_back)
+  var drafts = List<Draft>()
+  for signed in Signed.all {
+    for (is_after, is_negated) in [(true, true), (true, false), (false, true), (false, false)] {
+      clause = Clause { is_after, is_negated, pattern: :signed(signed) }
+      drafts.push(Draft { head, clause, skipped })
+    }
+  }
+
+  drafts.push(Draft { head, clause: none, skipped })
+  font = compile([drafts])
+  var texts: List<Text> = [""]
+  for _ in 0..5 {
+    texts = texts.flat_map(text => "fi',".char_list().map(last => "{text}{last}"))
+  }
+
+  for text in texts {
+    shaped = shaping.shape(font, text.char_list())
+    expect_model_matches(font, drafts, shaped.typed, shaped.outcomes[0])
+    printed = report.trace(font, text, report.View { explains_misses: true })
+    step = Step { drafts, run: shaped.typed, outcome: shaped.outcomes[0] }
+    step.expect_misses_are_explained(font, 0, lines_above_table(printed, 0))
+  }
 }
