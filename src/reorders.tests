@@ -1,5 +1,7 @@
-// Tries every reorder of up to four letters and marks, with a mark to look past behind each.
+// Tries every reorder of up to four letters and marks, with a mark to look past behind each, and
+// compares those with signs to the same rules written out.
 import ./layout
+import ./report
 import ./samples
 
 // Every order of the positions below `size`.
@@ -49,5 +51,77 @@ test "a reorder moves just the glyphs that it's told to, and their marks" {
   for choice in 0..1 << size {
     names = List.filled_by(size, at => if ((choice >> at) & 1) == 0 { "a" } else { "acute" })
     for order in orders(size) { expect_reordered(names, order) }
+  }
+}
+
+// A place's sign, and how many glyphs the text has for it.
+table Filling | sign: Str | count: Size {
+  plain       | ""        | 1
+  absent      | "?"       | 0
+  present     | "?"       | 1
+  empty       | "*"       | 0
+  single      | "*"       | 1
+  several     | "*"       | 3
+}
+
+// Each of the three places has a letter or a mark of its own, which is typed as this character.
+const typed_letters: List<(Text, Text)> = [("a", "a"), ("b", "b"), ("f_i", "F")]
+const typed_marks: List<(Text, Text)> = [("acute", "'"), ("dot", ","), ("grave", "`")]
+
+// Traces the rule between passes that position its glyphs, so that each has something to lose.
+fn trace_of(rule: Str, text: Str) -> Text {
+  font = samples.font_with("""
+    mark grave "`"
+    anchor [a b f_i acute] top 200 500
+    anchor [acute hat] _top 0 400
+    pass first
+      attach [acute hat] to top
+      move dot by 3 4
+      kern [a b] by -10
+    pass second
+      {rule} skip hat
+    """)
+  report.trace(font, text)
+}
+
+test "a rule with signs gives the same trace as if it were written out at that length" {
+  glyphs =
+    List.filled_by(3, at => if each(false, true) { typed_marks[at] } else { typed_letters[at] })
+  first = each(Filling.all)
+  for second in Filling.all {
+    for third in Filling.all {
+      fillings = [first, second, third]
+      if fillings.any(filling => filling == :plain) { expect_as_written_out(glyphs, fillings) }
+    }
+  }
+}
+
+fn expect_as_written_out(glyphs: [(Text, Text)], fillings: [Filling]) {
+  var signed = List<Text>(), written = List<Text>(), numbers = List<List<Text>>(), text = "i^"
+  for at, (name, character) in glyphs {
+    signed.push(name + fillings[at].sign)
+    numbers.push([])
+    for _ in 0..fillings[at].count {
+      written.push(name)
+      numbers[at].push("{written.size}")
+      text += character + "^"
+    }
+  }
+
+  kept = trace_of("keep {written.join(" ")}", text)
+  expect kept.contains(" kept") and trace_of("keep {signed.join(" ")}", text) == kept
+
+  for order in orders(3) {
+    places = order.map(index => "{index + 1}").join(" ")
+    traced = trace_of("reorder {signed.join(" ")} -> {places}", text)
+
+    // A reorder of one glyph can't be written, and is like a keep.
+    expect traced
+      == if written.size == 1 {
+        kept.replace(" kept", " -> {written[0]}#3")
+      } else {
+        positions = order.flat_map(index => numbers[index]).join(" ")
+        trace_of("reorder {written.join(" ")} -> {positions}", text)
+      }
   }
 }
