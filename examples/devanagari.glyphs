@@ -1,6 +1,5 @@
 # A few Devanagari letters. The vowel i is typed after its consonants but drawn before them, and a
-# leading ra becomes a hook above the last of them. There are rules for up to three consonants, not
-# counting that ra.
+# leading ra becomes a hook above the last of them. A syllable may have any number of half forms.
 
 glyph space " " width 250
 glyph ka "क" width 760
@@ -32,14 +31,10 @@ pass conjuncts skip nukta
   half: join @full virama -> @half before @consonant
 
 pass hook skip nukta
-  reph_past_three: reorder reph @half @half @consonant -> 2 3 4 1
-  reph_past_two: reorder reph @half @consonant -> 2 3 1
-  reph_past_one: reorder reph @consonant -> 2 1
+  hook: reorder reph @half* @consonant -> 2 3 1
 
 pass vowel skip [nukta reph]
-  i_past_three: reorder @half @half @consonant i_matra -> 4 1 2 3
-  i_past_two: reorder @half @consonant i_matra -> 3 1 2
-  i_past_one: reorder @consonant i_matra -> 2 1
+  vowel: reorder @half* @consonant i_matra -> 3 1 2
 
 pass position
   above: attach reph to top

@@ -203,7 +203,7 @@ fn drawn_letters(text: Str) -> Text {
 }
 
 test "Devanagari: each syllable has its i first, and its reph and nuktas on their own letters" {
-  (has_reph, has_i, halves) = (each(false, true), each(false, true), each(0..=2))
+  (has_reph, has_i, halves) = (each(false, true), each(false, true), each(0..=5))
   (typed_nukta, nukta) = each(("", ""), ("\u{93c}", "+nukta"))
   typed = (if has_reph { "र्" } else { "" })
     + "त{typed_nukta}\u{094d}".repeat(halves)
@@ -214,6 +214,10 @@ test "Devanagari: each syllable has its i first, and its reph and nuktas on thei
     + "ma{if has_reph { "+reph" } else { "" }}{nukta}"
   expect drawn_letters(typed) == drawn
   expect drawn_letters("क{typed}क{typed}") == "ka {drawn} ka {drawn}"
+}
+
+test "Devanagari: a reph lands on the last of four consonants" {
+  expect drawn_letters("र्क्स्त्मि") == "i_matra ka.half sa.half ta.half ma+reph"
 }
 
 test "Devanagari: only a plain ra that leads its syllable becomes a reph" {
