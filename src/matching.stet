@@ -120,17 +120,25 @@ pub fn attempt(rule: Rule, run: [Shape], start: Size) -> Attempt {
     every at in start..named[named.size - 1] { named.has(at) or is_skippable(rule.skip, run, at) }
   }
 
-  trail = match follow(rule.input, rule.skip, run, start - 1, 1) {
+  // The first glyph is known to fit, so it's only looked up if there's a choice of places. Most
+  // attempts fail, so nothing is stored for it until the end.
+  first: Size = if rule.input[0].sign is none {
+    0
+  } else {
+    find_taker(rule.input, 0, run[start]) else panic("the rule can begin with this glyph")
+  }
+
+  rest = match follow(rule.input, open_after(rule.input, first), rule.skip, run, start, 1) {
     :found(found) => found
     :blocked(obstacle) => return :missed(:input_differs(obstacle))
   }
 
-  last = trail.positions[trail.positions.size - 1]
+  last = rest.positions.last() else start
   for index, context in rule.contexts {
     invariant every met in rule.contexts[..index] { is_met(met, rule.skip, run, start, last) }
 
     edge = if context.side == :after { start } else { last }
-    match follow(context.places, rule.skip, run, edge, context.side.step) {
+    match follow(context.places, 0, rule.skip, run, edge, context.side.step) {
       :found(found) if context.is_negated =>
         return :missed(:excluded(context.side, found.positions))
       :blocked(obstacle) if not context.is_negated => {
@@ -140,6 +148,7 @@ pub fn attempt(rule: Rule, run: [Shape], start: Size) -> Attempt {
     }
   }
 
+  trail = Trail { positions: [start] + rest.positions, takers: [first] + rest.takers }
   if rule.action is :substitute(_) and are_marks_apart(trail.positions, run) {
     return :missed(:marks_apart)
   }
@@ -153,29 +162,36 @@ fn are_marks_apart(named: [Size], run: [Shape]) -> Bool {
   named.all(at => run[at].is_mark()) and named.any(at => run[at].seat != run[named[0]].seat)
 }
 
-// Reads the places in turn, going from `origin` in the direction of `step`. A glyph that a place
-// can take is never skipped, and never given back.
-fn follow(places: [Place], skip: Skip, run: [Shape], origin: Int, step: Int) -> Search {
-  require -1 <= origin < run.size, step == 1 or step == -1
+// Reads the places from `first` on, going from `origin` in the direction of `step`. A glyph that a
+// place can take is never skipped, and never given back.
+fn follow(
+  places: [Place],
+  first: Size,
+  skip: Skip,
+  run: [Shape],
+  origin: Size,
+  step: Int,
+) -> Search {
+  require first <= places.size, origin < run.size, step == 1 or step == -1
   claim if result is :found(found) {
-    is_trail(places, skip, run, origin, step, found)
+    is_trail(places, first, skip, run, origin, step, found)
       and skips_only_marks(skip, run, origin, step, found.positions)
   }
 
   // No other trail would do.
   claim every trail: Trail {
-    if is_trail(places, skip, run, origin, step, trail) {
+    if is_trail(places, first, skip, run, origin, step, trail) {
       result is :found(found) and found == trail
     }
   }
 
   // The places before `open` can take no more.
-  var found = Trail {}, open: Size = 0, at = origin + step
+  var found = Trail {}, open = first, at = origin + step
   while open < places.size and run.get(at) is some(shape) {
     if find_taker(places, open, shape) is some(taker) {
       found.positions.push(at)
       found.takers.push(taker)
-      open = if places[taker].sign == :repeated { taker } else { taker + 1 }
+      open = open_after(places, taker)
     } else if not may_skip(skip, shape) {
       break
     }
@@ -188,6 +204,11 @@ fn follow(places: [Place], skip: Skip, run: [Shape], origin: Int, step: Int) -> 
     wanted: upcoming(places[open..]),
     at: if 0 <= at < run.size { at } else { none },
   })
+}
+
+// A `*` place stays open when it has taken a glyph.
+fn open_after(places: [Place], taker: Size) -> Size {
+  if places[taker].sign == :repeated { taker } else { taker + 1 }
 }
 
 // Returns the place that has the shape's glyph, of those that could come next.

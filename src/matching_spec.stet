@@ -43,8 +43,18 @@ spec fn can_match(rule: Rule, run: [Shape], start: Int) -> Bool {
 spec fn is_match(rule: Rule, run: [Shape], start: Int, trail: Trail) -> Bool {
   named = trail.positions
   named.size > 0
+    and named.size == trail.takers.size
     and named[0] == start
-    and is_trail(rule.input, rule.skip, run, start - 1, 1, trail)
+    and is_taker(rule.input, 0, run, start, trail.takers[0])
+    and is_trail(
+      rule.input,
+      first_open(rule.input, 0, trail.takers, 1),
+      rule.skip,
+      run,
+      start,
+      1,
+      Trail { positions: named[1..], takers: trail.takers[1..] },
+    )
     and (every context in rule.contexts {
       is_met(context, rule.skip, run, start, named[named.size - 1])
     })
@@ -68,21 +78,22 @@ spec fn are_marks_on_several_seats(run: [Shape], named: [Size]) -> Bool {
 }
 
 spec fn has_trail(places: [Place], skip: Skip, run: [Shape], origin: Int, step: Int) -> Bool {
-  any trail: Trail { is_trail(places, skip, run, origin, step, trail) }
+  any trail: Trail { is_trail(places, 0, skip, run, origin, step, trail) }
 }
 
-// Going from `origin` in the direction of `step`, the places take just the trail's shapes. Nothing
-// more could be taken, and no place that needs a glyph is left.
+// Going from `origin` in the direction of `step`, the places from `first` on take just the trail's
+// shapes. Nothing more could be taken, and no place that needs a glyph is left.
 spec fn is_trail(
   places: [Place],
+  first: Size,
   skip: Skip,
   run: [Shape],
   origin: Int,
   step: Int,
   trail: Trail,
 ) -> Bool {
-  open = first_open(places, trail.takers, trail.takers.size)
-  is_begun(places, skip, run, origin, step, trail)
+  open = first_open(places, first, trail.takers, trail.takers.size)
+  is_begun(places, first, skip, run, origin, step, trail)
     and is_exhausted(places, open, skip, run, trail.positions.last() else origin, step)
     and every left in open..places.size { places[left].sign is not none }
 }
@@ -90,6 +101,7 @@ spec fn is_trail(
 // Each of the trail's shapes is the next that a place could take.
 spec fn is_begun(
   places: [Place],
+  first: Size,
   skip: Skip,
   run: [Shape],
   origin: Int,
@@ -97,7 +109,7 @@ spec fn is_begun(
   trail: Trail,
 ) -> Bool {
   trail.positions.size == trail.takers.size and every i in 0..trail.positions.size {
-    open = first_open(places, trail.takers, i)
+    open = first_open(places, first, trail.takers, i)
     from = if i == 0 { origin } else { trail.positions[i - 1] }
     is_taker(places, open, run, trail.positions[i], trail.takers[i])
       and is_beyond(trail.positions[i], from, step)
@@ -107,9 +119,9 @@ spec fn is_begun(
 
 // The first place that could come next, once `count` shapes are taken. That's a `*` place that has
 // just taken one, or else the first that's unread.
-spec fn first_open(places: [Place], takers: [Size], count: Int) -> Size {
-  last = takers.get(count - 1) else return 0
-  place = places.get(last) else return 0
+spec fn first_open(places: [Place], first: Size, takers: [Size], count: Int) -> Size {
+  last = takers.get(count - 1) else return first
+  place = places.get(last) else return first
   if place.sign == :repeated { last } else { last + 1 }
 }
 
