@@ -1,6 +1,6 @@
 // Finds where the rules of a pass apply. It changes nothing, so every rule of a pass sees the
 // shapes as the pass found them.
-part matching_spec
+part matching_spec, matching_proofs
 
 import ./font { Context, Pass, Place, Rule, Side, Skip, can_begin, is_order, upcoming }
 import ./shapes { Shape }
@@ -27,14 +27,35 @@ pub fn Match.skipped(self) -> List<Size> {
 // Turns a `reorder`'s order of places into an order of the named shapes, which is what the rule
 // would say if it were written out at this length.
 pub fn Match.spell_out(self, order: [Size]) -> List<Size> {
-  proved require is_order(order, order.size) and every taker in @takers { taker < order.size }
-  claim is_spelled_out(order, @takers, result)
+  claim if is_order(order, order.size) and every taker in @takers { taker < order.size } {
+    is_spelled_out(order, @takers, result)
+  }
 
   var spelled = List<Size>()
-  for place in order {
+  for done, place in order {
+    invariant every each: Size {
+      spelled.has(each) == (each < @takers.size and order[..done].has(@takers[each]))
+    }
+
+    invariant not is_order(order, order.size) or are_in_new_order(order, @takers, spelled)
+
     for index, taker in @takers {
+      invariant every each: Size {
+        spelled.has(each)
+          == (each < @takers.size
+            and (order[..done].has(@takers[each]) or (each < index and @takers[each] == place)))
+      }
+
+      invariant not is_order(order, order.size) or are_in_new_order(order, @takers, spelled)
+
       if taker == place { spelled.push(index) }
     }
+  }
+
+  prove if is_order(order, order.size) and every taker in @takers { taker < order.size } {
+    spelled.size == @takers.size
+  } by {
+    each_index_once(spelled, @takers.size)
   }
 
   spelled
@@ -188,6 +209,19 @@ fn follow(
   // The places before `open` can take no more.
   var found = Trail {}, open = first, at = origin + step
   while open < places.size and run.get(at) is some(shape) {
+    spec latest = found.positions.last() else origin
+
+    invariant open == first_open(places, first, found.takers, found.takers.size)
+      and open <= places.size
+    invariant is_begun(places, first, skip, run, origin, step, found)
+    invariant skips_only_marks(skip, run, origin, step, found.positions)
+    invariant is_beyond(at, latest, step) and looks_past(places, open, skip, run, latest, at)
+    invariant every trail: Trail {
+      if is_trail(places, first, skip, run, origin, step, trail) {
+        found.positions.is_prefix_of(trail.positions) and found.takers.is_prefix_of(trail.takers)
+      }
+    }
+
     if find_taker(places, open, shape) is some(taker) {
       found.positions.push(at)
       found.takers.push(taker)
@@ -197,6 +231,13 @@ fn follow(
     }
 
     at += step
+  }
+
+  prove is_exhausted(places, open, skip, run, found.positions.last() else origin, step)
+  prove every trail: Trail {
+    if is_trail(places, first, skip, run, origin, step, trail) { found == trail }
+  } by {
+    nothing_follows(places, first, skip, run, origin, step, found, trail)
   }
 
   if places[open..].all(place => place.sign is not none) { return :found(found) }
@@ -213,6 +254,14 @@ fn open_after(places: [Place], taker: Size) -> Size {
 
 // Returns the place that has the shape's glyph, of those that could come next.
 fn find_taker(places: [Place], open: Size, shape: Shape) -> Size? {
+  claim if result is some(taker) {
+    could_come_next(places, open, taker) and places[taker].glyphs.has(shape.glyph)
+  }
+
+  claim every place in open..(result else places.size) {
+    not (could_come_next(places, open, place) and places[place].glyphs.has(shape.glyph))
+  }
+
   for index in open..places.size {
     if places[index].glyphs.has(shape.glyph) { return index }
     if places[index].sign is none { break }

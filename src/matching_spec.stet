@@ -173,10 +173,14 @@ spec fn is_exhausted(
   }
 }
 
-// `spelled` lists each named shape once. Their places come in the rule's order, and the shapes of
-// one place keep theirs.
+// `spelled` lists each named shape once, in the order that the `reorder` gives it.
 pub spec fn is_spelled_out(order: [Size], takers: [Size], spelled: [Size]) -> Bool {
-  is_order(spelled, takers.size) and every later in 0..spelled.size {
+  is_order(spelled, takers.size) and are_in_new_order(order, takers, spelled)
+}
+
+// The shapes' places come in the rule's order, and the shapes of one place keep theirs.
+spec fn are_in_new_order(order: [Size], takers: [Size], spelled: [Size]) -> Bool {
+  (every index in spelled { index < takers.size }) and every later in 0..spelled.size {
     every earlier in 0..later {
       (first, second) = (spelled[earlier], spelled[later])
       if takers[first] == takers[second] {
