@@ -141,6 +141,18 @@ pub fn attempt(rule: Rule, run: [Shape], start: Size) -> Attempt {
     every at in start..named[named.size - 1] { named.has(at) or is_skippable(rule.skip, run, at) }
   }
 
+  // The places take their shapes in turn: just one with no sign, and at most one with a `?`.
+  claim if result is :matched(trail) { are_places_filled(rule.input, trail.takers) }
+
+  // It never stops right in front of a glyph for its last `*`, or for a place that it hasn't used.
+  claim if result is :matched(trail) {
+    taker = trail.takers[trail.takers.size - 1]
+    every index, place in rule.input {
+      not (index > taker or (index == taker and place.sign == :repeated))
+        or not is_in(place, run, trail.positions[trail.positions.size - 1] + 1)
+    }
+  }
+
   // The first glyph is known to fit, so it's only looked up if there's a choice of places. Most
   // attempts fail, so nothing is stored for it until the end.
   first: Size = if rule.input[0].sign is none {
@@ -174,6 +186,7 @@ pub fn attempt(rule: Rule, run: [Shape], start: Size) -> Attempt {
     return :missed(:marks_apart)
   }
 
+  proof places_are_filled(rule, run, start, trail)
   :matched(trail)
 }
 

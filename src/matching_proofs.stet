@@ -1,6 +1,45 @@
 // Lemmas about reading a rule's places.
 part of matching
 
+// Where a rule matches, so does that rule written out at that length, and it takes the same shapes.
+pub proof fn matches_as_if_written_out(
+  rule: Rule,
+  written: Rule,
+  run: [Shape],
+  start: Size,
+  trail: Trail,
+  plain: Trail,
+) {
+  require is_match(rule, run, start, trail) and is_written_out(rule, trail.takers, written)
+  require plain.positions == trail.positions and plain.takers.size == trail.takers.size
+  require every i, taker in plain.takers { taker == i }
+  claim is_match(written, run, start, plain)
+}
+
+proof fn places_are_filled(rule: Rule, run: [Shape], start: Size, trail: Trail) {
+  require is_match(rule, run, start, trail)
+  claim are_places_filled(rule.input, trail.takers)
+
+  prove every i, taker in trail.takers {
+    could_come_next(rule.input, first_open(rule.input, 0, trail.takers, i), taker)
+  }
+
+  none_is_passed_over(rule.input, trail.takers, trail.takers.size)
+}
+
+proof fn none_is_passed_over(places: [Place], takers: [Size], count: Size) {
+  require count <= takers.size
+  require every i, taker in takers {
+    could_come_next(places, first_open(places, 0, takers, i), taker)
+  }
+
+  claim every index, place in places {
+    index >= first_open(places, 0, takers, count) or place.sign is not none or takers.has(index)
+  }
+
+  if count > 0 { none_is_passed_over(places, takers, count - 1) }
+}
+
 // A trail can't go on from a point where nothing more could be taken.
 proof fn nothing_follows(
   places: [Place],

@@ -192,6 +192,28 @@ spec fn are_in_new_order(order: [Size], takers: [Size], spelled: [Size]) -> Bool
   }
 }
 
+// The places take their turns in order. Only a `*` takes several shapes, and only a place with a
+// sign takes none.
+spec fn are_places_filled(places: [Place], takers: [Size]) -> Bool {
+  (every i in 1..takers.size {
+    takers[i - 1] < takers[i]
+      or (takers[i - 1] == takers[i] and places.get(takers[i])?.sign == :repeated)
+  }) and every index, place in places { place.sign is not none or takers.has(index) }
+}
+
+// `written` has a place with no sign for each shape that the rule's places took.
+spec fn is_written_out(rule: Rule, takers: [Size], written: Rule) -> Bool {
+  written.input.size == takers.size
+    and (every i, place in written.input {
+      place.sign is none
+        and takers[i] < rule.input.size
+        and identical(place.glyphs, rule.input[takers[i]].glyphs)
+    })
+    and identical(written.contexts, rule.contexts)
+    and identical(written.skip, rule.skip)
+    and written.action is :keep | :reorder(_)
+}
+
 // The positions rise, and whatever else is between them is a mark that the rule was told to skip.
 spec fn is_well_spaced(rule: Rule, run: [Shape], named: [Size]) -> Bool {
   named.size > 0
