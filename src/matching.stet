@@ -33,10 +33,6 @@ pub fn Match.spell_out(self, order: [Size]) -> List<Size> {
 
   var spelled = List<Size>()
   for done, place in order {
-    invariant every each: Size {
-      spelled.has(each) == (each < @takers.size and order[..done].has(@takers[each]))
-    }
-
     invariant not is_order(order, order.size) or are_in_new_order(order, @takers, spelled)
 
     for index, taker in @takers {

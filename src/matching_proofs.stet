@@ -23,21 +23,6 @@ proof fn places_are_filled(rule: Rule, run: [Shape], start: Size, trail: Trail) 
   prove every i, taker in trail.takers {
     could_come_next(rule.input, first_open(rule.input, 0, trail.takers, i), taker)
   }
-
-  none_is_passed_over(rule.input, trail.takers, trail.takers.size)
-}
-
-proof fn none_is_passed_over(places: [Place], takers: [Size], count: Size) {
-  require count <= takers.size
-  require every i, taker in takers {
-    could_come_next(places, first_open(places, 0, takers, i), taker)
-  }
-
-  claim every index, place in places {
-    index >= first_open(places, 0, takers, count) or place.sign is not none or takers.has(index)
-  }
-
-  if count > 0 { none_is_passed_over(places, takers, count - 1) }
 }
 
 // A trail can't go on from a point where nothing more could be taken.
@@ -60,11 +45,6 @@ proof fn nothing_follows(
   require is_exhausted(places, open, skip, run, found.positions.last() else origin, step)
 
   claim found == trail
-
-  if trail.positions.get(found.positions.size) is some(next) {
-    prove open == first_open(places, first, trail.takers, found.takers.size)
-    prove is_wanted(places, open, run, next)
-  }
 }
 
 proof fn each_index_once(indexes: [Size], size: Size) {
