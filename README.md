@@ -95,7 +95,7 @@ the glyphs as that pass found them.
 | `replace GLYPHS -> GLYPHS` | One glyph for another. |
 | `join GLYPHS GLYPHS... -> GLYPHS` | One glyph for several. Each mark stays on its own component. |
 | `split GLYPHS -> GLYPHS GLYPHS...` | Several glyphs for one. |
-| `reorder GLYPHS GLYPHS... -> 2 1` | Lists the glyphs' old positions in their new order. |
+| `reorder GLYPHS GLYPHS... -> 2 1` | Lists the places' old positions in their new order. |
 | `attach GLYPHS to top` | Puts a mark's `_top` on its letter's `top`. If an earlier attached mark there has a `top`, it stacks on that. |
 | `move GLYPHS by 10 -20` | Shifts a glyph, and whatever is on it. |
 | `kern GLYPHS by -80` | Changes the space after a letter. |
@@ -109,17 +109,47 @@ A rule may begin with a name and end with any number of contexts, and then a `sk
 
     medial: replace @dual -> @medi after @dual before @joining skip marks
 
-- `after GLYPHS...` and `before GLYPHS...` give the glyphs that have to be next to the rule's own, in
-  the order of the text. `not after` and `not before` rule them out, and hold at the text's edges.
+- `after GLYPHS...` and `before GLYPHS...` give the glyphs that have to be next to the rule's own,
+  in the order of the text. `not after` and `not before` rule them out, and hold at the text's
+  edges.
 - `skip marks` lets the rule and its contexts look past any mark, and `skip GLYPHS` past just those
   marks. On a `pass` line, it's for each rule that has no `skip`, and `skip nothing` turns it off.
+
+### Signs
+
+A place is one GLYPHS of a rule. In `reorder`, `keep` and any context, it may be followed by one
+sign: `*` takes any number of its glyphs, including none, and `?` takes one or none. So one rule can
+cover a syllable or a number of any length:
+
+    vowel: reorder @half* @consonant i_matra -> 3 1 2
+    lower: replace @digit -> @dnom after slash @digit*
+
+- Places are read from first to last, but those of an `after` from last to first. The places that
+  *could come next* are a `*` place that has just taken a glyph, and the unread ones up to and
+  including the first with no sign.
+- If one of them has the next glyph, it takes it, even a mark that the rule skips. Otherwise the
+  rule looks past that glyph if it skips it. Otherwise, or at the text's edge, reading ends, and
+  fails if a place with no sign is left. Nothing is given back, even to a context.
+- A match can begin with any glyph that could come first, and ends at the last glyph taken. The
+  first rule that matches wins, even if a later one would take more.
+- A `reorder`'s numbers count places. Each moves whole, with its glyphs in their order, and an empty
+  one moves nothing.
+- The trace lists every glyph that a rule took. Where reading fails, `--why` names each place that
+  could have come next: `wants @half or @consonant, but finds space#3`.
+
+These are mistakes, and are reported at the sign:
+
+- A sign anywhere else, such as in a `join`, inside brackets or after another sign.
+- A place with a sign that shares a glyph with one that could come next after it. So `keep a* a` and
+  `after a a*` are mistakes, but `keep a a*` and `after a* a` are fine.
+- Signs on all of a rule's own places, or on all of one context's.
 
 NOTES.md has the finer points.
 
 ## What's proved, and what's tested
 
 These are proved for every font and text on which the passes run to their end. The claims are on
-`shaping.shape`, `layout.place`, `why.near_misses` and `main`.
+`shaping.shape`, `layout.place`, `why.near_misses` and `main`, and in `matching`.
 
 - **Characters.** No pass loses a character or invents one. Each ends up in exactly one cluster,
   which holds just the glyphs that came from its characters. No mark is cut off from its letter, and
@@ -128,6 +158,10 @@ These are proved for every font and text on which the passes run to their end. T
   only marks and they're on different components. The rule and its contexts look past only the marks
   that it was told to skip. At each position outside an earlier match, the first rule that matches
   applies, and no other.
+- **Signs.** A rule and its contexts are read as "Signs" says, so they never stop short of a glyph
+  that they could take next. Where a rule matches, the same rule with its own places written out at
+  that length matches too, and takes the same glyphs. A `reorder` puts the glyphs that it took in
+  the order of their places, and those of one place keep their order.
 - **What a rule does.** Each match is replaced, joined, split, reordered, attached, moved, kerned or
   kept, as its rule says. Any other glyph stays as it was, apart from a mark that loses its letter
   or had none, and the other letters keep their order.
@@ -154,6 +188,8 @@ These are only tested:
 
 - Reading the rule file, which includes finding each mistake and its line, and refusing a rule that
   would lose some of its components but not all.
+- That all the rest, such as each mark's letter and position, comes out as if a rule with signs had
+  been written out.
 - Which letter a mark goes to if it loses its own, had none, or is named by a `reorder`. That a mark
   which goes to another letter records the very rule that sent it there, and no other.
 - The order of the marks on one letter, even after a `reorder` of them, and whether a mark stacks on
@@ -167,7 +203,8 @@ These are only tested:
 
 Generated rule files are run against separate models of matching and of each mark's letter, and
 their traces are read back to check the rules in each row and the losses under each rule. Every
-`reorder` of up to four letters and marks is tried. Generated fonts are laid out against a model of
-positions, in both directions. That the passes end without a panic is only tested, too. A few things
-that the parser ensures, such as that a `reorder` lists each position once, are checked again at run
-time.
+`reorder` of up to four letters and marks is tried. Each `reorder` and `keep` of three places, with
+each choice of signs, has to give the same trace as the rule written out. Generated fonts are laid
+out against a model of positions, in both directions. That the passes end without a panic is only
+tested, too. A few things that the parser ensures, such as that a `reorder` lists each position
+once, are checked again at run time.
