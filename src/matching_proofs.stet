@@ -45,6 +45,14 @@ proof fn nothing_follows(
   require is_exhausted(places, open, skip, run, found.positions.last() else origin, step)
 
   claim found == trail
+
+  if trail.positions.get(found.positions.size) is some(next) {
+    // A longer trail would go on with the same places open.
+    prove open == first_open(places, first, trail.takers, found.takers.size)
+
+    // So one of them would want its next shape, but none does.
+    prove is_wanted(places, open, run, next)
+  }
 }
 
 proof fn each_index_once(indexes: [Size], size: Size) {
