@@ -2,7 +2,12 @@
 
 ## Open questions
 
-There are none.
+- Where should a deleted glyph's characters go if there's no letter before it, as with a joiner at
+  the start of a text? The ticket doesn't say, and rule 1 forbids dropping them. For now they go to
+  the first letter that the pass leaves, or to the first mark if it leaves no letter.
+- What should a pass do that would delete every glyph of a text? Rule 1 outranks the `delete`, so
+  for now the first glyph stays, and gets the others' characters. Its rule has still applied, and
+  its line says `zwj#1 kept, since no other glyph would be left`.
 
 ## Rules that must always hold
 
@@ -19,6 +24,8 @@ There are none.
    written that rule out at the length that it matched.
 10. A rule with signs never stops short of a glyph that it could take next, and looks past only the
     marks that I told it to.
+11. A `delete` takes away only the glyph that it matched. Every other glyph stays, in its order.
+12. A file with no `delete` keeps the traces and the speed that it had before there was one.
 
 ## Other rules
 
@@ -42,7 +49,13 @@ There are none.
 - A line ends with LF or CR LF. In a rule file, a CR with no LF right after it is a mistake, even in
   a comment or in quotes. In a sample, it's a character like any other.
 - Empty lines of standard input are left out. Put `--` before an operand that begins with `-`.
-- No rule deletes a glyph, since its character would have none. Replace it with one of no width.
+- A deleted glyph's characters go to the letter that it would be on if it had turned into a mark. So
+  if a deleted mark's letter is split, they go to the piece with its component, and if that letter
+  is deleted or turns into a mark, they go to the letter before.
+- The letter that gets them names each `delete` once, after its own rule of that pass. It doesn't
+  take over the rules that made the deleted glyph.
+- A deleted glyph loses its attachment, move and kerning, and the trace lists them. The marks of a
+  deleted letter keep theirs.
 - A mark typed after a ligature's own character, such as U+FB01, is on its last component.
 - If several components can go into a `replace`, `join` or `split`, just as many have to come out,
   unless they all turn into marks. That has to hold for each choice of the glyphs after the first,
@@ -51,9 +64,9 @@ There are none.
   to its last piece that's a letter. Every piece traces to all the characters of the whole.
 - A mark that a split makes is on the last component of the pieces before it. If there's none, it's
   on the component of the mark that was split, or else on the letter before.
-- If a letter turns into a mark, then it and its marks go to the letter before it. Each of those
-  marks names that rule in the trace. So does a mark that had no letter, if a rule puts one before
-  it.
+- If a letter turns into a mark, then it and its marks go to the letter before it, and so do the
+  marks of a deleted letter. If there's none, they have no letter. Each of those marks names that
+  rule in the trace. So does a mark that had no letter, if a rule puts one before it.
 - A glyph that only shifts because its neighbor, or the mark under it, has changed names no rule.
 - Marks on different components of a ligature don't join each other, unless the rule takes a letter
   too.
