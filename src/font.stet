@@ -56,7 +56,7 @@ pub fn upcoming(places: [Place]) -> [Place] {
   }
 }
 
-// A character would be left without a glyph if a rule could replace its glyph with none.
+// The new glyphs take over the old ones' characters, so there has to be one.
 pub type Replacement = List<GlyphId> where not it.is_empty()
 
 pub type Action =
@@ -66,6 +66,7 @@ pub type Action =
   | attach(Text)                           // to the anchor with this name
   | move(Point)
   | kern(Int)
+  | delete
 
 // Where a rule's input has to stand, relative to a context. `step` leads from the input to it.
 pub table Side | step: Int {

@@ -192,6 +192,16 @@ test "mistakes in an anchor or an attachment" {
     == "no anchor _top is declared above for acute <top>"
 }
 
+test "a delete has just one place" {
+  expect mistake_in("pass p\ndelete a b") == "expected the end of the line, but found `b` <b>"
+  expect mistake_in("pass p\ndelete") == "expected a glyph or a class, but the line ends <>"
+}
+
+test "a glyph, a pass or a rule may be named delete" {
+  expect mistake_in("mark delete\npass delete\ndelete: delete delete after a delete*")
+    == "no mistake"
+}
+
 test "mistakes in a direction, a move or a kern" {
   expect mistake_in("direction up") == "expected `ltr` or `rtl`, but found `up` <up>"
   expect mistake_in("direction rtl\ndirection ltr")
@@ -335,6 +345,7 @@ const signless: List<Text> = [
   "attach| m1| to| top|",
   "move| a| by| 1| 2|",
   "kern| @letter| by| 1| skip| acute|",
+  "delete| [a acute]| after| b skip| marks|",
   "keep| a not| after| b before| b skip| marks|",
   "reorder| a b ->| 2| 1| skip| nothing|",
 ]

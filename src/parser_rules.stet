@@ -30,6 +30,7 @@ fn Parser.rule(edit self, name: Str?, verb: Token) {
     "attach" => @attachment()
     "move" => @movement()
     "kern" => @kerning(verb)
+    "delete" => @deletion()
     else => fail verb.mistake("`{verb.text}` doesn't begin a declaration or a rule")
   }
 
@@ -165,6 +166,11 @@ fn Parser.kerning(edit self, verb: Token) -> (List<Place>, Action) {
 
   @reader.demand("by")
   ([Place { glyphs: letters }], :kern(@distance()))
+}
+
+// delete GLYPHS
+fn Parser.deletion(edit self) -> (List<Place>, Action) {
+  ([Place { glyphs: @glyph_set() }], :delete)
 }
 
 // reorder GLYPHS GLYPHS... -> N N...

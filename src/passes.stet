@@ -1,6 +1,7 @@
 // Carries out the rules that matched.
 part passes_spec, passes_proofs, passes_tracing
 
+import ./deletion
 import ./font { Action, Font, GlyphId, Replacement, RuleId, is_order }
 import ./matching { Match }
 import ./seating { Causes }
@@ -63,7 +64,8 @@ pub fn run_pass(font: Font, pass: Size, run: [Shape], edit ids: ComponentIds) ->
       or (run.has(changed[at]) and seating.is_explained(changed, at, causes))
   }
 
-  Outcome { matches, shapes: seating.settle(changed, causes), made: proof_only(all_made) }
+  settled = seating.settle(changed, causes)
+  Outcome { matches, shapes: deletion.sweep(settled), made: proof_only(all_made) }
 }
 
 spec fn is_named(matches: [Match], at: Size) -> Bool {
@@ -103,6 +105,10 @@ fn apply(
     :attach(anchor) => span[0].anchor = anchor
     :move(offset) => span[0].shift = span[0].shift.plus(offset)
     :kern(space) => span[0].kerning += space
+    :delete => {
+      span[0].components = []
+      span[0].deleted_by = rule
+    }
     :reorder(order) => return reorder(span, slots, found.spell_out(order))
     :substitute(results) => {
       prove every at in 0..span.size {
@@ -228,8 +234,8 @@ fn make_shapes(
     result.size == 1 and result[0].components == inherited
   }
 
-  characters = in_order(from.flat_map(shape => shape.characters))
-  rules = in_order(from.flat_map(shape => shape.rules))
+  characters = shapes.in_order(from.flat_map(shape => shape.characters))
+  rules = shapes.in_order(from.flat_map(shape => shape.rules))
   pool = component_pool(from, font.component_count(glyphs), edit ids)
   var made = List<Shape>(), dealt = 0
   for index, glyph in glyphs {
@@ -257,13 +263,4 @@ fn make_shapes(
 fn component_pool(from: [Shape], needed: Int, edit ids: ComponentIds) -> List<ComponentId> {
   inherited = from.flat_map(shape => shape.components)
   if needed > inherited.size { ids.make(needed - inherited.size) + inherited } else { inherited }
-}
-
-// Sorts the items, and drops the repeats.
-fn in_order<T: Ordered + Equal + Copy>(take items: List<T>) -> List<T> {
-  claim every item: T { result.has(item) == (old items).has(item) }
-
-  items.sort()
-  items.dedup()
-  items
 }

@@ -219,3 +219,39 @@ test "a place gives nothing back, even to a context" {
 test "a `before` is read from the last glyph taken, though the rule looked further" {
   expect glyphs("reorder a b* -> 2 1 before acute skip marks", "ab'i") == "b acute a i"
 }
+
+test "a deleted letter's characters go to the letter before it, and its marks follow" {
+  expect details("delete i", "aiib") == "a(1,2,3) b(4)"
+  expect details("delete i", "F^i'i,b") == "f_i(1,3,5) hat(2)/1.2 acute(4)/1.2 dot(6)/1.2 b(7)"
+  expect details("{ligate}\npass second\ndelete f_i", "af'i^") == "a(1,2,4) acute(3)/1.1 hat(5)/1.1"
+}
+
+test "that's the letter before it as the pass leaves them" {
+  expect details("delete i\nreorder a b -> 2 1", "abi'") == "b(2) a(1,3) acute(4)/2.1"
+  expect details("delete i\nsplit ab -> a b acute", "Bi") == "a(1) b(1,2) acute(1)/2.1"
+  expect details("delete i\nreplace b -> hat", "abi") == "a(1,3) hat(2)/1.1"
+  expect details("delete i\nreplace acute -> b", "a'i") == "a(1) b(2,3)"
+}
+
+test "a deleted mark's characters go to its own letter, wherever that goes" {
+  expect details("delete acute", "a'^'b") == "a(1,2,4) hat(3)/1.1 b(5)"
+  expect details("delete acute\nreorder a b -> 2 1", "ab'") == "b(2,3) a(1)"
+  expect details("delete acute\nreplace hat -> b", "a^'") == "a(1,3) b(2)"
+  expect details("{ligate}\npass second\ndelete acute\nsplit f_i -> f i", "f'i")
+    == "f(1,2,3) i(1,3)"
+}
+
+test "if its letter is gone, they go to the letter before" {
+  expect details("delete [i acute]", "ai'") == "a(1,2,3)"
+  expect details("delete acute\nreplace i -> hat", "ai'") == "a(1,3) hat(2)/1.1"
+}
+
+test "a letter lists a character once, though a deleted piece had it too" {
+  expect details("split aacute -> a acute\npass second\ndelete acute", "A") == "a(1)"
+}
+
+test "only later passes see a deleted glyph's neighbors side by side" {
+  expect glyphs("delete a\n{ligate}", "fai") == "f i"
+  expect glyphs("delete a\nreplace i -> b after a", "fai") == "f b"
+  expect glyphs("delete a\npass second\n{ligate}", "fai") == "f_i"
+}

@@ -54,16 +54,16 @@ fn changes(font: Font, pass: Size, before: [Shape], matches: [Match]) -> Text {
     skipped = found.skipped()
     past = if skipped.is_empty() { "" } else { ", past {glyphs_at(font, before, skipped)}" }
     report.add("  {rule_title(rule)}: {change(font, rule, found, before)}{past}\n")
-    if rule.action is :substitute(_) { report.add(losses(font, before, found.named)) }
+    if rule.action is :substitute(_) | :delete { report.add(losses(font, before, found.named)) }
   }
 
   report
 }
 
-// A new glyph starts afresh, so each shape that it replaces loses whatever positioning it had.
-fn losses(font: Font, run: [Shape], replaced: [Size]) -> Text {
+// A shape that's deleted, or replaced by a new glyph, loses whatever positioning it had.
+fn losses(font: Font, run: [Shape], gone: [Size]) -> Text {
   var report = ""
-  for at in replaced {
+  for at in gone {
     var lost = List<Str>()
     if run[at].anchor is not none { lost.push("attachment") }
     if run[at].shift.x != 0 or run[at].shift.y != 0 { lost.push("move") }
@@ -89,6 +89,7 @@ fn change(font: Font, rule: Rule, found: Match, run: [Shape]) -> Text {
   named = glyphs_at(font, run, found.named)
   match rule.action {
     :keep => "{named} kept"
+    :delete => "{named} deleted"
     :reorder(order) => {
       moved = found.spell_out(order).map(index => found.named[index])
       "{named} -> {glyphs_at(font, run, moved)}"

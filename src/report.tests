@@ -87,6 +87,38 @@ test "a mark doesn't name a rule that only gave some other mark a letter" {
     """)
 }
 
+test "a deleted glyph says what it loses, and its letter names each delete once, and no more" {
+  font = samples.font_with("""
+    anchor acute _top 0 0
+    pass position
+      attach acute to top
+      move i by 1 2
+    pass spacing
+      kern i by 3
+    pass clean
+      bare: delete acute
+      drop: delete i
+    """)
+  expect trace(font, "ai'i^").contains("""
+    pass clean
+      drop (line 29): i#2 deleted
+        i#2 loses its move and kerning
+      bare (line 28): acute#3 deleted
+        acute#3 loses its attachment
+      drop (line 29): i#4 deleted
+        i#4 loses its move and kerning
+      #  glyph    x  y  advance  from     on   rule
+      1  a        0  0      500  1,2,3,4       drop, bare
+      2  hat    500  0        0  5        a#1  drop
+
+    clusters
+      characters  glyph  rules       text
+      1-5         a#1    drop, bare  "ai'i^"
+                  hat#2  drop
+
+    """)
+}
+
 test "a rule that spans lines is known by its first" {
   expect trace(samples.font_with("pass p\nkeep [a\nb]"), "b").contains("  line 22: b#1 kept\n")
 }

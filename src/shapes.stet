@@ -16,7 +16,8 @@ pub data Shape {
   rules: List<RuleId> = [],            // the rules that made it what it is, in order
   anchor: Text? = none,                // the anchor that a mark has been attached to
   shift: Point = Point { x: 0, y: 0 },
-  kerning: Int = 0,  // extra space after a letter
+  kerning: Int = 0,            // extra space after a letter
+  deleted_by: RuleId? = none,  // only while that rule's pass is running
 } where not characters.is_empty()
 
 // Some shape came from the character at this position of the text.
@@ -97,6 +98,8 @@ pub spec fn are_typed(font: Font, text: [Char], run: [Shape]) -> Bool {
 
 pub fn Shape.is_mark(self) -> Bool { @components.is_empty() }
 
+pub fn Shape.is_deleted(self) -> Bool { @deleted_by is not none }
+
 // Hands out ids that no other component of the text has.
 pub type ComponentIds { pub readonly next: ComponentId = 0 }
 
@@ -168,4 +171,13 @@ pub fn arrange(shapes: [Shape], ranks: [Int]) -> List<Shape> {
     ranked.map(((rank, _)) => rank),
   )
   ranked.map(((_, shape)) => shape)
+}
+
+// Sorts the items, and drops the repeats.
+pub fn in_order<T: Ordered + Equal + Copy>(take items: List<T>) -> List<T> {
+  claim every item: T { result.has(item) == (old items).has(item) }
+
+  items.sort()
+  items.dedup()
+  items
 }
