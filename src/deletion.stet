@@ -1,6 +1,7 @@
 // Takes deleted shapes out of a text. A `delete` only turns its shape into a mark and flags it, so
 // that it and its marks are seated like any others. When the pass ends, the flagged shape is swept
-// away, and the letter that it's on is its heir.
+// away, and the letter that it's on is its heir. If it's on none, that's the first letter or,
+// failing that, the first mark that's left.
 import ./shapes { Shape }
 
 // Removes the deleted shapes, and gives their characters to their heirs. Each mark has to follow
@@ -20,7 +21,9 @@ pub fn sweep(take run: List<Shape>) -> List<Shape> {
 // For each shape, returns the positions of the deleted shapes whose heir it is.
 fn find_bequests(run: [Shape]) -> List<List<Size>> {
   var bequests = List.filled(run.size, List<Size>())
-  var heir = run.find_where(shape => not shape.is_mark()) else panic("a letter is left")
+  var heir = run.find_where(shape => not shape.is_mark())
+    else run.find_where(shape => not shape.is_deleted())
+    else panic("no pass deletes every shape")
   for at, shape in run {
     if not shape.is_mark() { heir = at }
     if shape.is_deleted() { bequests[heir].push(at) }

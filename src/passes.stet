@@ -2,7 +2,7 @@
 part passes_spec, passes_proofs, passes_tracing
 
 import ./deletion
-import ./font { Action, Font, GlyphId, Replacement, RuleId, is_order }
+import ./font { Action, Font, GlyphId, Pass, Replacement, RuleId, is_order }
 import ./matching { Match }
 import ./seating { Causes }
 import ./shapes { ComponentId, ComponentIds, Shape, components_of, is_dealt_from, traces_to, uses }
@@ -10,6 +10,7 @@ import ./shapes { ComponentId, ComponentIds, Shape, components_of, is_dealt_from
 // What a pass did. The matches refer to the shapes before it.
 pub data Outcome {
   matches: List<Match>,
+  spares_first: Bool,  // the first shape stays, since the matches would have deleted them all
   shapes: List<Shape>,
   made: ProofOnly<List<List<Shape>>>,  // what took the place of each match
 }
@@ -30,6 +31,7 @@ pub fn run_pass(font: Font, pass: Size, run: [Shape], edit ids: ComponentIds) ->
   }
 
   matches = matching.find_all(font.passes[pass], run)
+  spares_first = deletes_all(font.passes[pass], run, matches)
   var changed = List<Shape>(), causes = Causes {}, done = 0
   spec var all_made: List<List<Shape>> = []
   for index, found in matches {
@@ -43,7 +45,7 @@ pub fn run_pass(font: Font, pass: Size, run: [Shape], edit ids: ComponentIds) ->
       traces_to(changed, character) == traces_to(run[..done], character)
     }
 
-    made = apply(font, pass, found, run, edit ids)
+    made = apply(font, pass, found, run, spares_first and index == 0, edit ids)
     rule = RuleId { pass, index: found.rule }
     proof unnamed_shapes_are_traced(pass, run, matches, done, found.start(), changed, causes)
     changed.extend(run[done..found.start()])
@@ -65,19 +67,27 @@ pub fn run_pass(font: Font, pass: Size, run: [Shape], edit ids: ComponentIds) ->
   }
 
   settled = seating.settle(changed, causes)
-  Outcome { matches, shapes: deletion.sweep(settled), made: proof_only(all_made) }
+  Outcome { matches, spares_first, shapes: deletion.sweep(settled), made: proof_only(all_made) }
 }
 
 spec fn is_named(matches: [Match], at: Size) -> Bool {
   any found in matches { found.named.has(at) }
 }
 
-// Returns the shapes that take the place of the match.
+// Such a pass would leave no shape to take over the characters.
+fn deletes_all(pass: Pass, run: [Shape], matches: [Match]) -> Bool {
+  not run.is_empty()
+    and matches.size == run.size
+    and matches.all(found => pass.rules[found.rule].action is :delete)
+}
+
+// Returns the shapes that take the place of the match. If it `is_spared`, a `delete` keeps it.
 fn apply(
   font: Font,
   pass: Size,
   found: Match,
   run: [Shape],
+  is_spared: Bool,
   edit ids: ComponentIds,
 ) -> List<Shape> {
   require found.end() <= run.size
@@ -105,6 +115,7 @@ fn apply(
     :attach(anchor) => span[0].anchor = anchor
     :move(offset) => span[0].shift = span[0].shift.plus(offset)
     :kern(space) => span[0].kerning += space
+    :delete if is_spared => {}
     :delete => {
       span[0].components = []
       span[0].deleted_by = rule

@@ -246,6 +246,25 @@ test "if its letter is gone, they go to the letter before" {
   expect details("delete acute\nreplace i -> hat", "ai'") == "a(1,3) hat(2)/1.1"
 }
 
+test "with no letter before, they go to the first letter, but the marks don't" {
+  expect details("delete i", "iiab") == "a(1,2,3) b(4)"
+  expect details("delete i", "i'a") == "acute(2) a(1,3)"
+  expect details("delete acute", "'^a") == "hat(2) a(1,3)"
+  expect details("delete i\nreorder a b -> 2 1", "iab") == "b(1,3) a(2)"
+}
+
+test "with no letter at all, they go to the first mark that's left" {
+  expect details("delete [i acute]", "i'^,i") == "hat(1,2,3,5) dot(4)"
+  expect details("delete i\nreplace a -> hat", "ai") == "hat(1,2)"
+}
+
+test "a pass that would delete every glyph keeps the first" {
+  expect details("delete [i acute]", "i") == "i(1)"
+  expect details("delete [i acute]", "i'i") == "i(1,2,3)"
+  expect details("delete [i acute]", "'i") == "acute(1,2)"
+  expect details("delete i", "") == ""
+}
+
 test "a letter lists a character once, though a deleted piece had it too" {
   expect details("split aacute -> a acute\npass second\ndelete acute", "A") == "a(1)"
 }

@@ -4,6 +4,7 @@ import ./clusters { Stretch }
 import ./font { Font, Rule, RuleId, code_point }
 import ./layout { Host, Placement }
 import ./matching { Match, Obstacle }
+import ./passes { Outcome }
 import ./shapes { Shape }
 import ./shaping { Shaping }
 import ./why { Reason }
@@ -25,7 +26,7 @@ pub fn trace(font: Font, text: Str, view: View = View {}) -> Text {
     if not view.shows(name) { continue }
 
     before = shaped.before(pass)
-    report.add("\npass {name}\n" + changes(font, pass, before, outcome.matches))
+    report.add("\npass {name}\n" + changes(font, pass, before, outcome))
     if view.explains_misses { report.add(near_misses(font, pass, before, outcome.matches)) }
     report.add(pass_table(font, pass, outcome.shapes))
   }
@@ -47,10 +48,16 @@ fn typed_table(font: Font, characters: [Char], typed: [Shape]) -> Text {
   })
 }
 
-fn changes(font: Font, pass: Size, before: [Shape], matches: [Match]) -> Text {
-  var report = if matches.is_empty() { "  no rule applied\n" } else { "" }
-  for found in matches {
+fn changes(font: Font, pass: Size, before: [Shape], outcome: Outcome) -> Text {
+  var report = if outcome.matches.is_empty() { "  no rule applied\n" } else { "" }
+  for index, found in outcome.matches {
     rule = font.rule(RuleId { pass, index: found.rule })
+    if outcome.spares_first and index == 0 {
+      spared = glyph_at(font, before, found.start())
+      report.add("  {rule_title(rule)}: {spared} kept, since no other glyph would be left\n")
+      continue
+    }
+
     skipped = found.skipped()
     past = if skipped.is_empty() { "" } else { ", past {glyphs_at(font, before, skipped)}" }
     report.add("  {rule_title(rule)}: {change(font, rule, found, before)}{past}\n")

@@ -119,6 +119,23 @@ test "a deleted glyph says what it loses, and its letter names each delete once,
     """)
 }
 
+test "a glyph that a delete has to keep says so, and loses nothing" {
+  font = samples.font_with("pass spacing\nkern i by 3\npass clean\ndrop: delete i")
+  expect trace(font, "ii").contains("""
+    pass clean
+      drop (line 24): i#1 kept, since no other glyph would be left
+      drop (line 24): i#2 deleted
+        i#2 loses its kerning
+      #  glyph  x  y  advance  from  on  rule
+      1  i      0  0      253  1,2       drop
+
+    clusters
+      characters  glyph  rules          text
+      1-2         i#1    line 22, drop  "ii"
+
+    """)
+}
+
 test "a rule that spans lines is known by its first" {
   expect trace(samples.font_with("pass p\nkeep [a\nb]"), "b").contains("  line 22: b#1 kept\n")
 }
