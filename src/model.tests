@@ -50,6 +50,9 @@ table Head    | verb: Str | input: Str            | rest: Str          | is_gent
   syllable    | "reorder" | "f* f_i? i"           | "-> 3 1 2"         | true
   hook        | "reorder" | "acute f* i"          | "-> 2 3 1"         | false
   marks_back  | "reorder" | "dot? @letter acute*" | "-> 3 2 1"         | false
+  drop_i      | "delete"  | "i"                   | ""                 | false
+  drop_letter | "delete"  | "@letter"             | ""                 | false
+  drop_acute  | "delete"  | "acute"               | ""                 | false
 }
 
 table Wanted | word: Str {
@@ -216,24 +219,37 @@ fn expect_model_matches(font: Font, drafts: [Draft], run: [Shape], outcome: Outc
   expect outcome.matches.map(found => (Int(found.rule), found.named.map(at => Int(at)))) == expected
 }
 
+// A pass, with the drafts of its rules and the shapes that it began with.
+data Step { drafts: [Draft], run: [Shape], outcome: read Outcome }
+
 // The shapes that don't name a rule of this pass are just those that no rule named, unchanged. Only
-// a mark that's now on another component names a rule without having been named by it.
-fn expect_changes_are_traced(pass: Int, run: [Shape], outcome: Outcome) {
-  var untouched = outcome.shapes.filter(shape => shape.rules.all(rule => rule.pass != pass))
-  for at, shape in run {
-    if outcome.matches.any(found => found.named.has(at)) { continue }
+// an heir, or a mark that's now on another component, names a rule without having been named by it.
+fn Step.expect_changes_are_traced(self, pass: Int) {
+  var untouched = @outcome.shapes.filter(shape => shape.rules.all(rule => rule.pass != pass))
+  bequests = @bequests(pass)
+  for at, shape in @run {
+    if @outcome.matches.any(found => found.named.has(at)) { continue }
     if untouched.find(shape) is some(index) {
       _ = untouched.remove(index)
       continue
     }
 
-    expect shape.is_mark() and outcome.shapes.all(other => not holds(other, shape.seat))
-    expect outcome.shapes.any(moved => {
-      rule = moved.rules.last() else return false
+    is_heir = bequests.any(each => {
+      heir = @outcome.shapes[each.heir]
+      heir.components == shape.components and heir == inherit(shape, each.heir, bequests)
+    })
+
+    if is_heir { continue }
+
+    expect shape.is_mark() and @outcome.shapes.all(other => not holds(other, shape.seat))
+    expect positions(0, @outcome.shapes.size).any(to => {
+      moved = @outcome.shapes[to]
+      rule = moved.rules.get(shape.rules.size) else return false
       moved.seat != shape.seat
-        and moved == Shape { ..shape, seat: moved.seat, rules: shape.rules + [rule] }
+        and moved
+          == inherit(Shape { ..shape, seat: moved.seat, rules: shape.rules + [rule] }, to, bequests)
         and rule.pass == pass
-        and is_to_blame(rule.index, shape, moved, run, outcome)
+        and @is_to_blame(rule, shape, moved)
     })
   }
 
@@ -243,24 +259,78 @@ fn expect_changes_are_traced(pass: Int, run: [Shape], outcome: Outcome) {
 fn holds(letter: Shape, seat: Size?) -> Bool { seat is some(id) and letter.components.has(id) }
 
 // The rule took the mark's letter. If the mark had none, it put the new one in front of the mark.
-fn is_to_blame(rule: Size, mark: Shape, moved: Shape, run: [Shape], outcome: Outcome) -> Bool {
+fn Step.is_to_blame(self, rule: RuleId, mark: Shape, moved: Shape) -> Bool {
   if mark.seat is none {
-    return outcome.shapes.any(
-      letter => holds(letter, moved.seat) and letter.rules.last() == moved.rules.last()
-    )
+    return @outcome.shapes.any(letter => {
+      own = letter.rules.last_where(id => id.pass == rule.pass and not @deletes(id.index))
+      holds(letter, moved.seat) and own == rule
+    })
   }
 
-  outcome.matches.any(
-    found => found.rule == rule and found.named.any(at => holds(run[at], mark.seat))
+  @outcome.matches.any(
+    found => found.rule == rule.index and found.named.any(at => holds(@run[at], mark.seat))
   )
 }
 
-// A pass, with the drafts of its rules and the shapes that it began with.
-data Step { drafts: [Draft], run: [Shape], outcome: read Outcome }
+fn Step.deletes(self, rule: Size) -> Bool { @drafts[rule].head.verb == "delete" }
+
+// The matches that delete their glyph. If that would be every glyph, the first one stays.
+fn Step.deletions(self) -> List<Match> {
+  matches = @outcome.matches.filter(found => @deletes(found.rule))
+  matches.filter(found => matches.size < @run.size or found.start() > 0)
+}
+
+// What a deleted glyph leaves, and the position of its heir among the new shapes.
+data Bequest { heir: Int, characters: List<Size>, rule: RuleId }
+
+// The heir is the letter that the glyph would be on as a mark, or else the first letter, or else
+// the first mark.
+fn Step.bequests(self, pass: Int) -> List<Bequest> {
+  @deletions().map(found => {
+    seat = @destination(found.start())
+    heir = @outcome.shapes.find_where(letter => holds(letter, seat))
+      else @outcome.shapes.find_where(shape => not shape.is_mark())
+      else 0
+    rule = RuleId { pass, index: found.rule }
+    Bequest { heir, characters: @run[found.start()].characters, rule }
+  })
+}
+
+// Adds all that's left to the new shape at `to`.
+fn inherit(take shape: Shape, to: Int, bequests: [Bequest]) -> Shape {
+  for bequest in bequests {
+    if bequest.heir != to { continue }
+    for character in bequest.characters { shape.characters.push_unique(character) }
+    shape.rules.push_unique(bequest.rule)
+  }
+
+  shape.characters.sort()
+  shape
+}
+
+// Each heir has what it was left, even if a rule has just made it, and no other letter names a
+// `delete`, unless it was the only glyph. If nothing else happened, the other glyphs are all there,
+// in their order.
+fn Step.expect_deletions_are_inherited(self, pass: Int) {
+  bequests = @bequests(pass)
+  for to, shape in @outcome.shapes {
+    if bequests.any(bequest => bequest.heir == to) {
+      expect inherit(shape, to, bequests) == shape
+    } else if not shape.is_mark() and @run.size > 1 {
+      expect not shape.rules.any(id => id.pass == pass and @deletes(id.index))
+    }
+  }
+
+  if @outcome.matches.any(found => not @deletes(found.rule)) { return }
+  deletions = @deletions()
+  left = positions(0, @run.size).filter(at => deletions.all(found => found.start() != at))
+  expect @outcome.shapes.map(shape => shape.glyph) == left.map(at => @run[at].glyph)
+}
 
 // The last component of the letters that came from the shapes before `at`.
 fn Step.component_before(self, at: Size) -> Size? {
   var count = @run[..at].count(shape => not shape.is_mark())
+  count -= @deletions().count(found => found.start() < at and not @run[found.start()].is_mark())
   for found in @outcome.matches {
     head = @drafts[found.rule].head
     if found.start() >= at or head.verb is not "replace" | "join" | "split" { continue }
@@ -385,12 +455,15 @@ fn lines_above_table(printed: Str, pass: Int) -> List<Text> {
   section.cut_text("#  glyph").0.trim_end().lines().map(line => "{line}")
 }
 
-// Right under a `replace`, a `join` or a `split`, each glyph that it took says what it had.
+// Right under a `replace`, a `join`, a `split` or a `delete`, each glyph that it took says what it
+// had.
 fn Step.expect_losses_are_listed(self, font: Font, lines: [Text]) {
   var expected = List<Text>()
+  deletions = @deletions()
   for found in @outcome.matches {
     expected.push("a match")
-    if @drafts[found.rule].head.verb is not "replace" | "join" | "split" { continue }
+    is_replaced = @drafts[found.rule].head.verb is "replace" | "join" | "split"
+    if not (is_replaced or deletions.has(found)) { continue }
     for at in found.named {
       shape = @run[at]
       had = (if shape.anchor is none { "" } else { " and attachment" })
@@ -430,13 +503,22 @@ fn Step.expect_positioning_adds_up(self, font: Font, pass: Int, lines: [Text]) {
     if line.contains(" kerning") { shape.kerning = 0 }
   }
 
-  expect positioning_of(left) == positioning_of(@outcome.shapes)
+  handed_on = @deletions().flat_map(found => @run[found.start()].characters)
+  expect positioning_of(left, handed_on) == positioning_of(@outcome.shapes, handed_on)
 }
 
-// Lists the anchor, move and kerning of each shape that has any, with its characters.
-fn positioning_of(run: [Shape]) -> List<Text> {
+// Lists the anchor, move and kerning of each shape that has any, with its characters. Those that
+// the pass handed on can't tell one shape from another.
+fn positioning_of(run: [Shape], handed_on: [Size]) -> List<Text> {
   run
-    .map(shape => (shape.characters, shape.anchor else "", shape.shift, shape.kerning))
+    .map(
+      shape => (
+        shape.characters.filter(each => not handed_on.has(each)),
+        shape.anchor else "",
+        shape.shift,
+        shape.kerning,
+      )
+    )
     .filter(((_, anchor, shift, kerning)) => {
       anchor != "" or shift != Point { x: 0, y: 0 } or kerning != 0
     })
@@ -486,8 +568,9 @@ test "each pass matches as the model does, and traces what it changes" (
     run = shaped.before(pass)
     outcome = shaped.outcomes[pass]
     expect_model_matches(font, drafts, run, outcome)
-    expect_changes_are_traced(pass, run, outcome)
     step = Step { drafts, run, outcome }
+    step.expect_changes_are_traced(pass)
+    step.expect_deletions_are_inherited(pass)
     step.expect_marks_are_seated()
     step.expect_no_rule_is_wrongly_blamed(pass)
     expect_anchors_meet(font, outcome.shapes)
@@ -538,12 +621,39 @@ test "where any two rules meet, each mark has the right letter and names the rig
     font = compile([drafts])
     for text in texts {
       shaped = shaping.shape(font, text)
-      expect_changes_are_traced(0, shaped.typed, shaped.outcomes[0])
       step = Step { drafts, run: shaped.typed, outcome: shaped.outcomes[0] }
+      step.expect_changes_are_traced(0)
+      step.expect_deletions_are_inherited(0)
       step.expect_marks_are_seated()
       step.expect_no_rule_is_wrongly_blamed(0)
     }
   }
+}
+
+// What a deleted glyph's letter is depends on what the same pass does to the glyphs before it.
+test "whatever else a pass does, a deleted glyph's characters and marks go to the right letter" {
+  other = each(Head.all)
+  dropped: Head = each(:drop_i, :drop_letter)
+  drafts = [other, dropped, :drop_acute].map(head => Draft { head, clause: none, skipped: :dot })
+  font = compile([drafts])
+  for text in texts_of(5) {
+    shaped = shaping.shape(font, text.char_list())
+    step = Step { drafts, run: shaped.typed, outcome: shaped.outcomes[0] }
+    step.expect_changes_are_traced(0)
+    step.expect_deletions_are_inherited(0)
+    step.expect_marks_are_seated()
+    step.expect_no_rule_is_wrongly_blamed(0)
+  }
+}
+
+// Every text of this many plain letters and marks.
+fn texts_of(size: Size) -> List<Text> {
+  var texts: List<Text> = [""]
+  for _ in 0..size {
+    texts = texts.flat_map(text => "fi',".char_list().map(last => "{text}{last}"))
+  }
+
+  texts
 }
 
 // Some of these undo others, in whole or in part.
@@ -601,12 +711,7 @@ test "on every short text, rules and contexts with signs are read as the model r
 
   drafts.push(Draft { head, clause: none, skipped })
   font = compile([drafts])
-  var texts: List<Text> = [""]
-  for _ in 0..5 {
-    texts = texts.flat_map(text => "fi',".char_list().map(last => "{text}{last}"))
-  }
-
-  for text in texts {
+  for text in texts_of(5) {
     shaped = shaping.shape(font, text.char_list())
     expect_model_matches(font, drafts, shaped.typed, shaped.outcomes[0])
     printed = report.trace(font, text, report.View { explains_misses: true })
