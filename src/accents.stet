@@ -2,6 +2,7 @@
 // here, and the proofs rest only on what each pass claims.
 part accents_proofs
 
+import ./deletion
 import ./font { Action, Font, GlyphId, RuleId }
 import ./matching { Match }
 import ./passes { Outcome }
@@ -21,6 +22,7 @@ pub spec fn is_in_place(accent: Shape, base: Size, run: [Shape]) -> Bool {
 
 spec fn is_same_accent(accent: Shape, other: Shape) -> Bool {
   other.is_mark()
+    and other.deleted_by is none
     and other.glyph == accent.glyph
     and other.characters == accent.characters
     and other.seat == accent.seat
@@ -36,15 +38,15 @@ pub spec fn is_disturbed(
   any found in matches { disturbs(font, pass, found, run, accent) }
 }
 
-// The match names the accent itself in a `replace`, a `join`, a `split` or a `reorder`, or else it
-// turns the accent's letter into glyphs that have too few components.
+// The match names the accent itself in a `replace`, a `join`, a `split`, a `reorder` or a `delete`,
+// or else it deletes the accent's letter, or turns it into glyphs that have too few components.
 spec fn disturbs(font: Font, pass: Size, found: Match, run: [Shape], accent: Shape) -> Bool {
   named = passes.named_shapes(found, run)
-  (passes.action_of(font, pass, found) is some(:substitute(_) | :reorder(_))
+  (passes.action_of(font, pass, found) is some(:substitute(_) | :reorder(_) | :delete)
       and any shape in named { is_same_accent(accent, shape) })
     or (accent.seat is some(id)
       and seating.has_component(named, id)
-      and shrinks(font, pass, found, run))
+      and (passes.action_of(font, pass, found) is some(:delete) or shrinks(font, pass, found, run)))
 }
 
 spec fn shrinks(font: Font, pass: Size, found: Match, run: [Shape]) -> Bool {

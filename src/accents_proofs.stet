@@ -2,13 +2,30 @@
 part of accents
 
 pub proof fn joins_keep_marks(font: Font, pass: Size, run: [Shape], outcome: Outcome) {
-  require passes.is_outcome(font, pass, run, outcome)
+  require passes.is_outcome(font, pass, run, outcome) and deletion.are_none_deleted(run)
   claim every found in outcome.matches { is_joined(font, pass, found, run, outcome.shapes) }
 
   passes.all_that_is_made_survives(font, pass, run, outcome)
   prove every i, found in outcome.matches { is_joined(font, pass, found, run, outcome.shapes) } by {
-    join_keeps_marks(font, pass, found, run, outcome.made[i], outcome.shapes)
+    join_keeps_marks(font, pass, found, run, outcome.made[i], outcome.settled)
+    sweep_keeps_join(font, pass, found, run, outcome.settled, outcome.shapes)
   }
+}
+
+proof fn sweep_keeps_join(
+  font: Font,
+  pass: Size,
+  found: Match,
+  run: [Shape],
+  settled: [Shape],
+  swept: [Shape],
+) {
+  require is_joined(font, pass, found, run, settled) and deletion.is_swept(settled, swept)
+  require deletion.are_none_deleted(run) and found.end() <= run.size
+  require every at in found.start()..found.end() { found.named.has(at) or run[at].is_mark() }
+  claim is_joined(font, pass, found, run, swept)
+
+  deletion.the_rest_stays(settled, swept)
 }
 
 proof fn join_keeps_marks(
@@ -54,7 +71,7 @@ proof fn pass_keeps_accent(
   claim is_in_place(accent, base, outcome.shapes)
 
   some(id) = accent.seat else return
-  after = outcome.shapes
+  after = outcome.settled
   passes.all_that_is_made_survives(font, pass, run, outcome)
   prove every i, found in outcome.matches {
     every at in found.start()..found.end() {
@@ -72,7 +89,10 @@ proof fn pass_keeps_accent(
 
   prove any letter in after { letter.components.has(id) and letter.characters.has(base) }
   prove any mark in after { is_same_accent(accent, mark) }
-  one_letter_has_it(after, id)
+  deletion.the_rest_stays(after, outcome.shapes)
+  prove any letter in outcome.shapes { letter.components.has(id) and letter.characters.has(base) }
+  prove any mark in outcome.shapes { is_same_accent(accent, mark) }
+  one_letter_has_it(outcome.shapes, id)
 }
 
 // If the shape is the accent or its letter, then so is the heir.

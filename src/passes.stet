@@ -13,11 +13,13 @@ pub data Outcome {
   spares_first: Bool,  // the first shape stays, since the matches would have deleted them all
   shapes: List<Shape>,
   made: ProofOnly<List<List<Shape>>>,  // what took the place of each match
+  settled: ProofOnly<List<Shape>>,     // the shapes before the deleted ones were swept away
 }
 
 pub fn run_pass(font: Font, pass: Size, run: [Shape], edit ids: ComponentIds) -> Outcome {
   require pass < font.passes.size
-  proved require shapes.are_marks_seated(run)
+  proved require shapes.are_marks_seated(run) and deletion.are_none_deleted(run)
+  claim deletion.are_none_deleted(result.shapes)
   claim are_changes_traced(pass, run, result)
   claim is_outcome(font, pass, run, result) and shapes.are_marks_seated(result.shapes)
   claim is_dealt_from(run, result.shapes, old ids, ids)
@@ -25,9 +27,16 @@ pub fn run_pass(font: Font, pass: Size, run: [Shape], edit ids: ComponentIds) ->
     traces_to(result.shapes, character) == traces_to(run, character)
   }
 
-  // What no rule names is kept as it was. That includes each mark that a join looked past.
+  // What no rule names is kept as it was, until the sweep. That includes each mark that a join
+  // looked past.
   claim every at in 0..run.size {
-    is_named(result.matches, at) or seating.survives(run[at], result.shapes)
+    is_named(result.matches, at) or seating.survives(run[at], result.settled)
+  }
+
+  // The sweep takes only what a `delete` matched, and does nothing if there's no such match.
+  claim are_deletions_matched(font, pass, run, result.matches, result.settled)
+  claim if every found in result.matches { not deletes(font, pass, found) } {
+    result.shapes == result.settled
   }
 
   matches = matching.find_all(font.passes[pass], run)
@@ -37,6 +46,14 @@ pub fn run_pass(font: Font, pass: Size, run: [Shape], edit ids: ComponentIds) ->
   for index, found in matches {
     invariant all_made.size == index and done == end_of(matches, index)
     invariant every i in 0..index { is_carried_out(font, pass, matches[i], run, all_made[i]) }
+    invariant are_spared_rightly(font, pass, matches, spares_first, all_made)
+    invariant are_deletions_matched(font, pass, run, matches, changed)
+
+    // Some shape is left, unless each match so far has deleted the next one.
+    invariant (any shape in changed { shape.deleted_by is none })
+      or (done == index
+        and (index == 0 or not spares_first)
+        and every i in 0..index { deletes(font, pass, matches[i]) })
     invariant is_dealt_from(run[..done], changed, old ids, ids)
     invariant is_traced_so_far(pass, run, matches, done, changed, causes)
     invariant changed == spliced(run, matches, all_made)
@@ -52,6 +69,7 @@ pub fn run_pass(font: Font, pass: Size, run: [Shape], edit ids: ComponentIds) ->
     spec earlier_causes = causes
     seating.note_causes(edit causes, rule, run[found.start()..found.end()], made, changed.size)
     proof changes_name_the_rule(font, pass, found, run, made)
+    proof only_deletes_flag(font, pass, found, run, made)
     proof match_is_traced(pass, run, matches, found, changed, made, earlier_causes, causes)
 
     spec all_made = all_made + [made]
@@ -67,7 +85,16 @@ pub fn run_pass(font: Font, pass: Size, run: [Shape], edit ids: ComponentIds) ->
   }
 
   settled = seating.settle(changed, causes)
-  Outcome { matches, spares_first, shapes: deletion.sweep(settled), made: proof_only(all_made) }
+  spec unswept = settled
+  swept = deletion.sweep(settled)
+  proof deletion.heirs_name_the_rule(unswept, swept)
+  Outcome {
+    matches,
+    spares_first,
+    shapes: swept,
+    made: proof_only(all_made),
+    settled: proof_only(unswept),
+  }
 }
 
 spec fn is_named(matches: [Match], at: Size) -> Bool {
@@ -99,6 +126,10 @@ fn apply(
     and found.takers.size == found.named.size
     and every taker in found.takers { taker < places }
   claim is_carried_out(font, pass, found, run, result)
+  claim if deletes(font, pass, found) and deletion.are_none_deleted(run) {
+    (result[0].deleted_by is none) == is_spared
+  }
+
   claim is_dealt_from(run[found.start()..found.end()], result, old ids, ids)
   claim every at in found.start()..found.end() { found.named.has(at) or result.has(run[at]) }
   claim every character: Size {
@@ -131,6 +162,7 @@ fn apply(
       }
 
       proof picks_are_alike(span, run[found.start()..found.end()], slots)
+      proof pieces_have_history(span, run[found.start()..found.end()], slots, rule)
       glyphs = results.get(span[0].glyph) else panic("each glyph that a rule takes has a result")
       return substitute(font, span, slots, glyphs, edit ids)
     }

@@ -30,14 +30,35 @@ proof fn picks_are_alike(a: [Shape], b: [Shape], slots: [Int]) {
   if a.size > 0 { picks_are_alike(a[..a.size - 1], b[..a.size - 1], slots) }
 }
 
+proof fn pieces_have_history(recorded: [Shape], span: [Shape], slots: [Int], rule: RuleId) {
+  require recorded.size == span.size and slots.has(0)
+  require every at in slots {
+    0 <= at < span.size and recorded[at].rules == span[at].rules + [rule]
+  }
+
+  claim every piece: Shape {
+    if has_rules_of(piece, picked(recorded, slots, true)) { has_history(piece, span, slots, rule) }
+  }
+}
+
+proof fn only_deletes_flag(font: Font, pass: Size, found: Match, run: [Shape], made: [Shape]) {
+  require is_carried_out(font, pass, found, run, made) and deletion.are_none_deleted(run)
+  claim every shape in made {
+    shape.deleted_by is none or is_deleted_by(font, pass, run, found, shape)
+  }
+
+  claim (deletes(font, pass, found) and found.end() == found.start() + 1)
+    or any shape in made { shape.deleted_by is none }
+}
+
 pub proof fn all_that_is_made_survives(font: Font, pass: Size, run: [Shape], outcome: Outcome) {
   require is_outcome(font, pass, run, outcome)
   claim every made in outcome.made {
-    every shape in made { seating.survives(shape, outcome.shapes) }
+    every shape in made { seating.survives(shape, outcome.settled) }
   }
 
   claim every at in 0..run.size {
-    seating.survives(run[at], outcome.shapes)
+    seating.survives(run[at], outcome.settled)
       or any found in outcome.matches { found.start() <= at < found.end() }
   }
 

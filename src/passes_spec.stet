@@ -1,8 +1,8 @@
 // Says what each kind of rule does to the shapes that it matches, as README.md and NOTES.md do.
 part of passes
 
-// The pass found the right matches, put what each one's rule makes in its place, and then settled
-// the marks.
+// The pass found the right matches, put what each one's rule makes in its place, settled the marks,
+// and then swept away what was deleted.
 pub spec fn is_outcome(font: Font, pass: Size, run: [Shape], outcome: Outcome) -> Bool {
   matches = outcome.matches
   pass < font.passes.size
@@ -14,8 +14,52 @@ pub spec fn is_outcome(font: Font, pass: Size, run: [Shape], outcome: Outcome) -
     and end_of(matches, matches.size) <= run.size
     and seating.is_settled(
       spliced(run, matches, outcome.made) + run[end_of(matches, matches.size)..],
-      outcome.shapes,
+      outcome.settled,
     )
+    and deletion.is_swept(outcome.settled, outcome.shapes)
+    and outcome.spares_first
+      == (0 < run.size == matches.size and every found in matches { deletes(font, pass, found) })
+    and are_spared_rightly(font, pass, matches, outcome.spares_first, outcome.made)
+}
+
+spec fn deletes(font: Font, pass: Size, found: Match) -> Bool {
+  action_of(font, pass, found) is some(:delete)
+}
+
+// Each `delete` flags its shape, except for a first one that's spared.
+spec fn are_spared_rightly(
+  font: Font,
+  pass: Size,
+  matches: [Match],
+  spares_first: Bool,
+  made: [List<Shape>],
+) -> Bool {
+  made.size <= matches.size and every i in 0..made.size {
+    not deletes(font, pass, matches[i])
+      or (made[i].first() is some(shape)
+        and (shape.deleted_by is none) == (spares_first and i == 0))
+  }
+}
+
+// Each of the shapes that's flagged is the very one that its `delete` matched.
+pub spec fn are_deletions_matched(
+  font: Font,
+  pass: Size,
+  run: [Shape],
+  matches: [Match],
+  made: [Shape],
+) -> Bool {
+  every shape in made {
+    shape.deleted_by is none
+      or any found in matches { is_deleted_by(font, pass, run, found, shape) }
+  }
+}
+
+spec fn is_deleted_by(font: Font, pass: Size, run: [Shape], found: Match, shape: Shape) -> Bool {
+  deletes(font, pass, found)
+    and shape.deleted_by == RuleId { pass, index: found.rule }
+    and run.get(found.start()) is some(was)
+    and (shape.glyph == was.glyph and shape.characters == was.characters)
 }
 
 // The run up to the end of as many matches as `made` has lists, with each list in place of its
@@ -87,6 +131,7 @@ spec fn is_applied(
       else => made.size == span.size and every at in 0..span.size {
         if slots.has(at) {
           is_adjusted(rule, if at == 0 { action } else { :keep }, span[at], made[at])
+            or (at == 0 and action is :delete and is_flagged(rule, span[at], made[at]))
         } else {
           made[at] == span[at]
         }
@@ -123,6 +168,12 @@ spec fn is_adjusted(rule: RuleId, action: Action, was: Shape, now: Shape) -> Boo
     } else {
       now.shift == was.shift
     }
+}
+
+// The shape is now a mark that the rule has deleted.
+spec fn is_flagged(rule: RuleId, was: Shape, now: Shape) -> Bool {
+  now == Shape { ..was, components: [], rules: now.rules, deleted_by: rule }
+    and now.rules == was.rules + [rule]
 }
 
 // The named shapes now name the rule, and have changed places.
@@ -218,4 +269,5 @@ spec fn is_new_shape(font: Font, from: [Shape], glyph: GlyphId, shape: Shape) ->
     and shape.shift.x == 0
     and shape.shift.y == 0
     and shape.kerning == 0
+    and shape.deleted_by is none
 }

@@ -18,7 +18,7 @@ pub data Shape {
   shift: Point = Point { x: 0, y: 0 },
   kerning: Int = 0,            // extra space after a letter
   deleted_by: RuleId? = none,  // only while that rule's pass is running
-} where not characters.is_empty()
+} where not characters.is_empty(), deleted_by is none or components.is_empty()
 
 // Some shape came from the character at this position of the text.
 pub spec fn traces_to(run: [Shape], character: Size) -> Bool {
@@ -86,7 +86,7 @@ pub spec fn are_typed(font: Font, text: [Char], run: [Shape]) -> Bool {
     shape.glyph == (font.by_character.get(text[at]) else font.notdef)
       and font.glyphs.get(shape.glyph)?.component_count == shape.components.size
       and shape.characters == [at]
-      and shape.rules.size == 0
+      and (shape.rules.size == 0 and shape.deleted_by is none)
       and (shape.anchor is none and shape.shift == Point { x: 0, y: 0 } and shape.kerning == 0)
       and if shape.is_mark() and letter_before(run, at) is some(letter) {
         shape.seat == run[letter].components.last()

@@ -1,6 +1,7 @@
 // Takes one text through every pass of a font.
 import ./accents
 import ./clusters { Cluster }
+import ./deletion
 import ./font { Font }
 import ./passes { Outcome }
 import ./shapes { ComponentId, ComponentIds, Shape }
@@ -18,6 +19,12 @@ pub fn shape(font: Font, text: [Char]) -> Shaping {
   claim shapes.are_typed(font, text, result.typed)
   claim every pass, outcome in result.outcomes {
     passes.is_outcome(font, pass, result.before(pass), outcome)
+  }
+
+  // A pass takes away only what a `delete` matched, and leaves nothing for a later one to sweep.
+  claim every pass, outcome in result.outcomes {
+    passes.are_deletions_matched(font, pass, result.before(pass), outcome.matches, outcome.settled)
+      and deletion.are_none_deleted(outcome.shapes)
   }
 
   // No pass changes a shape, or moves a mark to another letter, without naming a rule on it.
@@ -64,6 +71,7 @@ pub fn shape(font: Font, text: [Char]) -> Shaping {
     invariant every stage in 0..=pass {
       shapes.are_distinct(shaping.before(stage), ids)
         and shapes.are_marks_seated(shaping.before(stage))
+        and deletion.are_none_deleted(shaping.before(stage))
     }
 
     outcome = passes.run_pass(font, pass, shaping.finished(), edit ids)
