@@ -90,7 +90,6 @@ proof fn pass_keeps_accent(
   prove any letter in after { letter.components.has(id) and letter.characters.has(base) }
   prove any mark in after { is_same_accent(accent, mark) }
   deletion.the_rest_stays(after, outcome.shapes)
-  prove any letter in outcome.shapes { letter.components.has(id) and letter.characters.has(base) }
   prove any mark in outcome.shapes { is_same_accent(accent, mark) }
   one_letter_has_it(outcome.shapes, id)
 }

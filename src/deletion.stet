@@ -30,6 +30,8 @@ pub fn sweep(take run: List<Shape>) -> List<Shape> {
   for at, shape in run {
     invariant is_swept_so_far(run, at, swept, sources)
     invariant every id: ComponentId { uses(swept, id) == uses(run[..at], id) }
+
+    // Only marks are swept away, so each of the others still follows its own letter.
     invariant shapes.are_marks_seated(swept)
     invariant if letter_before(run, at) is some(letter) {
       letter_before(swept, swept.size) is some(kept)
@@ -60,7 +62,6 @@ fn find_bequests(run: [Shape]) -> List<List<Size>> {
     else run.find_where(shape => not shape.is_deleted())
     else panic("no pass deletes every shape")
   spec foremost = heir
-  prove every at: Int { is_foremost(run, at) == (at == foremost) }
   for at, shape in run {
     invariant bequests.size == run.size and heir == (letter_before(run, at) else foremost)
     invariant every to in 0..run.size {

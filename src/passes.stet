@@ -72,6 +72,14 @@ pub fn run_pass(font: Font, pass: Size, run: [Shape], edit ids: ComponentIds) ->
     proof only_deletes_flag(font, pass, found, run, made)
     proof match_is_traced(pass, run, matches, found, changed, made, earlier_causes, causes)
 
+    // This splits up the count of components, which otherwise takes a long search.
+    prove every id: ComponentId {
+      uses(run[..found.end()], id)
+        == uses(run[..done], id)
+          + uses(run[done..found.start()], id)
+          + uses(run[found.start()..found.end()], id)
+    }
+
     spec all_made = all_made + [made]
     changed.append(made)
     done = found.end()
@@ -84,10 +92,20 @@ pub fn run_pass(font: Font, pass: Size, run: [Shape], edit ids: ComponentIds) ->
       or (run.has(changed[at]) and seating.is_explained(changed, at, causes))
   }
 
+  // The components are counted before the settling and the sweep, which keep them all.
+  prove is_dealt_from(run, changed, old ids, ids) by {
+    prove every id: ComponentId {
+      uses(run, id) == uses(run[..done], id) + uses(run[done..], id)
+    }
+  }
+
+  // Sparing the first shape means that there's always an heir.
+  prove changed.size == 0 or any shape in changed { shape.deleted_by is none }
+
   settled = seating.settle(changed, causes)
   spec unswept = settled
   swept = deletion.sweep(settled)
-  proof deletion.heirs_name_the_rule(unswept, swept)
+  proof sweep_is_traced(font, pass, run, matches, unswept, swept)
   Outcome {
     matches,
     spares_first,

@@ -90,3 +90,19 @@ proof fn match_is_traced(
 
   prove every at in 0..run.size { seating.is_unseated(run[at]) == are_only_marks(run, at + 1) }
 }
+
+proof fn sweep_is_traced(
+  font: Font,
+  pass: Size,
+  run: [Shape],
+  matches: [Match],
+  settled: [Shape],
+  swept: [Shape],
+) {
+  require every shape in settled { run.has(shape) or names_a_match(shape, pass, matches) }
+  require are_deletions_matched(font, pass, run, matches, settled)
+    and deletion.is_swept(settled, swept)
+  claim every shape in swept { run.has(shape) or names_a_match(shape, pass, matches) }
+
+  deletion.heirs_name_the_rule(settled, swept)
+}
