@@ -61,7 +61,7 @@ typed characters that a glyph came from, and `on` is the letter that a mark belo
 the smallest stretch of characters that became one stretch of glyphs, with each letter's marks.
 
 A glyph made by `replace`, `join` or `split` starts afresh. Under the rule's line, each glyph that
-it took says whether it loses an attachment, a move or kerning:
+it took says whether it loses an attachment, a move or kerning, and so does a deleted glyph:
 
 ```text
   fi (line 18): f#1 i#3 -> f_i, past acute#2
@@ -99,6 +99,7 @@ the glyphs as that pass found them.
 | `attach GLYPHS to top` | Puts a mark's `_top` on its letter's `top`. If an earlier attached mark there has a `top`, it stacks on that. |
 | `move GLYPHS by 10 -20` | Shifts a glyph, and whatever is on it. |
 | `kern GLYPHS by -80` | Changes the space after a letter. |
+| `delete GLYPHS` | Takes one letter or mark out of the text, and gives its characters to a letter. |
 | `keep GLYPHS...` | Changes nothing, so it makes an exception to the rules below it. |
 
 A list to the right of `->` is paired, by position, with the first list on the left. They have to
@@ -114,6 +115,19 @@ A rule may begin with a name and end with any number of contexts, and then a `sk
   edges.
 - `skip marks` lets the rule and its contexts look past any mark, and `skip GLYPHS` past just those
   marks. On a `pass` line, it's for each rule that has no `skip`, and `skip nothing` turns it off.
+
+### Deleting
+
+    drop: delete [zwj zwnj]
+
+The trace says `drop (line 9): zwj#2 deleted`. The other rules of that pass still see the glyph, and
+later passes see its neighbors side by side.
+
+- Its characters are added to the `from` of a deleted mark's own letter, or of the letter before a
+  deleted letter, as the pass leaves them. That letter names the rule, and is otherwise unchanged.
+- The marks of a deleted letter stay. They go to the letter before it, and name the rule.
+- If there's no such letter, the characters go to the first letter, or else to the first mark. If a
+  pass would delete every glyph, the first one stays, and the trace says so.
 
 ### Signs
 
@@ -162,19 +176,24 @@ These are proved for every font and text on which the passes run to their end. T
   that they could take next. Where a rule matches, the same rule with its own places written out at
   that length matches too, and takes the same glyphs. A `reorder` puts the glyphs that it took in
   the order of their places, and those of one place keep their order.
-- **What a rule does.** Each match is replaced, joined, split, reordered, attached, moved, kerned or
-  kept, as its rule says. Any other glyph stays as it was, apart from a mark that loses its letter
-  or had none, and the other letters keep their order.
+- **What a rule does.** Each match is replaced, joined, split, reordered, attached, moved, kerned,
+  deleted or kept, as its rule says. Any other glyph stays as it was, apart from a mark that loses
+  its letter or had none, and a glyph that gets a deleted one's characters. The other letters keep
+  their order.
+- **Deleting.** A `delete` takes away the glyph that it matched, and no other. It only leaves that
+  one if it's the first, and the pass would delete them all. The characters go to just one glyph,
+  which names the rule once and is otherwise unchanged. For a mark whose letter stays, that's its
+  own letter.
 - **Accents.** Each mark starts on the last component typed before it. A ligature that's declared
   with as many components as its letters have gets theirs, in order, and the marks that the join
   looked past stay on them. No two letters ever share a component, and after each pass a mark is
   among those right behind the letter that has its own. So an accent ends up on the component that
   it was typed on, however letters are joined, split and reordered. That leaves out an accent that's
-  itself replaced, joined, split or reordered, and one whose letter goes into a rule that gives back
-  fewer components than it took, as when it turns into a mark.
+  itself replaced, joined, split, reordered or deleted, and one whose letter goes into a rule that
+  gives back fewer components than it took, as when it's deleted or turns into a mark.
 - **Rules behind changes.** After a pass, each glyph is either just as it was, on the same component
   if it's a mark, or records a rule that matched in that pass. A glyph that a match names, or makes,
-  records that match's rule.
+  records that match's rule, unless it's deleted.
 - **Anchors.** If an attached mark has a letter, its own point, before any `move` of the mark, is
   exactly on an anchor of that name, of its letter or of an earlier mark on that letter. On the
   letter, a component's own anchor comes before a shared one. The anchor is only called missing if
@@ -192,8 +211,10 @@ These are only tested:
   been written out.
 - Which letter a mark goes to if it loses its own, had none, or is named by a `reorder`. That a mark
   which goes to another letter records the very rule that sent it there, and no other.
-- The order of the marks on one letter, even after a `reorder` of them, and whether a mark stacks on
-  an earlier one, and on which.
+- Which glyph gets the characters of a deleted letter, or of a deleted mark that loses its letter or
+  had none.
+- The order of the marks on one letter, even after a `reorder` or a `delete`, and whether a mark
+  stacks on an earlier one, and on which.
 - Where letters and unattached marks are drawn, and their advances.
 - Which rules `--why` lists, and its other reasons.
 - All that's printed, including what a glyph loses and the name of a rule that won.
@@ -201,10 +222,10 @@ These are only tested:
 - A few short helpers that the claims share with the code, such as `Shape.is_mark` and
   `Shaping.before`.
 
-Generated rule files are run against separate models of matching and of each mark's letter, and
-their traces are read back to check the rules in each row and the losses under each rule. Every
-`reorder` of up to four letters and marks is tried. Each `reorder` and `keep` of three places, with
-each choice of signs, has to give the same trace as the rule written out. Generated fonts are laid
-out against a model of positions, in both directions. That the passes end without a panic is only
-tested, too. A few things that the parser ensures, such as that a `reorder` lists each position
-once, are checked again at run time.
+Generated rule files are run against separate models of matching, of each mark's letter and of where
+a deleted glyph's characters go, and their traces are read back to check the rules in each row and
+the losses under each rule. Every `reorder` of up to four letters and marks is tried. Each `reorder`
+and `keep` of three places, with each choice of signs, has to give the same trace as the rule
+written out. Generated fonts are laid out against a model of positions, in both directions. That the
+passes end without a panic is only tested, too. A few things that the parser ensures, such as that a
+`reorder` lists each position once, are checked again at run time.
