@@ -162,42 +162,46 @@ NOTES.md has the finer points.
 
 ## What's proved, and what's tested
 
-These are proved for every font and text on which the passes run to their end. The claims are on
+These are proved for every font and text on which the passes run to their end. The proofs begin
+after the rule file is read, and stop before the trace is printed. A glyph that's "unchanged" may
+still be drawn somewhere else, if a glyph near it has changed. The main claims are on
 `shaping.shape`, `layout.place`, `why.near_misses` and `main`, and in `matching`.
 
 - **Characters.** No pass loses a character or invents one. Each ends up in exactly one cluster,
   which holds just the glyphs that came from its characters. No mark is cut off from its letter, and
   no cluster could be cut in two.
-- **Matching.** A rule matches just when its glyphs are there and its contexts hold, unless it joins
-  only marks and they're on different components. The rule and its contexts look past only the marks
-  that it was told to skip. At each position outside an earlier match, the first rule that matches
-  applies, and no other.
+- **Matching.** A rule matches just when its glyphs are there and its contexts hold, except that
+  marks on different components don't join without a letter. The rule and its contexts look past
+  only the marks that it was told to skip. At each position outside an earlier match, the first rule
+  that matches applies, and no other.
 - **Signs.** A rule and its contexts are read as "Signs" says, so they never stop short of a glyph
-  that they could take next. Where a rule matches, the same rule with its own places written out at
-  that length matches too, and takes the same glyphs. A `reorder` puts the glyphs that it took in
-  the order of their places, and those of one place keep their order.
-- **What a rule does.** Each match is replaced, joined, split, reordered, attached, moved, kerned,
-  deleted or kept, as its rule says. Any other glyph stays as it was, apart from a mark that loses
-  its letter or had none, and a glyph that gets a deleted one's characters. The other letters keep
-  their order.
-- **Deleting.** A `delete` takes away the glyph that it matched, and no other. It only leaves that
-  one if it's the first, and the pass would delete them all. The characters go to just one glyph,
-  which names the rule once and is otherwise unchanged. For a mark whose letter stays, that's its
-  own letter.
-- **Accents.** Each mark starts on the last component typed before it. A ligature that's declared
-  with as many components as its letters have gets theirs, in order, and the marks that the join
-  looked past stay on them. No two letters ever share a component, and after each pass a mark is
-  among those right behind the letter that has its own. So an accent ends up on the component that
-  it was typed on, however letters are joined, split and reordered. That leaves out an accent that's
-  itself replaced, joined, split, reordered or deleted, and one whose letter goes into a rule that
-  gives back fewer components than it took, as when it's deleted or turns into a mark.
-- **Rules behind changes.** After a pass, each glyph is either just as it was, on the same component
-  if it's a mark, or records a rule that matched in that pass. A glyph that a match names, or makes,
-  records that match's rule, unless it's deleted.
-- **Anchors.** If an attached mark has a letter, its own point, before any `move` of the mark, is
-  exactly on an anchor of that name, of its letter or of an earlier mark on that letter. On the
-  letter, a component's own anchor comes before a shared one. The anchor is only called missing if
-  that component has neither.
+  that they could take next. Where a rule matches, it would take the same glyphs if its own places
+  were written out at that length.
+- **What a rule does.** Each match is replaced, joined, split, attached, moved, kerned or kept, as
+  its rule says. A glyph that no rule takes is unchanged, unless it's a mark that loses its letter
+  or had none, or it gets a deleted glyph's characters. Only a `reorder` changes the letters' order.
+- **Reordering.** A `reorder` puts the glyphs that it took in the order of their places, and those
+  of one place keep their order. That's proved only for letters. REVIEWS.md has a case where it
+  fails for marks.
+- **Deleting.** A `delete` takes away the glyph that it matched, and no other. But if a pass would
+  delete every glyph, the first one stays. A deleted glyph's characters go to just one glyph, which
+  names the rule once and is otherwise unchanged. A deleted mark's go to its own letter, if that
+  letter stays.
+- **Accents.** Each mark starts on the last component typed before it, and after each pass it's
+  among the marks right behind its letter. A ligature with as many components as its letters gets
+  theirs, in order, and the marks that the join looked past stay on them. So a typed accent ends up
+  on the component that it was typed on, however letters are joined, split and reordered. That
+  leaves out two cases:
+  - The accent is itself replaced, joined, split, reordered or deleted.
+  - A rule takes its letter and gives back fewer components, as when the letter is deleted or turns
+    into a mark.
+- **Rules behind changes.** After a pass, each glyph either records a rule that matched in that
+  pass, or is unchanged and, if it's a mark, on the same component. A glyph that a rule takes or
+  makes records that very rule, unless it's deleted.
+- **Anchors.** Before any `move` of its own, an attached mark's point is exactly on the anchor of
+  that name, on its letter or on an earlier mark of that letter. On the letter, a component's own
+  anchor comes before a shared one. The mark is only left off an anchor if its component has
+  neither, or if it has no letter.
 - **Winners.** If `--why` finds that a rule lost to another, that one did apply. Either it's an
   earlier rule, and its match begins at that glyph, or its match begins earlier and reaches over it.
 - **Mistakes.** If the parser finds a mistake, nothing is shaped, and the exit code is 1. If
@@ -205,10 +209,10 @@ These are proved for every font and text on which the passes run to their end. T
 
 These are only tested:
 
-- Reading the rule file, which includes finding each mistake and its line, and refusing a rule that
-  would lose some of its components but not all.
-- That all the rest, such as each mark's letter and position, comes out as if a rule with signs had
-  been written out.
+- Reading the rule file. That includes pairing the lists on the two sides of `->`, reversing the
+  places of an `after`, finding each mistake and its line, and refusing a rule that would lose some
+  of its components but not all.
+- That a rule with signs leaves each mark and position just as the rule written out would.
 - Which letter a mark goes to if it loses its own, had none, or is named by a `reorder`. That a mark
   which goes to another letter records the very rule that sent it there, and no other.
 - Which glyph gets the characters of a deleted letter, or of a deleted mark that loses its letter or
