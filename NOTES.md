@@ -2,12 +2,7 @@
 
 ## Open questions
 
-- Where should a deleted glyph's characters go if there's no letter before it, as with a joiner at
-  the start of a text? The ticket doesn't say, and rule 1 forbids dropping them. For now they go to
-  the first letter that the pass leaves, or to the first mark if it leaves no letter.
-- What should a pass do that would delete every glyph of a text? Rule 1 outranks the `delete`, so
-  for now the first glyph stays, and gets the others' characters. Its rule has still applied, and
-  its line says `zwj#1 kept, since no other glyph would be left`.
+None.
 
 ## Rules that must always hold
 
@@ -40,11 +35,8 @@
   in the trace, and shields its glyphs as `keep` does.
 - There's no limit on how much a `*` takes. A syllable of a thousand half forms takes about a second
   at most.
-- A rule can't tell which component of a ligature a mark is on. `join f_i acute -> f_iacute` takes
-  the accent whether it was typed on the f or the i, and a context sees the marks of both. So such
-  rules belong in a pass before the letters join.
 - Real font files aren't read or written. The rule file declares the glyphs and their widths.
-- Text isn't normalized, and has one direction. A rule file can `split` or `join` accented letters.
+- Text isn't normalized. A rule file can `split` or `join` accented letters.
 - A character with no glyph gets `.notdef`, which has no width unless the file declares it.
 - A line ends with LF or CR LF. In a rule file, a CR with no LF right after it is a mistake, even in
   a comment or in quotes. In a sample, it's a character like any other.
@@ -52,8 +44,12 @@
 - A deleted glyph's characters go to the letter that it would be on if it had turned into a mark. So
   if a deleted mark's letter is split, they go to the piece with its component, and if that letter
   is deleted or turns into a mark, they go to the letter before.
-- The letter that gets them names each `delete` once, after its own rule of that pass. It doesn't
-  take over the rules that made the deleted glyph.
+- If there's no letter before, as with a joiner at the start of a text, they go to the first letter
+  that the pass leaves, or to the first mark if it leaves no letter.
+- If a pass would delete every glyph of a text, the first stays, and gets the others' characters.
+  Its rule has still applied, and its line says `zwj#1 kept, since no other glyph would be left`.
+- The letter that gets a deleted glyph's characters names each `delete` once, after its own rule of
+  that pass. It doesn't take over the rules that made the deleted glyph.
 - A deleted glyph loses its attachment, move and kerning, and the trace lists them. The marks of a
   deleted letter keep theirs.
 - A mark typed after a ligature's own character, such as U+FB01, is on its last component.

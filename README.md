@@ -86,6 +86,9 @@ may span lines. Any glyph that isn't a mark is called a letter.
 | `anchor f_i top 150 720 component 1` | The same, for one component. They count in the order typed. |
 | `pass NAME` | Begins a pass. Passes run in the order written. |
 
+A text has one direction, even for digits. So with `direction rtl`, a number's first digit is drawn
+on the right.
+
 A pass goes through the glyphs in the order of the text. At each position the first rule that
 matches applies, and the pass goes on after the last glyph that it took. All the rules of a pass see
 the glyphs as that pass found them.
@@ -115,6 +118,10 @@ A rule may begin with a name and end with any number of contexts, and then a `sk
   edges.
 - `skip marks` lets the rule and its contexts look past any mark, and `skip GLYPHS` past just those
   marks. On a `pass` line, it's for each rule that has no `skip`, and `skip nothing` turns it off.
+
+A rule can't tell which component of a ligature a mark is on. `join f_i acute -> f_iacute` takes the
+accent whether it was typed on the f or the i, and a context sees the marks of both. So such rules
+belong in a pass before the letters join.
 
 ### Deleting
 
