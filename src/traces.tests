@@ -947,3 +947,7 @@ test "a delete with a second place, or a sign on its own, is a mistake" with sce
   expect_refused("{start}  delete a b\n", "ab", "4:12")
   expect_refused("{start}  delete a* after b\n", "ab", "4:11")
 }
+
+test "a line that ends too soon is reported where its CR LF begins" with scenarios {
+  expect_refused("glyph b \"b\" width 500\r\nglyph a\r\npass p\r\n", "a", "2:8")
+}
