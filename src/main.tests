@@ -156,6 +156,45 @@ test "of two mistakes, the one on the earlier line is shown" with scenarios {
   })
 }
 
+// Each kind of statement, token and line, and no mistake.
+const every_statement = """
+  direction rtl
+  # Comment
+
+  glyph f "f" "é" U+46 width 300
+  \tglyph f_f width 580 components 2
+  mark acute U+0301
+  class @x = [f  # one
+    f_f]
+  anchor f_f top 0 -5 component 1
+  anchor acute _top 0 0
+  pass p skip marks
+    ff: join f f -> f_f not after f
+    reorder f_f* f -> 2 1 before @x skip nothing
+    attach acute to top
+    kern @x by 10
+
+  """
+
+test "wherever a line is cut short, LF and CR LF give the same trace or mistake" with scenarios {
+  ending = each("", " \t", " # note", " $")
+  with_tool(() => {
+    write_file("whole", every_statement)
+    expect run_command("whole fff").exit_code == 0
+
+    var before = ""
+    for character in every_statement.chars {
+      after = every_statement[before.size..].cut('\n').1 else panic("each line has an end")
+      source = "{before}{ending}\n{after}"
+      write_file("cut", source)
+      with_lf = run_command("cut fff")
+      write_file("cut", source.replace("\n", "\r\n"))
+      expect run_command("cut fff") == with_lf
+      before.push_char(character)
+    }
+  })
+}
+
 // Checks the name and position of each glyph in the table of the last pass.
 fn expect_glyphs(example: [u8], text: Str, expected: Str) {
   scenarios.run(main, autostart: false, () => {
