@@ -21,6 +21,8 @@ None.
     marks that I told it to.
 11. A `delete` takes away only the glyph that it matched. Every other glyph stays, in its order.
 12. A file with no `delete` keeps the traces and the speed that it had before there was one.
+13. A rule file is read, and its mistakes are reported, the same way whether its lines end with LF
+    or CR LF.
 
 ## Other rules
 

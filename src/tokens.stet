@@ -16,7 +16,7 @@ pub data Mistake { offset: Size, message: Text }
 
 pub fn Token.mistake(self, message: Str) -> Mistake { Mistake { offset: @offset, message } }
 
-const blanks = ascii_set(" \t\r")
+const blanks = ascii_set(" \t")
 const word_bytes = ascii_set_where(byte => byte.is_letter() or byte.is_digit() or "_.+-".has(byte))
 
 // Returns the tokens of the next statement, if there is one, and then an `:end`. It reads no
@@ -25,11 +25,12 @@ pub fn next_statement(edit scanner: scan.Scanner) -> List<Token>? {
   var tokens = List<Token>()
   var open_bracket: Size? = none
   loop {
-    gap = scanner.offset()
     scanner.skip_while(blanks)
+
+    // A statement ends at its comment, or else where its LF or CR LF begins.
     offset = scanner.offset()
-    if scanner.eat("#") { _ = scanner.eat_until('\n') }
-    refuse_lone_cr(scanner, since: gap)
+    if scanner.eat("#") { _ = scanner.eat_until('\n') } else { _ = scanner.eat("\r") }
+    refuse_lone_cr(scanner, since: offset)
 
     if scanner.is_at_end() {
       if open_bracket is some(opened) { fail unclosed_bracket(opened) }
