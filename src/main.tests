@@ -88,6 +88,19 @@ test "a file whose lines end with CR is shown only as far as the first" with sce
   })
 }
 
+test "a byte that isn't UTF-8 is a mistake, and is shown with its line" with scenarios {
+  with_tool(() => {
+    latin_1 = concat(["glyph e \"e\" width 480\nglyph eacute \"", [0xe9], "\" width 480\n"])
+    write_file("bad", latin_1)
+    stderr = """
+      bad:2:15: a rule file has to be UTF-8, but the byte 0xE9 here isn't
+        glyph eacute "\u{fffd}" width 480
+
+      """
+    expect run_command("bad e") == CommandResult { exit_code: 1, stderr }
+  })
+}
+
 test "wrong options and input that can't be read exit with 2" with scenarios {
   with_tool(() => {
     expect run_command("").exit_code == 2
