@@ -208,6 +208,40 @@ test "wherever a line is cut short, LF and CR LF give the same trace or mistake"
   })
 }
 
+// Latin-1, a stray continuation, a character cut short, an overlong form, a surrogate, one beyond
+// U+10FFFF, and UTF-16's byte order mark.
+const bad_sequences: List<List<u8>> = [
+  [0xe9],
+  [0x80],
+  [0xe2, 0x82],
+  [0xc0, 0xaf],
+  [0xed, 0xa0, 0x80],
+  [0xf4, 0x90, 0x80, 0x80],
+  [0xff, 0xfe],
+]
+
+test "the first bad byte is reported wherever it is, ahead of any other mistake" with scenarios {
+  bad = each(bad_sequences)
+  later: List<u8> = each([], [0xff])
+  (start, source) = each(
+    ("", "{every_statement}"),
+    ("\u{feff}", "glif \r$\n{every_statement}".replace("\n", "\r\n")),
+  )
+
+  with_tool(() => {
+    var at = 0, line = 1, column = 1
+    for character in "{source}\n".chars {
+      write_file("bad", concat([start, source[..at], bad, source[at..], later]))
+      outcome = run_command("bad f")
+      expect outcome.exit_code == 1 and outcome.stdout == ""
+      expect outcome.stderr.starts_with("bad:{line}:{column}: a rule file has to be UTF-8")
+      at += character.utf8_size()
+      line += if character == '\n' { 1 } else { 0 }
+      column = if character == '\n' { 1 } else { column + 1 }
+    }
+  })
+}
+
 // Checks the name and position of each glyph in the table of the last pass.
 fn expect_glyphs(example: [u8], text: Str, expected: Str) {
   scenarios.run(main, autostart: false, () => {

@@ -29,6 +29,12 @@ echo 'glyph a' > bad
 expect_exit 1 "$PROGRAM" bad a
 expect_text err 'bad:1:8: expected `width`'
 
+# The message shows the bad byte as U+FFFD.
+printf 'glyph a\n# caf\351\n' > bad
+expect_exit 1 "$PROGRAM" bad a
+expect_text err 'bad:2:6: a rule file has to be UTF-8'
+expect_text err "$(printf '# caf\357\277\275')"
+
 expect_exit 2 "$PROGRAM" missing
 expect_text err 'no such file or folder'
 
