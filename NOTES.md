@@ -88,5 +88,6 @@ None.
 - Distances are whole numbers within a billion units, and a ligature has at most 255 components.
 - A sign belongs to the place before it, with or without blanks between them. `+` isn't a sign, but
   a character of names.
-- Only one mistake is reported, from the first statement that has any. If several places share a
-  glyph with one that could come next, it's at the leftmost of their signs.
+- Only one mistake is reported. It's the first byte that isn't UTF-8, even in a comment. Otherwise
+  it's from the first statement that has any. If several places share a glyph with one that could
+  come next, it's at the leftmost of their signs.

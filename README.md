@@ -18,7 +18,8 @@ Each operand after the rule file is a sample. If there's none, each line of stan
 - `--pass NAME` prints only that pass, though all of them run. It can be repeated.
 
 The exit code is 1 for a mistake in the rule file, which is shown with its line and column, 2 for a
-wrong option or input that can't be read, and 3 if output was lost.
+wrong option or input that can't be read, and 3 if output was lost. A byte that isn't UTF-8 is a
+mistake if it's in the rule file, and exits with 2 if it's in a sample.
 
 ## Reading a trace
 

@@ -34,10 +34,11 @@ type Failure = bad_rules(Text) | bad_option(Text) | read_failed(Text) | write_fa
 const byte_order_mark = "\u{feff}"
 
 fn load_font(file: cli.File) -> Font {
-  contents = io.read_text(file.path()) catch e { fail Failure.read_failed("{e}") }
-  source = contents.trim_prefix(byte_order_mark)
+  contents = io.read(file.path()) catch e { fail Failure.read_failed("{e}") }
+  source = contents.strip_prefix(byte_order_mark) else contents
   parser.parse(source) catch mistake {
-    fail Failure.bad_rules(describe(mistake, file.text(), source))
+    // No mistake comes after a bad byte, so replacing those doesn't move it.
+    fail Failure.bad_rules(describe(mistake, file.text(), source.utf8_lossy()))
   }
 }
 

@@ -7,7 +7,7 @@ import ./font {
   Replacement, Rule, Side, Sign, Skip, code_point, max_components, max_units, upcoming,
 }
 import ./statement { Reader }
-import ./tokens { Token }
+import ./tokens { Mistake, Token }
 
 type Parser {
   reader: Reader,
@@ -26,7 +26,8 @@ data GlyphList { label: Text, entries: List<GlyphId> }
 // These words can stand where a glyph can, so no glyph may be named after one.
 const reserved_words: List<Text> = ["after", "before", "not", "skip", "marks", "nothing"]
 
-pub fn parse(source: Str) -> Font {
+pub fn parse(file: [u8]) -> Font {
+  source = file.utf8() else fail first_bad_byte(file)
   var parser = Parser { reader: Reader(source), lines: scan.LineIndex(source) }
   while parser.reader.begin() {
     parser.statement()
@@ -36,6 +37,12 @@ pub fn parse(source: Str) -> Font {
   parser.font.notdef = parser.glyph_ids.get(".notdef")
     else parser.add_glyph(Glyph { name: ".notdef", width: 0, component_count: 1 })
   parser.font
+}
+
+fn first_bad_byte(file: [u8]) -> Mistake {
+  offset = file.find_invalid_utf8() else panic("the file isn't UTF-8")
+  byte = Int(file[offset]).hex(2).upper_ascii()
+  Mistake { offset, message: "a rule file has to be UTF-8, but the byte 0x{byte} here isn't" }
 }
 
 fn Parser.statement(edit self) {

@@ -72,7 +72,7 @@ test "a CR with no LF after it is a mistake wherever it is, and is reported at t
     // Before an LF, it takes two for one to be alone.
     inserted = if file[at..].starts_with("\n") { "\r\r" } else { "\r" }
     offset = if file[..at].ends_with("\r") { at - 1 } else { at }
-    expect parse("{file[..at]}{inserted}{file[at..]}") fails tokens.Mistake {
+    expect parse("{file[..at]}{inserted}{file[at..]}") fails Mistake {
       offset,
       message: "lines end with LF or CR LF, but this CR has no LF after it",
     }
