@@ -1,3 +1,5 @@
+import ./report
+
 const declarations = """
   glyph a "a" width 500
   glyph b "b" U+42 width 600
@@ -166,6 +168,71 @@ test "a join is accepted just if every choice of its glyphs leaves each mark a c
       source =
         "glyph a_b_a width 1 components 3\nglyph a_b_a_b width 1 components 4\npass p\n{rule}"
       expect (mistake_in(source) == "no mistake") == is_clear
+    }
+  }
+}
+
+// Every way to take one item from each list.
+fn choices(lists: [List<Int>]) -> List<List<Int>> {
+  var chosen: List<List<Int>> = [[]]
+  for list in lists {
+    chosen = chosen.flat_map(earlier => list.map(item => earlier + [item]))
+  }
+
+  chosen
+}
+
+// Each of these glyphs is typed as its number of components.
+const typed_glyphs = """
+  mark g0 "0"
+  glyph g1 "1" width 1
+  glyph g2 "2" width 1 components 2
+  glyph g3 "3" width 1 components 3
+  pass p skip marks
+
+  """
+
+fn listed(class: [Int]) -> Text { "[{class.map(count => "g{count}").join(" ")}]" }
+
+fn join_of(places: [List<Int>], right: [Int]) -> Text {
+  "join {places.map(place => listed(place)).join(" ")} -> {listed(right)}"
+}
+
+// Returns the trace of the text, or none if the rules are refused.
+fn trace_with(rules: Str, text: Str) -> Text? {
+  font = parse(typed_glyphs + rules) catch _ { return none }
+  report.trace(font, text)
+}
+
+test "a join with a list on the right is like a rule for each entry, whichever place is paired" {
+  (first, second) = (classes[each(0..7)], classes[each(0..7)])
+  two: List<List<Int>> = [first, second]
+  for places in classes.map(third => two + [third]) + [two] {
+    paired = places.find_where(place => place.size > 1) else 0
+    size = places[paired].size
+    for wrong in [2, 3, 4].filter(count => count != size) {
+      expect mistake_in(typed_glyphs + join_of(places, List.filled(wrong, 0)))
+        .starts_with("{listed(places[paired])} has {size} glyph")
+    }
+
+    for right in choices(List.filled(size, [0, 1, 2, 3])) {
+      entries = List.filled_by(size, at => {
+        join_of(places[..paired] + [[places[paired][at]]] + places[paired + 1..], [right[at]])
+      })
+
+      rule = join_of(places, right)
+      is_accepted = entries.all(entry => trace_with(entry, "") is not none)
+      expect (trace_with(rule, "") is not none) == is_accepted
+      if not is_accepted { continue }
+
+      for glyphs in choices(places) {
+        entry = entries[places[paired].find(glyphs[paired]) else panic("it was chosen from there")]
+
+        // If the rule doesn't name the mark, it has to look past one between each two places.
+        gap = if places.any(place => place.has(0)) { "" } else { "0" }
+        text = glyphs.map(count => "{count}").join(gap)
+        expect trace_with(rule, text) == trace_with(entry, text)
+      }
     }
   }
 }
