@@ -57,7 +57,8 @@ None.
 - A mark typed after a ligature's own character, such as U+FB01, is on its last component.
 - If several components can go into a `replace`, `join` or `split`, just as many have to come out,
   unless they all turn into marks. That has to hold for each choice of the glyphs after the first,
-  so `join a [acute b] -> a_b` is a mistake in the rule file.
+  so `join a [acute b] -> a_b` is a mistake in the rule file. Each entry of a paired list is checked
+  as if it were a rule of its own, so `join a [acute b] -> [aacute a_b]` is fine.
 - Splitting a ligature gives each mark back to its component's piece. The marks of a plain letter go
   to its last piece that's a letter. Every piece traces to all the characters of the whole.
 - A mark that a split makes is on the last component of the pieces before it. If there's none, it's

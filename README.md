@@ -106,9 +106,10 @@ the glyphs as that pass found them.
 | `delete GLYPHS` | Takes one letter or mark out of the text, and gives its characters to a letter. |
 | `keep GLYPHS...` | Changes nothing, so it makes an exception to the rules below it. |
 
-A list to the right of `->` is paired, by position, with the first list on the left. They have to
-be equally long, unless the right one has one entry. Only a list to the right of `->` may repeat a
-glyph, as in `replace [a b c] -> [x x y]`.
+A list to the right of `->` is paired, by position, with the first place on the left that has more
+than one glyph, as in `join f [i l] -> [f_i f_l]`. They have to be equally long, unless the right
+one has one entry. Only a list to the right of `->` may repeat a glyph, as in
+`replace [a b c] -> [x x y]`.
 
 A rule may begin with a name and end with any number of contexts, and then a `skip`:
 

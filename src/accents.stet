@@ -56,8 +56,9 @@ spec fn shrinks(font: Font, pass: Size, found: Match, run: [Shape]) -> Bool {
 
 // What a `replace`, a `join` or a `split` puts in the place of this match.
 spec fn new_glyphs(font: Font, pass: Size, found: Match, run: [Shape]) -> List<GlyphId>? {
-  some(:substitute(results)) = passes.action_of(font, pass, found) else return none
-  results.get((try run.get(found.start())).glyph)
+  some(:substitute(substitution)) = passes.action_of(font, pass, found) else return none
+  paired = try found.named.get(substitution.place)
+  substitution.results.get((try run.get(paired)).glyph)
 }
 
 spec fn room_in(font: Font, glyphs: [GlyphId]) -> Int {

@@ -59,11 +59,14 @@ pub fn upcoming(places: [Place]) -> [Place] {
 // The new glyphs take over the old ones' characters, so there has to be one.
 pub type Replacement = List<GlyphId> where not it.is_empty()
 
+// The new glyphs, by the glyph that one place of the input took.
+pub data Substitution { place: Size, results: Map<GlyphId, Replacement> }
+
 pub type Action =
   | keep
-  | substitute(Map<GlyphId, Replacement>)  // the new glyphs, by the first glyph that was matched
-  | reorder(List<Size>)                    // the input's places, in their new order
-  | attach(Text)                           // to the anchor with this name
+  | substitute(Substitution)
+  | reorder(List<Size>)  // the input's places, in their new order
+  | attach(Text)         // to the anchor with this name
   | move(Point)
   | kern(Int)
   | delete

@@ -4,7 +4,8 @@ part parser_rules
 import scan
 import ./font {
   Action, AnchorKey, Context, Direction, Font, Glyph, GlyphId, GlyphSet, Pass, Place, Point,
-  Replacement, Rule, Side, Sign, Skip, code_point, max_components, max_units, upcoming,
+  Replacement, Rule, Side, Sign, Skip, Substitution, code_point, max_components, max_units,
+  upcoming,
 }
 import ./statement { Reader }
 import ./tokens { Mistake, Token }

@@ -326,7 +326,8 @@ test "each glyph of a list is checked, wherever it stands and however the list i
   expect mistakes_with(check.statement, names).all(mistake => mistake.starts_with(check.message))
 }
 
-// The second set of a join isn't paired, and it's as long as only some of the right lists.
+// The second set of a join is as long as only some of the right lists. It isn't paired, unless the
+// first has one glyph.
 table Pairing  | rule: Str                    | before: Str | after: Str {
   replace      | "replace LEFT -> RIGHT"      | ""          | ""
   join         | "join LEFT [m1 m2] -> RIGHT" | ""          | ""
@@ -339,16 +340,20 @@ table Pairing  | rule: Str                    | before: Str | after: Str {
 // and then each glyph on the left turns into the entry at its position.
 fn expect_paired(pairing: Pairing, left: [Text], right: [Text]) {
   rule = pairing.rule.replace("LEFT", "[{left.join(" ")}]").replace("RIGHT", "[{right.join(" ")}]")
-  if right.size != left.size and right.size != 1 {
+  is_second = pairing == :join and left.size == 1 and right.size > 1
+  paired: List<Text> = if is_second { ["m1", "m2"] } else { left }
+  if right.size != paired.size and right.size != 1 {
     expect mistake_in(triples() + rule).ends_with("] has {right.size} <{rule}>")
     return
   }
 
   font = parse(declarations + triples() + rule)
-  :substitute(results) = font.passes[0].rules[0].action else panic("the rule makes new glyphs")
-  expect results.map((first, glyphs) => "{font.glyphs[first].name}: {font.names(glyphs)}")
-    == List.filled_by(left.size, at => {
-      "{left[at]}: {pairing.before}{right[if right.size == 1 { 0 } else { at }]}{pairing.after}"
+  :substitute(substitution) = font.passes[0].rules[0].action else panic("the rule makes new glyphs")
+  expect substitution.results.map(
+    (first, glyphs) => "{font.glyphs[first].name}: {font.names(glyphs)}"
+  )
+    == List.filled_by(paired.size, at => {
+      "{paired[at]}: {pairing.before}{right[if right.size == 1 { 0 } else { at }]}{pairing.after}"
     })
 }
 
@@ -367,8 +372,8 @@ test "a right list may repeat a glyph, and each entry counts as a position" {
 
 test "so may the classes in it overlap" {
   font = parse("{declarations}{triples()}replace [l1 l2 l3 a b] -> [@letter b @letter]")
-  :substitute(results) = font.passes[0].rules[0].action else panic("the rule makes new glyphs")
-  expect results.map((_, glyphs) => font.names(glyphs)) == ["a", "b", "b", "a", "b"]
+  :substitute(substitution) = font.passes[0].rules[0].action else panic("the rule makes new glyphs")
+  expect substitution.results.map((_, glyphs) => font.names(glyphs)) == ["a", "b", "b", "a", "b"]
   expect mistake_in("pass p\nreplace @letter -> [@letter @letter]")
     .starts_with("@letter has 2 glyphs, but [@letter @letter] has 4")
 }

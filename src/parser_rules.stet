@@ -194,9 +194,17 @@ fn Parser.substitution(edit self, verb: Token) -> (List<Place>, Action) {
   input = @operands(are_several: verb.text == "join")
   @reader.demand("->")
   outputs = @outputs(are_several: verb.text == "split")
-  results = pair_up(verb, input[0], outputs)
-  check_components(@font, verb, input[1..], results)
-  (input.map(glyphs => Place { glyphs }), :substitute(results))
+  place = paired_place(input, outputs)
+  results = pair_up(verb, input[place], outputs)
+  check_components(@font, verb, input[..place] + input[place + 1..], results)
+  (input.map(glyphs => Place { glyphs }), :substitute(Substitution { place, results }))
+}
+
+// A list on the right is paired with the first place that has several glyphs. If there's no such
+// list or place, it's the first place whose glyphs are checked one by one.
+fn paired_place(input: [GlyphSet], outputs: [GlyphList]) -> Size {
+  if outputs.all(list => list.entries.size == 1) { return 0 }
+  input.find_where(set => set.members.size > 1) else 0
 }
 
 fn Parser.operands(edit self, are_several: Bool) -> List<GlyphSet> {
@@ -220,17 +228,20 @@ fn Parser.outputs(edit self, are_several: Bool) -> List<GlyphList> {
 fn check_components(
   font: Font,
   verb: Token,
-  later_input: [GlyphSet],
+  other_places: [GlyphSet],
   results: Map<GlyphId, Replacement>,
 ) {
-  counts = later_input.map(set => set.members.map(id => Int(font.glyphs[id].component_count)))
+  counts = other_places.map(set => set.members.map(id => Int(font.glyphs[id].component_count)))
   fewest = counts.sum(each => each.min() else panic("no set is empty"))
   most = counts.sum(each => each.max() else panic("no set is empty"))
-  for first, glyphs in results {
+  for paired, glyphs in results {
     given = font.component_count(glyphs)
-    for later in [fewest, most] {
-      taken = font.glyphs[first].component_count + later
-      if taken == given or given == 0 or font.glyphs[first].component_count + most <= 1 { continue }
+    for others in [fewest, most] {
+      taken = font.glyphs[paired].component_count + others
+      if taken == given or given == 0 or font.glyphs[paired].component_count + most <= 1 {
+        continue
+      }
+
       fail verb.mistake(
         "{font.names(glyphs)} has {given.with_noun("component", "components")}, but takes the place of {taken}"
       )
@@ -238,19 +249,19 @@ fn check_components(
   }
 }
 
-// Returns what each glyph of `first` turns into. An output of one entry serves them all, and a
-// larger one is paired with `first` by position.
-fn pair_up(verb: Token, first: GlyphSet, outputs: [GlyphList]) -> Map<GlyphId, Replacement> {
-  size = first.members.size
+// Returns what each glyph of `paired` turns into. An output of one entry serves them all, and a
+// larger one is paired with `paired` by position.
+fn pair_up(verb: Token, paired: GlyphSet, outputs: [GlyphList]) -> Map<GlyphId, Replacement> {
+  size = paired.members.size
   if outputs.first_where(list => list.entries.size != 1 and list.entries.size != size)
       is some(odd) {
     fail verb.mistake(
-      "{first.label} has {size.with_noun("glyph", "glyphs")}, but {odd.label} has {odd.entries.size}"
+      "{paired.label} has {size.with_noun("glyph", "glyphs")}, but {odd.label} has {odd.entries.size}"
     )
   }
 
   var results = Map<GlyphId, Replacement>()
-  for index, glyph in first.members.keys() {
+  for index, glyph in paired.members.keys() {
     results[glyph] =
       outputs.map(list => list.entries[if list.entries.size == 1 { 0 } else { index }])
   }

@@ -170,7 +170,7 @@ fn apply(
       span[0].deleted_by = rule
     }
     :reorder(order) => return reorder(span, slots, found.spell_out(order))
-    :substitute(results) => {
+    :substitute(substitution) => {
       prove every at in 0..span.size {
         every each: RuleId {
           span[at].rules.has(each)
@@ -181,7 +181,8 @@ fn apply(
 
       proof picks_are_alike(span, run[found.start()..found.end()], slots)
       proof pieces_have_history(span, run[found.start()..found.end()], slots, rule)
-      glyphs = results.get(span[0].glyph) else panic("each glyph that a rule takes has a result")
+      glyphs = substitution.results.get(span[slots[substitution.place]].glyph)
+        else panic("each glyph that a rule takes has a result")
       return substitute(font, span, slots, glyphs, edit ids)
     }
   }

@@ -119,7 +119,8 @@ spec fn is_applied(
     and span.size > 0
     and (every at in slots { 0 <= at < span.size })
     and match action {
-      :substitute(results) => results.get(span[0].glyph) is some(glyphs)
+      :substitute(substitution) => slots.get(substitution.place) is some(paired)
+        and substitution.results.get(span[paired].glyph) is some(glyphs)
         and glyphs.size <= made.size
         and are_pieces(font, picked(span, slots, true), glyphs, made[..glyphs.size])
         and (every piece in made[..glyphs.size] { has_history(piece, span, slots, rule) })
