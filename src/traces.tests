@@ -1052,3 +1052,153 @@ test "a list that doesn't fit that place names it, or the entry that's wrong" wi
   expect run_on("{start}  {rule}\n", "rules.glyphs fi")
     == CommandResult { exit_code: 1, stderr: "rules.glyphs:7:3: {message}\n  {rule}\n" }
 }
+
+test "a reorder's marks stand in its order, though the pass has moved their letter" with scenarios {
+  source = """
+    glyph a "a" width 500
+    glyph b "b" width 500
+    glyph c "c" width 500
+    glyph d "d" width 500
+    mark m "m"
+    mark n "n"
+    pass p
+      swap: reorder a b -> 2 1
+      pull: reorder m c n -> 3 1 2
+      turn: reorder m c d -> 1 3 2
+
+    """
+  stdout = """
+    text: abmcn
+
+    typed
+      #  glyph     x  y  advance  from  on   character
+      1  a         0  0      500  1          U+0061
+      2  b       500  0      500  2          U+0062
+      3  m      1000  0        0  3     b#2  U+006D
+      4  c      1000  0      500  4          U+0063
+      5  n      1500  0        0  5     c#4  U+006E
+
+    pass p
+      swap (line 8): a#1 b#2 -> b#2 a#1
+      pull (line 9): m#3 c#4 n#5 -> n#5 m#3 c#4
+      #  glyph     x  y  advance  from  on   rule
+      1  b         0  0      500  2          swap
+      2  a       500  0      500  1          swap
+      3  n      1000  0        0  5     a#2  pull
+      4  m      1000  0        0  3     a#2  pull
+      5  c      1000  0      500  4          pull
+
+    clusters
+      characters  glyph  rules  text
+      1-5         b#1    swap   "abmcn"
+                  a#2    swap
+                  n#3    pull
+                  m#4    pull
+                  c#5    pull
+
+    text: abmcd
+
+    typed
+      #  glyph     x  y  advance  from  on   character
+      1  a         0  0      500  1          U+0061
+      2  b       500  0      500  2          U+0062
+      3  m      1000  0        0  3     b#2  U+006D
+      4  c      1000  0      500  4          U+0063
+      5  d      1500  0      500  5          U+0064
+
+    pass p
+      swap (line 8): a#1 b#2 -> b#2 a#1
+      turn (line 10): m#3 c#4 d#5 -> m#3 d#5 c#4
+      #  glyph     x  y  advance  from  on   rule
+      1  b         0  0      500  2          swap
+      2  m       500  0        0  3     b#1  turn
+      3  a       500  0      500  1          swap
+      4  d      1000  0      500  5          turn
+      5  c      1500  0      500  4          turn
+
+    clusters
+      characters  glyph  rules  text
+      1-3         b#1    swap   "abm"
+                  m#2    turn
+                  a#3    swap
+      4-5         d#4    turn   "cd"
+                  c#5    turn
+
+    """
+  expect run_on(source, "rules.glyphs abmcn abmcd") == CommandResult { stdout }
+}
+
+test "they do if one rule makes both matches, or if the pass splits their ligature" with scenarios {
+  source = """
+    glyph a "a" width 500
+    glyph b "b" width 500
+    glyph c "c" width 500
+    glyph d "d" width 500
+    glyph c_d width 900 components 2
+    mark m "m"
+    mark n "n"
+    pass ligatures
+      join c d -> c_d skip marks
+    pass p
+      apart: split c_d -> c d
+      swap: reorder m n -> 2 1
+      one: reorder m? a b? n? -> 4 1 3 2
+
+    """
+  stdout = """
+    text: abman
+
+    typed
+      #  glyph     x  y  advance  from  on   character
+      1  a         0  0      500  1          U+0061
+      2  b       500  0      500  2          U+0062
+      3  m      1000  0        0  3     b#2  U+006D
+      4  a      1000  0      500  4          U+0061
+      5  n      1500  0        0  5     a#4  U+006E
+
+    pass p
+      one (line 13): a#1 b#2 -> b#2 a#1
+      one (line 13): m#3 a#4 n#5 -> n#5 m#3 a#4
+      #  glyph     x  y  advance  from  on   rule
+      1  b         0  0      500  2          one
+      2  a       500  0      500  1          one
+      3  n      1000  0        0  5     a#2  one
+      4  m      1000  0        0  3     a#2  one
+      5  a      1000  0      500  4          one
+
+    clusters
+      characters  glyph  rules  text
+      1-5         b#1    one    "abman"
+                  a#2    one
+                  n#3    one
+                  m#4    one
+                  a#5    one
+
+    text: cmdn
+
+    typed
+      #  glyph     x  y  advance  from  on   character
+      1  c         0  0      500  1          U+0063
+      2  m       500  0        0  2     c#1  U+006D
+      3  d       500  0      500  3          U+0064
+      4  n      1000  0        0  4     d#3  U+006E
+
+    pass p
+      apart (line 11): c_d#1 -> c d
+      swap (line 12): m#2 n#3 -> n#3 m#2
+      #  glyph     x  y  advance  from  on   rule
+      1  c         0  0      500  1,3        apart
+      2  d       500  0      500  1,3        apart
+      3  n      1000  0        0  4     d#2  swap
+      4  m      1000  0        0  2     d#2  swap
+
+    clusters
+      characters  glyph  rules          text
+      1-4         c#1    line 9, apart  "cmdn"
+                  d#2    line 9, apart
+                  n#3    swap
+                  m#4    swap
+
+    """
+  expect run_on(source, "--pass p rules.glyphs abman cmdn") == CommandResult { stdout }
+}
