@@ -46,6 +46,7 @@ table Head    | verb: Str | input: Str            | rest: Str          | is_gent
   swap_marks  | "reorder" | "@mark @mark"         | "-> 2 1"           | false
   mark_onward | "reorder" | "@mark @letter"       | "-> 2 1"           | false
   mark_back   | "reorder" | "@letter acute i"     | "-> 2 3 1"         | false
+  mark_ahead  | "reorder" | "@mark @letter @mark" | "-> 3 1 2"         | false
   keep_run    | "keep"    | "f? i f*"             | ""                 | true
   syllable    | "reorder" | "f* f_i? i"           | "-> 3 1 2"         | true
   hook        | "reorder" | "acute f* i"          | "-> 2 3 1"         | false
@@ -370,6 +371,26 @@ fn Step.expect_marks_are_seated(self) {
   }
 }
 
+// Going down the new shapes, one meets the glyphs that each `reorder` took in the order of its
+// line.
+fn Step.expect_reorders_hold(self, font: Font, pass: Int) {
+  for found in @outcome.matches {
+    rule = RuleId { pass, index: found.rule }
+    :reorder(order) = font.rule(rule).action else continue
+    var next = 0
+    for index in found.spell_out(order) {
+      taken = @run[found.named[index]]
+      row = @outcome.shapes[next..].find_where(shape => {
+        shape.glyph == taken.glyph
+          and shape.rules.has(rule)
+          and taken.characters.all(character => shape.characters.has(character))
+      }) else panic("the glyph isn't behind those that the rule puts before it")
+
+      next += row + 1
+    }
+  }
+}
+
 // The match named the shape at `at`, or took its letter, or came before it while it had none.
 fn Step.affects(self, found: Match, at: Size) -> Bool {
   shape = @run[at]
@@ -573,6 +594,7 @@ test "each pass matches as the model does, and traces what it changes" (
     step.expect_deletions_are_inherited(pass)
     step.expect_marks_are_seated()
     step.expect_no_rule_is_wrongly_blamed(pass)
+    step.expect_reorders_hold(font, pass)
     expect_anchors_meet(font, outcome.shapes)
 
     lines = lines_above_table(printed, pass)
@@ -642,6 +664,19 @@ test "whatever else a pass does, a deleted glyph's characters and marks go to th
     step.expect_changes_are_traced(0)
     step.expect_deletions_are_inherited(0)
     step.expect_marks_are_seated()
+    step.expect_no_rule_is_wrongly_blamed(0)
+  }
+}
+
+test "whatever else a pass does, the glyphs that a reorder took stand in its order" {
+  drafts =
+    [each(Head.all), :mark_ahead].map(head => Draft { head, clause: none, skipped: :nothing })
+  font = compile([drafts])
+  for text in texts_of(5) {
+    shaped = shaping.shape(font, text.char_list())
+    step = Step { drafts, run: shaped.typed, outcome: shaped.outcomes[0] }
+    step.expect_reorders_hold(font, 0)
+    step.expect_changes_are_traced(0)
     step.expect_no_rule_is_wrongly_blamed(0)
   }
 }

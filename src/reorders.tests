@@ -1,8 +1,10 @@
-// Tries every reorder of up to four letters and marks, with a mark to look past behind each, and
-// compares those with signs to the same rules written out.
+// Tries every reorder of up to four letters and marks, with a mark to look past behind each. That's
+// done alone, and after other rules in its pass. Those with signs are compared with the same rules
+// written out.
 import ./layout
 import ./report
 import ./samples
+import ./shapes { ComponentId, Shape }
 
 // Every order of the positions below `size`.
 fn orders(size: Size) -> List<List<Size>> {
@@ -52,6 +54,120 @@ test "a reorder moves just the glyphs that it's told to, and their marks" {
     names = List.filled_by(size, at => if ((choice >> at) & 1) == 0 { "a" } else { "acute" })
     for order in orders(size) { expect_reordered(names, order) }
   }
+}
+
+// What a pass does to the glyphs before a reorder's match. An earlier one has joined f and i.
+table Prelude | rule: Str                  | text: Str {
+  untouched   | ""                         | "bf,"
+  moved       | "reorder b f_i -> 2 1"     | "bf,"
+  split       | "split f_i -> f i"         | "bf,"
+  to_mark     | "replace f_i -> hat_acute" | "bf,"
+  into_mark   | "reorder ab b -> 2 1\njoin grave f_i -> hat_acute" | "Bb`f,"
+  deleted     | "delete f_i"               | "bf,"
+  none_left   | "delete [b f_i]"           | "bf,"
+  no_letter   | ""                         | ","
+}
+
+// A text after a reorder, and after a `keep` in its place. A glyph is known by the position of its
+// last character. `named` has those that the rule took, and `wanted` has them in its order.
+data Trial {
+  text: Text,
+  named: List<Size>,
+  wanted: List<Size>,
+  run: List<Shape>,
+  kept: List<Shape>,
+}
+
+fn positions_of(characters: Str, text: Str) -> List<Size> {
+  all: List<Size> = List.filled_by(text.size, at => at)
+  all.filter(at => characters.bytes.has(text[at]))
+}
+
+fn row_of(glyph: Size, run: [Shape]) -> Size {
+  run.find_where(shape => shape.characters.last() == glyph) else panic("the glyph is there")
+}
+
+fn seat_of(glyph: Size, run: [Shape]) -> ComponentId? { run[row_of(glyph, run)].seat }
+
+fn Trial.hats(self) -> List<Size> { positions_of("^", @text) }
+
+// The row of the letter that has this component, or -1 for no letter.
+fn Trial.host(self, seat: ComponentId?) -> Int {
+  id = seat else return -1
+  @run.find_where(shape => shape.components.has(id)) else panic("a letter has the component")
+}
+
+// A named mark that's still behind the same letter of the match, or in front of them all, has the
+// seat that it would have had anyway. Any other is on the letter that it's now behind.
+fn Trial.own_seat(self, mark: Size) -> ComponentId? {
+  letter = letter_ahead_of(mark, @wanted, @text)
+  if letter == letter_ahead_of(mark, @named, @text) { return seat_of(mark, @kept) }
+  if letter is some(glyph) { return @run[row_of(glyph, @run)].components.last() }
+
+  first = @named.first_where(glyph => @text[glyph].is_letter()) else panic("the mark has left one")
+  @kept[..row_of(first, @kept)].flat_map(shape => shape.components).last()
+}
+
+// The glyphs stand in the rule's order. A named mark has its own seat, unless that would bring it
+// ahead of the mark before it, whose seat it then shares. No other mark's seat has changed.
+fn Trial.expect_order_and_seats(self) {
+  expect @wanted.map(glyph => row_of(glyph, @run)).is_sorted()
+
+  for at, glyph in @wanted {
+    if @text[glyph].is_letter() { continue }
+    own = @own_seat(glyph)
+    before = @wanted[..at].last_where(each => not @text[each].is_letter())
+    earlier = if before is some(mark) { seat_of(mark, @run) } else { none }
+    expect seat_of(glyph, @run) == if @host(own) < @host(earlier) { earlier } else { own }
+  }
+
+  for hat in @hats() { expect seat_of(hat, @run) == seat_of(hat, @kept) }
+}
+
+// Tries each reorder of this size after each prelude, in which the dot may also become a letter.
+fn for_each_trial(size: Size, check: fn(Trial)) {
+  prelude = each(Prelude.all)
+  start = """
+    mark grave "`"
+    pass first
+      join f i -> f_i skip marks
+    pass second skip [hat grave]
+      {prelude.rule}
+      {each("", "replace dot -> b")}
+
+    """
+  for choice in 0..1 << size {
+    names = List.filled_by(size, at => if ((choice >> at) & 1) == 0 { "a" } else { "acute" })
+    keeping = samples.font_with("{start}keep {names.join(" ")}")
+    for order in orders(size) {
+      positions = order.map(index => "{index + 1}").join(" ")
+      font = samples.font_with("{start}reorder {names.join(" ")} -> {positions}")
+      for text in texts_for(prelude, names) {
+        named = positions_of("a'", text)
+        check(Trial {
+          text,
+          named,
+          wanted: order.map(index => named[index]),
+          run: samples.shaped(font, text),
+          kept: samples.shaped(keeping, text),
+        })
+      }
+    }
+  }
+}
+
+// The marks before the match's first letter are shared out between f and i in each way.
+fn texts_for(prelude: Prelude, names: [Str]) -> List<Text> {
+  matched = names.map(name => if name == "a" { "a^" } else { "'^" }).join("")
+  if prelude == :no_letter { return [prelude.text + matched] }
+  List.filled_by(
+    matched.find_or_end('a') + 1,
+    cut => "{prelude.text}{matched[..cut]}i{matched[cut..]}",
+  )
+}
+
+test "whatever its pass does to the letters before it, a reorder's glyphs stand in its order" {
+  for_each_trial(each(2, 3, 4), trial => trial.expect_order_and_seats())
 }
 
 // A place's sign, and how many glyphs the text has for it.
