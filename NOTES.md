@@ -2,7 +2,9 @@
 
 ## Open questions
 
-None.
+- A `reorder` can move a mark from its letter to the front of a text, among marks that had none. If
+  another rule of that pass puts a letter before those, should this mark name that rule too? For now
+  it does, like the others, though it had a letter.
 
 ## Rules that must always hold
 

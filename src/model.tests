@@ -396,8 +396,16 @@ fn Step.affects(self, found: Match, at: Size) -> Bool {
   shape = @run[at]
   if found.named.has(at) { return true }
   if shape.seat is none { return shape.is_mark() and found.start() < at }
+  if found.start() < at and @joins_letterless_marks(at) { return true }
   found.named.any(named => holds(@run[named], shape.seat))
     and not @outcome.shapes.any(letter => holds(letter, shape.seat))
+}
+
+// A `reorder` moves the mark at `at` from its letter to the front, among marks that had none.
+fn Step.joins_letterless_marks(self, at: Size) -> Bool {
+  naming = @outcome.matches.first_where(found => found.named.has(at)) else return false
+  first = @run[naming.start()]
+  @drafts[naming.rule].head is :mark_ahead | :marks_back and first.is_mark() and first.seat is none
 }
 
 // A shape names a rule only if that rule did something to a shape that it came from.
