@@ -22,7 +22,7 @@
 10. A rule with signs never stops short of a glyph that it could take next, and looks past only the
     marks that I told it to.
 11. A `delete` takes away only the glyph that it matched. Every other glyph stays, in its order.
-12. A file with no `delete` keeps the traces and the speed that it had before there was one.
+12. The glyphs that a `reorder` took stand in that pass's table in the order that its line gives.
 13. A rule file is read, and its mistakes are reported, the same way whether its lines end with LF
     or CR LF.
 
@@ -71,9 +71,13 @@
 - A glyph that only shifts because its neighbor, or the mark under it, has changed names no rule.
 - Marks on different components of a ligature don't join each other, unless the rule takes a letter
   too.
-- In a `reorder`, a named mark goes to the letter that it ends up behind. One that isn't named keeps
-  its letter, or its lack of one. It stays behind the nearest glyph before it that stays on that
-  letter too, so accents change places only if the rule swaps two of them.
+- In a `reorder`, a named mark goes to the letter that it ends up behind. If it's in front of the
+  match's letters both before and after, it follows its own letter, wherever the pass puts that. But
+  if that would bring it ahead of the mark that the rule puts right before it, it goes to that mark's
+  letter and component.
+- A mark that a `reorder` doesn't name keeps its letter, or its lack of one. It stays behind the
+  nearest glyph before it that stays on that letter too, so accents change places only if the rule
+  swaps two of them.
 - A glyph made by `replace`, `join` or `split` starts with no attachment, move or kerning, so passes
   that position should come last. Moves and kerning add up over passes.
 - Moves or kerning that add up to zero aren't listed as lost. An attachment is, even if the letter

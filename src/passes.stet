@@ -4,7 +4,8 @@ part passes_spec, passes_proofs, passes_tracing
 import ./deletion
 import ./font { Action, Font, GlyphId, Pass, Replacement, RuleId, is_order }
 import ./matching { Match }
-import ./seating { Causes }
+import ./reordering
+import ./seating { Causes, Hosts }
 import ./shapes { ComponentId, ComponentIds, Shape, components_of, is_dealt_from, traces_to, uses }
 
 // What a pass did. The matches refer to the shapes before it.
@@ -41,7 +42,7 @@ pub fn run_pass(font: Font, pass: Size, run: [Shape], edit ids: ComponentIds) ->
 
   matches = matching.find_all(font.passes[pass], run)
   spares_first = deletes_all(font.passes[pass], run, matches)
-  var changed = List<Shape>(), causes = Causes {}, done = 0
+  var changed = List<Shape>(), causes = Causes {}, hosts = Hosts(), done = 0
   spec var all_made: List<List<Shape>> = []
   for index, found in matches {
     invariant all_made.size == index and done == end_of(matches, index)
@@ -62,10 +63,13 @@ pub fn run_pass(font: Font, pass: Size, run: [Shape], edit ids: ComponentIds) ->
       traces_to(changed, character) == traces_to(run[..done], character)
     }
 
-    made = apply(font, pass, found, run, spares_first and index == 0, edit ids)
     rule = RuleId { pass, index: found.rule }
     proof unnamed_shapes_are_traced(pass, run, matches, done, found.start(), changed, causes)
     changed.extend(run[done..found.start()])
+    made = apply(font, pass, found, run, spares_first and index == 0, edit ids, seat => {
+      hosts.find(seat, changed, causes) - changed.size
+    })
+
     spec earlier_causes = causes
     seating.note_causes(edit causes, rule, run[found.start()..found.end()], made, changed.size)
     proof changes_name_the_rule(font, pass, found, run, made)
@@ -127,6 +131,7 @@ fn deletes_all(pass: Pass, run: [Shape], matches: [Match]) -> Bool {
 }
 
 // Returns the shapes that take the place of the match. If it `is_spared`, a `delete` keeps it.
+// `earlier_letter` is for `reordering.find_spots`.
 fn apply(
   font: Font,
   pass: Size,
@@ -134,6 +139,7 @@ fn apply(
   run: [Shape],
   is_spared: Bool,
   edit ids: ComponentIds,
+  earlier_letter: fn(ComponentId?) -> Int,
 ) -> List<Shape> {
   require found.end() <= run.size
   proved require every j in 0..found.named.size {
@@ -169,7 +175,7 @@ fn apply(
       span[0].components = []
       span[0].deleted_by = rule
     }
-    :reorder(order) => return reorder(span, slots, found.spell_out(order))
+    :reorder(order) => return reorder(span, slots, found.spell_out(order), earlier_letter)
     :substitute(substitution) => {
       prove every at in 0..span.size {
         every each: RuleId {
@@ -239,10 +245,13 @@ fn substitute(
   make_shapes(font, named, glyphs, edit ids) + skipped
 }
 
-// Puts the named shapes in their new order. A named mark that ends up behind another letter leaves
-// its seat, to be given one there when the pass ends. A mark that isn't named goes along with the
-// nearest shape before it that doesn't leave, so the marks that stay on a letter keep their order.
-fn reorder(take span: List<Shape>, slots: [Int], order: [Size]) -> List<Shape> {
+// Puts the named shapes in their new order, with the seats and the marks that go with that.
+fn reorder(
+  take span: List<Shape>,
+  slots: [Int],
+  order: [Size],
+  earlier_letter: fn(ComponentId?) -> Int,
+) -> List<Shape> {
   proved require are_rising(slots) and every at in slots { 0 <= at < span.size }
   proved require is_order(order, slots.size)
   claim is_rearranged(old span, slots, order, result)
@@ -251,30 +260,12 @@ fn reorder(take span: List<Shape>, slots: [Int], order: [Size]) -> List<Shape> {
     traces_to(result, character) == traces_to(old span, character)
   }
 
-  var ranks = List<Int>(), carrier = -1
-  for at in 0..span.size {
-    invariant span.size == (old span).size and ranks.size == at
-    invariant every id: ComponentId { uses(span, id) == uses(old span, id) }
-    invariant every i in 0..span.size { is_carried(old span, slots, i, span[i]) }
-    invariant every i in 0..order.size { slots[order[i]] >= at or ranks[slots[order[i]]] == i }
-
-    old_index = slots.find(at) else {
-      ranks.push(carrier)
-      continue
-    }
-
-    new_index = order.find(old_index) else panic("an order lists each position")
-    ranks.push(new_index)
-    old_letter = slots[..old_index].find_last_where(slot => not span[slot].is_mark())
-    new_letter = order[..new_index].last_where(index => not span[slots[index]].is_mark())
-    if span[at].is_mark() and old_letter != new_letter {
-      span[at].seat = none
-    } else {
-      carrier = new_index
-    }
+  spots = reordering.find_spots(span, order.map(index => slots[index]), earlier_letter)
+  for at in slots {
+    if span[at].is_mark() { span[at].seat = spots[at].seat }
   }
 
-  shapes.arrange(span, ranks)
+  shapes.arrange(span, reordering.find_ranks(spots))
 }
 
 // Makes a shape for each glyph. Each comes from all the old shapes' characters and rules, and the

@@ -198,8 +198,8 @@ spec fn is_reordered(
   }
 }
 
-// `made` has the shapes of `span`, with the named ones in the new order. Only they may have given
-// up their seats.
+// `made` has the shapes of `span`, with the named ones in the new order. Only the named marks may
+// have changed their seats.
 spec fn is_rearranged(span: [Shape], slots: [Int], order: [Size], made: [Shape]) -> Bool {
   is_order(order, slots.size)
     and (every at in slots { 0 <= at < span.size })
@@ -223,7 +223,7 @@ spec fn is_rearranged(span: [Shape], slots: [Int], order: [Size], made: [Shape])
 
 spec fn is_carried(span: [Shape], slots: [Int], at: Int, now: Shape) -> Bool {
   span.get(at) is some(was)
-    and (now == was or (slots.has(at) and now == Shape { ..was, seat: none }))
+    and (now == was or (slots.has(at) and was.is_mark() and now == Shape { ..was, seat: now.seat }))
 }
 
 // The piece names the rule, and those that made the named shapes, and no others.

@@ -85,6 +85,34 @@ pub fn note_causes(edit causes: Causes, rule: RuleId, span: [Shape], made: [Shap
   }
 }
 
+// Tells a rule which letter `settle` will put a mark on, while the pass is still making its shapes.
+// It reads each of those once, and only if it's asked.
+pub type Hosts {
+  by_component: Map<ComponentId, Size> = Map(),
+  by_shape: List<Int> = [],
+  last_letter: Int = -1,
+}
+
+pub fn Hosts.new() -> Hosts { Hosts {} }
+
+// Returns the position in `run` of the letter for a mark with this seat that comes next, or -1 if
+// it gets none. `run` has the pass's shapes so far, and may only have grown since the last call.
+pub fn Hosts.find(edit self, seat: ComponentId?, run: [Shape], causes: Causes) -> Int {
+  for at in @by_shape.size..run.size {
+    if not run[at].is_mark() { @last_letter = at }
+    for id in run[at].components { @by_component[id] = at }
+    @by_shape.push(@letter_for(run[at].seat, causes))
+  }
+
+  @letter_for(seat, causes)
+}
+
+fn Hosts.letter_for(self, seat: ComponentId?, causes: Causes) -> Int {
+  id = seat else return @last_letter
+  @by_component.get(id)
+    else @by_shape[causes.heirs.get(id) else panic("only a rule takes a component away")]
+}
+
 // Moves each mark behind the letter that now has its component, keeping the marks' order. A mark
 // whose component is gone joins the mark that its letter turned into, and one that has none is
 // seated on the last component before it.

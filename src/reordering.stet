@@ -1,0 +1,58 @@
+// Works out where a `reorder` leaves the shapes of its match. When the pass ends, each mark is
+// moved behind its letter, so their order has to allow for which letter that will be.
+import ./shapes { ComponentId, Shape }
+
+// Where a shape ends up.
+pub data Spot {
+  seat: ComponentId?,
+  letter: Int,  // its letter's position in the match, which is negative for an earlier one
+  rank: Size? = none,  // for a named shape, its position in the rule's order
+  has_left: Bool = false,  // the rule sends this mark to another letter
+}
+
+// Returns a spot for each shape. `named` has the positions of the named ones, in their new order.
+// `earlier_letter` gives the `letter` of a mark that has this seat and is in front of the match.
+//
+// A named mark that ends up behind another letter gives up its seat, to be given one there when the
+// pass ends. But if its letter would bring it ahead of the mark before it, it shares that one's.
+pub fn find_spots(
+  span: [Shape],
+  named: [Int],
+  earlier_letter: fn(ComponentId?) -> Int,
+) -> List<Spot> {
+  var spots = List<Spot>(), old_letter: Int? = none
+  for at, shape in span {
+    if not shape.is_mark() { old_letter = at }
+    spots.push(Spot { seat: shape.seat, letter: old_letter else earlier_letter(shape.seat) })
+  }
+
+  var new_letter: Int? = none
+  for rank, at in named {
+    var spot = Spot { ..spots[at], rank }
+    if not span[at].is_mark() {
+      new_letter = at
+    } else if new_letter is some(letter) {
+      if spot.letter != letter { spot = Spot { seat: none, letter, rank, has_left: true } }
+    } else if spot.letter >= 0 {
+      spot = Spot { seat: none, letter: earlier_letter(none), rank, has_left: true }
+    } else if rank > 0 and spot.letter < spots[named[rank - 1]].letter {
+      spot = Spot { ..spots[named[rank - 1]], rank, has_left: true }
+    }
+
+    spots[at] = spot
+  }
+
+  spots
+}
+
+// Returns the ranks to sort the shapes by. A mark that isn't named goes along with the nearest
+// named shape before it that doesn't leave, so the marks that stay on a letter keep their order.
+pub fn find_ranks(spots: [Spot]) -> List<Int> {
+  var ranks = List<Int>(), carrier = -1
+  for spot in spots {
+    if spot.rank is some(rank) and not spot.has_left { carrier = rank }
+    ranks.push(spot.rank else carrier)
+  }
+
+  ranks
+}
