@@ -1202,3 +1202,165 @@ test "they do if one rule makes both matches, or if the pass splits their ligatu
     """
   expect run_on(source, "--pass p rules.glyphs abman cmdn") == CommandResult { stdout }
 }
+
+test "a reph keeps its order with a nukta, whatever follows their letter" with scenarios {
+  source = """
+    glyph ka "क" width 760
+    glyph ra "र" width 410
+    glyph i_matra U+093F width 260
+    mark virama U+094D
+    mark nukta U+093C
+    mark reph
+    pass conjuncts
+      reph: join ra virama -> reph before ka
+    pass syllable
+      order: reorder reph ka i_matra? -> 3 2 1 skip nukta
+
+    """
+  stdout = """
+    text: र्क़
+
+    typed
+      #  glyph      x  y  advance  from  on    character
+      1  ra         0  0      410  1           U+0930
+      2  virama   410  0        0  2     ra#1  U+094D
+      3  ka       410  0      760  3           U+0915
+      4  nukta   1170  0        0  4     ka#3  U+093C
+
+    pass syllable
+      order (line 10): reph#1 ka#2 -> ka#2 reph#1
+      #  glyph    x  y  advance  from  on    rule
+      1  ka       0  0      760  3           order
+      2  reph   760  0        0  1,2   ka#1  order
+      3  nukta  760  0        0  4     ka#1  follows order
+
+    clusters
+      characters  glyph    rules        text
+      1-4         ka#1     order        "र्क़"
+                  reph#2   reph, order
+                  nukta#3
+
+    text: र्क़ि
+
+    typed
+      #  glyph       x  y  advance  from  on    character
+      1  ra          0  0      410  1           U+0930
+      2  virama    410  0        0  2     ra#1  U+094D
+      3  ka        410  0      760  3           U+0915
+      4  nukta    1170  0        0  4     ka#3  U+093C
+      5  i_matra  1170  0      260  5           U+093F
+
+    pass syllable
+      order (line 10): reph#1 ka#2 i_matra#4 -> i_matra#4 ka#2 reph#1, past nukta#3
+      #  glyph       x  y  advance  from  on    rule
+      1  i_matra     0  0      260  5           order
+      2  ka        260  0      760  3           order
+      3  reph     1020  0        0  1,2   ka#2  order
+      4  nukta    1020  0        0  4     ka#2  follows order
+
+    clusters
+      characters  glyph      rules        text
+      1-5         i_matra#1  order        "र्क़ि"
+                  ka#2       order
+                  reph#3     reph, order
+                  nukta#4
+
+    """
+  expect run_on(source, "--pass syllable rules.glyphs र्क़ र्क़ि") == CommandResult { stdout }
+}
+
+test "a mark that's looked past keeps its order with the named ones, where it can" with scenarios {
+  source = """
+    glyph a "a" width 500
+    glyph b "b" width 500
+    glyph c "c" width 500
+    mark m "m"
+    mark n "n"
+    mark k "k"
+    pass p skip k
+      swap: reorder a m n b? -> 1 3 2 4
+      pull: reorder b c n -> 1 3 2
+
+    """
+  stdout = """
+    text: amnkb
+
+    typed
+      #  glyph    x  y  advance  from  on   character
+      1  a        0  0      500  1          U+0061
+      2  m      500  0        0  2     a#1  U+006D
+      3  n      500  0        0  3     a#1  U+006E
+      4  k      500  0        0  4     a#1  U+006B
+      5  b      500  0      500  5          U+0062
+
+    pass p
+      swap (line 8): a#1 m#2 n#3 b#5 -> a#1 n#3 m#2 b#5, past k#4
+      #  glyph    x  y  advance  from  on   rule
+      1  a        0  0      500  1          swap
+      2  n      500  0        0  3     a#1  swap
+      3  m      500  0        0  2     a#1  swap
+      4  k      500  0        0  4     a#1  follows swap
+      5  b      500  0      500  5          swap
+
+    clusters
+      characters  glyph  rules  text
+      1-4         a#1    swap   "amnk"
+                  n#2    swap
+                  m#3    swap
+                  k#4
+      5           b#5    swap   "b"
+
+    text: amknb
+
+    typed
+      #  glyph    x  y  advance  from  on   character
+      1  a        0  0      500  1          U+0061
+      2  m      500  0        0  2     a#1  U+006D
+      3  k      500  0        0  3     a#1  U+006B
+      4  n      500  0        0  4     a#1  U+006E
+      5  b      500  0      500  5          U+0062
+
+    pass p
+      swap (line 8): a#1 m#2 n#4 b#5 -> a#1 n#4 m#2 b#5, past k#3
+      #  glyph    x  y  advance  from  on   rule
+      1  a        0  0      500  1          swap
+      2  n      500  0        0  4     a#1  swap
+      3  m      500  0        0  2     a#1  swap
+      4  k      500  0        0  3     a#1  follows swap
+      5  b      500  0      500  5          swap
+
+    clusters
+      characters  glyph  rules  text
+      1-4         a#1    swap   "amkn"
+                  n#2    swap
+                  m#3    swap
+                  k#4
+      5           b#5    swap   "b"
+
+    text: bkcn
+
+    typed
+      #  glyph     x  y  advance  from  on   character
+      1  b         0  0      500  1          U+0062
+      2  k       500  0        0  2     b#1  U+006B
+      3  c       500  0      500  3          U+0063
+      4  n      1000  0        0  4     c#3  U+006E
+
+    pass p
+      pull (line 9): b#1 c#3 n#4 -> b#1 n#4 c#3, past k#2
+      #  glyph    x  y  advance  from  on   rule
+      1  b        0  0      500  1          pull
+      2  k      500  0        0  2     b#1  follows pull
+      3  n      500  0        0  4     b#1  pull
+      4  c      500  0      500  3          pull
+
+    clusters
+      characters  glyph  rules  text
+      1-4         b#1    pull   "bkcn"
+                  k#2
+                  n#3    pull
+                  c#4    pull
+
+    """
+  expect run_on(source, "rules.glyphs amnkb amknb bkcn") == CommandResult { stdout }
+}
