@@ -170,6 +170,39 @@ test "whatever its pass does to the letters before it, a reorder's glyphs stand 
   for_each_trial(each(2, 3, 4), trial => trial.expect_order_and_seats())
 }
 
+// The glyph that a mark goes along with if it can't keep its order. That's the nearest one before
+// it that the rule names, and doesn't send to another letter.
+fn Trial.carrier_of(self, hat: Size) -> Size? {
+  @named.last_where(glyph => glyph < hat and seat_of(glyph, @run) == seat_of(glyph, @kept))
+}
+
+// Each hat keeps its old order with the named marks on its letter, unless the rule swaps two of
+// them from either side of it. The hats that can do so keep their order with each other too.
+fn Trial.expect_hats_in_order(self) {
+  var orderly = Map<Int, List<Size>>()
+  for hat in @hats() {
+    letter = @host(seat_of(hat, @run))
+    marks = @wanted.filter(
+      glyph => not @text[glyph].is_letter() and @host(seat_of(glyph, @run)) == letter
+    )
+
+    ahead = marks.filter(mark => row_of(mark, @run) < row_of(hat, @run))
+    if marks.map(mark => mark > hat).is_sorted() {
+      expect ahead == marks.filter(mark => mark < hat)
+      orderly.get_or_insert(letter, []).push(row_of(hat, @run))
+    } else {
+      carried = @wanted[..(@wanted.find_where(glyph => glyph == @carrier_of(hat)) else -1) + 1]
+      expect ahead == marks.filter(mark => carried.has(mark))
+    }
+  }
+
+  for _, rows in orderly { expect rows.is_sorted() }
+}
+
+test "a mark that a reorder looks past keeps its order with those that end up on its letter" {
+  for_each_trial(each(2, 3, 4), trial => trial.expect_hats_in_order())
+}
+
 // A place's sign, and how many glyphs the text has for it.
 table Filling | sign: Str | count: Size {
   plain       | ""        | 1
