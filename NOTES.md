@@ -75,9 +75,10 @@
   match's letters both before and after, it follows its own letter, wherever the pass puts that. But
   if that would bring it ahead of the mark that the rule puts right before it, it goes to that mark's
   letter and component.
-- A mark that a `reorder` doesn't name keeps its letter, or its lack of one. It stays behind the
-  nearest glyph before it that stays on that letter too, so accents change places only if the rule
-  swaps two of them.
+- A mark that a `reorder` only looks past keeps its letter, or its lack of one, and its old order
+  with each named mark that ends up there. If it can't, because the rule swaps two of those from
+  either side of it, it goes along with the nearest named glyph before it that the rule doesn't send
+  to another letter.
 - A glyph made by `replace`, `join` or `split` starts with no attachment, move or kerning, so passes
   that position should come last. Moves and kerning add up over passes.
 - Moves or kerning that add up to zero aren't listed as lost. An attachment is, even if the letter

@@ -260,12 +260,13 @@ fn reorder(
     traces_to(result, character) == traces_to(old span, character)
   }
 
-  spots = reordering.find_spots(span, order.map(index => slots[index]), earlier_letter)
+  named = order.map(index => slots[index])
+  spots = reordering.find_spots(span, named, earlier_letter)
   for at in slots {
     if span[at].is_mark() { span[at].seat = spots[at].seat }
   }
 
-  shapes.arrange(span, reordering.find_ranks(spots))
+  shapes.arrange(span, reordering.find_ranks(spots, named))
 }
 
 // Makes a shape for each glyph. Each comes from all the old shapes' characters and rules, and the

@@ -184,12 +184,15 @@ test "a reorder that moves a letter with one of its accents leaves the accents i
   expect glyphs("reorder a b acute -> 2 3 1 skip marks", "ab^'") == "b hat acute a"
 }
 
-test "a mark that a reorder looks past stays behind the glyph that it followed" {
-  expect glyphs("reorder acute dot -> 2 1 skip hat", "a'^,") == "a dot acute hat"
-  expect glyphs("reorder acute b dot -> 2 1 3 skip hat", "a'b^,") == "a b hat acute dot"
+test "a mark that a reorder looks past keeps its order with a mark that comes to its letter" {
+  expect glyphs("reorder acute b dot -> 2 1 3 skip hat", "a'b^,") == "a b acute hat dot"
 }
 
-test "or stays where it is, if that glyph goes to another letter" {
+test "between two marks that the rule swaps, it stays behind the glyph that it followed" {
+  expect glyphs("reorder acute dot -> 2 1 skip hat", "a'^,") == "a dot acute hat"
+}
+
+test "it stays where it is if that glyph goes to another letter" {
   expect details("reorder acute b -> 2 1 skip hat", "a'^b") == "a(1) hat(3)/1.1 b(4) acute(2)/3.1"
   expect details("reorder acute b -> 2 1 skip hat", "'^b") == "hat(2) b(3) acute(1)/2.1"
 }

@@ -46,13 +46,23 @@ pub fn find_spots(
 }
 
 // Returns the ranks to sort the shapes by. A mark that isn't named goes along with the nearest
-// named shape before it that doesn't leave, so the marks that stay on a letter keep their order.
-pub fn find_ranks(spots: [Spot]) -> List<Int> {
+// named shape before it that doesn't leave, as far as its order on its letter allows.
+pub fn find_ranks(spots: [Spot], named: [Int]) -> List<Int> {
   var ranks = List<Int>(), carrier = -1
-  for spot in spots {
+  for at, spot in spots {
     if spot.rank is some(rank) and not spot.has_left { carrier = rank }
-    ranks.push(spot.rank else carrier)
+    ranks.push(spot.rank else skipped_rank(at, carrier, spots, named))
   }
 
   ranks
+}
+
+// The mark at `at` keeps its old order with each named shape that ends up on its letter. If the
+// rule swaps two of those from either side of it, it can't, and stays with its carrier.
+fn skipped_rank(at: Size, carrier: Int, spots: [Spot], named: [Int]) -> Int {
+  letter = spots[at].letter
+  last_before = named.find_last_where(other => other < at and spots[other].letter == letter) else -1
+  first_after =
+    named.find_where(other => other > at and spots[other].letter == letter) else named.size
+  if last_before < first_after { carrier.clamp(last_before, first_after - 1) } else { carrier }
 }
