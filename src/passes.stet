@@ -260,13 +260,12 @@ fn reorder(
     traces_to(result, character) == traces_to(old span, character)
   }
 
-  named = order.map(index => slots[index])
-  spots = reordering.find_spots(span, named, earlier_letter)
+  spots = reordering.find_spots(span, order.map(index => slots[index]), earlier_letter)
   for at in slots {
     if span[at].is_mark() { span[at].seat = spots[at].seat }
   }
 
-  shapes.arrange(span, reordering.find_ranks(spots, named))
+  shapes.arrange(span, reordering.find_ranks(spots))
 }
 
 // Makes a shape for each glyph. Each comes from all the old shapes' characters and rules, and the

@@ -46,23 +46,35 @@ pub fn find_spots(
 }
 
 // Returns the ranks to sort the shapes by. A mark that isn't named goes along with the nearest
-// named shape before it that doesn't leave, as far as its order on its letter allows.
-pub fn find_ranks(spots: [Spot], named: [Int]) -> List<Int> {
-  var ranks = List<Int>(), carrier = -1
+// named shape before it that doesn't leave. It strays from that as far as it must to keep its old
+// order with the named shapes on its letter, unless the rule swaps two from either side of it.
+pub fn find_ranks(spots: [Spot]) -> List<Int> {
+  ceilings = find_ceilings(spots)
+  var ranks = List<Int>(), carrier = -1, highest = Map<Int, Int>()
   for at, spot in spots {
-    if spot.rank is some(rank) and not spot.has_left { carrier = rank }
-    ranks.push(spot.rank else skipped_rank(at, carrier, spots, named))
+    floor = highest.get(spot.letter) else -1
+    if spot.rank is some(rank) {
+      ranks.push(rank)
+      highest[spot.letter] = max(floor, rank)
+      if not spot.has_left { carrier = rank }
+    } else {
+      ranks.push(
+        if floor < ceilings[at] { carrier.clamp(floor, ceilings[at] - 1) } else { carrier }
+      )
+    }
   }
 
   ranks
 }
 
-// The mark at `at` keeps its old order with each named shape that ends up on its letter. If the
-// rule swaps two of those from either side of it, it can't, and stays with its carrier.
-fn skipped_rank(at: Size, carrier: Int, spots: [Spot], named: [Int]) -> Int {
-  letter = spots[at].letter
-  last_before = named.find_last_where(other => other < at and spots[other].letter == letter) else -1
-  first_after =
-    named.find_where(other => other > at and spots[other].letter == letter) else named.size
-  if last_before < first_after { carrier.clamp(last_before, first_after - 1) } else { carrier }
+// For each shape, returns the lowest rank of the named shapes after it that end up on its letter.
+// If there are none, it's above all the ranks.
+fn find_ceilings(spots: [Spot]) -> List<Int> {
+  var ceilings = List.filled(spots.size, 0), lowest = Map<Int, Int>()
+  for at, spot in reverse spots {
+    ceilings[at] = lowest.get(spot.letter) else spots.size
+    if spot.rank is some(rank) { lowest[spot.letter] = min(ceilings[at], rank) }
+  }
+
+  ceilings
 }
