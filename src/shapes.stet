@@ -170,7 +170,18 @@ pub fn arrange(shapes: [Shape], ranks: [Int]) -> List<Shape> {
     ranked.map(((_, shape)) => shape),
     ranked.map(((rank, _)) => rank),
   )
-  ranked.map(((_, shape)) => shape)
+
+  // `map` would copy each shape again.
+  spec wanted = ranked.map(((_, shape)) => shape)
+  var arranged = List<Shape>()
+  arranged.reserve(ranked.size)
+  for at, (_, shape) in take ranked {
+    invariant arranged == wanted[..at]
+
+    arranged.push(shape)
+  }
+
+  arranged
 }
 
 // Sorts the items, and drops the repeats.
