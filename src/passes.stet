@@ -262,10 +262,16 @@ fn reorder(
 
   spots = reordering.find_spots(span, order.map(index => slots[index]), earlier_letter)
   for at in slots {
+    invariant span.size == (old span).size
+    invariant every id: ComponentId { uses(span, id) == uses(old span, id) }
+    invariant every i in 0..span.size { is_carried(old span, slots, i, span[i]) }
+
     if span[at].is_mark() { span[at].seat = spots[at].seat }
   }
 
-  shapes.arrange(span, reordering.find_ranks(spots))
+  ranks = reordering.find_ranks(spots)
+  prove every i in 0..order.size { ranks[slots[order[i]]] == i }
+  shapes.arrange(span, ranks)
 }
 
 // Makes a shape for each glyph. Each comes from all the old shapes' characters and rules, and the

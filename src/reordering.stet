@@ -20,6 +20,13 @@ pub fn find_spots(
   named: [Int],
   earlier_letter: fn(ComponentId?) -> Int,
 ) -> List<Spot> {
+  proved require every j in 0..named.size {
+    0 <= named[j] < span.size and every i in 0..j { named[i] != named[j] }
+  }
+
+  claim result.size == span.size
+  claim every rank, at in named { result[at].rank == rank }
+
   var spots = List<Spot>(), old_letter: Int? = none
   for at, shape in span {
     if not shape.is_mark() { old_letter = at }
@@ -28,6 +35,8 @@ pub fn find_spots(
 
   var new_letter: Int? = none
   for rank, at in named {
+    invariant spots.size == span.size and every i in 0..rank { spots[named[i]].rank == i }
+
     var spot = Spot { ..spots[at], rank }
     if not span[at].is_mark() {
       new_letter = at
@@ -49,9 +58,18 @@ pub fn find_spots(
 // named shape before it that doesn't leave. It strays from that as far as it must to keep its old
 // order with the named shapes on its letter, unless the rule swaps two from either side of it.
 pub fn find_ranks(spots: [Spot]) -> List<Int> {
+  claim result.size == spots.size
+  claim every at, spot in spots {
+    if spot.rank is some(rank) { result[at] == rank }
+  }
+
   ceilings = find_ceilings(spots)
   var ranks = List<Int>(), carrier = -1, highest = Map<Int, Int>()
   for at, spot in spots {
+    invariant ranks.size == at and every i in 0..at {
+      if spots[i].rank is some(rank) { ranks[i] == rank }
+    }
+
     floor = highest.get(spot.letter) else -1
     if spot.rank is some(rank) {
       ranks.push(rank)
