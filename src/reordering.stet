@@ -1,5 +1,7 @@
 // Works out where a `reorder` leaves the shapes of its match. When the pass ends, each mark is
 // moved behind its letter, so their order has to allow for which letter that will be.
+part reordering_spec
+
 import ./shapes { ComponentId, Shape }
 
 // Where a shape ends up.
@@ -63,12 +65,17 @@ pub fn find_ranks(spots: [Spot]) -> List<Int> {
     if spot.rank is some(rank) { result[at] == rank }
   }
 
+  claim every at in 0..spots.size { keeps_order(spots, at, result[at]) }
+
   ceilings = find_ceilings(spots)
   var ranks = List<Int>(), carrier = -1, highest = Map<Int, Int>()
   for at, spot in spots {
     invariant ranks.size == at and every i in 0..at {
       if spots[i].rank is some(rank) { ranks[i] == rank }
     }
+
+    invariant every letter: Int { is_floor(letter, spots, at, highest.get(letter) else -1) }
+    invariant every i in 0..at { keeps_order(spots, i, ranks[i]) }
 
     floor = highest.get(spot.letter) else -1
     if spot.rank is some(rank) {
@@ -85,12 +92,22 @@ pub fn find_ranks(spots: [Spot]) -> List<Int> {
   ranks
 }
 
+const no_ceiling = Int.max_value()
+
 // For each shape, returns the lowest rank of the named shapes after it that end up on its letter.
-// If there are none, it's above all the ranks.
 fn find_ceilings(spots: [Spot]) -> List<Int> {
+  claim result.size == spots.size
+  claim every at, spot in spots { is_ceiling(spot.letter, spots, at + 1, result[at]) }
+
   var ceilings = List.filled(spots.size, 0), lowest = Map<Int, Int>()
   for at, spot in reverse spots {
-    ceilings[at] = lowest.get(spot.letter) else spots.size
+    invariant ceilings.size == spots.size
+      and every i in at..spots.size { is_ceiling(spots[i].letter, spots, i + 1, ceilings[i]) }
+    invariant every letter: Int {
+      is_ceiling(letter, spots, at, lowest.get(letter) else no_ceiling)
+    }
+
+    ceilings[at] = lowest.get(spot.letter) else no_ceiling
     if spot.rank is some(rank) { lowest[spot.letter] = min(ceilings[at], rank) }
   }
 

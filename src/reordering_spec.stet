@@ -1,0 +1,43 @@
+// Says where a `reorder` leaves a mark that it only looks past, as NOTES.md does.
+part of reordering
+
+// With this rank, a mark that isn't named keeps its old order with each named shape on its letter,
+// if it can. Shapes of one rank keep their old order.
+spec fn keeps_order(spots: [Spot], at: Int, rank: Int) -> Bool {
+  spots.get(at) is some(spot)
+    and (spot.rank is not none or is_straddled(spots, at) or every other in 0..spots.size {
+      if rank_on(spot.letter, spots, other) is some(its) { (other < at) == (its <= rank) }
+    })
+}
+
+// The rank of the shape at `at`, if it's named and ends up on this letter.
+spec fn rank_on(letter: Int, spots: [Spot], at: Int) -> Size? {
+  spot = try spots.get(at)
+  if spot.letter == letter { spot.rank } else { none }
+}
+
+// The rule swaps two shapes from either side of the one at `at`, and both end up on its letter.
+spec fn is_straddled(spots: [Spot], at: Int) -> Bool {
+  spots.get(at) is some(spot) and any before in 0..at {
+    any after in at + 1..spots.size {
+      rank_on(spot.letter, spots, before) is some(first)
+        and rank_on(spot.letter, spots, after) is some(second)
+        and second <= first
+    }
+  }
+}
+
+// It's the lowest rank on this letter from `from` on.
+spec fn is_ceiling(letter: Int, spots: [Spot], from: Int, ceiling: Int) -> Bool {
+  (every at in from..spots.size { ceiling <= (rank_on(letter, spots, at) else ceiling) })
+    and (ceiling == no_ceiling or any at in from..spots.size {
+      rank_on(letter, spots, at) is some(rank) and rank == ceiling
+    })
+}
+
+// It's the highest rank on this letter before `end`.
+spec fn is_floor(letter: Int, spots: [Spot], end: Int, floor: Int) -> Bool {
+  (every at in 0..end { floor >= (rank_on(letter, spots, at) else floor) })
+    and (floor == -1
+      or any at in 0..end { rank_on(letter, spots, at) is some(rank) and rank == floor })
+}
