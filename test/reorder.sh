@@ -1,0 +1,39 @@
+#!/bin/sh
+# Runs the built program, $PROGRAM, on long texts whose marks a reorder has to keep in order. Each
+# takes a second or two. The limit is for slow machines.
+set -eu
+
+# Prints a prefix, 50,000 copies of a piece, and a suffix.
+many() {
+  awk -v a="$1" -v b="$2" -v c="$3" 'BEGIN {
+    printf "%s", a
+    for (i = 0; i < 50000; i++) printf "%s", b
+    print c
+  }'
+}
+
+cat > font <<'END'
+glyph a "a" width 500
+glyph b "b" width 500
+glyph c "c" width 500
+mark m "m"
+mark n "n"
+mark k "k"
+pass p skip k
+  swap: reorder a b -> 2 1
+  pull: reorder m c n -> 3 1 2
+  flip: reorder m n -> 2 1
+  hook: reorder n c* b -> 2 3 1
+END
+
+# Each match has to ask where an earlier one has put a letter.
+many '' abmcn '' | timeout 20 "$PROGRAM" font > out
+grep -q '^  249999  m  .*  a#249997  *pull$' out
+
+# All the matches are on one letter.
+many a mn '' | timeout 20 "$PROGRAM" font > out
+grep -q '^  100001  m  .*  a#1  *flip$' out
+
+# One match looks past all the marks.
+many an ck b | timeout 20 "$PROGRAM" font > out
+grep -q '^  100003  n  .*  b#100002  *hook$' out
