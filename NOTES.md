@@ -73,8 +73,8 @@
   too.
 - In a `reorder`, a named mark goes to the letter that it ends up behind. If it's in front of the
   match's letters both before and after, it follows its own letter, wherever the pass puts that. But
-  if that would bring it ahead of the mark that the rule puts right before it, it goes to that mark's
-  letter and component.
+  if that would bring it ahead of the mark that the rule puts right before it, it goes to that
+  mark's letter and component. It then doesn't name a rule that took its own letter away.
 - A mark that a `reorder` only looks past keeps its letter, or its lack of one, and its old order
   with each named mark that ends up there. If it can't, because the rule swaps two of those from
   either side of it, it goes along with the nearest named glyph before it that the rule doesn't send

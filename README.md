@@ -190,8 +190,7 @@ still be drawn somewhere else, if a glyph near it has changed. The main claims a
   its rule says. A glyph that no rule takes is unchanged, unless it's a mark that loses its letter
   or had none, or it gets a deleted glyph's characters. Only a `reorder` changes the letters' order.
 - **Reordering.** A `reorder` puts the glyphs that it took in the order of their places, and those
-  of one place keep their order. That's proved only for letters. REVIEWS.md has a case where it
-  fails for marks.
+  of one place keep their order. That's proved only for letters, and tested for marks.
 - **Deleting.** A `delete` takes away the glyph that it matched, and no other. But if a pass would
   delete every glyph, the first one stays. A deleted glyph's characters go to just one glyph, which
   names the rule once and is otherwise unchanged. A deleted mark's go to its own letter, if that
@@ -219,15 +218,17 @@ still be drawn somewhere else, if a glyph near it has changed. The main claims a
 These are only tested:
 
 - Reading the rule file. That includes pairing the lists on the two sides of `->`, reversing the
-  places of an `after`, finding each mistake and its line, and refusing a rule that would lose some
-  of its components but not all.
+  places of an `after`, finding each mistake and its line and column, treating LF and CR LF alike,
+  and refusing a rule that would lose some of its components but not all.
 - That a rule with signs leaves each mark and position just as the rule written out would.
 - Which letter a mark goes to if it loses its own, had none, or is named by a `reorder`. That a mark
   which goes to another letter records the very rule that sent it there, and no other.
 - Which glyph gets the characters of a deleted letter, or of a deleted mark that loses its letter or
   had none.
 - The order of the marks on one letter, even after a `reorder` or a `delete`, and whether a mark
-  stacks on an earlier one, and on which.
+  stacks on an earlier one, and on which. One step of that is proved: told which letter each mark
+  will be on, a `reorder` picks a place for a mark that it looks past which keeps its order with the
+  named ones there, if any place does.
 - Where letters and unattached marks are drawn, and their advances.
 - Which rules `--why` lists, and its other reasons.
 - All that's printed, including what a glyph loses and the name of a rule that won.
@@ -237,8 +238,10 @@ These are only tested:
 
 Generated rule files are run against separate models of matching, of each mark's letter and of where
 a deleted glyph's characters go, and their traces are read back to check the rules in each row and
-the losses under each rule. Every `reorder` of up to four letters and marks is tried. Each `reorder`
-and `keep` of three places, with each choice of signs, has to give the same trace as the rule
-written out. Generated fonts are laid out against a model of positions, in both directions. That the
-passes end without a panic is only tested, too. A few things that the parser ensures, such as that a
-`reorder` lists each position once, are checked again at run time.
+the losses under each rule. Every `reorder` of up to four letters and marks is tried, alone and
+after its pass has moved, split or removed the letter before it. Each `reorder` and `keep` of three
+places, with each choice of signs, has to give the same trace as the rule written out. A `join` with
+a list on the right has to act like a rule for each entry. Generated fonts are laid out against a
+model of positions, in both directions. That the passes end without a panic is only tested, too. A
+few things that the parser ensures, such as that a `reorder` lists each position once, are checked
+again at run time.
