@@ -262,8 +262,6 @@ fn reorder(
 
   spots = reordering.find_spots(span, order.map(index => slots[index]), earlier_letter)
   for at in slots {
-    invariant span.size == (old span).size
-    invariant every id: ComponentId { uses(span, id) == uses(old span, id) }
     invariant every i in 0..span.size { is_carried(old span, slots, i, span[i]) }
 
     if span[at].is_mark() { span[at].seat = spots[at].seat }

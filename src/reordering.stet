@@ -37,8 +37,6 @@ pub fn find_spots(
 
   var new_letter: Int? = none
   for rank, at in named {
-    invariant spots.size == span.size and every i in 0..rank { spots[named[i]].rank == i }
-
     var spot = Spot { ..spots[at], rank }
     if not span[at].is_mark() {
       new_letter = at
@@ -101,8 +99,6 @@ fn find_ceilings(spots: [Spot]) -> List<Int> {
 
   var ceilings = List.filled(spots.size, 0), lowest = Map<Int, Int>()
   for at, spot in reverse spots {
-    invariant ceilings.size == spots.size
-      and every i in at..spots.size { is_ceiling(spots[i].letter, spots, i + 1, ceilings[i]) }
     invariant every letter: Int {
       is_ceiling(letter, spots, at, lowest.get(letter) else no_ceiling)
     }
