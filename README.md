@@ -2,7 +2,8 @@
 
 A small language for a font's rules, and a command that shows them at work. It runs a rule file's
 passes over sample text, prints the glyphs and positions after each pass with the rule behind every
-change, and traces each finished glyph back to the characters typed.
+change, and traces each finished glyph back to the characters typed. It reads and writes no real
+font files, so the rule file declares the glyphs and their widths.
 
 ## Running it
 
@@ -61,8 +62,9 @@ pass. `x` and `y` are in font units, from the text's left edge and its baseline.
 typed characters that a glyph came from, and `on` is the letter that a mark belongs to. A cluster is
 the smallest stretch of characters that became one stretch of glyphs, with each letter's marks.
 
-A glyph made by `replace`, `join` or `split` starts afresh. Under the rule's line, each glyph that
-it took says whether it loses an attachment, a move or kerning, and so does a deleted glyph:
+A glyph made by `replace`, `join` or `split` starts with no attachment, move or kerning, so passes
+that position should come last. Under the rule's line, each glyph that it took says which of those
+it loses, and so does a deleted glyph:
 
 ```text
   fi (line 18): f#1 i#3 -> f_i, past acute#2
@@ -91,8 +93,9 @@ A text has one direction, even for digits. So with `direction rtl`, a number's f
 on the right.
 
 A pass goes through the glyphs in the order of the text. At each position the first rule that
-matches applies, and the pass goes on after the last glyph that it took. All the rules of a pass see
-the glyphs as that pass found them.
+matches applies, and the pass goes on after the last glyph that it took. So the marks that it looked
+past wait for a later pass. All the rules of a pass see the glyphs as that pass found them, whereas
+in OpenType the context on the left has already been changed.
 
 | Rule | Meaning |
 |-|-|
@@ -108,8 +111,8 @@ the glyphs as that pass found them.
 
 A list to the right of `->` is paired, by position, with the first place on the left that has more
 than one glyph, as in `join f [i l] -> [f_i f_l]`. They have to be equally long, unless the right
-one has one entry. Only a list to the right of `->` may repeat a glyph, as in
-`replace [a b c] -> [x x y]`.
+one has one entry. Only a list to the right of `->` may repeat a glyph, whether by name or through
+classes that overlap. Each entry counts, as in `replace [a b c] -> [x x y]`.
 
 A rule may begin with a name and end with any number of contexts, and then a `skip`:
 
@@ -120,6 +123,7 @@ A rule may begin with a name and end with any number of contexts, and then a `sk
   edges.
 - `skip marks` lets the rule and its contexts look past any mark, and `skip GLYPHS` past just those
   marks. On a `pass` line, it's for each rule that has no `skip`, and `skip nothing` turns it off.
+  If a rule both skips a mark and names it, the mark is matched, though in OpenType it never is.
 
 A rule can't tell which component of a ligature a mark is on. `join f_i acute -> f_iacute` takes the
 accent whether it was typed on the f or the i, and a context sees the marks of both. So such rules
@@ -136,7 +140,8 @@ later passes see its neighbors side by side.
   deleted letter, as the pass leaves them. That letter names the rule, and is otherwise unchanged.
 - The marks of a deleted letter stay. They go to the letter before it, and name the rule.
 - If there's no such letter, the characters go to the first letter, or else to the first mark. If a
-  pass would delete every glyph, the first one stays, and the trace says so.
+  pass would delete every glyph, the first one stays, and gets the others' characters. Its rule has
+  still applied, and its line says `zwj#1 kept, since no other glyph would be left`.
 
 ### Signs
 
