@@ -5,7 +5,7 @@ import ./deletion
 import ./font { Action, Font, GlyphId, Pass, Replacement, RuleId, is_order }
 import ./matching { Match }
 import ./reordering
-import ./seating { Causes, Hosts }
+import ./seating { Seating }
 import ./shapes { ComponentId, ComponentIds, Shape, components_of, is_dealt_from, traces_to, uses }
 
 // What a pass did. The matches refer to the shapes before it.
@@ -20,6 +20,7 @@ pub data Outcome {
 pub fn run_pass(font: Font, pass: Size, run: [Shape], edit ids: ComponentIds) -> Outcome {
   require pass < font.passes.size
   proved require shapes.are_marks_seated(run) and deletion.are_none_deleted(run)
+  proved require shapes.are_distinct(run, ids)
   claim deletion.are_none_deleted(result.shapes)
   claim are_changes_traced(pass, run, result)
   claim is_outcome(font, pass, run, result) and shapes.are_marks_seated(result.shapes)
@@ -42,39 +43,33 @@ pub fn run_pass(font: Font, pass: Size, run: [Shape], edit ids: ComponentIds) ->
 
   matches = matching.find_all(font.passes[pass], run)
   spares_first = deletes_all(font.passes[pass], run, matches)
-  var changed = List<Shape>(), causes = Causes {}, hosts = Hosts(), done = 0
+  var seated = Seating(), done = 0
   spec var all_made: List<List<Shape>> = []
+  proof only_front_marks_are_unseated(run)
   for index, found in matches {
     invariant all_made.size == index and done == end_of(matches, index)
     invariant every i in 0..index { is_carried_out(font, pass, matches[i], run, all_made[i]) }
     invariant are_spared_rightly(font, pass, matches, spares_first, all_made)
-    invariant are_deletions_matched(font, pass, run, matches, changed)
+    invariant are_deletions_matched(font, pass, run, matches, seated.added)
 
     // Some shape is left, unless each match so far has deleted the next one.
-    invariant (any shape in changed { shape.deleted_by is none })
+    invariant (any shape in seated.added { shape.deleted_by is none })
       or (done == index
         and (index == 0 or not spares_first)
         and every i in 0..index { deletes(font, pass, matches[i]) })
-    invariant is_dealt_from(run[..done], changed, old ids, ids)
-    invariant is_traced_so_far(pass, run, matches, done, changed, causes)
-    invariant changed == spliced(run, matches, all_made)
-    invariant every at in 0..done { is_named(matches, at) or changed.has(run[at]) }
+    invariant is_dealt_or_lost(run[..done], seated, old ids, ids)
+    invariant is_traced_so_far(pass, run, matches, done, seated)
+    invariant seated.added == spliced(run, matches, all_made)
+    invariant every at in 0..done { is_named(matches, at) or seated.added.has(run[at]) }
     invariant every character: Size {
-      traces_to(changed, character) == traces_to(run[..done], character)
+      traces_to(seated.added, character) == traces_to(run[..done], character)
     }
 
-    rule = RuleId { pass, index: found.rule }
-    proof unnamed_shapes_are_traced(pass, run, matches, done, found.start(), changed, causes)
-    changed.extend(run[done..found.start()])
-    made = apply(font, pass, found, run, spares_first and index == 0, edit ids, seat => {
-      hosts.find(seat, changed, causes) - changed.size
-    })
-
-    spec earlier_causes = causes
-    seating.note_causes(edit causes, rule, run[found.start()..found.end()], made, changed.size)
+    seated.add_unmatched(run[done..found.start()])
+    prove is_traced_so_far(pass, run, matches, found.start(), seated)
+    made = apply(font, pass, found, run, spares_first and index == 0, edit ids, seated)
     proof changes_name_the_rule(font, pass, found, run, made)
     proof only_deletes_flag(font, pass, found, run, made)
-    proof match_is_traced(pass, run, matches, found, changed, made, earlier_causes, causes)
 
     // This splits up the count of components, which otherwise takes a long search.
     prove every id: ComponentId {
@@ -85,28 +80,23 @@ pub fn run_pass(font: Font, pass: Size, run: [Shape], edit ids: ComponentIds) ->
     }
 
     spec all_made = all_made + [made]
-    changed.append(made)
+    seated.add_match(RuleId { pass, index: found.rule }, run[found.start()..found.end()], made)
     done = found.end()
   }
 
-  proof unnamed_shapes_are_traced(pass, run, matches, done, run.size, changed, causes)
-  changed.extend(run[done..])
-  prove every at in 0..changed.size {
-    names_a_match(changed[at], pass, matches)
-      or (run.has(changed[at]) and seating.is_explained(changed, at, causes))
-  }
+  seated.add_unmatched(run[done..])
 
   // The components are counted before the settling and the sweep, which keep them all.
-  prove is_dealt_from(run, changed, old ids, ids) by {
+  prove is_dealt_or_lost(run, seated, old ids, ids) by {
     prove every id: ComponentId {
       uses(run, id) == uses(run[..done], id) + uses(run[done..], id)
     }
   }
 
   // Sparing the first shape means that there's always an heir.
-  prove changed.size == 0 or any shape in changed { shape.deleted_by is none }
+  prove seated.added.size == 0 or any shape in seated.added { shape.deleted_by is none }
 
-  settled = seating.settle(changed, causes)
+  settled = seated.settle()
   spec unswept = settled
   swept = deletion.sweep(settled)
   proof sweep_is_traced(font, pass, run, matches, unswept, swept)
@@ -131,7 +121,6 @@ fn deletes_all(pass: Pass, run: [Shape], matches: [Match]) -> Bool {
 }
 
 // Returns the shapes that take the place of the match. If it `is_spared`, a `delete` keeps it.
-// `earlier_letter` is for `reordering.find_spots`.
 fn apply(
   font: Font,
   pass: Size,
@@ -139,7 +128,7 @@ fn apply(
   run: [Shape],
   is_spared: Bool,
   edit ids: ComponentIds,
-  earlier_letter: fn(ComponentId?) -> Int,
+  seated: Seating,
 ) -> List<Shape> {
   require found.end() <= run.size
   proved require every j in 0..found.named.size {
@@ -175,7 +164,7 @@ fn apply(
       span[0].components = []
       span[0].deleted_by = rule
     }
-    :reorder(order) => return reorder(span, slots, found.spell_out(order), earlier_letter)
+    :reorder(order) => return reorder(span, slots, found.spell_out(order), seated)
     :substitute(substitution) => {
       prove every at in 0..span.size {
         every each: RuleId {
@@ -246,12 +235,7 @@ fn substitute(
 }
 
 // Puts the named shapes in their new order, with the seats and the marks that go with that.
-fn reorder(
-  take span: List<Shape>,
-  slots: [Int],
-  order: [Size],
-  earlier_letter: fn(ComponentId?) -> Int,
-) -> List<Shape> {
+fn reorder(take span: List<Shape>, slots: [Int], order: [Size], seated: Seating) -> List<Shape> {
   proved require are_rising(slots) and every at in slots { 0 <= at < span.size }
   proved require is_order(order, slots.size)
   claim is_rearranged(old span, slots, order, result)
@@ -260,7 +244,7 @@ fn reorder(
     traces_to(result, character) == traces_to(old span, character)
   }
 
-  spots = reordering.find_spots(span, order.map(index => slots[index]), earlier_letter)
+  spots = reordering.find_spots(span, order.map(index => slots[index]), seated)
   for at in slots {
     invariant every i in 0..span.size { is_carried(old span, slots, i, span[i]) }
 

@@ -13,6 +13,20 @@ spec fn are_rising(slots: [Int]) -> Bool {
   }
 }
 
+// The shapes that were added have no components but those of `from` that weren't lost, and those
+// that were handed out meanwhile.
+spec fn is_dealt_or_lost(
+  from: [Shape],
+  seated: Seating,
+  was: ComponentIds,
+  now: ComponentIds,
+) -> Bool {
+  was.next <= now.next and every id: ComponentId {
+    uses(seated.added, id) + (if seated.losses.has(id) { 1 } else { 0 })
+      <= uses(from, id) + if was.next <= id < now.next { 1 } else { 0 }
+  }
+}
+
 // Recording a rule changes nothing that its pieces depend on.
 proof fn picks_are_alike(a: [Shape], b: [Shape], slots: [Int]) {
   require a.size == b.size

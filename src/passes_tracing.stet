@@ -16,32 +16,26 @@ spec fn has_matched(rule: RuleId, pass: Size, matches: [Match]) -> Bool {
   rule.pass == pass and any found in matches { found.rule == rule.index }
 }
 
-// The first `done` shapes of the run have become `changed`, and `causes` has a rule for each mark
-// that they'll send to another letter.
+// The first `done` shapes of the run have been added, and if the next is a mark with no letter,
+// there's a rule for any letter that it gets.
 spec fn is_traced_so_far(
   pass: Size,
   run: [Shape],
   matches: [Match],
   done: Int,
-  changed: [Shape],
-  causes: Causes,
+  seated: Seating,
 ) -> Bool {
   0 <= done <= run.size
-    and (every _, rule in causes.rules { has_matched(rule, pass, matches) })
-    and (every at in 0..done {
-      every id in run[at].components { seating.has_component(changed, id) or causes.rules.has(id) }
-    })
-    and (not are_only_marks(run, done)
-      or (causes.front_end is none and seating.are_all_caused(changed, changed.size, causes)))
-    and every at, shape in changed {
-      names_a_match(shape, pass, matches)
-        or (run.has(shape)
-          and (not seating.is_unseated(shape) or seating.are_all_caused(changed, at, causes)))
-    }
+    and (every rule in seated.rules { has_matched(rule, pass, matches) })
+    and (every shape in seated.added { run.has(shape) or names_a_match(shape, pass, matches) })
+    and (not seating.are_only_marks(run, done) or seating.is_front_explained(seated))
 }
 
-spec fn are_only_marks(run: [Shape], count: Int) -> Bool {
-  count <= run.size and every at in 0..count { run[at].is_mark() }
+proof fn only_front_marks_are_unseated(run: [Shape]) {
+  require shapes.are_marks_seated(run)
+  claim every at in 0..run.size {
+    seating.is_unseated(run[at]) == seating.are_only_marks(run, at + 1)
+  }
 }
 
 proof fn changes_name_the_rule(font: Font, pass: Size, found: Match, run: [Shape], made: [Shape]) {
@@ -50,45 +44,6 @@ proof fn changes_name_the_rule(font: Font, pass: Size, found: Match, run: [Shape
     shape.rules.has(RuleId { pass, index: found.rule })
       or any at in found.start()..found.end() { run[at] == shape }
   }
-}
-
-proof fn unnamed_shapes_are_traced(
-  pass: Size,
-  run: [Shape],
-  matches: [Match],
-  done: Int,
-  end: Int,
-  changed: [Shape],
-  causes: Causes,
-) {
-  require shapes.are_marks_seated(run) and done <= end <= run.size
-  require is_traced_so_far(pass, run, matches, done, changed, causes)
-  claim is_traced_so_far(pass, run, matches, end, changed + run[done..end], causes)
-}
-
-proof fn match_is_traced(
-  pass: Size,
-  run: [Shape],
-  matches: [Match],
-  found: Match,
-  changed: [Shape],
-  made: [Shape],
-  was: Causes,
-  now: Causes,
-) {
-  require shapes.are_marks_seated(run) and matches.has(found) and found.end() <= run.size
-  require is_traced_so_far(pass, run, matches, found.start(), changed, was)
-
-  spec rule = RuleId { pass, index: found.rule }
-
-  require seating.are_noted(was, now, rule, run[found.start()..found.end()], made, changed.size)
-  require every shape in made {
-    shape.rules.has(rule) or any at in found.start()..found.end() { run[at] == shape }
-  }
-
-  claim is_traced_so_far(pass, run, matches, found.end(), changed + made, now)
-
-  prove every at in 0..run.size { seating.is_unseated(run[at]) == are_only_marks(run, at + 1) }
 }
 
 proof fn sweep_is_traced(

@@ -2,26 +2,29 @@
 // moved behind its letter, so their order has to allow for which letter that will be.
 part reordering_spec
 
+import ./seating { Seating }
 import ./shapes { ComponentId, Shape }
+
+// The letter that a shape ends up on. A letter counts as being on itself.
+pub type Letter =
+  | missing
+  | earlier(Size)   // by its position among the shapes that are already seated
+  | in_match(Size)  // by its position in the match, before the rule moves it
 
 // Where a shape ends up.
 pub data Spot {
   seat: ComponentId?,
-  letter: Int,  // its letter's position in the match, which is negative for an earlier one
-  rank: Size? = none,  // for a named shape, its position in the rule's order
+  letter: Letter,
+  rank: Size? = none,      // for a named shape, its position in the rule's order
   has_left: Bool = false,  // the rule sends this mark to another letter
 }
 
-// Returns a spot for each shape. `named` has the positions of the named ones, in their new order.
-// `earlier_letter` gives the `letter` of a mark that has this seat and is in front of the match.
+// Returns a spot for each shape. `named` has the positions of the named ones, in their new order,
+// and `seated` has all that comes before the match.
 //
-// A named mark that ends up behind another letter gives up its seat, to be given one there when the
-// pass ends. But if its letter would bring it ahead of the mark before it, it shares that one's.
-pub fn find_spots(
-  span: [Shape],
-  named: [Int],
-  earlier_letter: fn(ComponentId?) -> Int,
-) -> List<Spot> {
+// A named mark that ends up behind another letter gives up its seat, to be given one there. But if
+// its letter would bring it ahead of the mark before it, it shares that one's.
+pub fn find_spots(span: [Shape], named: [Int], seated: Seating) -> List<Spot> {
   proved require every j in 0..named.size {
     0 <= named[j] < span.size and every i in 0..j { named[i] != named[j] }
   }
@@ -29,22 +32,23 @@ pub fn find_spots(
   claim result.size == span.size
   claim every rank, at in named { result[at].rank == rank }
 
-  var spots = List<Spot>(), old_letter: Int? = none
+  var spots = List<Spot>(), old_letter: Letter? = none
   for at, shape in span {
-    if not shape.is_mark() { old_letter = at }
-    spots.push(Spot { seat: shape.seat, letter: old_letter else earlier_letter(shape.seat) })
+    if not shape.is_mark() { old_letter = Letter.in_match(at) }
+    letter = old_letter else earlier_letter(seated, shape.seat)
+    spots.push(Spot { seat: shape.seat, letter })
   }
 
-  var new_letter: Int? = none
+  var new_letter: Letter? = none
   for rank, at in named {
     var spot = Spot { ..spots[at], rank }
     if not span[at].is_mark() {
-      new_letter = at
+      new_letter = spot.letter
     } else if new_letter is some(letter) {
       if spot.letter != letter { spot = Spot { seat: none, letter, rank, has_left: true } }
-    } else if spot.letter >= 0 {
-      spot = Spot { seat: none, letter: earlier_letter(none), rank, has_left: true }
-    } else if rank > 0 and spot.letter < spots[named[rank - 1]].letter {
+    } else if spot.letter is :in_match(_) {
+      spot = Spot { seat: none, letter: earlier_letter(seated, none), rank, has_left: true }
+    } else if rank > 0 and is_ahead(spot.letter, spots[named[rank - 1]].letter) {
       spot = Spot { ..spots[named[rank - 1]], rank, has_left: true }
     }
 
@@ -52,6 +56,20 @@ pub fn find_spots(
   }
 
   spots
+}
+
+// The letter of a mark that has this seat, and is in front of all the match's letters.
+fn earlier_letter(seated: Seating, seat: ComponentId?) -> Letter {
+  if seated.letter_for(seat) is some(at) { :earlier(at) } else { :missing }
+}
+
+// Of two marks in front of the match's letters, the one on `letter` would stand first.
+fn is_ahead(letter: Letter, other: Letter) -> Bool {
+  match (letter, other) {
+    (:missing, :earlier(_)) => true
+    (:earlier(at), :earlier(other_at)) => at < other_at
+    else => false
+  }
 }
 
 // Returns the ranks to sort the shapes by. A mark that isn't named goes along with the nearest
@@ -66,13 +84,13 @@ pub fn find_ranks(spots: [Spot]) -> List<Int> {
   claim every at in 0..spots.size { keeps_order(spots, at, result[at]) }
 
   ceilings = find_ceilings(spots)
-  var ranks = List<Int>(), carrier = -1, highest = Map<Int, Int>()
+  var ranks = List<Int>(), carrier = -1, highest = Map<Letter, Int>()
   for at, spot in spots {
     invariant ranks.size == at and every i in 0..at {
       if spots[i].rank is some(rank) { ranks[i] == rank }
     }
 
-    invariant every letter: Int { is_floor(letter, spots, at, highest.get(letter) else -1) }
+    invariant every letter: Letter { is_floor(letter, spots, at, highest.get(letter) else -1) }
     invariant every i in 0..at { keeps_order(spots, i, ranks[i]) }
 
     floor = highest.get(spot.letter) else -1
@@ -97,9 +115,9 @@ fn find_ceilings(spots: [Spot]) -> List<Int> {
   claim result.size == spots.size
   claim every at, spot in spots { is_ceiling(spot.letter, spots, at + 1, result[at]) }
 
-  var ceilings = List.filled(spots.size, 0), lowest = Map<Int, Int>()
+  var ceilings = List.filled(spots.size, 0), lowest = Map<Letter, Int>()
   for at, spot in reverse spots {
-    invariant every letter: Int {
+    invariant every letter: Letter {
       is_ceiling(letter, spots, at, lowest.get(letter) else no_ceiling)
     }
 

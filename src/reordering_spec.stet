@@ -11,7 +11,7 @@ spec fn keeps_order(spots: [Spot], at: Int, rank: Int) -> Bool {
 }
 
 // The rank of the shape at `at`, if it's named and ends up on this letter.
-spec fn rank_on(letter: Int, spots: [Spot], at: Int) -> Size? {
+spec fn rank_on(letter: Letter, spots: [Spot], at: Int) -> Size? {
   spot = try spots.get(at)
   if spot.letter == letter { spot.rank } else { none }
 }
@@ -28,7 +28,7 @@ spec fn is_straddled(spots: [Spot], at: Int) -> Bool {
 }
 
 // It's the lowest rank on this letter from `from` on.
-spec fn is_ceiling(letter: Int, spots: [Spot], from: Int, ceiling: Int) -> Bool {
+spec fn is_ceiling(letter: Letter, spots: [Spot], from: Int, ceiling: Int) -> Bool {
   (every at in from..spots.size { ceiling <= (rank_on(letter, spots, at) else ceiling) })
     and (ceiling == no_ceiling or any at in from..spots.size {
       rank_on(letter, spots, at) is some(rank) and rank == ceiling
@@ -36,7 +36,7 @@ spec fn is_ceiling(letter: Int, spots: [Spot], from: Int, ceiling: Int) -> Bool 
 }
 
 // It's the highest rank on this letter before `end`.
-spec fn is_floor(letter: Int, spots: [Spot], end: Int, floor: Int) -> Bool {
+spec fn is_floor(letter: Letter, spots: [Spot], end: Int, floor: Int) -> Bool {
   (every at in 0..end { floor >= (rank_on(letter, spots, at) else floor) })
     and (floor == -1
       or any at in 0..end { rank_on(letter, spots, at) is some(rank) and rank == floor })

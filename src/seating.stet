@@ -1,209 +1,167 @@
 // Keeps marks with their letters. Rules move and merge letters without touching the marks around
-// them, and each pass ends by putting the marks back in place.
-part seating_proofs
+// them. So each mark is given a seat as its pass comes to it, and the pass ends by moving the marks
+// behind their letters.
+part seating_spec, seating_proofs
 
 import ./font { RuleId }
 import ./shapes { ComponentId, Shape, letters_of, traces_to, uses }
 
-pub spec fn has_component(run: [Shape], id: ComponentId) -> Bool {
-  any shape in run { shape.components.has(id) }
+// The shapes that a pass has made so far. Each mark has its final seat, but may not be behind that
+// letter yet.
+pub type Seating {
+  pub readonly shapes: List<Shape> = [],
+  pub readonly last_component: ComponentId? = none,
+  letters: Map<ComponentId, Size> = Map(),  // the position of the letter that has each component
+
+  // A rule can send a mark to another letter without naming it, in two ways. It can take the mark's
+  // component away, or make the letter that's put in front of marks that had none.
+  pub readonly losses: Map<ComponentId, Loss> = Map(),
+  pub readonly front_rule: RuleId? = none,
+
+  // The shapes as they were before they were seated, and the rules of the matches so far.
+  pub readonly added: ProofOnly<List<Shape>> = proof_only([]),
+  pub readonly rules: ProofOnly<List<RuleId>> = proof_only([]),
+}
+  claim are_indexed(@added, @letters)
+  claim are_seated_from(@added, @shapes, @losses, @rules)
+  claim are_causes_among(@losses, @front_rule, @rules)
+
+// The rule that took a component away, and the position of the mark that its letter turned into.
+pub data Loss { rule: RuleId, mark: Size }
+
+// A mark's seat, and the rule that the mark has to name if that isn't the one that it came with.
+data Destination { seat: ComponentId?, cause: RuleId? }
+
+pub fn Seating.new() -> Seating { Seating {} }
+
+// Says where a mark with this seat goes, if it's added next. If its component is gone, it joins the
+// mark that its letter turned into, and if it has none, it's on the last component before it.
+fn Seating.destination(self, seat: ComponentId?) -> Destination {
+  id = seat else return Destination { seat: @last_component, cause: @front_rule }
+  if @letters.has(id) { return Destination { seat, cause: none } }
+
+  loss = @losses.get(id) else panic("only a rule takes a component away")
+  Destination { seat: @shapes[loss.mark].seat, cause: loss.rule }
 }
 
-// The shape is in `run`, unchanged, unless it's a mark whose component no letter has. Then it may
-// have another seat, and name the rule that's behind that.
-pub spec fn survives(shape: Shape, run: [Shape]) -> Bool {
-  any kept in run { is_same_but_for_lost_seat(shape, kept, run) }
+// Returns the position of the letter that a mark with this seat will be on, if it's added next.
+pub fn Seating.letter_for(self, seat: ComponentId?) -> Size? {
+  @letters[try @destination(seat).seat]
 }
 
-spec fn is_same_but_for_lost_seat(shape: Shape, kept: Shape, run: [Shape]) -> Bool {
-  kept == shape
-    or (is_reseated(shape, kept) and not (shape.seat is some(id) and has_component(run, id)))
+// Adds shapes that are outside any match.
+pub fn Seating.add_unmatched(edit self, run: [Shape]) {
+  proved require every at, shape in run {
+    not is_unseated(shape) or (is_front_explained(self) and are_only_marks(run, at))
+  }
+
+  claim @added == old @added + run and has_same_causes(old self, self)
+  claim if are_only_marks(run, run.size) { @last_component == old @last_component }
+
+  for done, shape in run {
+    invariant @added == old @added + run[..done] and has_same_causes(old self, self)
+    invariant if are_only_marks(run, done) { @last_component == old @last_component }
+
+    @add(shape)
+  }
 }
 
-spec fn is_reseated(mark: Shape, moved: Shape) -> Bool {
-  mark.components.size == 0
-    and moved.seat != mark.seat
-    and moved == Shape { ..mark, seat: moved.seat, rules: moved.rules }
-    and mark.rules.is_prefix_of(moved.rules)
-}
-
-// `settled` has the shapes of `run` and no others, with the letters in the same order.
-pub spec fn is_settled(run: [Shape], settled: [Shape]) -> Bool {
-  settled.size == run.size
-    and (every shape in run { survives(shape, settled) })
-    and (every kept in settled {
-      any shape in run { is_same_but_for_lost_seat(shape, kept, settled) }
-    })
-    and letters_of(settled) == letters_of(run)
-}
-
-// A rule can send a mark to another letter without naming it. This is what a pass's rules did.
-pub data Causes {
-  // The rule for each component that the pass took away, and for each that it put in front of the
-  // marks that had no letter.
-  rules: Map<ComponentId, RuleId> = Map(),
-
-  // For each component that it took away, the position of the mark that its letter turned into.
-  heirs: Map<ComponentId, Size> = Map(),
-
-  // Where the first match is that began at or after a letter. From there on, a mark has no seat
-  // only because its own rule has left it to be seated.
-  front_end: Size? = none,
-}
-
-pub fn Causes.is_in_front(self, at: Int) -> Bool { not (@front_end is some(end) and end <= at) }
-
-// Notes what a rule did to other marks' seats, when it put `made` in the place of `span`. `at` is
-// the position of `made` among the shapes that will be settled.
-pub fn note_causes(edit causes: Causes, rule: RuleId, span: [Shape], made: [Shape], at: Size) {
+// Adds the shapes that a rule has `made` in the place of `span`.
+pub fn Seating.add_match(edit self, rule: RuleId, span: [Shape], take made: List<Shape>) {
   require not span.is_empty()
-  claim are_noted(old causes, causes, rule, span, made, at)
+  proved require every shape in made {
+    not is_unseated(shape)
+      or shape.rules.has(rule)
+      or (is_unseated(span[0]) and is_front_explained(self))
+  }
+
+  claim @added == old @added + old made and @rules == old @rules + [rule]
+  claim are_losses_noted(old @losses, @losses, span, old made)
+  claim if is_unseated(span[0]) and is_front_explained(old self) { is_front_explained(self) }
+
+  @rules = proof_only(@rules + [rule])
+  @note_losses(rule, span, made)
+
+  // Past the front of the text, a mark has no seat only because its own rule left it to be seated.
+  is_in_front = span[0].is_mark() and span[0].seat is none
+  if not is_in_front { @front_rule = none }
+  for done, shape in take made {
+    invariant @added == old @added + (old made)[..done] and @rules == old @rules + [rule]
+    invariant are_losses_noted(old @losses, @losses, span, old made)
+    invariant if is_in_front and is_front_explained(old self) { is_front_explained(self) }
+
+    if is_in_front and not shape.is_mark() { @front_rule = rule }
+    @add(shape)
+  }
+}
+
+// Notes each component that `span` has and `made` lacks. `made` is what will be added next.
+fn Seating.note_losses(edit self, rule: RuleId, span: [Shape], made: [Shape]) {
+  proved require @rules.has(rule)
+  claim are_losses_noted(old @losses, @losses, span, made)
 
   taken = span.flat_map(shape => shape.components)
   given = made.flat_map(shape => shape.components)
-  is_in_front = span[0].is_mark() and span[0].seat is none
   prove every id: ComponentId {
     taken.has(id) == has_component(span, id) and given.has(id) == has_component(made, id)
   }
 
-  if not is_in_front and causes.front_end is none { causes.front_end = at }
+  for id in taken {
+    if not given.has(id) { @losses[id] = Loss { rule, mark: @shapes.size } }
+  }
+}
 
-  lost = taken.filter(id => not given.has(id))
-  for id in lost { causes.heirs[id] = at }
+fn Seating.add(edit self, take shape: Shape) {
+  proved require not is_unseated(shape) or is_front_explained(self) or names_any(shape, @rules)
+  claim @added == old @added + [old shape] and has_same_causes(old self, self)
+  claim @last_component == ((old shape).components.last() else old @last_component)
 
-  affected = lost + if is_in_front { given } else { [] }
-  for index, id in affected {
+  spec as_added = shape
+  if shape.is_mark() {
+    to = @destination(shape.seat)
+    if to.seat != shape.seat and to.cause is some(rule) { shape.rules.push_unique(rule) }
+    shape.seat = to.seat
+  }
+
+  for done, id in shape.components {
     invariant every each: ComponentId {
-      if affected[..index].has(each) {
-        causes.rules.get(each) == rule
-      } else {
-        causes.rules.get(each) == (old causes).rules.get(each)
-      }
+      @letters.get(each)
+        == if shape.components[..done].has(each) { @shapes.size } else { (old @letters).get(each) }
     }
 
-    causes.rules[id] = rule
-  }
-}
-
-// Tells a rule which letter `settle` will put a mark on, while the pass is still making its shapes.
-// It reads each of those once, and only if it's asked.
-pub type Hosts {
-  by_component: Map<ComponentId, Size> = Map(),
-  by_shape: List<Int> = [],
-  last_letter: Int = -1,
-}
-
-pub fn Hosts.new() -> Hosts { Hosts {} }
-
-// Returns the position in `run` of the letter for a mark with this seat that comes next, or -1 if
-// it gets none. `run` has the pass's shapes so far, and may only have grown since the last call.
-pub fn Hosts.find(edit self, seat: ComponentId?, run: [Shape], causes: Causes) -> Int {
-  for at in @by_shape.size..run.size {
-    if not run[at].is_mark() { @last_letter = at }
-    for id in run[at].components { @by_component[id] = at }
-    @by_shape.push(@letter_for(run[at].seat, causes))
+    @letters[id] = @shapes.size
   }
 
-  @letter_for(seat, causes)
+  @last_component = shape.components.last() else @last_component
+  @shapes.push(shape)
+  @added = proof_only(@added + [as_added])
 }
 
-fn Hosts.letter_for(self, seat: ComponentId?, causes: Causes) -> Int {
-  id = seat else return @last_letter
-  @by_component.get(id)
-    else @by_shape[causes.heirs.get(id) else panic("only a rule takes a component away")]
-}
+// Returns the shapes with each mark behind its letter. The marks of one letter keep their order.
+pub fn Seating.settle(self) -> List<Shape> {
+  proved require every id, _ in @losses { not has_component(@added, id) }
+  claim every character: Size { traces_to(result, character) == traces_to(@added, character) }
+  claim is_settled(@added, result) and shapes.are_marks_seated(result)
+  claim every kept in result { @added.has(kept) or names_any(kept, @rules) }
+  claim every id: ComponentId { uses(result, id) == uses(@added, id) }
 
-// Moves each mark behind the letter that now has its component, keeping the marks' order. A mark
-// whose component is gone joins the mark that its letter turned into, and one that has none is
-// seated on the last component before it.
-pub fn settle(run: [Shape], causes: Causes) -> List<Shape> {
-  claim every character: Size { traces_to(result, character) == traces_to(run, character) }
-  claim is_settled(run, result) and shapes.are_marks_seated(result)
-  claim every kept in result {
-    any at in 0..run.size { is_accounted_for(run, at, causes, kept) }
-  }
-
-  claim every id: ComponentId { uses(result, id) == uses(run, id) }
-
-  letters = letters_by_component(run)
-  seated = reseat(run, letters, causes)
   var ranks = List<Int>()
-  for at, shape in seated {
-    invariant ranks.size == at and every i in 0..at { is_rank(seated, i, ranks[i]) }
+  for at, shape in @shapes {
+    invariant ranks.size == at and every i in 0..at { is_rank(@shapes, i, ranks[i]) }
 
-    ranks.push(rank(shape, at, letters))
+    ranks.push(rank(shape, at, @letters))
   }
 
-  settled = shapes.arrange(seated, ranks)
+  settled = shapes.arrange(@shapes, ranks)
   prove every sorted: List<Int> {
-    if shapes.are_in_rank_order(seated, ranks, settled, sorted) { shapes.are_marks_seated(settled) }
+    if shapes.are_in_rank_order(@shapes, ranks, settled, sorted) {
+      shapes.are_marks_seated(settled)
+    }
   } by {
-    ranks_seat_marks(seated, ranks, settled, sorted)
+    ranks_seat_marks(@shapes, ranks, settled, sorted)
   }
 
   settled
-}
-
-fn letters_by_component(run: [Shape]) -> Map<ComponentId, Size> {
-  claim every id: ComponentId {
-    if has_component(run, id) { result.has(id) }
-  }
-
-  claim every id, at in result { at < run.size and run[at].components.has(id) }
-
-  var letters = Map<ComponentId, Size>()
-  for at, shape in run {
-    for id in shape.components { letters[id] = at }
-  }
-
-  letters
-}
-
-fn reseat(run: [Shape], letters: Map<ComponentId, Size>, causes: Causes) -> List<Shape> {
-  proved require every id: ComponentId { letters.has(id) == has_component(run, id) }
-  claim every at in 0..run.size {
-    result.get(at) is some(kept) and is_accounted_for(run, at, causes, kept)
-  }
-
-  claim result.size == run.size and letters_of(result) == letters_of(run)
-  claim every id: ComponentId { uses(result, id) == uses(run, id) }
-  claim every at in 0..run.size { result[at] == run[at] or is_reseated(run[at], result[at]) }
-  claim every at in 0..run.size {
-    if run[at].seat is some(id) and letters.has(id) { result[at] == run[at] }
-  }
-
-  var seated = List<Shape>()
-  var last_component: ComponentId? = none
-  for at, shape in run {
-    invariant if last_component is some(id) {
-      any i in 0..at { run[i].components.has(id) }
-    }
-
-    invariant seated.size == at and every i in 0..at { is_accounted_for(run, i, causes, seated[i]) }
-
-    needs_seat = shape.is_mark() and not (shape.seat is some(id) and letters.has(id))
-    seat = if needs_seat and shape.seat is some(lost) {
-      seated[causes.heirs.get(lost) else panic("only a rule takes a component away")].seat
-    } else {
-      last_component
-    }
-
-    seated.push(if needs_seat { moved_to(shape, at, seat, causes) } else { shape })
-    last_component = shape.components.last() else last_component
-  }
-
-  seated
-}
-
-// The mark names the rule that took its letter or, if it had none, the one that gave it this one.
-fn moved_to(mark: Shape, at: Size, seat: ComponentId?, causes: Causes) -> Shape {
-  var moved = Shape { ..mark, seat }
-  affected = mark.seat else if causes.is_in_front(at) { seat } else { none }
-  if seat != mark.seat and affected is some(id) and causes.rules.get(id) is some(rule) {
-    moved.rules.push_unique(rule)
-  }
-
-  moved
 }
 
 // Letters keep their order, with a rank between each two for the marks. Marks that have no letter

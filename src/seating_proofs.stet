@@ -3,57 +3,67 @@ part of seating
 
 pub spec fn is_unseated(shape: Shape) -> Bool { shape.is_mark() and shape.seat is none }
 
-// If the shape at `at` is a mark that has to go to another letter, then `causes` says why.
-pub spec fn is_explained(run: [Shape], at: Int, causes: Causes) -> Bool {
-  run.get(at) is some(shape)
-    and if not shape.is_mark() {
-      true
-    } else if shape.seat is some(id) {
-      has_component(run, id) or causes.rules.has(id)
-    } else {
-      are_all_caused(run, at, causes)
+pub spec fn are_only_marks(run: [Shape], count: Int) -> Bool {
+  count <= run.size and every at in 0..count { run[at].is_mark() }
+}
+
+// `letters` has the position of a letter for each component of `run`, and for no others.
+spec fn are_indexed(run: [Shape], letters: Map<ComponentId, Size>) -> Bool {
+  (every id: ComponentId { letters.has(id) == has_component(run, id) })
+    and every id, at in letters { at < run.size and run[at].components.has(id) }
+}
+
+// Each shape is as it was added, unless it's a mark that had no seat, or whose component was lost.
+// Then it may have another seat, and if so it names one of the rules.
+spec fn are_seated_from(
+  added: [Shape],
+  seated: [Shape],
+  losses: Map<ComponentId, Loss>,
+  rules: [RuleId],
+) -> Bool {
+  seated.size == added.size
+    and letters_of(seated) == letters_of(added)
+    and (every id: ComponentId { uses(seated, id) == uses(added, id) })
+    and every at, shape in added {
+      seated[at] == shape
+        or (is_reseated(shape, seated[at])
+          and names_any(seated[at], rules)
+          and if shape.seat is some(id) { losses.has(id) } else { true })
     }
 }
 
-// The first `count` shapes are all in front, and have no component that `causes` lacks.
-pub spec fn are_all_caused(run: [Shape], count: Int, causes: Causes) -> Bool {
-  count <= run.size
-    and not (causes.front_end is some(end) and end <= count)
-    and every at in 0..count {
-      every id in run[at].components { causes.rules.has(id) }
-    }
+pub spec fn names_any(shape: Shape, rules: [RuleId]) -> Bool {
+  any rule in shape.rules { rules.has(rule) }
 }
 
-// `kept` is the shape at `at` with all of its rules. If it has changed, and there's a cause for
-// that, it names one.
-pub spec fn is_accounted_for(run: [Shape], at: Int, causes: Causes, kept: Shape) -> Bool {
-  run.get(at) is some(shape)
-    and shape.rules.is_prefix_of(kept.rules)
-    and (kept == shape
-      or not is_explained(run, at, causes)
-      or any id: ComponentId { causes.rules.get(id) is some(rule) and kept.rules.has(rule) })
+spec fn are_causes_among(
+  losses: Map<ComponentId, Loss>,
+  front_rule: RuleId?,
+  rules: [RuleId],
+) -> Bool {
+  (every _, loss in losses { rules.has(loss.rule) })
+    and if front_rule is some(rule) { rules.has(rule) } else { true }
 }
 
-// `now` is `was`, with the rule for each component that it took away or put in front.
-pub spec fn are_noted(
-  was: Causes,
-  now: Causes,
-  rule: RuleId,
+pub spec fn has_same_causes(was: Seating, now: Seating) -> Bool {
+  identical(now.losses, was.losses) and now.front_rule == was.front_rule and now.rules == was.rules
+}
+
+// A mark that has no letter would either get none, or have a rule to name.
+pub spec fn is_front_explained(seated: Seating) -> Bool {
+  seated.last_component is none or seated.front_rule is not none
+}
+
+// `now` is `was`, with each component that `span` has and `made` lacks.
+pub spec fn are_losses_noted(
+  was: Map<ComponentId, Loss>,
+  now: Map<ComponentId, Loss>,
   span: [Shape],
   made: [Shape],
-  at: Size,
 ) -> Bool {
-  is_in_front = span.first() is some(first) and is_unseated(first)
-  now.front_end == (if is_in_front or was.front_end is not none { was.front_end } else { at })
-    and every id: ComponentId {
-      is_taken = has_component(span, id) and not has_component(made, id)
-      is_put_in_front = is_in_front and has_component(made, id)
-      if is_taken or is_put_in_front {
-        now.rules.get(id) == rule
-      } else {
-        now.rules.get(id) == was.rules.get(id)
-      }
-    }
+  every id: ComponentId {
+    now.has(id) == (was.has(id) or (has_component(span, id) and not has_component(made, id)))
+  }
 }
 
 spec fn is_rank(run: [Shape], at: Int, rank: Int) -> Bool {
