@@ -42,75 +42,14 @@ pub fn run_pass(font: Font, pass: Size, run: [Shape], edit ids: ComponentIds) ->
   }
 
   matches = matching.find_all(font.passes[pass], run)
+  proof matches_are_well_formed(font, pass, run, matches)
   spares_first = deletes_all(font.passes[pass], run, matches)
-  var seated = Seating(), done = 0
-  spec var all_made: List<List<Shape>> = []
-  proof only_front_marks_are_unseated(run)
-  for index, found in matches {
-    invariant all_made.size == index and done == end_of(matches, index)
-    invariant every i in 0..index { is_carried_out(font, pass, matches[i], run, all_made[i]) }
-    invariant are_spared_rightly(font, pass, matches, spares_first, all_made)
-    invariant are_deletions_matched(font, pass, run, matches, seated.added)
-
-    // Some shape is left, unless each match so far has deleted the next one.
-    invariant (any shape in seated.added { shape.deleted_by is none })
-      or (done == index
-        and (index == 0 or not spares_first)
-        and every i in 0..index { deletes(font, pass, matches[i]) })
-    invariant is_dealt_or_lost(run[..done], seated, old ids, ids)
-    invariant is_traced_so_far(pass, run, matches, done, seated)
-    invariant seated.added == spliced(run, matches, all_made)
-    invariant every at in 0..done { is_named(matches, at) or seated.added.has(run[at]) }
-    invariant every character: Size {
-      traces_to(seated.added, character) == traces_to(run[..done], character)
-    }
-
-    seated.add_unmatched(run[done..found.start()])
-    prove is_traced_so_far(pass, run, matches, found.start(), seated)
-    made = apply(font, pass, found, run, spares_first and index == 0, edit ids, seated)
-    proof changes_name_the_rule(font, pass, found, run, made)
-    proof only_deletes_flag(font, pass, found, run, made)
-
-    // This splits up the count of components, which otherwise takes a long search.
-    prove every id: ComponentId {
-      uses(run[..found.end()], id)
-        == uses(run[..done], id)
-          + uses(run[done..found.start()], id)
-          + uses(run[found.start()..found.end()], id)
-    }
-
-    spec all_made = all_made + [made]
-    seated.add_match(RuleId { pass, index: found.rule }, run[found.start()..found.end()], made)
-    done = found.end()
-  }
-
-  seated.add_unmatched(run[done..])
-
-  // The components are counted before the settling and the sweep, which keep them all.
-  prove is_dealt_or_lost(run, seated, old ids, ids) by {
-    prove every id: ComponentId {
-      uses(run, id) == uses(run[..done], id) + uses(run[done..], id)
-    }
-  }
-
-  // Sparing the first shape means that there's always an heir.
-  prove seated.added.size == 0 or any shape in seated.added { shape.deleted_by is none }
-
+  (seated, made) = apply_all(font, pass, run, matches, spares_first, edit ids)
   settled = seated.settle()
   spec unswept = settled
   swept = deletion.sweep(settled)
   proof sweep_is_traced(font, pass, run, matches, unswept, swept)
-  Outcome {
-    matches,
-    spares_first,
-    shapes: swept,
-    made: proof_only(all_made),
-    settled: proof_only(unswept),
-  }
-}
-
-spec fn is_named(matches: [Match], at: Size) -> Bool {
-  any found in matches { found.named.has(at) }
+  Outcome { matches, spares_first, shapes: swept, made, settled: proof_only(unswept) }
 }
 
 // Such a pass would leave no shape to take over the characters.
@@ -120,34 +59,78 @@ fn deletes_all(pass: Pass, run: [Shape], matches: [Match]) -> Bool {
     and matches.all(found => pass.rules[found.rule].action is :delete)
 }
 
-// Returns the shapes that take the place of the match. If it `is_spared`, a `delete` keeps it.
+// Goes through the run, and seats what each match makes and the shapes between the matches. For the
+// proofs, it also returns what each match made.
+fn apply_all(
+  font: Font,
+  pass: Size,
+  run: [Shape],
+  matches: [Match],
+  spares_first: Bool,
+  edit ids: ComponentIds,
+) -> (Seating, ProofOnly<List<List<Shape>>>) {
+  proved require is_ready(font, pass, run, matches, spares_first)
+  claim is_wholly_spliced(font, pass, run, matches, spares_first, result.1, result.0)
+  claim is_dealt_or_lost(run, result.0, old ids, ids)
+
+  var seated = Seating(), done = 0
+  spec var all_made: List<List<Shape>> = []
+  proof only_front_marks_are_unseated(run)
+  for index, found in matches {
+    invariant all_made.size == index and done == end_of(matches, index)
+    invariant is_spliced_so_far(font, pass, run, matches, spares_first, all_made, seated.added)
+    invariant is_kept_so_far(font, pass, run, matches, done, seated)
+    invariant is_dealt_or_lost(run[..done], seated, old ids, ids)
+
+    seated.add_unmatched(run[done..found.start()])
+    made = if spares_first and index == 0 {
+      spare(font, pass, found, run)
+    } else {
+      apply(font, pass, found, run, edit ids, seated)
+    }
+
+    proof changes_name_the_rule(font, pass, found, run, made)
+    proof only_deletes_flag(font, pass, found, run, made)
+    proof uses_add_up(run, done, found.start(), found.end())
+    spec all_made = all_made + [made]
+    seated.add_match(RuleId { pass, index: found.rule }, run[found.start()..found.end()], made)
+    done = found.end()
+  }
+
+  proof uses_add_up(run, done, run.size, run.size)
+  seated.add_unmatched(run[done..])
+  (seated, proof_only(all_made))
+}
+
+// Returns the match of a `delete` whose glyph has to stay. That glyph still names the rule.
+fn spare(font: Font, pass: Size, found: Match, run: [Shape]) -> List<Shape> {
+  proved require deletes(font, pass, found) and is_well_formed(font, pass, found, run)
+  claim is_carried_out(font, pass, found, run, result)
+  claim result[0].deleted_by == run[found.start()].deleted_by
+  claim is_made_from(found, run, result)
+  claim every id: ComponentId {
+    uses(result, id) == uses(run[found.start()..found.end()], id)
+  }
+
+  var span = copy run[found.start()..found.end()]
+  record(edit span, found.named.map(at => at - found.start()), RuleId { pass, index: found.rule })
+  span
+}
+
+// Returns the shapes that take the place of the match.
 fn apply(
   font: Font,
   pass: Size,
   found: Match,
   run: [Shape],
-  is_spared: Bool,
   edit ids: ComponentIds,
   seated: Seating,
 ) -> List<Shape> {
-  require found.end() <= run.size
-  proved require every j in 0..found.named.size {
-    every i in 0..j { found.named[i] < found.named[j] }
-  }
-
-  proved require font.passes.get(pass)?.rules.get(found.rule)?.input.size is some(places)
-    and found.takers.size == found.named.size
-    and every taker in found.takers { taker < places }
+  proved require is_well_formed(font, pass, found, run)
   claim is_carried_out(font, pass, found, run, result)
-  claim if deletes(font, pass, found) and deletion.are_none_deleted(run) {
-    (result[0].deleted_by is none) == is_spared
-  }
-
+  claim if deletes(font, pass, found) { result[0].deleted_by is not none }
   claim is_dealt_from(run[found.start()..found.end()], result, old ids, ids)
-  claim every at in found.start()..found.end() { found.named.has(at) or result.has(run[at]) }
-  claim every character: Size {
-    traces_to(result, character) == traces_to(run[found.start()..found.end()], character)
-  }
+  claim is_made_from(found, run, result)
 
   rule = RuleId { pass, index: found.rule }
   var span = copy run[found.start()..found.end()]
@@ -159,7 +142,6 @@ fn apply(
     :attach(anchor) => span[0].anchor = anchor
     :move(offset) => span[0].shift = span[0].shift.plus(offset)
     :kern(space) => span[0].kerning += space
-    :delete if is_spared => {}
     :delete => {
       span[0].components = []
       span[0].deleted_by = rule

@@ -13,6 +13,116 @@ spec fn are_rising(slots: [Int]) -> Bool {
   }
 }
 
+// What `apply_all` needs to know of the run and its matches.
+spec fn is_ready(
+  font: Font,
+  pass: Size,
+  run: [Shape],
+  matches: [Match],
+  spares_first: Bool,
+) -> Bool {
+  shapes.are_marks_seated(run)
+    and deletion.are_none_deleted(run)
+    and (every found in matches { is_well_formed(font, pass, found, run) })
+    and (every i in 1..matches.size { matches[i - 1].end() <= matches[i].start() })
+    and spares_first
+      == (0 < run.size == matches.size and every found in matches { deletes(font, pass, found) })
+}
+
+// `made` has what each of the first matches made, and `added` is the run as far as those, with that
+// in their place.
+spec fn is_spliced_so_far(
+  font: Font,
+  pass: Size,
+  run: [Shape],
+  matches: [Match],
+  spares_first: Bool,
+  made: [List<Shape>],
+  added: [Shape],
+) -> Bool {
+  are_spared_rightly(font, pass, matches, spares_first, made)
+    and (every i in 0..made.size { is_carried_out(font, pass, matches[i], run, made[i]) })
+    and added == spliced(run, matches, made)
+    // Some shape is left, unless each match so far has deleted the next one.
+    and ((any shape in added { shape.deleted_by is none })
+      or (end_of(matches, made.size) == made.size
+        and (made.size == 0 or not spares_first)
+        and every i in 0..made.size { deletes(font, pass, matches[i]) }))
+}
+
+// The first `done` shapes of the run have been added, and only a match has changed any.
+spec fn is_kept_so_far(
+  font: Font,
+  pass: Size,
+  run: [Shape],
+  matches: [Match],
+  done: Int,
+  seated: Seating,
+) -> Bool {
+  is_traced_so_far(pass, run, matches, done, seated)
+    and are_deletions_matched(font, pass, run, matches, seated.added)
+    and (every at in 0..done { is_named(matches, at) or seated.added.has(run[at]) })
+    and every character: Size {
+      traces_to(seated.added, character) == traces_to(run[..done], character)
+    }
+}
+
+// The whole run has been added, with what each match made in its place. Sparing the first shape
+// means that there's always one to take over the characters of those that are deleted.
+spec fn is_wholly_spliced(
+  font: Font,
+  pass: Size,
+  run: [Shape],
+  matches: [Match],
+  spares_first: Bool,
+  made: [List<Shape>],
+  seated: Seating,
+) -> Bool {
+  end = end_of(matches, matches.size)
+  made.size == matches.size
+    and end <= run.size
+    and are_spared_rightly(font, pass, matches, spares_first, made)
+    and (every i in 0..made.size { is_carried_out(font, pass, matches[i], run, made[i]) })
+    and seated.added == spliced(run, matches, made) + run[end..]
+    and (seated.added.size == 0 or any shape in seated.added { shape.deleted_by is none })
+    and is_kept_so_far(font, pass, run, matches, run.size, seated)
+}
+
+// This splits up the count of components, which otherwise takes a long search.
+proof fn uses_add_up(run: [Shape], done: Int, start: Int, end: Int) {
+  require 0 <= done <= start <= end <= run.size
+  claim every id: ComponentId {
+    uses(run[..end], id)
+      == uses(run[..done], id) + uses(run[done..start], id) + uses(run[start..end], id)
+  }
+}
+
+// The match is inside the run, and names its shapes in order, each with one of its rule's places.
+spec fn is_well_formed(font: Font, pass: Size, found: Match, run: [Shape]) -> Bool {
+  found.end() <= run.size
+    and (every j in 0..found.named.size {
+      every i in 0..j { found.named[i] < found.named[j] }
+    })
+    and font.passes.get(pass)?.rules.get(found.rule)?.input.size is some(places)
+    and found.takers.size == found.named.size
+    and every taker in found.takers { taker < places }
+}
+
+proof fn matches_are_well_formed(font: Font, pass: Size, run: [Shape], matches: [Match]) {
+  require pass < font.passes.size
+  require matching.are_the_matches(font.passes[pass].rules, run, matches)
+  claim every found in matches { is_well_formed(font, pass, found, run) }
+}
+
+// `made` has just the match's characters, and each mark that the rule looked past.
+spec fn is_made_from(found: Match, run: [Shape], made: [Shape]) -> Bool {
+  found.end() <= run.size
+    and (every at in found.start()..found.end() { found.named.has(at) or made.has(run[at]) })
+    and every character: Size {
+      traces_to(made, character) == traces_to(run[found.start()..found.end()], character)
+    }
+}
+
 // The shapes that were added have no components but those of `from` that weren't lost, and those
 // that were handed out meanwhile.
 spec fn is_dealt_or_lost(

@@ -22,6 +22,10 @@ pub spec fn is_outcome(font: Font, pass: Size, run: [Shape], outcome: Outcome) -
     and are_spared_rightly(font, pass, matches, outcome.spares_first, outcome.made)
 }
 
+spec fn is_named(matches: [Match], at: Size) -> Bool {
+  any found in matches { found.named.has(at) }
+}
+
 spec fn deletes(font: Font, pass: Size, found: Match) -> Bool {
   action_of(font, pass, found) is some(:delete)
 }

@@ -16,8 +16,8 @@ spec fn has_matched(rule: RuleId, pass: Size, matches: [Match]) -> Bool {
   rule.pass == pass and any found in matches { found.rule == rule.index }
 }
 
-// The first `done` shapes of the run have been added, and if the next is a mark with no letter,
-// there's a rule for any letter that it gets.
+// Each shape that has been added is as it was, or names a rule that matched. If the shape at `done`
+// is a mark with no letter, then there's a rule behind any letter that it gets.
 spec fn is_traced_so_far(
   pass: Size,
   run: [Shape],
