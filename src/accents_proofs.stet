@@ -75,15 +75,15 @@ proof fn pass_keeps_accent(
   passes.all_that_is_made_survives(font, pass, run, outcome)
   prove every i, found in outcome.matches {
     every at in found.start()..found.end() {
-      any heir in outcome.made[i] { is_heir(accent, base, run[at], heir) }
+      any successor in outcome.made[i] { takes_over(accent, base, run[at], successor) }
     }
   } by {
     match_keeps_accent(font, pass, found, run, outcome.made[i], accent, base)
   }
 
   prove every shape in run {
-    any heir: Shape {
-      is_heir(accent, base, shape, heir) and seating.survives(heir, after)
+    any successor: Shape {
+      takes_over(accent, base, shape, successor) and seating.survives(successor, after)
     }
   }
 
@@ -94,13 +94,13 @@ proof fn pass_keeps_accent(
   one_letter_has_it(outcome.shapes, id)
 }
 
-// If the shape is the accent or its letter, then so is the heir.
-spec fn is_heir(accent: Shape, base: Size, shape: Shape, heir: Shape) -> Bool {
-  (not is_same_accent(accent, shape) or is_same_accent(accent, heir))
-    and (not is_host(accent, base, shape) or is_host(accent, base, heir))
+// If the shape is the accent or its letter, then so is the successor.
+spec fn takes_over(accent: Shape, base: Size, shape: Shape, successor: Shape) -> Bool {
+  (not is_same_accent(accent, shape) or is_same_accent(accent, successor))
+    and (not is_accents_letter(accent, base, shape) or is_accents_letter(accent, base, successor))
 }
 
-spec fn is_host(accent: Shape, base: Size, letter: Shape) -> Bool {
+spec fn is_accents_letter(accent: Shape, base: Size, letter: Shape) -> Bool {
   accent.seat is some(id) and letter.components.has(id) and letter.characters.has(base)
 }
 
@@ -116,7 +116,7 @@ proof fn match_keeps_accent(
   require passes.is_carried_out(font, pass, found, run, made)
   require not disturbs(font, pass, found, run, accent)
   claim every at in found.start()..found.end() {
-    any heir in made { is_heir(accent, base, run[at], heir) }
+    any successor in made { takes_over(accent, base, run[at], successor) }
   }
 
   named = passes.named_shapes(found, run)
@@ -128,14 +128,14 @@ proof fn match_keeps_accent(
     pieces = made[..glyphs.size]
     pieces_fill_room(font, glyphs, pieces)
     prove every shape in named {
-      any piece in pieces { is_heir(accent, base, shape, piece) }
+      any piece in pieces { takes_over(accent, base, shape, piece) }
     } by {
-      piece_inherits(font, named, glyphs, pieces, shape, accent, base)
+      piece_takes_over(font, named, glyphs, pieces, shape, accent, base)
     }
   }
 }
 
-proof fn piece_inherits(
+proof fn piece_takes_over(
   font: Font,
   named: [Shape],
   glyphs: [GlyphId],
@@ -146,11 +146,13 @@ proof fn piece_inherits(
 ) {
   require passes.are_pieces(font, named, glyphs, pieces) and pieces.size > 0 and named.has(shape)
   require not is_same_accent(accent, shape)
-  require not is_host(accent, base, shape)
+  require not is_accents_letter(accent, base, shape)
     or components_of(pieces).size >= components_of(named).size
-  claim any piece in pieces { is_heir(accent, base, shape, piece) }
+  claim any piece in pieces { takes_over(accent, base, shape, piece) }
 
-  if accent.seat is some(id) and is_host(accent, base, shape) { prove components_of(named).has(id) }
+  if accent.seat is some(id) and is_accents_letter(accent, base, shape) {
+    prove components_of(named).has(id)
+  }
 }
 
 proof fn pieces_fill_room(font: Font, glyphs: [GlyphId], pieces: [Shape]) {

@@ -1,5 +1,5 @@
 // Carries out the rules that matched.
-part passes_spec, passes_proofs, passes_tracing
+part passes_spec, passes_proofs
 
 import ./deletion
 import ./font { Action, Font, GlyphId, Pass, Replacement, RuleId, is_order }
@@ -71,7 +71,7 @@ fn apply_all(
 ) -> (Seating, ProofOnly<List<List<Shape>>>) {
   proved require is_ready(font, pass, run, matches, spares_first)
   claim is_wholly_spliced(font, pass, run, matches, spares_first, result.1, result.0)
-  claim is_dealt_or_lost(run, result.0, old ids, ids)
+  claim is_dealt_or_removed(run, result.0, old ids, ids)
 
   var seated = Seating(), done = 0
   spec var all_made: List<List<Shape>> = []
@@ -80,7 +80,7 @@ fn apply_all(
     invariant all_made.size == index and done == end_of(matches, index)
     invariant is_spliced_so_far(font, pass, run, matches, spares_first, all_made, seated.added)
     invariant is_kept_so_far(font, pass, run, matches, done, seated)
-    invariant is_dealt_or_lost(run[..done], seated, old ids, ids)
+    invariant is_dealt_or_removed(run[..done], seated, old ids, ids)
 
     seated.add_unmatched(run[done..found.start()])
     made = if spares_first and index == 0 {

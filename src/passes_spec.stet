@@ -22,6 +22,21 @@ pub spec fn is_outcome(font: Font, pass: Size, run: [Shape], outcome: Outcome) -
     and are_spared_rightly(font, pass, matches, outcome.spares_first, outcome.made)
 }
 
+// Each shape is either just as it was before the pass, seat and all, or names a rule that matched.
+pub spec fn are_changes_traced(pass: Size, run: [Shape], outcome: Outcome) -> Bool {
+  every shape in outcome.shapes {
+    run.has(shape) or names_a_match(shape, pass, outcome.matches)
+  }
+}
+
+spec fn names_a_match(shape: Shape, pass: Size, matches: [Match]) -> Bool {
+  any rule in shape.rules { has_matched(rule, pass, matches) }
+}
+
+spec fn has_matched(rule: RuleId, pass: Size, matches: [Match]) -> Bool {
+  rule.pass == pass and any found in matches { found.rule == rule.index }
+}
+
 spec fn is_named(matches: [Match], at: Size) -> Bool {
   any found in matches { found.named.has(at) }
 }

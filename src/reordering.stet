@@ -15,7 +15,7 @@ pub type Letter =
 pub data Spot {
   seat: ComponentId?,
   letter: Letter,
-  rank: Size? = none,      // for a named shape, its position in the rule's order
+  turn: Size? = none,      // for a named shape, its position in the rule's order
   has_left: Bool = false,  // the rule sends this mark to another letter
 }
 
@@ -30,7 +30,7 @@ pub fn find_spots(span: [Shape], named: [Int], seated: Seating) -> List<Spot> {
   }
 
   claim result.size == span.size
-  claim every rank, at in named { result[at].rank == rank }
+  claim every turn, at in named { result[at].turn == turn }
 
   var spots = List<Spot>(), old_letter: Letter? = none
   for at, shape in span {
@@ -40,16 +40,16 @@ pub fn find_spots(span: [Shape], named: [Int], seated: Seating) -> List<Spot> {
   }
 
   var new_letter: Letter? = none
-  for rank, at in named {
-    var spot = Spot { ..spots[at], rank }
+  for turn, at in named {
+    var spot = Spot { ..spots[at], turn }
     if not span[at].is_mark() {
       new_letter = spot.letter
     } else if new_letter is some(letter) {
-      if spot.letter != letter { spot = Spot { seat: none, letter, rank, has_left: true } }
+      if spot.letter != letter { spot = Spot { seat: none, letter, turn, has_left: true } }
     } else if spot.letter is :in_match(_) {
-      spot = Spot { seat: none, letter: earlier_letter(seated, none), rank, has_left: true }
-    } else if rank > 0 and is_ahead(spot.letter, spots[named[rank - 1]].letter) {
-      spot = Spot { ..spots[named[rank - 1]], rank, has_left: true }
+      spot = Spot { seat: none, letter: earlier_letter(seated, none), turn, has_left: true }
+    } else if turn > 0 and is_ahead(spot.letter, spots[named[turn - 1]].letter) {
+      spot = Spot { ..spots[named[turn - 1]], turn, has_left: true }
     }
 
     spots[at] = spot
@@ -72,13 +72,14 @@ fn is_ahead(letter: Letter, other: Letter) -> Bool {
   }
 }
 
-// Returns the ranks to sort the shapes by. A mark that isn't named goes along with the nearest
-// named shape before it that doesn't leave. It strays from that as far as it must to keep its old
-// order with the named shapes on its letter, unless the rule swaps two from either side of it.
+// Returns the ranks to sort the shapes by. A named shape's is its turn. Any other mark goes along
+// with the nearest named shape before it that doesn't leave. It strays from that as far as it must
+// to keep its old order with the named shapes on its letter, unless the rule swaps two from either
+// side of it.
 pub fn find_ranks(spots: [Spot]) -> List<Int> {
   claim result.size == spots.size
   claim every at, spot in spots {
-    if spot.rank is some(rank) { result[at] == rank }
+    if spot.turn is some(turn) { result[at] == turn }
   }
 
   claim every at in 0..spots.size { keeps_order(spots, at, result[at]) }
@@ -87,17 +88,17 @@ pub fn find_ranks(spots: [Spot]) -> List<Int> {
   var ranks = List<Int>(), carrier = -1, highest = Map<Letter, Int>()
   for at, spot in spots {
     invariant ranks.size == at and every i in 0..at {
-      if spots[i].rank is some(rank) { ranks[i] == rank }
+      if spots[i].turn is some(turn) { ranks[i] == turn }
     }
 
     invariant every letter: Letter { is_floor(letter, spots, at, highest.get(letter) else -1) }
     invariant every i in 0..at { keeps_order(spots, i, ranks[i]) }
 
     floor = highest.get(spot.letter) else -1
-    if spot.rank is some(rank) {
-      ranks.push(rank)
-      highest[spot.letter] = max(floor, rank)
-      if not spot.has_left { carrier = rank }
+    if spot.turn is some(turn) {
+      ranks.push(turn)
+      highest[spot.letter] = max(floor, turn)
+      if not spot.has_left { carrier = turn }
     } else {
       ranks.push(
         if floor < ceilings[at] { carrier.clamp(floor, ceilings[at] - 1) } else { carrier }
@@ -110,7 +111,7 @@ pub fn find_ranks(spots: [Spot]) -> List<Int> {
 
 const no_ceiling = Int.max_value()
 
-// For each shape, returns the lowest rank of the named shapes after it that end up on its letter.
+// For each shape, returns the lowest turn of the named shapes after it that end up on its letter.
 fn find_ceilings(spots: [Spot]) -> List<Int> {
   claim result.size == spots.size
   claim every at, spot in spots { is_ceiling(spot.letter, spots, at + 1, result[at]) }
@@ -122,7 +123,7 @@ fn find_ceilings(spots: [Spot]) -> List<Int> {
     }
 
     ceilings[at] = lowest.get(spot.letter) else no_ceiling
-    if spot.rank is some(rank) { lowest[spot.letter] = min(ceilings[at], rank) }
+    if spot.turn is some(turn) { lowest[spot.letter] = min(ceilings[at], turn) }
   }
 
   ceilings

@@ -92,7 +92,7 @@ fn seat_of(glyph: Size, run: [Shape]) -> ComponentId? { run[row_of(glyph, run)].
 fn Trial.hats(self) -> List<Size> { positions_of("^", @text) }
 
 // The row of the letter that has this component, or -1 for no letter.
-fn Trial.host(self, seat: ComponentId?) -> Int {
+fn Trial.letter_row(self, seat: ComponentId?) -> Int {
   id = seat else return -1
   @run.find_where(shape => shape.components.has(id)) else panic("a letter has the component")
 }
@@ -118,7 +118,8 @@ fn Trial.expect_order_and_seats(self) {
     own = @own_seat(glyph)
     before = @wanted[..at].last_where(each => not @text[each].is_letter())
     earlier = if before is some(mark) { seat_of(mark, @run) } else { none }
-    expect seat_of(glyph, @run) == if @host(own) < @host(earlier) { earlier } else { own }
+    expect seat_of(glyph, @run)
+      == if @letter_row(own) < @letter_row(earlier) { earlier } else { own }
   }
 
   for hat in @hats() { expect seat_of(hat, @run) == seat_of(hat, @kept) }
@@ -181,9 +182,9 @@ fn Trial.carrier_of(self, hat: Size) -> Size? {
 fn Trial.expect_hats_in_order(self) {
   var orderly = Map<Int, List<Size>>()
   for hat in @hats() {
-    letter = @host(seat_of(hat, @run))
+    letter = @letter_row(seat_of(hat, @run))
     marks = @wanted.filter(
-      glyph => not @text[glyph].is_letter() and @host(seat_of(glyph, @run)) == letter
+      glyph => not @text[glyph].is_letter() and @letter_row(seat_of(glyph, @run)) == letter
     )
 
     ahead = marks.filter(mark => row_of(mark, @run) < row_of(hat, @run))

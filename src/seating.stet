@@ -13,9 +13,11 @@ pub type Seating {
   pub readonly last_component: ComponentId? = none,
   letters: Map<ComponentId, Size> = Map(),  // the position of the letter that has each component
 
-  // A rule can send a mark to another letter without naming it, in two ways. It can take the mark's
-  // component away, or make the letter that's put in front of marks that had none.
-  pub readonly losses: Map<ComponentId, Loss> = Map(),
+  // A rule can send a mark to another letter without naming it, by taking its component away.
+  pub readonly removals: Map<ComponentId, Removal> = Map(),
+
+  // It can also put a letter before the marks that had none. This is the rule that made the last
+  // letter, for as long as such marks can still come.
   pub readonly front_rule: RuleId? = none,
 
   // The shapes as they were before they were seated, and the rules of the matches so far.
@@ -23,11 +25,11 @@ pub type Seating {
   pub readonly rules: ProofOnly<List<RuleId>> = proof_only([]),
 }
   claim are_indexed(@added, @letters)
-  claim are_seated_from(@added, @shapes, @losses, @rules)
-  claim are_causes_among(@losses, @front_rule, @rules)
+  claim are_seated_from(@added, @shapes, @removals, @rules)
+  claim are_causes_among(@removals, @front_rule, @rules)
 
 // The rule that took a component away, and the position of the mark that its letter turned into.
-pub data Loss { rule: RuleId, mark: Size }
+pub data Removal { rule: RuleId, mark: Size }
 
 // A mark's seat, and the rule that the mark has to name if that isn't the one that it came with.
 data Destination { seat: ComponentId?, cause: RuleId? }
@@ -40,8 +42,8 @@ fn Seating.destination(self, seat: ComponentId?) -> Destination {
   id = seat else return Destination { seat: @last_component, cause: @front_rule }
   if @letters.has(id) { return Destination { seat, cause: none } }
 
-  loss = @losses.get(id) else panic("only a rule takes a component away")
-  Destination { seat: @shapes[loss.mark].seat, cause: loss.rule }
+  removal = @removals.get(id) else panic("only a rule takes a component away")
+  Destination { seat: @shapes[removal.mark].seat, cause: removal.rule }
 }
 
 // Returns the position of the letter that a mark with this seat will be on, if it's added next.
@@ -76,18 +78,18 @@ pub fn Seating.add_match(edit self, rule: RuleId, span: [Shape], take made: List
   }
 
   claim @added == old @added + old made and @rules == old @rules + [rule]
-  claim are_losses_noted(old @losses, @losses, span, old made)
+  claim are_removals_noted(old @removals, @removals, span, old made)
   claim if is_unseated(span[0]) and is_front_explained(old self) { is_front_explained(self) }
 
   @rules = proof_only(@rules + [rule])
-  @note_losses(rule, span, made)
+  @note_removals(rule, span, made)
 
   // Past the front of the text, a mark has no seat only because its own rule left it to be seated.
   is_in_front = span[0].is_mark() and span[0].seat is none
   if not is_in_front { @front_rule = none }
   for done, shape in take made {
     invariant @added == old @added + (old made)[..done] and @rules == old @rules + [rule]
-    invariant are_losses_noted(old @losses, @losses, span, old made)
+    invariant are_removals_noted(old @removals, @removals, span, old made)
     invariant if is_in_front and is_front_explained(old self) { is_front_explained(self) }
 
     if is_in_front and not shape.is_mark() { @front_rule = rule }
@@ -96,9 +98,9 @@ pub fn Seating.add_match(edit self, rule: RuleId, span: [Shape], take made: List
 }
 
 // Notes each component that `span` has and `made` lacks. `made` is what will be added next.
-fn Seating.note_losses(edit self, rule: RuleId, span: [Shape], made: [Shape]) {
+fn Seating.note_removals(edit self, rule: RuleId, span: [Shape], made: [Shape]) {
   proved require @rules.has(rule)
-  claim are_losses_noted(old @losses, @losses, span, made)
+  claim are_removals_noted(old @removals, @removals, span, made)
 
   taken = span.flat_map(shape => shape.components)
   given = made.flat_map(shape => shape.components)
@@ -107,7 +109,7 @@ fn Seating.note_losses(edit self, rule: RuleId, span: [Shape], made: [Shape]) {
   }
 
   for id in taken {
-    if not given.has(id) { @losses[id] = Loss { rule, mark: @shapes.size } }
+    if not given.has(id) { @removals[id] = Removal { rule, mark: @shapes.size } }
   }
 }
 
@@ -139,7 +141,7 @@ fn Seating.add(edit self, take shape: Shape) {
 
 // Returns the shapes with each mark behind its letter. The marks of one letter keep their order.
 pub fn Seating.settle(self) -> List<Shape> {
-  proved require every id, _ in @losses { not has_component(@added, id) }
+  proved require every id, _ in @removals { not has_component(@added, id) }
   claim every character: Size { traces_to(result, character) == traces_to(@added, character) }
   claim is_settled(@added, result) and shapes.are_marks_seated(result)
   claim every kept in result { @added.has(kept) or names_any(kept, @rules) }

@@ -13,12 +13,12 @@ spec fn are_indexed(run: [Shape], letters: Map<ComponentId, Size>) -> Bool {
     and every id, at in letters { at < run.size and run[at].components.has(id) }
 }
 
-// Each shape is as it was added, unless it's a mark that had no seat, or whose component was lost.
-// Then it may have another seat, and if so it names one of the rules.
+// Each shape is as it was added, unless it's a mark that had no seat, or whose component was
+// removed. Then it may have another seat, and if so it names one of the rules.
 spec fn are_seated_from(
   added: [Shape],
   seated: [Shape],
-  losses: Map<ComponentId, Loss>,
+  removals: Map<ComponentId, Removal>,
   rules: [RuleId],
 ) -> Bool {
   seated.size == added.size
@@ -28,7 +28,7 @@ spec fn are_seated_from(
       seated[at] == shape
         or (is_reseated(shape, seated[at])
           and names_any(seated[at], rules)
-          and if shape.seat is some(id) { losses.has(id) } else { true })
+          and if shape.seat is some(id) { removals.has(id) } else { true })
     }
 }
 
@@ -37,16 +37,18 @@ pub spec fn names_any(shape: Shape, rules: [RuleId]) -> Bool {
 }
 
 spec fn are_causes_among(
-  losses: Map<ComponentId, Loss>,
+  removals: Map<ComponentId, Removal>,
   front_rule: RuleId?,
   rules: [RuleId],
 ) -> Bool {
-  (every _, loss in losses { rules.has(loss.rule) })
+  (every _, removal in removals { rules.has(removal.rule) })
     and if front_rule is some(rule) { rules.has(rule) } else { true }
 }
 
 pub spec fn has_same_causes(was: Seating, now: Seating) -> Bool {
-  identical(now.losses, was.losses) and now.front_rule == was.front_rule and now.rules == was.rules
+  identical(now.removals, was.removals)
+    and now.front_rule == was.front_rule
+    and now.rules == was.rules
 }
 
 // A mark that has no letter would either get none, or have a rule to name.
@@ -55,9 +57,9 @@ pub spec fn is_front_explained(seated: Seating) -> Bool {
 }
 
 // `now` is `was`, with each component that `span` has and `made` lacks.
-pub spec fn are_losses_noted(
-  was: Map<ComponentId, Loss>,
-  now: Map<ComponentId, Loss>,
+pub spec fn are_removals_noted(
+  was: Map<ComponentId, Removal>,
+  now: Map<ComponentId, Removal>,
   span: [Shape],
   made: [Shape],
 ) -> Bool {
@@ -71,7 +73,7 @@ spec fn is_rank(run: [Shape], at: Int, rank: Int) -> Bool {
     and if not shape.is_mark() {
       rank == 2 * at
     } else if shape.seat is some(id) {
-      any host in 0..run.size { run[host].components.has(id) and rank == 2 * host + 1 }
+      any letter in 0..run.size { run[letter].components.has(id) and rank == 2 * letter + 1 }
     } else {
       rank == -1
     }
