@@ -205,7 +205,13 @@ fn Parser.glyph_or_class(edit self) -> GlyphSet {
     return @classes.get(name.text) else fail name.mistake("no class {name.text} is declared above")
   }
 
-  name = @reader.next(:word, "a glyph or a class")
-  id = @glyph_ids.get(name.text) else fail name.mistake("no glyph {name.text} is declared above")
-  GlyphSet { label: name.text, members: Frozen.of(Set.of([id])) }
+  id = @glyph_ids.get(@reader.peek().text) else fail @not_a_glyph()
+  GlyphSet { label: @reader.next(:word, "a glyph").text, members: Frozen.of(Set.of([id])) }
+}
+
+// The mistake of having the next token where a glyph belongs.
+fn Parser.not_a_glyph(self) -> Mistake {
+  token = @reader.peek()
+  if token.kind != :word { return @reader.expected("a glyph or a class") }
+  token.mistake("no glyph {token.text} is declared above")
 }

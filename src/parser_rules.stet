@@ -24,7 +24,7 @@ fn Parser.named_rule(edit self, name: Token) {
 // VERB ... CONTEXT... [skip MARKS]
 fn Parser.rule(edit self, name: Str?, verb: Token) {
   (input, action) = match verb.text {
-    "keep" => (@places(), Action.keep)
+    "keep" => (@own_places(), Action.keep)
     "replace" | "join" | "split" => @substitution(verb)
     "reorder" => @reordering()
     "attach" => @attachment()
@@ -50,7 +50,9 @@ fn Parser.context(edit self) -> Context? {
     return none
   }
 
-  Context { side, is_negated, places: @places(are_reversed: side == :after) }
+  var written = @written_places()
+  if side == :after { written.reverse() }
+  Context { side, is_negated, places: checked_places(@font, written) }
 }
 
 fn Parser.side(edit self) -> Side? {
@@ -77,42 +79,54 @@ fn Parser.mark_set(edit self, treated: Str) -> GlyphSet {
   set
 }
 
-// Reads one or more sets of glyphs.
-fn Parser.sequence(edit self) -> List<GlyphSet> {
-  var sets: List<GlyphSet> = [@glyph_set()]
-  while begins_glyph_set(@reader.peek()) { sets.push(@glyph_set()) }
-  sets
+// Reads one or more lists of glyphs that stand side by side, each by `read_list`.
+fn Parser.row<T>(edit self, read_list: fn(edit Parser) -> T fails Mistake) -> List<T> {
+  var lists: List<T> = [read_list(edit self)]
+  while begins_glyph_set(@reader.peek()) { lists.push(read_list(edit self)) }
+  lists
 }
 
-// Reads one or more places, each of which may have a sign, and returns them in the order in which
-// they're matched.
-fn Parser.places(edit self, are_several: Bool = false, are_reversed: Bool = false) -> List<Place> {
+// Refuses a row that has just been read, if it ended after one list.
+fn Parser.demand_several<T>(self, row: [T]) {
+  if row.size == 1 { fail @not_a_glyph() }
+}
+
+// A place as it's written, so that a mistake can be reported at its sign.
+data WrittenPlace { glyphs: GlyphSet, sign: Token? }
+
+fn Parser.written_places(edit self) -> List<WrittenPlace> {
+  @row((edit parser) => WrittenPlace { glyphs: parser.glyph_set(), sign: parser.reader.eat_sign() })
+}
+
+// Reads the places of a `keep` or a `reorder`, which are matched in the order written.
+fn Parser.own_places(edit self) -> List<Place> {
+  written = @written_places()
+  checked_places(@font, written)
+}
+
+// Takes the places in the order in which they're matched. If their signs are wrong, the mistake is
+// at the one that's leftmost in the file.
+fn checked_places(font: Font, take written: List<WrittenPlace>) -> List<Place> {
   var places = List<Place>(), signs = List<(Size, Token)>()
-  loop {
-    var place = Place { glyphs: @glyph_set() }
-    if @reader.eat_sign() is some(sign) {
-      place.sign = if sign.text == "*" { Sign.repeated } else { Sign.optional }
-      signs.push((places.size, sign))
-    }
-
-    places.push(place)
-
-    // A lone place with a sign is refused below, at that sign.
-    needs_more = are_several and places.size == 1 and signs.is_empty()
-    if not (needs_more or begins_glyph_set(@reader.peek())) { break }
+  for index, WrittenPlace { glyphs, sign } in take written {
+    places.push(Place { glyphs, sign: sign.map(meaning_of) })
+    if take sign is some(token) { signs.push((index, token)) }
   }
 
+  signs.sort_by(((_, sign)) => sign.offset)
   if signs.size == places.size {
     fail signs[0].1.mistake("all of these places have signs, but at least one has to have none")
   }
 
-  if are_reversed { places.reverse() }
-  for (written, sign) in signs {
-    index = if are_reversed { places.size - 1 - written } else { written }
-    check_overlap(@font, sign, places[index].glyphs, upcoming(places[index + 1..]))
+  for (index, sign) in signs {
+    check_overlap(font, sign, places[index].glyphs, upcoming(places[index + 1..]))
   }
 
   places
+}
+
+fn meaning_of(sign: Token) -> Sign {
+  if sign.text == "*" { :repeated } else { :optional }
 }
 
 // Refuses a place with a sign if it would be unclear whether a glyph is for it or for a rival.
@@ -175,7 +189,8 @@ fn Parser.deletion(edit self) -> (List<Place>, Action) {
 
 // reorder GLYPHS GLYPHS... -> N N...
 fn Parser.reordering(edit self) -> (List<Place>, Action) {
-  input = @places(are_several: true)
+  input = @own_places()
+  @demand_several(input)
   @reader.demand("->")
   var order = Set<Size>()
   while order.size < input.size {
@@ -191,9 +206,11 @@ fn Parser.reordering(edit self) -> (List<Place>, Action) {
 // join GLYPHS GLYPHS... -> GLYPHS
 // split GLYPHS -> GLYPHS GLYPHS...
 fn Parser.substitution(edit self, verb: Token) -> (List<Place>, Action) {
-  input = @operands(are_several: verb.text == "join")
+  input = @operands(verb.text == "join", (edit parser) => parser.glyph_set())
   @reader.demand("->")
-  outputs = @outputs(are_several: verb.text == "split")
+
+  // Several letters may share one form, so these lists can repeat a glyph.
+  outputs = @operands(verb.text == "split", (edit parser) => parser.glyph_list(may_repeat: true))
   place = paired_place(input, outputs)
   results = pair_up(verb, input[place], outputs)
   check_components(@font, verb, input[..place] + input[place + 1..], results)
@@ -207,19 +224,16 @@ fn paired_place(input: [GlyphSet], outputs: [GlyphList]) -> Size {
   input.find_where(set => set.members.size > 1) else 0
 }
 
-fn Parser.operands(edit self, are_several: Bool) -> List<GlyphSet> {
-  var sets: List<GlyphSet> = [@glyph_set()]
-  if are_several { sets.append(@sequence()) }
-  sets
-}
+// Reads one side of a substitution, which is either several lists or just one.
+fn Parser.operands<T>(
+  edit self,
+  are_several: Bool,
+  read_list: fn(edit Parser) -> T fails Mistake,
+) -> List<T> {
+  if not are_several { return [read_list(edit self)] }
 
-// Several letters may share one form, so these lists can repeat a glyph.
-fn Parser.outputs(edit self, are_several: Bool) -> List<GlyphList> {
-  var lists: List<GlyphList> = [@glyph_list(may_repeat: true)]
-  while are_several and (lists.size < 2 or begins_glyph_set(@reader.peek())) {
-    lists.push(@glyph_list(may_repeat: true))
-  }
-
+  lists = @row(read_list)
+  @demand_several(lists)
   lists
 }
 

@@ -72,6 +72,8 @@ fn end_at(offset: Size) -> Token { Token { kind: :end, text: "", offset } }
 
 fn read_token(edit scanner: scan.Scanner) -> Kind {
   offset = scanner.offset()
+  if eat_word(edit scanner) { return :word }  // Most tokens are words, so those are tried first.
+
   for symbol in ["->", "[", "]", ":", "="] {
     if scanner.eat(symbol) { return :symbol }
   }
@@ -88,12 +90,8 @@ fn read_token(edit scanner: scan.Scanner) -> Kind {
     return :quoted
   }
 
-  is_class = scanner.eat("@")
-  if eat_word(edit scanner) {
-    return if is_class { :class } else { :word }
-  }
-
-  if is_class {
+  if scanner.eat("@") {
+    if eat_word(edit scanner) { return :class }
     fail Mistake { offset, message: "expected a class's name after @" }
   }
 
