@@ -2,7 +2,9 @@
 // shapes as the pass found them.
 part matching_spec, matching_proofs
 
-import ./font { Context, Pass, Place, Rule, Side, Skip, can_begin, is_order, upcoming }
+import ./font {
+  Context, Pass, Place, Replacement, Rule, Side, Skip, Substitution, can_begin, is_order, upcoming,
+}
 import ./shapes { Shape }
 
 // A rule, by its position in its pass, the shapes that its input names, in rising order, and which
@@ -22,6 +24,12 @@ pub fn Match.skipped(self) -> List<Size> {
   }
 
   skipped
+}
+
+// Returns the glyphs that a `replace`, a `join` or a `split` puts in the place of this match.
+pub fn Match.replacement(self, substitution: Substitution, run: [Shape]) -> read Replacement {
+  paired = run[@named[substitution.place]]
+  substitution.results.get(paired.glyph) else panic("each glyph that a rule takes has a result")
 }
 
 // Turns a `reorder`'s order of places into an order of the named shapes, which is what the rule

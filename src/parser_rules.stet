@@ -211,17 +211,18 @@ fn Parser.substitution(edit self, verb: Token) -> (List<Place>, Action) {
 
   // Several letters may share one form, so these lists can repeat a glyph.
   outputs = @operands(verb.text == "split", (edit parser) => parser.glyph_list(may_repeat: true))
-  place = paired_place(input, outputs)
+
+  // If nothing is paired, the results are all alike, and are listed by the first place's glyphs.
+  place = paired_place(input, outputs) else 0
   results = pair_up(verb, input[place], outputs)
   check_components(@font, verb, input[..place] + input[place + 1..], results)
   (input.map(glyphs => Place { glyphs }), :substitute(Substitution { place, results }))
 }
 
-// A list on the right is paired with the first place that has several glyphs. If there's no such
-// list or place, it's the first place whose glyphs are checked one by one.
-fn paired_place(input: [GlyphSet], outputs: [GlyphList]) -> Size {
-  if outputs.all(list => list.entries.size == 1) { return 0 }
-  input.find_where(set => set.members.size > 1) else 0
+// A list on the right is paired with the first place that has several glyphs, if there are both.
+fn paired_place(input: [GlyphSet], outputs: [GlyphList]) -> Size? {
+  if outputs.all(list => list.entries.size == 1) { return none }
+  input.find_where(set => set.members.size > 1)
 }
 
 // Reads one side of a substitution, which is either several lists or just one.
@@ -237,8 +238,7 @@ fn Parser.operands<T>(
   lists
 }
 
-// Refuses a substitution that would leave it unclear which component a mark ends up on. If several
-// components go in, then just as many have to come out, unless they all turn into marks.
+// Refuses a substitution that would leave it unclear which component a mark ends up on.
 fn check_components(
   font: Font,
   verb: Token,
@@ -249,18 +249,22 @@ fn check_components(
   fewest = counts.sum(each => each.min() else panic("no set is empty"))
   most = counts.sum(each => each.max() else panic("no set is empty"))
   for paired, glyphs in results {
+    own = font.glyphs[paired].component_count
     given = font.component_count(glyphs)
-    for others in [fewest, most] {
-      taken = font.glyphs[paired].component_count + others
-      if taken == given or given == 0 or font.glyphs[paired].component_count + most <= 1 {
-        continue
-      }
-
-      fail verb.mistake(
-        "{font.names(glyphs)} has {given.with_noun("component", "components")}, but takes the place of {taken}"
-      )
-    }
+    taken = unmatched_count(own + fewest, own + most, given) else continue
+    fail verb.mistake(
+      "{font.names(glyphs)} has {given.with_noun("component", "components")}, but takes the place of {taken}"
+    )
   }
+}
+
+// A rule takes from `fewest` to `most` components. If that can be several, then it has to give just
+// as many, unless they all turn into marks. Returns a number that it can take but doesn't give.
+fn unmatched_count(fewest: Int, most: Int, given: Int) -> Int? {
+  can_take_several = most > 1
+  gives_only_marks = given == 0
+  if gives_only_marks or not can_take_several { return none }
+  if fewest != given { fewest } else if most != given { most } else { none }
 }
 
 // Returns what each glyph of `paired` turns into. An output of one entry serves them all, and a

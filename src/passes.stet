@@ -158,9 +158,7 @@ fn apply(
 
       proof picks_are_alike(span, run[found.start()..found.end()], slots)
       proof pieces_have_history(span, run[found.start()..found.end()], slots, rule)
-      glyphs = substitution.results.get(span[slots[substitution.place]].glyph)
-        else panic("each glyph that a rule takes has a result")
-      return substitute(font, span, slots, glyphs, edit ids)
+      return substitute(font, span, slots, found.replacement(substitution, run), edit ids)
     }
   }
 

@@ -104,11 +104,7 @@ fn change(font: Font, rule: Rule, found: Match, run: [Shape]) -> Text {
     :attach(anchor) => "{named} to {anchor}"
     :move(offset) => "{named} moved by {offset.x} {offset.y}"
     :kern(space) => "{named} kerned by {space}"
-    :substitute(substitution) => {
-      paired = run[found.named[substitution.place]]
-      glyphs = substitution.results.get(paired.glyph) else panic("the rule has just applied")
-      "{named} -> {font.names(glyphs)}"
-    }
+    :substitute(substitution) => "{named} -> {font.names(found.replacement(substitution, run))}"
   }
 }
 
