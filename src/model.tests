@@ -17,6 +17,20 @@ table Typed | character: Char {
   dot       | ','
 }
 
+fn text_of(typed: [Typed]) -> Text { typed.map(each => "{each.character}").join("") }
+
+const plain_glyphs: List<Typed> = [:f, :i, :acute, :dot]
+
+// Every text of this many of these glyphs.
+fn texts_of(size: Size, glyphs: [Typed] = plain_glyphs) -> List<Text> {
+  var texts: List<Text> = [""]
+  for _ in 0..size {
+    texts = texts.flat_map(text => glyphs.map(last => "{text}{last.character}"))
+  }
+
+  texts
+}
+
 // Some rules are `gentle`: they name only letters, and each new glyph's name spells what it's made
 // of.
 table Head    | verb: Str | input: Str            | rest: Str          | is_gentle: Bool {
@@ -77,6 +91,11 @@ type Pattern = one(Wanted) | two(Wanted, Wanted) | signed(Signed)
 type Skipped = nothing | marks | dot
 data Clause { is_after: Bool, is_negated: Bool, pattern: Pattern }
 data Draft { head: Head, clause: Clause?, skipped: Skipped }
+
+// A pass of these rules, with no contexts.
+fn pass_of(heads: [Head], skipped: Skipped) -> List<Draft> {
+  heads.map(head => Draft { head, clause: none, skipped })
+}
 
 // Splits make a text grow with each pass, so the number of passes is kept small.
 type Program = List<List<Draft>> where it.size <= 5
@@ -202,12 +221,11 @@ fn model_miss(draft: Draft, names: [Text], hosts: [layout.Host?], start: Int) ->
   if are_apart { "the marks are on different components" } else { none }
 }
 
-fn expect_model_matches(font: Font, drafts: [Draft], run: [Shape], outcome: Outcome) {
-  names = run.map(shape => font.glyphs[shape.glyph].name)
-  hosts = layout.place(font, run).map(placement => placement.host)
+fn Step.expect_model_matches(self) {
+  (names, hosts) = (@names(), @hosts())
   var expected = List<(Int, List<Int>)>(), taken = -1
-  for start in 0..run.size {
-    for index, draft in drafts {
+  for start in 0..@run.size {
+    for index, draft in @drafts {
       if start <= taken or not can_begin(draft, names[start]) { continue }
       if model_miss(draft, names, hosts, start) is none {
         met = read_input(draft, names, start).met
@@ -217,17 +235,46 @@ fn expect_model_matches(font: Font, drafts: [Draft], run: [Shape], outcome: Outc
     }
   }
 
-  expect outcome.matches.map(found => (Int(found.rule), found.named.map(at => Int(at)))) == expected
+  expect @outcome.matches.map(found => (Int(found.rule), found.named.map(at => Int(at))))
+    == expected
 }
 
-// A pass, with the drafts of its rules and the shapes that it began with.
-data Step { drafts: [Draft], run: [Shape], outcome: read Outcome }
+// A program, and what it made of one text.
+data Trial { program: [List<Draft>], font: read Font, text: Str, shaped: Shaping }
+
+fn for_each_trial(program: [List<Draft>], texts: [Text], check: fn(Trial)) {
+  font = compile(program)
+  for text in texts {
+    check(Trial { program, font, text, shaped: shaping.shape(font, text.char_list()) })
+  }
+}
+
+// One pass of a trial, with the drafts of its rules and the shapes that it began with.
+data Step { font: read Font, pass: Size, drafts: [Draft], run: [Shape], outcome: read Outcome }
+
+fn Trial.step(self, pass: Size) -> Step {
+  Step {
+    font: @font,
+    pass,
+    drafts: @program[pass],
+    run: @shaped.before(pass),
+    outcome: @shaped.outcomes[pass],
+  }
+}
+
+fn Step.rule_of(self, found: Match) -> RuleId { RuleId { pass: @pass, index: found.rule } }
+
+fn Step.names(self) -> List<Text> { @run.map(shape => @font.glyphs[shape.glyph].name) }
+
+fn Step.hosts(self) -> List<layout.Host?> {
+  layout.place(@font, @run).map(placement => placement.host)
+}
 
 // The shapes that don't name a rule of this pass are just those that no rule named, unchanged. Only
 // an heir, or a mark that's now on another component, names a rule without having been named by it.
-fn Step.expect_changes_are_traced(self, pass: Int) {
-  var untouched = @outcome.shapes.filter(shape => shape.rules.all(rule => rule.pass != pass))
-  bequests = @bequests(pass)
+fn Step.expect_changes_are_traced(self) {
+  var untouched = @outcome.shapes.filter(shape => shape.rules.all(rule => rule.pass != @pass))
+  bequests = @bequests()
   for at, shape in @run {
     if @outcome.matches.any(found => found.named.has(at)) { continue }
     if untouched.find(shape) is some(index) {
@@ -249,7 +296,7 @@ fn Step.expect_changes_are_traced(self, pass: Int) {
       moved.seat != shape.seat
         and moved
           == inherit(Shape { ..shape, seat: moved.seat, rules: shape.rules + [rule] }, to, bequests)
-        and rule.pass == pass
+        and rule.pass == @pass
         and @is_to_blame(rule, shape, moved)
     })
   }
@@ -286,14 +333,13 @@ data Bequest { heir: Int, characters: List<Size>, rule: RuleId }
 
 // The heir is the letter that the glyph would be on as a mark, or else the first letter, or else
 // the first mark.
-fn Step.bequests(self, pass: Int) -> List<Bequest> {
+fn Step.bequests(self) -> List<Bequest> {
   @deletions().map(found => {
     seat = @destination(found.start())
     heir = @outcome.shapes.find_where(letter => holds(letter, seat))
       else @outcome.shapes.find_where(shape => not shape.is_mark())
       else 0
-    rule = RuleId { pass, index: found.rule }
-    Bequest { heir, characters: @run[found.start()].characters, rule }
+    Bequest { heir, characters: @run[found.start()].characters, rule: @rule_of(found) }
   })
 }
 
@@ -312,13 +358,13 @@ fn inherit(take shape: Shape, to: Int, bequests: [Bequest]) -> Shape {
 // Each heir has what it was left, even if a rule has just made it, and no other letter names a
 // `delete`, unless it was the only glyph. If nothing else happened, the other glyphs are all there,
 // in their order.
-fn Step.expect_deletions_are_inherited(self, pass: Int) {
-  bequests = @bequests(pass)
+fn Step.expect_deletions_are_inherited(self) {
+  bequests = @bequests()
   for to, shape in @outcome.shapes {
     if bequests.any(bequest => bequest.heir == to) {
       expect inherit(shape, to, bequests) == shape
     } else if not shape.is_mark() and @run.size > 1 {
-      expect not shape.rules.any(id => id.pass == pass and @deletes(id.index))
+      expect not shape.rules.any(id => id.pass == @pass and @deletes(id.index))
     }
   }
 
@@ -373,10 +419,10 @@ fn Step.expect_marks_are_seated(self) {
 
 // Going down the new shapes, one meets the glyphs that each `reorder` took in the order of its
 // line.
-fn Step.expect_reorders_hold(self, font: Font, pass: Int) {
+fn Step.expect_reorders_hold(self) {
   for found in @outcome.matches {
-    rule = RuleId { pass, index: found.rule }
-    :reorder(order) = font.rule(rule).action else continue
+    rule = @rule_of(found)
+    :reorder(order) = @font.rule(rule).action else continue
     var next = 0
     for index in found.spell_out(order) {
       taken = @run[found.named[index]]
@@ -409,11 +455,11 @@ fn Step.joins_letterless_marks(self, at: Size) -> Bool {
 }
 
 // A shape names a rule only if that rule did something to a shape that it came from.
-fn Step.expect_no_rule_is_wrongly_blamed(self, pass: Int) {
+fn Step.expect_no_rule_is_wrongly_blamed(self) {
   for shape in @outcome.shapes {
     sources = positions(0, @run.size)
       .filter(at => @run[at].characters.all(character => shape.characters.has(character)))
-    for rule in shape.rules.filter(id => id.pass == pass) {
+    for rule in shape.rules.filter(id => id.pass == @pass) {
       expect @outcome.matches.any(found => {
         found.rule == rule.index and sources.any(at => @affects(found, at))
       })
@@ -422,12 +468,13 @@ fn Step.expect_no_rule_is_wrongly_blamed(self, pass: Int) {
 }
 
 // No mark offers an anchor here, so each is held by its letter's.
-fn expect_anchors_meet(font: Font, run: [Shape]) {
-  placements = layout.place(font, run)
+fn Step.expect_anchors_meet(self) {
+  run = @outcome.shapes
+  placements = layout.place(@font, run)
   for at, mark in run {
     if mark.anchor is none { continue }
     host = placements[at].host else continue
-    name = font.glyphs[run[host.letter].glyph].name
+    name = @font.glyphs[run[host.letter].glyph].name
     if name == "i" {
       expect placements[at].attachment == :anchor_missing
       continue
@@ -457,7 +504,8 @@ fn lines_named_in(row: Str) -> List<Int> {
 fn lines_of(font: Font, rules: [RuleId]) -> List<Int> { rules.map(id => font.rule(id).line) }
 
 // Reads the trace back. Each match has a line, and each glyph's row has the rules behind it.
-fn expect_rules_are_printed(font: Font, shaped: Shaping, printed: Str) {
+fn expect_rules_are_printed(trial: Trial, printed: Str) {
+  Trial { font, shaped, .. } = trial
   sections = printed.split_text("\n\n")[2..].map(section => section.lines())
   expect sections.size == shaped.outcomes.size + 1
   for pass, outcome in shaped.outcomes {
@@ -476,17 +524,23 @@ fn expect_rules_are_printed(font: Font, shaped: Shaping, printed: Str) {
     == shaped.finished().map(shape => lines_of(font, shape.rules))
 }
 
-fn label(font: Font, run: [Shape], at: Int) -> Text { "{font.glyphs[run[at].glyph].name}#{at + 1}" }
+fn Step.label(self, at: Int) -> Text { "{@font.glyphs[@run[at].glyph].name}#{at + 1}" }
 
-// Returns what's printed for a pass, between its name and its table.
-fn lines_above_table(printed: Str, pass: Int) -> List<Text> {
-  section = printed.cut_text("\npass p{pass}\n").1 else panic("each pass is printed")
+// Returns what's printed for the pass, between its name and its table.
+fn Step.lines_above_table(self, printed: Str) -> List<Text> {
+  section = printed.cut_text("\npass p{@pass}\n").1 else panic("each pass is printed")
   section.cut_text("#  glyph").0.trim_end().lines().map(line => "{line}")
+}
+
+fn Step.expect_losses_are_reported(self, printed: Str) {
+  lines = @lines_above_table(printed)
+  @expect_losses_are_listed(lines)
+  @expect_positioning_adds_up(lines)
 }
 
 // Right under a `replace`, a `join`, a `split` or a `delete`, each glyph that it took says what it
 // had.
-fn Step.expect_losses_are_listed(self, font: Font, lines: [Text]) {
+fn Step.expect_losses_are_listed(self, lines: [Text]) {
   var expected = List<Text>()
   deletions = @deletions()
   for found in @outcome.matches {
@@ -499,7 +553,7 @@ fn Step.expect_losses_are_listed(self, font: Font, lines: [Text]) {
         + (if shape.shift.x == 0 and shape.shift.y == 0 { "" } else { " and move" })
         + (if shape.kerning == 0 { "" } else { " and kerning" })
       if had.strip_prefix(" and ") is some(words) {
-        expected.push("    {label(font, @run, at)} loses its {words}")
+        expected.push("    {@label(at)} loses its {words}")
       }
     }
   }
@@ -512,11 +566,11 @@ fn Step.expect_losses_are_listed(self, font: Font, lines: [Text]) {
 
 // Whatever the rules are, the glyphs end up with all that they had or were given, less just what
 // the trace says that they lost.
-fn Step.expect_positioning_adds_up(self, font: Font, pass: Int, lines: [Text]) {
+fn Step.expect_positioning_adds_up(self, lines: [Text]) {
   var left = copy @run
   for found in @outcome.matches {
     edit shape = left[found.start()]
-    match font.passes[pass].rules[found.rule].action {
+    match @font.passes[@pass].rules[found.rule].action {
       :attach(anchor) => shape.anchor = anchor
       :move(offset) => shape.shift = shape.shift.plus(offset)
       :kern(space) => shape.kerning += space
@@ -525,8 +579,7 @@ fn Step.expect_positioning_adds_up(self, font: Font, pass: Int, lines: [Text]) {
   }
 
   for at, edit shape in left {
-    line = lines.first_where(each => each.starts_with("    {label(font, @run, at)} loses "))
-      else continue
+    line = lines.first_where(each => each.starts_with("    {@label(at)} loses ")) else continue
     if line.contains(" attachment") { shape.anchor = none }
     if line.contains(" move") { shape.shift = Point { x: 0, y: 0 } }
     if line.contains(" kerning") { shape.kerning = 0 }
@@ -557,15 +610,14 @@ fn positioning_of(run: [Shape], handed_on: [Size]) -> List<Text> {
 
 // Each rule that could begin at a glyph, but didn't, has a line. If it matches there, that names
 // the rule which has the glyph.
-fn Step.expect_misses_are_explained(self, font: Font, pass: Int, lines: [Text]) {
-  names = @run.map(shape => font.glyphs[shape.glyph].name)
-  hosts = layout.place(font, @run).map(placement => placement.host)
-  titles = font.passes[pass].rules.map(rule => "line {rule.line}")
+fn Step.expect_misses_are_explained(self, printed: Str) {
+  (names, hosts) = (@names(), @hosts())
+  titles = @font.passes[@pass].rules.map(rule => "line {rule.line}")
   var expected = List<Text>()
   for at in 0..@run.size {
     for index, draft in @drafts {
       if not can_begin(draft, names[at]) { continue }
-      miss = "  not {titles[index]} at {label(font, @run, at)}"
+      miss = "  not {titles[index]} at {@label(at)}"
       if model_miss(draft, names, hosts, at) is some(reason) {
         expected.push("{miss}: {reason}")
         continue
@@ -581,38 +633,42 @@ fn Step.expect_misses_are_explained(self, font: Font, pass: Int, lines: [Text]) 
     }
   }
 
-  expect lines.filter(line => line.starts_with("  not ")) == expected
+  expect @lines_above_table(printed).filter(line => line.starts_with("  not ")) == expected
+}
+
+// Checks the shapes that each pass leaves.
+fn expect_right_shapes(trial: Trial) {
+  for pass in 0..trial.program.size {
+    step = trial.step(pass)
+    step.expect_model_matches()
+    step.expect_marks_are_seated()
+    step.expect_anchors_meet()
+    step.expect_deletions_are_inherited()
+    step.expect_changes_are_traced()
+    step.expect_no_rule_is_wrongly_blamed()
+    step.expect_reorders_hold()
+  }
+}
+
+// Checks the shapes, and then what's printed about them with --why.
+fn expect_right_trace(trial: Trial) {
+  expect_right_shapes(trial)
+
+  printed = report.trace(trial.font, trial.text, report.View { explains_misses: true })
+  expect printed.contains("\nclusters\n")
+  expect_rules_are_printed(trial, printed)
+  for pass in 0..trial.program.size {
+    step = trial.step(pass)
+    step.expect_losses_are_reported(printed)
+    step.expect_misses_are_explained(printed)
+  }
 }
 
 test "each pass matches as the model does, and traces what it changes" (
   program: Program,
   typed: List<Typed>,
 ) {
-  font = compile(program)
-  text = typed.map(each => each.character)
-  shaped = shaping.shape(font, text)
-  view = report.View { explains_misses: true }
-  printed = report.trace(font, text.map(each => "{each}").join(""), view)
-  for pass, drafts in program {
-    run = shaped.before(pass)
-    outcome = shaped.outcomes[pass]
-    expect_model_matches(font, drafts, run, outcome)
-    step = Step { drafts, run, outcome }
-    step.expect_changes_are_traced(pass)
-    step.expect_deletions_are_inherited(pass)
-    step.expect_marks_are_seated()
-    step.expect_no_rule_is_wrongly_blamed(pass)
-    step.expect_reorders_hold(font, pass)
-    expect_anchors_meet(font, outcome.shapes)
-
-    lines = lines_above_table(printed, pass)
-    step.expect_positioning_adds_up(font, pass, lines)
-    step.expect_losses_are_listed(font, lines)
-    step.expect_misses_are_explained(font, pass, lines)
-  }
-
-  expect printed.contains("\nclusters\n")
-  expect_rules_are_printed(font, shaped, printed)
+  for_each_trial(program, [text_of(typed)], expect_right_trace)
 }
 
 test "however letters are joined, split and moved, each mark stays on the one it was typed on" (
@@ -620,7 +676,7 @@ test "however letters are joined, split and moved, each mark stays on the one it
   typed: List<Typed>,
 ) {
   font = compile(program.map(drafts => drafts.filter(draft => draft.head.is_gentle)))
-  run = samples.shaped(font, typed.map(each => "{each.character}").join(""))
+  run = samples.shaped(font, text_of(typed))
   placements = layout.place(font, run)
   for position, mark in typed {
     if not is_mark(mark.name) { continue }
@@ -644,59 +700,21 @@ test "however letters are joined, split and moved, each mark stays on the one it
 // Two rules meet only in a few texts, which random programs seldom hit.
 test "where any two rules meet, each mark has the right letter and names the right rules" {
   first = each(Head.all)
-  characters = Typed.all.map(typed => typed.character)
-  texts = characters.flat_map(a => characters.flat_map(b => characters.map(c => [a, b, c])))
+  texts = texts_of(3, Typed.all)
   for second in Head.all {
-    drafts = [first, second].map(head => Draft { head, clause: none, skipped: :marks })
-    font = compile([drafts])
-    for text in texts {
-      shaped = shaping.shape(font, text)
-      step = Step { drafts, run: shaped.typed, outcome: shaped.outcomes[0] }
-      step.expect_changes_are_traced(0)
-      step.expect_deletions_are_inherited(0)
-      step.expect_marks_are_seated()
-      step.expect_no_rule_is_wrongly_blamed(0)
-    }
+    for_each_trial([pass_of([first, second], :marks)], texts, expect_right_shapes)
   }
 }
 
 // What a deleted glyph's letter is depends on what the same pass does to the glyphs before it.
 test "whatever else a pass does, a deleted glyph's characters and marks go to the right letter" {
-  other = each(Head.all)
-  dropped: Head = each(:drop_i, :drop_letter)
-  drafts = [other, dropped, :drop_acute].map(head => Draft { head, clause: none, skipped: :dot })
-  font = compile([drafts])
-  for text in texts_of(5) {
-    shaped = shaping.shape(font, text.char_list())
-    step = Step { drafts, run: shaped.typed, outcome: shaped.outcomes[0] }
-    step.expect_changes_are_traced(0)
-    step.expect_deletions_are_inherited(0)
-    step.expect_marks_are_seated()
-    step.expect_no_rule_is_wrongly_blamed(0)
-  }
+  drafts = pass_of([each(Head.all), each(:drop_i, :drop_letter), :drop_acute], :dot)
+  for_each_trial([drafts], texts_of(5), expect_right_shapes)
 }
 
 test "whatever else a pass does, the glyphs that a reorder took stand in its order" {
-  drafts =
-    [each(Head.all), :mark_ahead].map(head => Draft { head, clause: none, skipped: :nothing })
-  font = compile([drafts])
-  for text in texts_of(5) {
-    shaped = shaping.shape(font, text.char_list())
-    step = Step { drafts, run: shaped.typed, outcome: shaped.outcomes[0] }
-    step.expect_reorders_hold(font, 0)
-    step.expect_changes_are_traced(0)
-    step.expect_no_rule_is_wrongly_blamed(0)
-  }
-}
-
-// Every text of this many plain letters and marks.
-fn texts_of(size: Size) -> List<Text> {
-  var texts: List<Text> = [""]
-  for _ in 0..size {
-    texts = texts.flat_map(text => "fi',".char_list().map(last => "{text}{last}"))
-  }
-
-  texts
+  drafts = pass_of([each(Head.all), :mark_ahead], :nothing)
+  for_each_trial([drafts], texts_of(5), expect_right_shapes)
 }
 
 // Some of these undo others, in whole or in part.
@@ -704,40 +722,25 @@ const positioners: List<Head> = [:attach, :move, :move_back, :move_down, :kern, 
 
 test "however the glyphs have been positioned, each kind of rule says just what they lose" {
   chosen = positioners.filter(_ => each(false, true))
-  text = "'f'f,i,'fFi,f'i"
   for last in Head.all {
-    program: List<List<Draft>> =
-      (chosen + [last]).map(head => [Draft { head, clause: none, skipped: :marks }])
-    font = compile(program)
-    shaped = shaping.shape(font, text.char_list())
-    pass = program.size - 1
-    step = Step { drafts: program[pass], run: shaped.before(pass), outcome: shaped.outcomes[pass] }
+    program = (chosen + [last]).map(head => pass_of([head], :marks))
+    for_each_trial(program, ["'f'f,i,'fFi,f'i"], trial => {
+      step = trial.step(chosen.size)
 
-    // No character types the ligatures that those two begin with.
-    expect step.outcome.matches.is_empty() == (last is :ff_i | :split_ffi)
+      // No character types the ligatures that those two begin with.
+      expect step.outcome.matches.is_empty() == (last is :ff_i | :split_ffi)
 
-    view = report.View { only_passes: ["p{pass}"] }
-    lines = lines_above_table(report.trace(font, text, view), pass)
-    step.expect_positioning_adds_up(font, pass, lines)
-    step.expect_losses_are_listed(font, lines)
+      view = report.View { only_passes: ["p{step.pass}"] }
+      step.expect_losses_are_reported(report.trace(trial.font, trial.text, view))
+    })
   }
 }
 
 // The first pass makes the rules' positions in their pass differ from those in the file.
 test "whichever of three rules wins, --why names it for the others" {
   heads: List<Head> = [:fi, :ff, :ffi, :kern, :attach, :swap_marks]
-  drafts = [each(heads), each(heads), each(heads)].map(head => Draft {
-    head,
-    clause: none,
-    skipped: :marks,
-  })
-
-  font = compile([[Draft { head: :keep, clause: none, skipped: :nothing }], drafts])
-  text = "ffi,'f'fff,'i"
-  shaped = shaping.shape(font, text.char_list())
-  printed = report.trace(font, text, report.View { explains_misses: true })
-  step = Step { drafts, run: shaped.before(1), outcome: shaped.outcomes[1] }
-  step.expect_misses_are_explained(font, 1, lines_above_table(printed, 1))
+  rivals = pass_of([each(heads), each(heads), each(heads)], :marks)
+  for_each_trial([pass_of([:keep], :nothing), rivals], ["ffi,'f'fff,'i"], expect_right_trace)
 }
 
 // A place with a sign needs a run of its glyphs, which random texts seldom have.
@@ -752,13 +755,5 @@ test "on every short text, rules and contexts with signs are read as the model r
     }
   }
 
-  drafts.push(Draft { head, clause: none, skipped })
-  font = compile([drafts])
-  for text in texts_of(5) {
-    shaped = shaping.shape(font, text.char_list())
-    expect_model_matches(font, drafts, shaped.typed, shaped.outcomes[0])
-    printed = report.trace(font, text, report.View { explains_misses: true })
-    step = Step { drafts, run: shaped.typed, outcome: shaped.outcomes[0] }
-    step.expect_misses_are_explained(font, 0, lines_above_table(printed, 0))
-  }
+  for_each_trial([drafts + pass_of([head], skipped)], texts_of(5), expect_right_trace)
 }
