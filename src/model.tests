@@ -308,16 +308,16 @@ fn holds(letter: Shape, seat: Size?) -> Bool { seat is some(id) and letter.compo
 
 // The rule took the mark's letter. If the mark had none, it put the new one in front of the mark.
 fn Step.is_to_blame(self, rule: RuleId, mark: Shape, moved: Shape) -> Bool {
-  if mark.seat is none {
-    return @outcome.shapes.any(letter => {
-      own = letter.rules.last_where(id => id.pass == rule.pass and not @deletes(id.index))
-      holds(letter, moved.seat) and own == rule
-    })
-  }
-
+  if mark.seat is none { return @maker_of(moved.seat) == rule }
   @outcome.matches.any(
     found => found.rule == rule.index and found.named.any(at => holds(@run[at], mark.seat))
   )
+}
+
+// The rule of this pass that made the letter which has this seat.
+fn Step.maker_of(self, seat: Size?) -> RuleId? {
+  letter = try @outcome.shapes.first_where(each => holds(each, seat))
+  letter.rules.last_where(id => id.pass == @pass and not @deletes(id.index))
 }
 
 fn Step.deletes(self, rule: Size) -> Bool { @drafts[rule].head.verb == "delete" }
@@ -437,21 +437,24 @@ fn Step.expect_reorders_hold(self) {
   }
 }
 
-// The match named the shape at `at`, or took its letter, or came before it while it had none.
-fn Step.affects(self, found: Match, at: Size) -> Bool {
+// The match named the shape at `at`, or took its letter, or came before it while it had none. Or a
+// `reorder` moved it among marks that had none, and the match made the letter that it's `now` on.
+fn Step.affects(self, found: Match, at: Size, now: Shape) -> Bool {
   shape = @run[at]
   if found.named.has(at) { return true }
   if shape.seat is none { return shape.is_mark() and found.start() < at }
-  if found.start() < at and @joins_letterless_marks(at) { return true }
-  found.named.any(named => holds(@run[named], shape.seat))
+
+  took_its_letter = found.named.any(named => holds(@run[named], shape.seat))
     and not @outcome.shapes.any(letter => holds(letter, shape.seat))
+  made_its_letter = found.start() < at and @maker_of(now.seat) == @rule_of(found)
+  took_its_letter or (made_its_letter and @is_reordered_with_letterless(at))
 }
 
-// A `reorder` moves the mark at `at` from its letter to the front, among marks that had none.
-fn Step.joins_letterless_marks(self, at: Size) -> Bool {
+// A `reorder` names the mark at `at`, and begins with one that has no letter.
+fn Step.is_reordered_with_letterless(self, at: Size) -> Bool {
   naming = @outcome.matches.first_where(found => found.named.has(at)) else return false
   first = @run[naming.start()]
-  @drafts[naming.rule].head is :mark_ahead | :marks_back and first.is_mark() and first.seat is none
+  @drafts[naming.rule].head.verb == "reorder" and first.is_mark() and first.seat is none
 }
 
 // A shape names a rule only if that rule did something to a shape that it came from.
@@ -461,7 +464,7 @@ fn Step.expect_no_rule_is_wrongly_blamed(self) {
       .filter(at => @run[at].characters.all(character => shape.characters.has(character)))
     for rule in shape.rules.filter(id => id.pass == @pass) {
       expect @outcome.matches.any(found => {
-        found.rule == rule.index and sources.any(at => @affects(found, at))
+        found.rule == rule.index and sources.any(at => @affects(found, at, shape))
       })
     }
   }
@@ -714,6 +717,11 @@ test "whatever else a pass does, a deleted glyph's characters and marks go to th
 
 test "whatever else a pass does, the glyphs that a reorder took stand in its order" {
   drafts = pass_of([each(Head.all), :mark_ahead], :nothing)
+  for_each_trial([drafts], texts_of(5), expect_right_shapes)
+}
+
+test "a mark that a reorder moves among letterless ones names no rule but its new letter's" {
+  drafts = pass_of([:to_letter, :mark_ahead, each(Head.all)], :nothing)
   for_each_trial([drafts], texts_of(5), expect_right_shapes)
 }
 
