@@ -1,5 +1,6 @@
 // These tests run the real main on a simulated machine.
 import server/scenarios { CommandResult, run_command, start_command, write_file }
+import ./command { run_on, with_tool }
 import ./samples
 
 const rules = """
@@ -14,12 +15,8 @@ const rules = """
 
   """
 
-fn with_tool(scene: fn()) {
-  scenarios.run(main, autostart: false, files: [("font", rules)], scene)
-}
-
 test "each character gets its glyph, and each mark its letter" with scenarios {
-  with_tool(() => {
+  with_tool("font", rules, () => {
     expect run_command("font '\u{301}i\u{301}\u{fb01}\u{301}\t'").stdout.contains("""
       text: \u{301}i\u{301}\u{fb01}\u{301}<U+0009>
 
@@ -37,7 +34,7 @@ test "each character gets its glyph, and each mark its letter" with scenarios {
 }
 
 test "each line of standard input is a sample, like each operand" with scenarios {
-  with_tool(() => {
+  with_tool("font", rules, () => {
     expected = run_command("font fi").stdout + "\n" + run_command("font if").stdout
     expect run_command("font fi if") == CommandResult { stdout: expected }
     expect run_command("font", input: "\u{feff}fi\r\n\nif") == CommandResult { stdout: expected }
@@ -47,7 +44,7 @@ test "each line of standard input is a sample, like each operand" with scenarios
 }
 
 test "a CR in a sample is a character like any other" with scenarios {
-  with_tool(() => {
+  with_tool("font", rules, () => {
     outcome = run_command("font", input: "f\ri\n")
     expect outcome.exit_code == 0 and outcome.stdout.starts_with("text: f<U+000D>i\n")
     expect run_command("font 'f\ri'") == outcome
@@ -55,7 +52,7 @@ test "a CR in a sample is a character like any other" with scenarios {
 }
 
 test "--why explains near misses, and --pass hides the other passes" with scenarios {
-  with_tool(() => {
+  with_tool("font", rules, () => {
     miss = "not fi (line 6) at f#1: it wants i, but finds f#2"
     expect not run_command("font ffi").stdout.contains(miss)
     expect run_command("font ffi --why").stdout.contains(miss)
@@ -69,16 +66,14 @@ test "--why explains near misses, and --pass hides the other passes" with scenar
 }
 
 test "a mistake in the rules is shown with its line, and nothing is shaped" with scenarios {
-  with_tool(() => {
-    write_file("bad", "\u{feff}glyph f \"f\" width 300\r\n\tclass @x = [f g]\r\n")
+  with_tool("bad", "\u{feff}glyph f \"f\" width 300\r\n\tclass @x = [f g]\r\n", () => {
     stderr = "bad:2:16: no glyph g is declared above\n  class @x = [f g]\n"
     expect run_command("bad f") == CommandResult { exit_code: 1, stderr }
   })
 }
 
 test "a file whose lines end with CR is shown only as far as the first" with scenarios {
-  with_tool(() => {
-    write_file("bad", rules.replace("\n", "\r"))
+  with_tool("bad", rules.replace("\n", "\r"), () => {
     stderr = """
       bad:1:22: lines end with LF or CR LF, but this CR has no LF after it
         glyph f "f" width 300
@@ -89,9 +84,8 @@ test "a file whose lines end with CR is shown only as far as the first" with sce
 }
 
 test "a byte that isn't UTF-8 is a mistake, and is shown with its line" with scenarios {
-  with_tool(() => {
-    latin_1 = concat(["glyph e \"e\" width 480\nglyph eacute \"", [0xe9], "\" width 480\n"])
-    write_file("bad", latin_1)
+  latin_1 = concat(["glyph e \"e\" width 480\nglyph eacute \"", [0xe9], "\" width 480\n"])
+  with_tool("bad", latin_1, () => {
     stderr = """
       bad:2:15: a rule file has to be UTF-8, but the byte 0xE9 here isn't
         glyph eacute "\u{fffd}" width 480
@@ -102,7 +96,7 @@ test "a byte that isn't UTF-8 is a mistake, and is shown with its line" with sce
 }
 
 test "wrong options and input that can't be read exit with 2" with scenarios {
-  with_tool(() => {
+  with_tool("font", rules, () => {
     expect run_command("").exit_code == 2
     expect run_command("x f")
       == CommandResult { exit_code: 2, stderr: "glyphs: \"x\": no such file or folder\n" }
@@ -113,7 +107,7 @@ test "wrong options and input that can't be read exit with 2" with scenarios {
 }
 
 test "a reader that goes away ends the tool with 141" with scenarios {
-  with_tool(() => {
+  with_tool("font", rules, () => {
     process = start_command("font fi")
     process.close_output()
     expect process.wait_for_exit(1m) == 141
@@ -146,8 +140,7 @@ test "a mistake on any line of a real file is shown with that line" (
   first = 1 + (lines.find_where(line => line.starts_with("glyph f ")) else panic("Latin has an f"))
   at = first + Int(place) % (lines.size + 1 - first)
   lines.insert(at, wrong.statement)
-  with_tool(() => {
-    write_file("bad", lines.join(if is_crlf { "\r\n" } else { "\n" }))
+  with_tool("bad", lines.join(if is_crlf { "\r\n" } else { "\n" }), () => {
     outcome = run_command("bad fi")
     expect outcome.exit_code == 1 and outcome.stdout == ""
     expect outcome.stderr.starts_with("bad:{at + 1}:{wrong.column}: ")
@@ -158,8 +151,7 @@ test "a mistake on any line of a real file is shown with that line" (
 test "of two mistakes, the one on the earlier line is shown" with scenarios {
   first = each(Wrong.all)
   source = "{rules}{first.statement}\n"
-  with_tool(() => {
-    write_file("bad", source)
+  with_tool("bad", source, () => {
     alone = run_command("bad fi")
     expect alone.stderr.starts_with("bad:9:{first.column}: ")
     for second in Wrong.all.map(wrong => wrong.statement) + ["class @y = [f"] {
@@ -191,8 +183,7 @@ const every_statement = """
 
 test "wherever a line is cut short, LF and CR LF give the same trace or mistake" with scenarios {
   ending = each("", " \t", " # note", " $")
-  with_tool(() => {
-    write_file("whole", every_statement)
+  with_tool("whole", every_statement, () => {
     expect run_command("whole fff").exit_code == 0
 
     var before = ""
@@ -228,7 +219,7 @@ test "the first bad byte is reported wherever it is, ahead of any other mistake"
     ("\u{feff}", "glif \r$\n{every_statement}".replace("\n", "\r\n")),
   )
 
-  with_tool(() => {
+  with_tool("bad", source, () => {
     var at = 0, line = 1, column = 1
     for character in "{source}\n".chars {
       write_file("bad", concat([start, source[..at], bad, source[at..], later]))
@@ -244,16 +235,13 @@ test "the first bad byte is reported wherever it is, ahead of any other mistake"
 
 // Checks the name and position of each glyph in the table of the last pass.
 fn expect_glyphs(example: [u8], text: Str, expected: Str) {
-  scenarios.run(main, autostart: false, () => {
-    write_file("rules", example)
-    outcome = run_command("--why rules", input: text)
-    expect outcome.exit_code == 0
+  outcome = run_on(example, "--why rules.glyphs", input: text)
+  expect outcome.exit_code == 0
 
-    passes = outcome.stdout.cut_text("\n\nclusters\n").0
-    table = passes.split_text("  #  glyph").last() else panic("there's a table")
-    rows = table.lines()[1..].map(row => row.words().list()[1..4].join(" "))
-    expect rows.join(", ") == expected
-  })
+  passes = outcome.stdout.cut_text("\n\nclusters\n").0
+  table = passes.split_text("  #  glyph").last() else panic("there's a table")
+  rows = table.lines()[1..].map(row => row.words().list()[1..4].join(" "))
+  expect rows.join(", ") == expected
 }
 
 test "Latin" with scenarios {

@@ -1,16 +1,6 @@
 // Runs the real main on small rule files, and compares all that it prints.
-import server/scenarios { CommandResult, run_command, write_file }
-import ./main
-
-fn run_on(source: Str, arguments: Str) -> CommandResult {
-  var outcome = CommandResult {}
-  scenarios.run(main.main, autostart: false, () => {
-    write_file("rules.glyphs", source)
-    outcome = run_command(arguments)
-  })
-
-  outcome
-}
+import server/scenarios { CommandResult }
+import ./command { run_on }
 
 test "a replaced glyph says that it loses its kerning or its attachment" with scenarios {
   source = """
