@@ -3,14 +3,7 @@
 # under a second. The limit is for slow machines.
 set -eu
 
-# Prints a prefix and 100,000 copies of a piece.
-many() {
-  awk -v a="$1" -v b="$2" 'BEGIN {
-    printf "%s", a
-    for (i = 0; i < 100000; i++) printf "%s", b
-    print ""
-  }'
-}
+. "$(dirname "$0")/helpers.sh"
 
 cat > font <<'END'
 glyph a "a" width 500
@@ -20,14 +13,14 @@ pass clean
   drop: delete [joiner vowel]
 END
 
-many '' av | timeout 10 "$PROGRAM" --why font > out
+many 100000 '' av '' | timeout 10 "$PROGRAM" --why font > out
 grep -q '^  199999-200000  *a#100000  *drop ' out
 
 # One letter gets all the characters.
-many a j | timeout 10 "$PROGRAM" --why font > out
+many 100000 a j '' | timeout 10 "$PROGRAM" --why font > out
 test "$(grep -c ' deleted$' out)" = 100000
 grep -q '^  1-100001  *a#1  *drop ' out
 
-many v j | timeout 10 "$PROGRAM" --why font > out
+many 100000 v j '' | timeout 10 "$PROGRAM" --why font > out
 test "$(grep -c ' deleted$' out)" = 100000
 grep -q '^  1-100001  *vowel#1  *drop ' out

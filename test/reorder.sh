@@ -3,14 +3,7 @@
 # takes a second or two. The limit is for slow machines.
 set -eu
 
-# Prints a prefix, 50,000 copies of a piece, and a suffix.
-many() {
-  awk -v a="$1" -v b="$2" -v c="$3" 'BEGIN {
-    printf "%s", a
-    for (i = 0; i < 50000; i++) printf "%s", b
-    print c
-  }'
-}
+. "$(dirname "$0")/helpers.sh"
 
 cat > font <<'END'
 glyph a "a" width 500
@@ -27,13 +20,13 @@ pass p skip k
 END
 
 # Each match has to ask where an earlier one has put a letter.
-many '' abmcn '' | timeout 20 "$PROGRAM" font > out
+many 50000 '' abmcn '' | timeout 20 "$PROGRAM" font > out
 grep -q '^  249999  m  .*  a#249997  *pull$' out
 
 # All the matches are on one letter.
-many a mn '' | timeout 20 "$PROGRAM" font > out
+many 50000 a mn '' | timeout 20 "$PROGRAM" font > out
 grep -q '^  100001  m  .*  a#1  *flip$' out
 
 # One match looks past all the marks.
-many an ck b | timeout 20 "$PROGRAM" font > out
+many 50000 an ck b | timeout 20 "$PROGRAM" font > out
 grep -q '^  100003  n  .*  b#100002  *hook$' out

@@ -4,14 +4,7 @@
 # machines.
 set -eu
 
-# Prints a prefix, a thousand copies of a piece, and a suffix.
-thousand() {
-  awk -v a="$1" -v b="$2" -v c="$3" 'BEGIN {
-    printf "%s", a
-    for (i = 0; i < 1000; i++) printf "%s", b
-    print c
-  }'
-}
+. "$(dirname "$0")/helpers.sh"
 
 cat > font <<'END'
 glyph half "h" width 300
@@ -32,15 +25,15 @@ pass fractions
   replace one -> dnom after slash one*
 END
 
-thousand r hn ci | timeout 5 "$PROGRAM" --why font > out
+many 1000 r hn ci | timeout 5 "$PROGRAM" --why font > out
 grep -q '^  *1  vowel  *0  0  *260  2003  *vowel$' out
 grep -q '^  2003  reph  *300860  0  *0  1  *full#2002  *follows vowel$' out
 test "$(grep -c 'inside the match of vowel$' out)" = 1000
 
 # With no vowel, the rule reads to the end from each half form.
-thousand r hn c | timeout 5 "$PROGRAM" --why font > out
+many 1000 r hn c | timeout 5 "$PROGRAM" --why font > out
 test "$(grep -c 'it wants vowel, but reaches the edge of the text$' out)" = 1001
 
-thousand "$(thousand '' 1 /)" 1 '' | timeout 5 "$PROGRAM" --why font > out
+many 1000 "$(many 1000 '' 1 /)" 1 '' | timeout 5 "$PROGRAM" --why font > out
 test "$(grep -c -e '-> numr$' out)" = 1000
 test "$(grep -c -e '-> dnom$' out)" = 1000
