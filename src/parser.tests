@@ -151,23 +151,35 @@ test "a class that mixes marks and letters has to fit with each of them" {
 
 // Each class that's made of a mark, a letter and a ligature, as its glyphs' numbers of components.
 const classes: List<List<Int>> = [[0], [1], [2], [0, 1], [0, 2], [1, 2], [0, 1, 2]]
-const by_components: List<Text> = ["acute", "a", "a_b", "a_b_a", "a_b_a_b"]
 
-fn spelled(class: [Int]) -> Text { "[{class.map(count => by_components[count]).join(" ")}]" }
+// Each of these glyphs is typed as its number of components.
+const typed_glyphs = """
+  mark g0 "0"
+  glyph g1 "1" width 1
+  glyph g2 "2" width 1 components 2
+  glyph g3 "3" width 1 components 3
+  glyph g4 "4" width 1 components 4
+  pass p skip marks
+
+  """
+
+fn spelled(class: [Int]) -> Text { "[{class.map(count => "g{count}").join(" ")}]" }
+
+fn join_of(places: [List<Int>], right: [Int]) -> Text {
+  "join {places.map(place => spelled(place)).join(" ")} -> {spelled(right)}"
+}
 
 test "a join is accepted just if every choice of its glyphs leaves each mark a component" {
   (first, second) = (classes[each(0..7)], classes[each(0..7)])
   for third in classes {
-    for given in 0..by_components.size {
-      rule = "join {spelled(first)} {spelled(second)} {spelled(third)} -> {by_components[given]}"
+    for given in 0..=4 {
+      rule = join_of([first, second, third], [given])
       is_clear = first.all(count => {
         totals = second.flat_map(other => third.map(last => count + other + last))
         given == 0 or totals.all(total => total <= 1) or totals.all(total => total == given)
       })
 
-      source =
-        "glyph a_b_a width 1 components 3\nglyph a_b_a_b width 1 components 4\npass p\n{rule}"
-      expect (mistake_in(source) == "no mistake") == is_clear
+      expect (mistake_in(typed_glyphs + rule) == "no mistake") == is_clear
     }
   }
 }
@@ -180,22 +192,6 @@ fn choices(lists: [List<Int>]) -> List<List<Int>> {
   }
 
   chosen
-}
-
-// Each of these glyphs is typed as its number of components.
-const typed_glyphs = """
-  mark g0 "0"
-  glyph g1 "1" width 1
-  glyph g2 "2" width 1 components 2
-  glyph g3 "3" width 1 components 3
-  pass p skip marks
-
-  """
-
-fn listed(class: [Int]) -> Text { "[{class.map(count => "g{count}").join(" ")}]" }
-
-fn join_of(places: [List<Int>], right: [Int]) -> Text {
-  "join {places.map(place => listed(place)).join(" ")} -> {listed(right)}"
 }
 
 // Returns the trace of the text, or none if the rules are refused.
@@ -212,7 +208,7 @@ test "a join with a list on the right is like a rule for each entry, whichever p
     size = places[paired].size
     for wrong in [2, 3, 4].filter(count => count != size) {
       expect mistake_in(typed_glyphs + join_of(places, List.filled(wrong, 0)))
-        .starts_with("{listed(places[paired])} has {size} glyph")
+        .starts_with("{spelled(places[paired])} has {size} glyph")
     }
 
     for right in choices(List.filled(size, [0, 1, 2, 3])) {

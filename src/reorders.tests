@@ -13,6 +13,28 @@ fn orders(size: Size) -> List<List<Size>> {
     .flat_map(order => List.filled_by(size, at => order[..at] + [size - 1] + order[at..]))
 }
 
+// A reorder whose places are each the letter a or the mark acute.
+data Reorder { names: List<Str>, order: List<Size> }
+
+fn reorders_of(size: Size) -> List<Reorder> {
+  var reorders = List<Reorder>()
+  for choice in 0..1 << size {
+    names = List.filled_by(size, at => if ((choice >> at) & 1) == 0 { "a" } else { "acute" })
+    for order in orders(size) { reorders.push(Reorder { names, order }) }
+  }
+
+  reorders
+}
+
+fn numbers_of(order: [Size]) -> Text { order.map(index => "{index + 1}").join(" ") }
+
+fn Reorder.rule(self) -> Text { "reorder {@names.join(" ")} -> {numbers_of(@order)}" }
+
+// The text that it matches, with a hat behind each glyph.
+fn Reorder.text(self) -> Text {
+  @names.map(name => if name == "a" { "a^" } else { "'^" }).join("")
+}
+
 // Of these glyphs, returns the nearest letter before `glyph`. A glyph is known by the position of
 // its character.
 fn letter_ahead_of(glyph: Size, glyphs: [Size], text: Str) -> Size? {
@@ -20,16 +42,15 @@ fn letter_ahead_of(glyph: Size, glyphs: [Size], text: Str) -> Size? {
   glyphs[..at].last_where(each => text[each].is_letter())
 }
 
-fn expect_reordered(names: [Str], order: [Size]) {
-  positions = order.map(index => "{index + 1}").join(" ")
-  font = samples.font_with("pass p\nreorder {names.join(" ")} -> {positions} skip hat")
-  text = "b^" + names.map(name => if name == "a" { "a^" } else { "'^" }).join("")
+fn expect_reordered(reorder: Reorder) {
+  font = samples.font_with("pass p\n{reorder.rule()} skip hat")
+  text = "b^" + reorder.text()
   run = samples.shaped(font, text)
   typed: List<Size> = List.filled_by(text.size, at => at)
   drawn = run.map(shape => shape.characters[0])
 
   // The named glyphs come in the order that the rule gives.
-  wanted: List<Size> = [typed[0]] + order.map(index => typed[2 + 2 * index])
+  wanted: List<Size> = [typed[0]] + reorder.order.map(index => typed[2 + 2 * index])
   expect drawn.filter(glyph => wanted.has(glyph)) == wanted
 
   // A named mark is on the letter that it's now behind, and any other is still on its own.
@@ -49,11 +70,7 @@ fn expect_reordered(names: [Str], order: [Size]) {
 }
 
 test "a reorder moves just the glyphs that it's told to, and their marks" {
-  size: Size = each(2, 3, 4)
-  for choice in 0..1 << size {
-    names = List.filled_by(size, at => if ((choice >> at) & 1) == 0 { "a" } else { "acute" })
-    for order in orders(size) { expect_reordered(names, order) }
-  }
+  for reorder in reorders_of(each(2, 3, 4)) { expect_reordered(reorder) }
 }
 
 // What a pass does to the glyphs before a reorder's match. An earlier one has joined f and i.
@@ -137,29 +154,24 @@ fn for_each_trial(size: Size, check: fn(Trial)) {
       {each("", "replace dot -> b")}
 
     """
-  for choice in 0..1 << size {
-    names = List.filled_by(size, at => if ((choice >> at) & 1) == 0 { "a" } else { "acute" })
-    keeping = samples.font_with("{start}keep {names.join(" ")}")
-    for order in orders(size) {
-      positions = order.map(index => "{index + 1}").join(" ")
-      font = samples.font_with("{start}reorder {names.join(" ")} -> {positions}")
-      for text in texts_for(prelude, names) {
-        named = positions_of("a'", text)
-        check(Trial {
-          text,
-          named,
-          wanted: order.map(index => named[index]),
-          run: samples.shaped(font, text),
-          kept: samples.shaped(keeping, text),
-        })
-      }
+  for reorder in reorders_of(size) {
+    font = samples.font_with(start + reorder.rule())
+    keeping = samples.font_with("{start}keep {reorder.names.join(" ")}")
+    for text in texts_for(prelude, reorder.text()) {
+      named = positions_of("a'", text)
+      check(Trial {
+        text,
+        named,
+        wanted: reorder.order.map(index => named[index]),
+        run: samples.shaped(font, text),
+        kept: samples.shaped(keeping, text),
+      })
     }
   }
 }
 
 // The marks before the match's first letter are shared out between f and i in each way.
-fn texts_for(prelude: Prelude, names: [Str]) -> List<Text> {
-  matched = names.map(name => if name == "a" { "a^" } else { "'^" }).join("")
+fn texts_for(prelude: Prelude, matched: Str) -> List<Text> {
   if prelude == :no_letter { return [prelude.text + matched] }
   List.filled_by(
     matched.find_or_end('a') + 1,
@@ -262,8 +274,7 @@ fn expect_as_written_out(glyphs: [(Text, Text)], fillings: [Filling]) {
   expect kept.contains(" kept") and trace_of("keep {signed.join(" ")}", text) == kept
 
   for order in orders(3) {
-    places = order.map(index => "{index + 1}").join(" ")
-    traced = trace_of("reorder {signed.join(" ")} -> {places}", text)
+    traced = trace_of("reorder {signed.join(" ")} -> {numbers_of(order)}", text)
 
     // A reorder of one glyph can't be written, and is like a keep.
     expect traced
