@@ -244,13 +244,13 @@ fn expect_glyphs(example: [u8], text: Str, expected: Str) {
   expect rows.join(", ") == expected
 }
 
-test "Latin" with scenarios {
+test "the Latin example kerns, joins and stacks accents" with scenarios {
   expect_glyphs(latin, "AVé\u{308}", "A 0 0, V 600 0, e 1260 0, acute 1510 0, dieresis 1510 180")
   expect_glyphs(latin, "ff\u{323}i", "f_f_i 0 0, dotbelow 400 0")
   expect_glyphs(latin, "fi\u{301}", "f 0 0, dotlessi 300 0, acute 425 0")
 }
 
-test "Arabic: seen, fatha, lam, fatha, shadda, alef, meem" with scenarios {
+test "the Arabic example shapes seen, fatha, lam, fatha, shadda, alef and meem" with scenarios {
   expect_glyphs(
     arabic,
     "\u{633}\u{64e}\u{644}\u{64e}\u{651}\u{627}\u{645}",
@@ -258,7 +258,8 @@ test "Arabic: seen, fatha, lam, fatha, shadda, alef, meem" with scenarios {
   )
 }
 
-test "Devanagari" with scenarios {
+test "the Devanagari example puts the vowel i before its consonants, and a reph on them"
+    with scenarios {
   expect_glyphs(devanagari, "कर्मि", "ka 0 0, i_matra 760 0, ma 1020 0, reph 1420 0")
   expect_glyphs(devanagari, "स्ति", "i_matra 0 0, sa.half 260 0, ta 690 0")
 }

@@ -360,13 +360,13 @@ test "paired lists are equally long, unless the right one has one entry" {
   expect_paired(each(Pairing.all), left, right)
 }
 
-test "a right list may repeat a glyph, and each entry counts as a position" {
+test "a list to the right of -> may repeat a glyph, and each entry counts as a position" {
   pairing = each(Pairing.all)
   right = List.filled_by(each(2..=4), _ => letters[each(0..2)])
   for size in 1..=5 { expect_paired(pairing, letters[..size], right) }
 }
 
-test "so may the classes in it overlap" {
+test "the classes in a list to the right of -> may overlap" {
   font = parse("{declarations}{triples()}replace [l1 l2 l3 a b] -> [@letter b @letter]")
   :substitute(substitution) = font.passes[0].rules[0].action else panic("the rule makes new glyphs")
   expect substitution.results.map((_, glyphs) => font.names(glyphs)) == ["a", "b", "b", "a", "b"]
@@ -374,7 +374,7 @@ test "so may the classes in it overlap" {
     .starts_with("@letter has 2 glyphs, but [@letter @letter] has 4")
 }
 
-test "every other list refuses a repeat" {
+test "a list that isn't to the right of -> can't repeat a glyph" {
   statement = each(
     "class @y = *",
     "anchor * top 0 0",
@@ -431,7 +431,7 @@ test "a sign that follows no place of a reorder, a keep or a context is refused,
   }
 }
 
-test "so is a sign inside brackets" {
+test "a sign inside brackets is refused, at the sign" {
   expect mistake_in("pass p\nkeep a [b* a]") == "`*` can't be inside brackets <* a]>"
   expect mistake_in("pass p\nkeep [a] before [a_b\n@letter?]")
     == "`?` can't be inside brackets <?]>"
@@ -511,7 +511,7 @@ test "up to four places are refused just if their signs are wrong, and at the le
   }
 }
 
-test "a reorder's places are checked like any others, and it needs two" {
+test "a reorder needs two places, and its signs are checked as a keep's are" {
   expect mistake_in("pass p\nreorder b a* a -> 3 2 1").starts_with("a* shares the glyph a with a,")
   expect mistake_in("pass p\nreorder a* b? -> 2 1").ends_with(" to have none <* b? -> 2 1>")
   expect mistake_in("pass p\nreorder a* -> 1").ends_with(" to have none <* -> 1>")

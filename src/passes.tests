@@ -91,7 +91,7 @@ test "marks stay on their own components when letters join" {
   expect details("join f i -> f_i", "f'i") == "f(1) acute(2)/1.1 i(3)"
 }
 
-test "and when a ligature joins again, or is replaced" {
+test "marks stay on their own components when a ligature joins again, or is replaced" {
   rules = "{ligate}\npass second\njoin f f_i -> f_f_i skip marks"
   expect details(rules, "f,f'i^") == "f_f_i(1,3,5) dot(2)/1.1 acute(4)/1.2 hat(6)/1.3"
   expect details(rules, "f,F^") == "f_f_i(1,3) dot(2)/1.1 hat(4)/1.3"
@@ -120,7 +120,7 @@ test "a mark that a split makes is on the piece before it" {
   expect details("split f_i -> f hat i acute", "F") == "f(1) hat(1)/1.1 i(1) acute(1)/3.1"
 }
 
-test "if no piece is before it, it's on the split mark's component, or else the letter before" {
+test "a split's leading mark is on the split mark's component, or else on the letter before" {
   expect details("{ligate}\npass second\nsplit hat -> dot acute", "f^i")
     == "f_i(1,3) dot(2)/1.1 acute(2)/1.1"
   expect details("split ab -> dot b", "FB") == "f_i(1) dot(2)/1.2 b(2)"
@@ -141,7 +141,7 @@ test "if a letter turns into a mark, its marks go to the letter before it" {
   expect details("replace i -> hat", "i'a") == "hat(1) acute(2) a(3)"
 }
 
-test "they do so even if the same pass puts another letter in front of them" {
+test "a letter that turns into a mark takes its marks along, even past a new letter" {
   expect details("replace i -> hat\nreplace acute -> b", "ai',")
     == "a(1) hat(2)/1.1 dot(4)/1.1 b(3)"
   expect details("replace i -> hat\njoin acute b -> b.alt skip dot", "ai',b")
@@ -152,7 +152,7 @@ test "if a mark turns into a letter, the other marks stay where they were" {
   expect details("replace acute -> i", "a'^") == "a(1) hat(3)/1.1 i(2)"
 }
 
-test "a join's result is paired with its first class" {
+test "a join's list is paired with its first place, if that has several glyphs" {
   expect glyphs("join @plain dot -> @alt", "b,a,") == "b.alt a.alt"
 }
 
@@ -188,11 +188,11 @@ test "a mark that a reorder looks past keeps its order with a mark that comes to
   expect glyphs("reorder acute b dot -> 2 1 3 skip hat", "a'b^,") == "a b acute hat dot"
 }
 
-test "between two marks that the rule swaps, it stays behind the glyph that it followed" {
+test "a skipped mark between two that a reorder swaps stays behind the glyph that it followed" {
   expect glyphs("reorder acute dot -> 2 1 skip hat", "a'^,") == "a dot acute hat"
 }
 
-test "it stays where it is if that glyph goes to another letter" {
+test "a skipped mark keeps its letter when a reorder sends the mark before it to another" {
   expect details("reorder acute b -> 2 1 skip hat", "a'^b") == "a(1) hat(3)/1.1 b(4) acute(2)/3.1"
   expect details("reorder acute b -> 2 1 skip hat", "'^b") == "hat(2) b(3) acute(1)/2.1"
 }
@@ -229,7 +229,7 @@ test "a deleted letter's characters go to the letter before it, and its marks fo
   expect details("{ligate}\npass second\ndelete f_i", "af'i^") == "a(1,2,4) acute(3)/1.1 hat(5)/1.1"
 }
 
-test "that's the letter before it as the pass leaves them" {
+test "a deleted letter's characters go to the letter that the pass leaves before it" {
   expect details("delete i\nreorder a b -> 2 1", "abi'") == "b(2) a(1,3) acute(4)/2.1"
   expect details("delete i\nsplit ab -> a b acute", "Bi") == "a(1) b(1,2) acute(1)/2.1"
   expect details("delete i\nreplace b -> hat", "abi") == "a(1,3) hat(2)/1.1"
@@ -244,19 +244,19 @@ test "a deleted mark's characters go to its own letter, wherever that goes" {
     == "f(1,2,3) i(1,3)"
 }
 
-test "if its letter is gone, they go to the letter before" {
+test "if a deleted mark's letter is gone, its characters go to the letter before" {
   expect details("delete [i acute]", "ai'") == "a(1,2,3)"
   expect details("delete acute\nreplace i -> hat", "ai'") == "a(1,3) hat(2)/1.1"
 }
 
-test "with no letter before, they go to the first letter, but the marks don't" {
+test "with no letter before, deleted characters go to the first letter, but marks don't" {
   expect details("delete i", "iiab") == "a(1,2,3) b(4)"
   expect details("delete i", "i'a") == "acute(2) a(1,3)"
   expect details("delete acute", "'^a") == "hat(2) a(1,3)"
   expect details("delete i\nreorder a b -> 2 1", "iab") == "b(1,3) a(2)"
 }
 
-test "with no letter at all, they go to the first mark that's left" {
+test "with no letter at all, deleted characters go to the first mark that's left" {
   expect details("delete [i acute]", "i'^,i") == "hat(1,2,3,5) dot(4)"
   expect details("delete i\nreplace a -> hat", "ai") == "hat(1,2)"
 }

@@ -59,7 +59,7 @@ test "a mark that loses its letter names the rule that took it" {
     """)
 }
 
-test "so does a mark that had no letter, and is given one" {
+test "a mark that had no letter names the rule that gives it one" {
   expect trace(samples.font_with("pass p\nbase: replace acute -> i"), "'^").ends_with("""
       #  glyph    x  y  advance  from  on   rule
       1  i        0  0      250  1          base
@@ -136,7 +136,7 @@ test "a glyph that a delete has to keep says so, and loses nothing" {
     """)
 }
 
-test "a rule that spans lines is known by its first" {
+test "a rule that spans lines is known by its first line" {
   expect trace(samples.font_with("pass p\nkeep [a\nb]"), "b").contains("  line 22: b#1 kept\n")
 }
 
@@ -214,7 +214,7 @@ test "a near miss says what the rule wanted, and what it found" {
   expect explained("keep i not after a b", "abi") == ["line 22 at i#3: `not after` finds a#1 b#2"]
 }
 
-test "a rule that matches can lose to another" {
+test "--why says when a rule that matches loses to another" {
   expect explained("ff: join f f -> f_f\nffi: join f f i -> f_f_i\nfi: join f i -> f_i", "affi")
     == [
       "ffi (line 23) at f#2: it matches, but ff comes first",
@@ -225,14 +225,14 @@ test "a rule that matches can lose to another" {
     ]
 }
 
-test "a rule can lose to its own earlier match" {
+test "--why says when a rule loses to its own earlier match" {
   expect explained("ff: join f f -> f_f", "fff") == [
     "ff (line 22) at f#2: it matches, but inside the match of ff",
     "ff (line 22) at f#3: it wants f, but reaches the edge of the text",
   ]
 }
 
-test "marks that can't join say so" {
+test "--why says when marks can't join because they're on different components" {
   expect explained("join f i -> f_i skip marks\npass q\njoin hat acute -> hat_acute", "f^i'")
     == ["line 24 at hat#2: the marks are on different components"]
 }
@@ -246,7 +246,7 @@ test "a near miss names each place that could come next, in the order of reading
     == ["line 22 at i#1: `after` wants [a b] or f, but reaches the edge of the text"]
 }
 
-test "a negated context lists every glyph that it took" {
+test "a near miss lists every glyph that a negated context took" {
   expect explained("keep i not after a* b skip marks", "'aa'bi")
     == ["line 22 at i#6: `not after` finds a#2 a#3 b#5"]
 }

@@ -31,7 +31,7 @@ test "each token has its kind and its offset" {
     == [(:class, 0), (:quoted, 3), (:word, 8), (:symbol, 13), (:end, 14)]
 }
 
-test "a mistake points at where it begins" {
+test "a mistake in a token points at where that token begins" {
   expect split("a [b\nc") fails Mistake { offset: 2, message: "this [ is never closed" }
   expect split("a [b\nc [d]") fails Mistake { offset: 2, message: "this [ is never closed" }
   expect split("a \"b\n\"") fails Mistake { offset: 2, message: "this quote is never closed" }

@@ -123,7 +123,7 @@ fn expect_refused(source: Str, text: Str, place: Str) {
   expect outcome.stderr.starts_with("rules.glyphs:{place}: ")
 }
 
-test "a forgotten name is a mistake" with scenarios {
+test "a glyph or a mark whose name was forgotten is a mistake" with scenarios {
   expect_refused("glyph a \"a\" width 500\nmark U+0301\n", "a\u{301}", "2:6")
   expect_refused("glyph U+0061 width 500\n", "a", "1:7")
 }
@@ -611,7 +611,7 @@ test "--why tries a rule at each glyph that it could begin with" with scenarios 
   expect run_on(source, "--why rules.glyphs aab\u{301}caa") == CommandResult { stdout }
 }
 
-test "a deleted joiner no longer stops the vowel" with scenarios {
+test "a vowel is reordered past the place where a joiner was deleted" with scenarios {
   source = """
     glyph ka "क" width 760
     glyph ma "म" width 600
@@ -723,7 +723,7 @@ test "a deleted mark's characters go to its own letter, which names the rule onc
   expect run_on(source, "rules.glyphs \"lw'a'\"") == CommandResult { stdout }
 }
 
-test "the other rules of its pass still see a deleted glyph" with scenarios {
+test "a deleted glyph is still seen by the other rules of its pass" with scenarios {
   source = """
     glyph f "f" width 300
     glyph i "i" width 250
@@ -765,7 +765,7 @@ test "the other rules of its pass still see a deleted glyph" with scenarios {
   expect run_on(source, "--why rules.glyphs f-i") == CommandResult { stdout }
 }
 
-test "the letter before keeps its move and kerning, and gets a deleted letter's marks"
+test "the letter before a deleted one keeps its move and kerning, and gets its marks"
     with scenarios {
   source = """
     glyph a "a" width 500
@@ -1025,7 +1025,8 @@ test "a join's list is paired with the first place that has several glyphs" with
   expect run_on(source, "rules.glyphs \"f'l\" ffi \"a'ab\"") == CommandResult { stdout }
 }
 
-test "a list that doesn't fit that place names it, or the entry that's wrong" with scenarios {
+test "a join whose list doesn't fit names the paired place, or the entry that's wrong"
+    with scenarios {
   start = """
     glyph f "f" width 300
     glyph i "i" width 250
@@ -1118,7 +1119,7 @@ test "a reorder's marks stand in its order, though the pass has moved their lett
   expect run_on(source, "rules.glyphs abmcn abmcd") == CommandResult { stdout }
 }
 
-test "they do if one rule makes both matches, or if the pass splits their ligature" with scenarios {
+test "a reorder's marks stand in its order after its own earlier match, or a split" with scenarios {
   source = """
     glyph a "a" width 500
     glyph b "b" width 500
@@ -1259,7 +1260,8 @@ test "a reph keeps its order with a nukta, whatever follows their letter" with s
   expect run_on(source, "--pass syllable rules.glyphs र्क़ र्क़ि") == CommandResult { stdout }
 }
 
-test "a mark that's looked past keeps its order with the named ones, where it can" with scenarios {
+test "a mark that a reorder looks past keeps its order with the named ones, where it can"
+    with scenarios {
   source = """
     glyph a "a" width 500
     glyph b "b" width 500
