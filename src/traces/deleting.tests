@@ -322,3 +322,70 @@ test "a deleted glyph's characters go to a letter as the pass leaves them" with 
     """
   expect run_on(source, "rules.glyphs abj \"ab'\"") == CommandResult { stdout }
 }
+
+test "with no letter before a deleted glyph, its characters go to a later glyph, or it stays"
+    with scenarios {
+  source = """
+    glyph a "a" width 500
+    glyph j "j" width 100
+    mark acute "'"
+    pass clean
+      drop: delete j
+
+    """
+  stdout = """
+    text: jj
+
+    typed
+      #  glyph    x  y  advance  from  on  character
+      1  j        0  0      100  1         U+006A
+      2  j      100  0      100  2         U+006A
+
+    pass clean
+      drop (line 5): j#1 kept, since no other glyph would be left
+      drop (line 5): j#2 deleted
+      #  glyph  x  y  advance  from  on  rule
+      1  j      0  0      100  1,2       drop
+
+    clusters
+      characters  glyph  rules  text
+      1-2         j#1    drop   "jj"
+
+    text: j'a
+
+    typed
+      #  glyph    x  y  advance  from  on   character
+      1  j        0  0      100  1          U+006A
+      2  acute  100  0        0  2     j#1  U+0027
+      3  a      100  0      500  3          U+0061
+
+    pass clean
+      drop (line 5): j#1 deleted
+      #  glyph  x  y  advance  from  on         rule
+      1  acute  0  0        0  2     no letter  drop
+      2  a      0  0      500  1,3              drop
+
+    clusters
+      characters  glyph    rules  text
+      1-3         acute#1  drop   "j'a"
+                  a#2      drop
+
+    text: j'
+
+    typed
+      #  glyph    x  y  advance  from  on   character
+      1  j        0  0      100  1          U+006A
+      2  acute  100  0        0  2     j#1  U+0027
+
+    pass clean
+      drop (line 5): j#1 deleted
+      #  glyph  x  y  advance  from  on         rule
+      1  acute  0  0        0  1,2   no letter  drop
+
+    clusters
+      characters  glyph    rules  text
+      1-2         acute#1  drop   "j'"
+
+    """
+  expect run_on(source, "rules.glyphs jj \"j'a\" \"j'\"") == CommandResult { stdout }
+}

@@ -1,4 +1,4 @@
-// Rule files that the command refuses, and where it says that the mistake is.
+// Rule files and options that the command refuses, and where it says that the mistake is.
 import server/scenarios { CommandResult }
 import ../command { run_on }
 
@@ -89,4 +89,33 @@ test "a delete with a second place, or a sign on its own, is a mistake" with sce
   start = "glyph a \"a\" width 500\nglyph b \"b\" width 540\npass clean\n"
   expect_refused("{start}  delete a b\n", "ab", "4:12")
   expect_refused("{start}  delete a* after b\n", "ab", "4:11")
+}
+
+test "a join is a mistake if one choice of its glyphs has too few components" with scenarios {
+  source = """
+    glyph a "a" width 500
+    glyph b "b" width 540
+    glyph a_b width 900 components 2
+    mark acute "'"
+    pass ligatures
+      join a [acute b] -> a_b
+
+    """
+  stderr = """
+    rules.glyphs:6:3: a_b has 2 components, but takes the place of 1
+      join a [acute b] -> a_b
+
+    """
+  expect run_on(source, "rules.glyphs ab") == CommandResult { exit_code: 1, stderr }
+}
+
+test "--pass has to name a pass of the rule file" with scenarios {
+  source = """
+    glyph a "a" width 500
+    pass forms
+      keep a
+
+    """
+  stderr = "glyphs: rules.glyphs has no pass named kerning\n"
+  expect run_on(source, "--pass kerning rules.glyphs a") == CommandResult { exit_code: 2, stderr }
 }

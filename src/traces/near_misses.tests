@@ -104,3 +104,66 @@ test "--why tries a rule at each glyph that it could begin with" with scenarios 
     """
   expect run_on(source, "--why rules.glyphs aab\u{301}caa") == CommandResult { stdout }
 }
+
+test "--why says that marks on different components don't join" with scenarios {
+  source = """
+    glyph f "f" width 300
+    glyph i "i" width 250
+    glyph f_i width 520 components 2
+    mark hat "^"
+    mark acute "'"
+    mark hat_acute
+    pass ligatures
+      fi: join f i -> f_i skip marks
+    pass accents
+      both: join hat acute -> hat_acute
+
+    """
+  stdout = """
+    text: f^i'
+
+    typed
+      #  glyph    x  y  advance  from  on   character
+      1  f        0  0      300  1          U+0066
+      2  hat    300  0        0  2     f#1  U+005E
+      3  i      300  0      250  3          U+0069
+      4  acute  550  0        0  4     i#3  U+0027
+
+    pass accents
+      no rule applied
+      not both (line 10) at hat#2: the marks are on different components
+      #  glyph    x  y  advance  from  on                 rule
+      1  f_i      0  0      520  1,3
+      2  hat    260  0        0  2     f_i#1 component 1
+      3  acute  520  0        0  4     f_i#1 component 2
+
+    clusters
+      characters  glyph    rules  text
+      1-4         f_i#1    fi     "f^i'"
+                  hat#2
+                  acute#3
+
+    text: f^'i
+
+    typed
+      #  glyph    x  y  advance  from  on   character
+      1  f        0  0      300  1          U+0066
+      2  hat    300  0        0  2     f#1  U+005E
+      3  acute  300  0        0  3     f#1  U+0027
+      4  i      300  0      250  4          U+0069
+
+    pass accents
+      both (line 10): hat#2 acute#3 -> hat_acute
+      #  glyph        x  y  advance  from  on                 rule
+      1  f_i          0  0      520  1,4
+      2  hat_acute  260  0        0  2,3   f_i#1 component 1  both
+
+    clusters
+      characters  glyph        rules  text
+      1-4         f_i#1        fi     "f^'i"
+                  hat_acute#2  both
+
+    """
+  expect run_on(source, "--why --pass accents rules.glyphs \"f^i'\" \"f^'i\"")
+    == CommandResult { stdout }
+}

@@ -115,3 +115,67 @@ test "a join and a split say what each glyph that they take loses" with scenario
   expect run_on(source, "--pass ligatures --pass ticks rules.glyphs f\u{301}i")
     == CommandResult { stdout }
 }
+
+test "right to left, marks stack on a component's own anchor and on a shared one" with scenarios {
+  source = """
+    direction rtl
+    glyph lam "l" width 240
+    glyph alef "a" width 280
+    glyph beh "b" width 900
+    glyph lam_alef width 600 components 2
+    mark shadda "w"
+    mark fatha "'"
+    mark kasra "."
+    anchor lam_alef top 460 780 component 1
+    anchor lam_alef bottom 300 -60
+    anchor [shadda fatha] _top 100 0
+    anchor shadda top 100 220
+    anchor kasra _bottom 100 0
+    anchor kasra bottom 100 -150
+    pass ligatures skip marks
+      join lam alef -> lam_alef
+    pass position skip marks
+      above: attach [shadda fatha] to top
+      below: attach kasra to bottom
+      tight: kern lam_alef by -50 before beh
+
+    """
+  stdout = """
+    text: lw'.a.b
+
+    typed
+      #  glyph      x  y  advance  from  on      character
+      1  lam     1180  0      240  1             U+006C
+      2  shadda  1180  0        0  2     lam#1   U+0077
+      3  fatha   1180  0        0  3     lam#1   U+0027
+      4  kasra   1180  0        0  4     lam#1   U+002E
+      5  alef     900  0      280  5             U+0061
+      6  kasra    900  0        0  6     alef#5  U+002E
+      7  beh        0  0      900  7             U+0062
+
+    pass position
+      tight (line 20): lam_alef#1 kerned by -50
+      above (line 18): shadda#2 to top
+      above (line 18): fatha#3 to top
+      below (line 19): kasra#4 to bottom
+      below (line 19): kasra#5 to bottom
+      #  glyph        x     y  advance  from  on                                            rule
+      1  lam_alef   850     0      550  1,5                                                 tight
+      2  shadda    1210   780        0  2     lam_alef#1 component 1, at top                above
+      3  fatha     1210  1000        0  3     lam_alef#1 component 1, at top of shadda#2    above
+      4  kasra     1050   -60        0  4     lam_alef#1 component 1, at bottom             below
+      5  kasra     1050  -210        0  6     lam_alef#1 component 2, at bottom of kasra#4  below
+      6  beh          0     0      900  7
+
+    clusters
+      characters  glyph       rules           text
+      1-6         lam_alef#1  line 16, tight  "lw'.a."
+                  shadda#2    above
+                  fatha#3     above
+                  kasra#4     below
+                  kasra#5     below
+      7           beh#6                       "b"
+
+    """
+  expect run_on(source, "--pass position rules.glyphs \"lw'.a.b\"") == CommandResult { stdout }
+}

@@ -314,3 +314,46 @@ test "a mark that a reorder looks past keeps its order with the named ones, wher
     """
   expect run_on(source, "rules.glyphs amnkb amknb bkcn") == CommandResult { stdout }
 }
+
+test "a mark that a reorder moves among letterless ones names their new letter's rule"
+    with scenarios {
+  source = """
+    glyph a "a" width 500
+    glyph b "b" width 540
+    mark m "m"
+    mark n "n"
+    mark k "k"
+    pass p
+      base: replace k -> b
+      pull: reorder m a n -> 3 1 2
+
+    """
+  stdout = """
+    text: kman
+
+    typed
+      #  glyph    x  y  advance  from  on         character
+      1  k        0  0        0  1     no letter  U+006B
+      2  m        0  0        0  2     no letter  U+006D
+      3  a        0  0      500  3                U+0061
+      4  n      500  0        0  4     a#3        U+006E
+
+    pass p
+      base (line 7): k#1 -> b
+      pull (line 8): m#2 a#3 n#4 -> n#4 m#2 a#3
+      #  glyph    x  y  advance  from  on   rule
+      1  b        0  0      540  1          base
+      2  n      540  0        0  4     b#1  pull, base
+      3  m      540  0        0  2     b#1  pull, base
+      4  a      540  0      500  3          pull
+
+    clusters
+      characters  glyph  rules       text
+      1-4         b#1    base        "kman"
+                  n#2    pull, base
+                  m#3    pull, base
+                  a#4    pull
+
+    """
+  expect run_on(source, "rules.glyphs kman") == CommandResult { stdout }
+}

@@ -129,3 +129,87 @@ test "a join's list is paired with the first place that has several glyphs" with
     """
   expect run_on(source, "rules.glyphs \"f'l\" ffi \"a'ab\"") == CommandResult { stdout }
 }
+
+test "a letter that turns into a mark takes its marks along, and a new letter takes none"
+    with scenarios {
+  source = """
+    glyph a "a" width 500
+    glyph h "h" width 520
+    glyph ring width 400
+    mark hook
+    mark hat "^"
+    mark acute "'"
+    pass forms
+      small: replace h -> hook
+      base: split hat -> ring hat
+
+    """
+  stdout = """
+    text: ah'
+
+    typed
+      #  glyph     x  y  advance  from  on   character
+      1  a         0  0      500  1          U+0061
+      2  h       500  0      520  2          U+0068
+      3  acute  1020  0        0  3     h#2  U+0027
+
+    pass forms
+      small (line 8): h#2 -> hook
+      #  glyph    x  y  advance  from  on   rule
+      1  a        0  0      500  1
+      2  hook   500  0        0  2     a#1  small
+      3  acute  500  0        0  3     a#1  small
+
+    clusters
+      characters  glyph    rules  text
+      1-3         a#1             "ah'"
+                  hook#2   small
+                  acute#3  small
+
+    text: h'a
+
+    typed
+      #  glyph    x  y  advance  from  on   character
+      1  h        0  0      520  1          U+0068
+      2  acute  520  0        0  2     h#1  U+0027
+      3  a      520  0      500  3          U+0061
+
+    pass forms
+      small (line 8): h#1 -> hook
+      #  glyph  x  y  advance  from  on         rule
+      1  hook   0  0        0  1     no letter  small
+      2  acute  0  0        0  2     no letter  small
+      3  a      0  0      500  3
+
+    clusters
+      characters  glyph    rules  text
+      1-2         hook#1   small  "h'"
+                  acute#2  small
+      3           a#3             "a"
+
+    text: a^'
+
+    typed
+      #  glyph    x  y  advance  from  on   character
+      1  a        0  0      500  1          U+0061
+      2  hat    500  0        0  2     a#1  U+005E
+      3  acute  500  0        0  3     a#1  U+0027
+
+    pass forms
+      base (line 9): hat#2 -> ring hat
+      #  glyph    x  y  advance  from  on      rule
+      1  a        0  0      500  1
+      2  acute  500  0        0  3     a#1
+      3  ring   500  0      400  2             base
+      4  hat    900  0        0  2     ring#3  base
+
+    clusters
+      characters  glyph    rules  text
+      1-3         a#1             "a^'"
+                  acute#2
+                  ring#3   base
+                  hat#4    base
+
+    """
+  expect run_on(source, "rules.glyphs \"ah'\" \"h'a\" \"a^'\"") == CommandResult { stdout }
+}
