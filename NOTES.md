@@ -28,7 +28,6 @@ None.
 ### Samples
 
 - Text isn't normalized. A rule file can `split` or `join` accented letters.
-- A character with no glyph gets `.notdef`, which has no width unless the file declares it.
 - A line of standard input ends with LF or CR LF, and an empty one is left out. Any other CR in a
   sample is a character.
 - Put `--` before an operand that begins with `-`.

@@ -1,76 +1,112 @@
 # Glyphs in Context
 
-A small language for a font's rules, and a command that shows them at work. It runs a rule file's
-passes over sample text, prints the glyphs and positions after each pass with the rule behind every
-change, and traces each finished glyph back to the characters typed. It reads and writes no real
-font files, so the rule file declares the glyphs and their widths.
+This command shows a type designer why a combination of letters takes the form that it does. You
+write a font's rules in a small language, and it runs them over sample text, one pass at a time. It
+prints the glyphs and their positions after each pass, with the rule behind every change, and traces
+each finished glyph back to the characters typed.
 
-## Running it
+## A first run
 
-    stet build -o tmp/glyphs
-    tmp/glyphs examples/latin.glyphs 'AVé'
-    echo 'سَلام' | tmp/glyphs examples/arabic.glyphs
-    tmp/glyphs --why examples/devanagari.glyphs 'कर्मि'
+This is all of examples/fi.glyphs. It joins f and i, even past an accent, and then attaches the
+accent. No real font file is read or written, so it also declares the glyphs and their widths. Its
+accent is typed as an apostrophe.
+
+```text
+glyph f "f" width 300
+glyph i "i" width 250
+glyph f_i width 520 components 2
+mark acute "'"
+anchor f_i top 150 720 component 1
+anchor acute _top 0 500
+
+pass ligatures
+  fi: join f i -> f_i skip marks
+
+pass accents
+  above: attach acute to top
+```
+
+Build the command, and run it on an f, an accent and an i:
+
+```sh
+stet build -o tmp/glyphs
+tmp/glyphs examples/fi.glyphs "f'i"
+```
+
+It prints this trace, in which the accent stays on the f of the ligature:
+
+```text
+text: f'i
+
+typed
+  #  glyph    x  y  advance  from  on   character
+  1  f        0  0      300  1          U+0066
+  2  acute  300  0        0  2     f#1  U+0027
+  3  i      300  0      250  3          U+0069
+
+pass ligatures
+  fi (line 9): f#1 i#3 -> f_i, past acute#2
+  #  glyph    x  y  advance  from  on                 rule
+  1  f_i      0  0      520  1,3                      fi
+  2  acute  260  0        0  2     f_i#1 component 1  follows fi
+
+pass accents
+  above (line 12): acute#2 to top
+  #  glyph    x    y  advance  from  on                         rule
+  1  f_i      0    0      520  1,3
+  2  acute  150  220        0  2     f_i#1 component 1, at top  above
+
+clusters
+  characters  glyph    rules  text
+  1-3         f_i#1    fi     "f'i"
+              acute#2  above
+```
+
+## Reading a trace
+
+A trace has a table of the glyphs as they were typed, and another after each pass. Above a pass's
+table, there's a line for each time that a rule applied, which ends with any marks that it looked
+`past`. `f#1` is the glyph f in row 1, and those lines number the glyphs as they were before that
+pass.
+
+- `x` and `y` are in font units, from the text's left edge and its baseline. `advance` is how far
+  the glyph moves the next letter along.
+- `from` numbers the typed characters that a glyph came from.
+- `on` gives the letter that a mark belongs to, and the anchor that holds it.
+- `rule` names the rules of that pass that took or changed the glyph. `follows fi` means that no
+  rule of the pass did, but that the glyph is a mark on a letter which names `fi`, and goes wherever
+  that letter goes.
+
+The trace ends with the clusters, and with all the rules behind each glyph. A cluster is the
+smallest stretch of characters that became one stretch of glyphs, with each letter's marks.
+
+A character that isn't safe to print is shown by its code point, so `<U+0009>` in a text stands for
+one tab. A character that has no glyph gets `.notdef`, which has no width unless the file declares
+it.
+
+A glyph made by `replace`, `join` or `split` starts with no attachment, move or kerning, so passes
+that position should come last. Under the rule's line, each glyph that it took says which of those
+it loses, as in `f#1 loses its move and kerning`. A deleted glyph says so too.
+
+## Samples and options
 
 Each operand after the rule file is a sample. If there's none, each line of standard input is one.
+There are larger rule files for three scripts in examples/:
 
-- `--why` also lists each rule that could begin at a glyph but didn't apply, with the reason: what
-  it wanted and found, or which rule won.
+```sh
+tmp/glyphs examples/latin.glyphs 'AVé'
+echo 'سَلام' | tmp/glyphs examples/arabic.glyphs
+tmp/glyphs --why --pass vowel examples/devanagari.glyphs 'कर्मि'
+```
+
+- `--why` also lists each rule that could begin at a glyph but didn't apply. It says what the rule
+  wanted and found, or which rule won. With the first file, on `ffi`, it says
+  `not fi (line 9) at f#1: it wants i, but finds f#2`.
 - `--pass NAME` prints only that pass, though all of them run. It can be repeated.
 
 The exit code is 1 for a mistake in the rule file, which is shown with its line and column, 2 for a
 wrong option or input that can't be read, and 3 if output was lost. A byte that isn't UTF-8 is a
 mistake if it's in the rule file, and exits with 2 if it's in a sample.
-
-## Reading a trace
-
-Here a dot is typed between f and i, and the two letters join past it:
-
-    tmp/glyphs --why --pass ligatures --pass position examples/latin.glyphs 'f̣i'
-
-```text
-text: f̣i
-
-typed
-  #  glyph       x  y  advance  from  on   character
-  1  f           0  0      300  1          U+0066
-  2  dotbelow  300  0        0  2     f#1  U+0323
-  3  i         300  0      250  3          U+0069
-
-pass ligatures
-  fi (line 51): f#1 i#3 -> f_i, past dotbelow#2
-  not ffi (line 50) at f#1: it wants f, but finds i#3
-  not fl (line 52) at f#1: it wants l, but finds i#3
-  #  glyph       x  y  advance  from  on                 rule
-  1  f_i         0  0      520  1,3                      fi
-  2  dotbelow  260  0        0  2     f_i#1 component 1  follows fi
-
-pass position
-  below (line 56): dotbelow#2 to bottom
-  #  glyph       x  y  advance  from  on                            rule
-  1  f_i         0  0      520  1,3
-  2  dotbelow  125  0        0  2     f_i#1 component 1, at bottom  below
-
-clusters
-  characters  glyph       rules  text
-  1-3         f_i#1       fi     "f̣i"
-              dotbelow#2  below
-```
-
-`f#1` is the glyph f in row 1. The lines above a table number the glyphs as they were before that
-pass. `x` and `y` are in font units, from the text's left edge and its baseline. `from` numbers the
-typed characters that a glyph came from, and `on` is the letter that a mark belongs to. A cluster is
-the smallest stretch of characters that became one stretch of glyphs, with each letter's marks.
-
-A glyph made by `replace`, `join` or `split` starts with no attachment, move or kerning, so passes
-that position should come last. Under the rule's line, each glyph that it took says which of those
-it loses, and so does a deleted glyph:
-
-```text
-  fi (line 18): f#1 i#3 -> f_i, past acute#2
-    f#1 loses its move and kerning
-    i#3 loses its move
-```
 
 ## The language
 
@@ -78,15 +114,15 @@ A file has one statement on each line, and `#` begins a comment. Names are decla
 used. Wherever GLYPHS stands below, write a glyph, a `@class`, or a list of those in brackets, which
 may span lines. Any glyph that isn't a mark is called a letter.
 
-| Declaration | Meaning |
+| Declaration | What it does |
 |-|-|
 | `direction rtl` | Lays the text out from right to left. The default is `ltr`. |
-| `glyph f "f" width 300` | A letter, with any number of characters that type it, as `"f"` or `U+0066`. |
-| `glyph f_i width 520 components 2` | A ligature of two letters. |
-| `mark acute U+0301` | A mark. It has no width, and belongs to the letter typed before it. |
+| `glyph f "f" width 300` | Declares a letter, with any number of characters that type it, as `"f"` or `U+0066`. |
+| `glyph f_i width 520 components 2` | Declares a ligature of two letters. |
+| `mark acute U+0301` | Declares a mark. It has no width, and belongs to the letter typed before it. |
 | `class @vowel = GLYPHS` | Names a list of glyphs. |
-| `anchor GLYPHS top 250 500` | A point for marks to attach to. A mark's own point for `top` is `_top`. |
-| `anchor f_i top 150 720 component 1` | The same, for one component. They count in the order typed. |
+| `anchor GLYPHS top 250 500` | Gives a point for marks to attach to. A mark's own point for `top` is `_top`. |
+| `anchor f_i top 150 720 component 1` | Gives such a point to one component. They count in the order typed. |
 | `pass NAME` | Begins a pass. Passes run in the order written. |
 
 A text has one direction, even for digits. So with `direction rtl`, a number's first digit is drawn
@@ -97,11 +133,11 @@ matches applies, and the pass goes on after the last glyph that it took. So the 
 past wait for a later pass. All the rules of a pass see the glyphs as that pass found them, whereas
 in OpenType the context on the left has already been changed.
 
-| Rule | Meaning |
+| Rule | What it does |
 |-|-|
-| `replace GLYPHS -> GLYPHS` | One glyph for another. |
-| `join GLYPHS GLYPHS... -> GLYPHS` | One glyph for several. Each mark stays on its own component. |
-| `split GLYPHS -> GLYPHS GLYPHS...` | Several glyphs for one. |
+| `replace GLYPHS -> GLYPHS` | Puts one glyph in place of another. |
+| `join GLYPHS GLYPHS... -> GLYPHS` | Puts one glyph in place of several. Each mark stays on its own component. |
+| `split GLYPHS -> GLYPHS GLYPHS...` | Puts several glyphs in place of one. |
 | `reorder GLYPHS GLYPHS... -> 2 1` | Lists the places' old positions in their new order. |
 | `attach GLYPHS to top` | Puts a mark's `_top` on its letter's `top`. If an earlier attached mark there has a `top`, it stacks on that. |
 | `move GLYPHS by 10 -20` | Shifts a glyph, and whatever is on it. |
@@ -165,21 +201,20 @@ cover a syllable or a number of any length:
 - The trace lists every glyph that a rule took. Where reading fails, `--why` names each place that
   could have come next: `wants @half or @consonant, but finds space#3`.
 
-These are mistakes, and are reported at the sign:
+A sign is a mistake in three cases, which are reported at that sign:
 
-- A sign anywhere else, such as in a `join`, inside brackets or after another sign.
-- A place with a sign that shares a glyph with one that could come next after it. So `keep a* a` and
-  `after a a*` are mistakes, but `keep a a*` and `after a* a` are fine.
-- Signs on all of a rule's own places, or on all of one context's.
+- It stands anywhere else, such as in a `join`, inside brackets or after another sign.
+- Its place shares a glyph with one that could come next after it. So `keep a* a` and `after a a*`
+  are mistakes, but `keep a a*` and `after a* a` are fine.
+- All of a rule's own places have signs, or all of one context's do.
 
 NOTES.md has the finer points.
 
-## What's proved, and what's tested
+## What's proved
 
-These are proved for every font and text on which the passes run to their end. The proofs begin
-after the rule file is read, and stop before the trace is printed. A glyph that's "unchanged" may
-still be drawn somewhere else, if a glyph near it has changed. The main claims are on
-`shaping.shape`, `layout.place`, `why.near_misses` and `main`, and in `matching`.
+The compiler proves the following for every font and text on which the passes run to their end. The
+proofs begin after the rule file is read, and stop before the trace is printed. A glyph that's
+"unchanged" may still be drawn somewhere else, if a glyph near it has changed.
 
 - **Characters.** No pass loses a character or invents one. Each ends up in exactly one cluster,
   which holds just the glyphs that came from its characters. No mark is cut off from its letter, and
@@ -220,26 +255,37 @@ still be drawn somewhere else, if a glyph near it has changed. The main claims a
 - **Mistakes.** If the parser finds a mistake, nothing is shaped, and the exit code is 1. If
   writing a trace or the help fails, it's 3.
 
-These are only tested:
+The main claims are on `shaping.shape`, `layout.place`, `why.near_misses` and `main`, and in
+`matching`. `stet prove --thorough` proves them.
 
-- Reading the rule file. That includes pairing the lists on the two sides of `->`, reversing the
-  places of an `after`, finding each mistake and its line and column, treating LF and CR LF alike,
-  and refusing a rule that would lose some of its components but not all.
-- That a rule with signs leaves each mark and position just as the rule written out would.
-- Which letter a mark goes to if it loses its own, had none, or is named by a `reorder`. That a mark
-  which goes to another letter records the very rule that sent it there, and no other.
-- Which glyph gets the characters of a deleted letter, or of a deleted mark that loses its letter or
-  had none.
-- The order of the marks on one letter, even after a `reorder` or a `delete`, and whether a mark
-  stacks on an earlier one, and on which. One step of that is proved: told which letter each mark
-  will be on, a `reorder` picks a place for a mark that it looks past which keeps its order with the
-  named ones there, if any place does.
-- Where letters and unattached marks are drawn, and their advances.
-- Which rules `--why` lists, and its other reasons.
-- All that's printed, including what a glyph loses and the name of a rule that won.
-- That all output goes through the writes whose failure makes the exit code 3.
-- A few short helpers that the claims share with the code, such as `Shape.is_mark` and
-  `Shaping.before`.
+## What's only tested
+
+Tests check the rest, but no proof covers it. `stet test --thorough --scripts` runs them.
+
+- **Reading the rule file.** Tests check that the lists on the two sides of `->` are paired, that
+  the places of an `after` are reversed, and that LF and CR LF are treated alike. They check that
+  each mistake is found at its line and column, including a rule that would lose some of its
+  components but not all.
+- **Signs.** Tests check that a rule with signs leaves each mark and position just as the rule
+  written out would.
+- **A mark's new letter.** Tests check which letter a mark goes to if it loses its own, had none, or
+  is named by a `reorder`. They check that it records the very rule that sent it there, and no
+  other.
+- **Deleted characters.** Tests check which glyph gets the characters of a deleted letter, or of a
+  deleted mark that loses its letter or had none.
+- **The order of marks.** Tests check the order of the marks on one letter, even after a `reorder`
+  or a `delete`, and which earlier mark each one stacks on, if any. One step of that is proved: told
+  which letter each mark will be on, a `reorder` picks a place for a mark that it looks past which
+  keeps its order with the named ones there, if any place does.
+- **Positions.** Tests check where letters and unattached marks are drawn, and their advances.
+- **Output.** Tests check all that's printed. That includes what a glyph loses, which rules `--why`
+  lists, its other reasons and the name of a rule that won. They also check that all output goes
+  through the writes whose failure makes the exit code 3.
+- **Helpers.** The claims share a few short helpers with the code, such as `Shape.is_mark` and
+  `Shaping.before`, so only tests would find a slip in those.
+- **Panics.** Only tests show that the passes end without a panic. A few things are checked at run
+  time, such as that a `reorder` lists each position once, and that a mark's component either comes
+  before it or was taken away by a rule.
 
 Generated rule files are run against separate models of matching, of each mark's letter and of where
 a deleted glyph's characters go, and their traces are read back to check the rules in each row and
@@ -247,6 +293,4 @@ the losses under each rule. Every `reorder` of up to four letters and marks is t
 after its pass has moved, split or removed the letter before it. Each `reorder` and `keep` of three
 places, with each choice of signs, has to give the same trace as the rule written out. A `join` with
 a list on the right has to act like a rule for each entry. Generated fonts are laid out against a
-model of positions, in both directions. That the passes end without a panic is only tested, too. A
-few things that the parser ensures, such as that a `reorder` lists each position once, are checked
-again at run time.
+model of positions, in both directions.

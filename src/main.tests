@@ -115,6 +115,7 @@ test "a reader that goes away ends the tool with 141" with scenarios {
 }
 
 // The rule files in examples/.
+const fi: [u8] = embed "../examples/fi.glyphs"
 const latin: [u8] = embed "../examples/latin.glyphs"
 const arabic: [u8] = embed "../examples/arabic.glyphs"
 const devanagari: [u8] = embed "../examples/devanagari.glyphs"
@@ -231,6 +232,13 @@ test "the first bad byte is reported wherever it is, ahead of any other mistake"
       column = if character == '\n' { 1 } else { column + 1 }
     }
   })
+}
+
+const readme: [u8] = embed "../README.md"
+
+test "README.md shows its first rule file whole, and just what that prints" with scenarios {
+  expect readme.contains(concat(["```text\n", fi, "```"]))
+  expect readme.contains("```text\n{run_on(fi, "rules.glyphs \"f'i\"").stdout}```")
 }
 
 // Checks the name and position of each glyph in the table of the last pass.
