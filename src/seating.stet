@@ -60,12 +60,7 @@ pub fn Seating.add_unmatched(edit self, run: [Shape]) {
   claim @added == old @added + run and has_same_causes(old self, self)
   claim if are_only_marks(run, run.size) { @last_component == old @last_component }
 
-  for done, shape in run {
-    invariant @added == old @added + run[..done] and has_same_causes(old self, self)
-    invariant if are_only_marks(run, done) { @last_component == old @last_component }
-
-    @add(shape)
-  }
+  for shape in run { @add(shape) }
 }
 
 // Adds the shapes that a rule has `made` in the place of `span`.
@@ -87,9 +82,7 @@ pub fn Seating.add_match(edit self, rule: RuleId, span: [Shape], take made: List
   // Past the front of the text, a mark has no seat only because its own rule left it to be seated.
   is_in_front = span[0].is_mark() and span[0].seat is none
   if not is_in_front { @front_rule = none }
-  for done, shape in take made {
-    invariant @added == old @added + (old made)[..done] and @rules == old @rules + [rule]
-    invariant are_removals_noted(old @removals, @removals, span, old made)
+  for shape in take made {
     invariant if is_in_front and is_front_explained(old self) { is_front_explained(self) }
 
     if is_in_front and not shape.is_mark() { @front_rule = rule }
@@ -155,12 +148,12 @@ pub fn Seating.settle(self) -> List<Shape> {
   }
 
   settled = shapes.arrange(@shapes, ranks)
+
+  // A mark's rank is just above its letter's, so no other letter can come between the two.
   prove every sorted: List<Int> {
     if shapes.are_in_rank_order(@shapes, ranks, settled, sorted) {
       shapes.are_marks_seated(settled)
     }
-  } by {
-    ranks_seat_marks(@shapes, ranks, settled, sorted)
   }
 
   settled

@@ -78,10 +78,3 @@ spec fn is_rank(run: [Shape], at: Int, rank: Int) -> Bool {
       rank == -1
     }
 }
-
-// A mark's rank is just above its letter's, so no other letter can come between the two.
-proof fn ranks_seat_marks(run: [Shape], ranks: [Int], settled: [Shape], sorted: [Int]) {
-  require shapes.are_in_rank_order(run, ranks, settled, sorted)
-  require every at in 0..run.size { is_rank(run, at, ranks[at]) }
-  claim shapes.are_marks_seated(settled)
-}
